@@ -1,0 +1,63 @@
+// A span is one timed piece of work, as a service reports it.
+import bytes { Bytes }
+import json { Json }
+
+pub type Name = Text where not it.is_empty(), "can't be empty"
+
+// The range ends with the year 9999, so a start that was sent in nanoseconds is refused.
+pub type Micros = Int where 0 <= it <= 253_402_300_799_999_999
+
+pub data Span {
+  id: Text,
+  parent_id: Text? = none,
+  service: Text,
+  name: Text,
+  start: Micros,
+  duration: Micros,
+  error: Text? = none,
+  attributes: Map<Text, Text> = Map(),
+}
+
+pub Span is Bytes
+
+// A span on its way in. Once it has joined its trace, it no longer carries the trace's id.
+pub data Arrival { trace_id: Text, span: Span }
+
+pub fn Span.end(self) -> Int { @start + @duration }
+
+pub fn Span.is_failed(self) -> Bool { @error is not none }
+
+data Line is Json {
+  trace_id: Name,
+  span_id: Name,
+  parent_id: Text? = none,
+  service: Name,
+  name: Name,
+  start_us: Micros,
+  duration_us: Micros,
+  error: Text? = none,
+  attributes: Map<Text, Text> = Map(),
+}
+
+// Reads a line of JSON. An unknown field is refused, since a misspelled "error" would otherwise
+// turn a failure into an ordinary trace.
+pub fn parse_arrival(text: [u8]) -> Arrival {
+  line = json.decode_strict<Line>(text)
+  span = Span {
+    id: line.span_id,
+    parent_id: unless_empty(line.parent_id),
+    service: line.service,
+    name: line.name,
+    start: line.start_us,
+    duration: line.duration_us,
+    error: unless_empty(line.error),
+    attributes: line.attributes,
+  }
+
+  Arrival { trace_id: line.trace_id, span }
+}
+
+// Many reporters write "" for a field that has no value.
+fn unless_empty(take text: Text?) -> Text? {
+  if text == "" { none } else { text }
+}

@@ -1,0 +1,39 @@
+const plain =
+  `{"trace_id":"t","span_id":"a","service":"web","name":"book","start_us":5,"duration_us":9}`
+
+fn with_fields(fields: Str) -> Text { plain.replace(`}`, ",{fields}}") }
+
+test "a line with every field is read" {
+  line = with_fields(`"parent_id":"p","error":"declined","attributes":{"flight":"BA117"}`)
+  expect parse_arrival(line) == Arrival {
+    trace_id: "t",
+    span: Span {
+      id: "a",
+      parent_id: "p",
+      service: "web",
+      name: "book",
+      start: 5,
+      duration: 9,
+      error: "declined",
+      attributes: Map.of_pairs([("flight", "BA117")]),
+    },
+  }
+}
+
+test "an empty or null parent or error is the same as none" {
+  line = with_fields(each(`"parent_id":"","error":""`, `"parent_id":null,"error":null`))
+  expect parse_arrival(line) == parse_arrival(plain)
+  expect not parse_arrival(line).span.is_failed()
+}
+
+test "a wrong line is refused" {
+  line = each(
+    "not json",
+    with_fields(`"eror":"declined"`),
+    plain.replace(`"t"`, `""`),
+    plain.replace(`"span_id":"a",`, ""),
+    plain.replace(":9", ":-1"),
+    plain.replace(":5", ":1700000000000000000"),
+  )
+  expect parse_arrival(line) fails json.Error { .. }
+}
