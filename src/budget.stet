@@ -1,5 +1,6 @@
 // Shares out one period's bytes. Failed traces draw on them while the period lasts. Every other
 // trace has to wait for `close`, when no failed trace can need the space any more.
+import bytes { Bytes }
 
 // `owed` is the bytes of late spans that no period has paid for yet.
 pub type Budget {
@@ -8,6 +9,8 @@ pub type Budget {
   pub readonly owed: Size = 0,
 }
   claim @spent_on_failed <= @limit
+
+pub Budget is Bytes
 
 pub fn Budget.new(limit: Size) -> Budget { Budget { limit } }
 

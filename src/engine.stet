@@ -1,0 +1,147 @@
+// Decides which traces are kept. It uses no files and no clock, so the same batches always lead to
+// the same decisions, and a restart only has to run them again.
+import bytes { Bytes }
+import xxh
+import ./baseline { Baseline, Kind }
+import ./budget { Budget }
+import ./span { Arrival }
+import ./traces { Bundle, Decision, Part, part_cost }
+import ./tree
+
+pub type Interval = Duration where it > 0s, "has to be more than zero"
+pub data Settings { quiet: Interval, grace: Interval, period: Interval, budget: Size }
+
+// Spans that arrived together. A batch without any only lets time pass.
+pub data Batch { at: Moment, arrivals: List<Arrival> = [] }
+
+pub Batch is Bytes
+
+// What became of a span, or of a trace.
+pub type Outcome = collected | duplicate | kept(Kind) | dropped(Kind)
+pub type Tally = Map<Outcome, Int>
+
+pub data Waiting { spans: Bundle, quiet_at: Moment }
+
+// `unsealed` has the parts that aren't in a sealed file yet, by their serial numbers.
+pub type Engine {
+  pub readonly settings: Settings,
+  pub readonly clock: Moment,
+  pub readonly period_end: Moment,
+  pub readonly budget: Budget,
+  pub readonly waiting: Map<Text, Waiting> = Map(),
+  pub readonly unsealed: Map<Int, Part> = Map(),
+  pub readonly totals: Tally = Map(),
+  next_serial: Int = 0,
+  baseline: Baseline,
+}
+
+pub Engine is Bytes
+
+// The clock stays at the epoch until the first batch sets it.
+pub fn Engine.new(settings: Settings) -> Engine {
+  Engine {
+    settings,
+    clock: Moment.epoch(),
+    period_end: Moment.epoch() + settings.period,
+    budget: Budget(settings.budget),
+    baseline: Baseline(),
+  }
+}
+
+// Makes the decisions that are due by the batch's time, and then takes in its spans.
+pub fn Engine.run(edit self, batch: Batch) -> Tally {
+  var tally: Tally = Map()
+  @advance(batch.at, edit tally)
+  for arrival in batch.arrivals { tally.increment(@accept(arrival)) }
+  add_tally(edit @totals, tally)
+  tally
+}
+
+pub fn add_tally(edit total: Tally, more: Tally) {
+  for outcome, count in more { total.get_or_insert(outcome, 0) += count }
+}
+
+// Hands over the kept parts, for a sealed file.
+pub fn Engine.take_unsealed(edit self) -> List<Part> { replace(edit @unsealed, Map()).values() }
+
+fn Engine.accept(edit self, arrival: Arrival) -> Outcome {
+  quiet_at = @clock + @settings.quiet
+  edit waiting = @waiting.get_or_insert(arrival.trace_id, Waiting { spans: Bundle(), quiet_at })
+  if not waiting.spans.add(arrival.span) { return :duplicate }
+  waiting.quiet_at = quiet_at
+  :collected
+}
+
+// A trace draws on the period in which it went quiet, even if nothing was running at the time.
+fn Engine.advance(edit self, now: Moment, edit tally: Tally) {
+  @clock = now
+  while @period_end <= now {
+    @decide_failed(@period_end, edit tally)
+    @close_period(edit tally)
+    @open_next_period()
+  }
+
+  @decide_failed(now, edit tally)
+}
+
+// Decides the failed traces that were quiet by then, in the order that they went quiet.
+fn Engine.decide_failed(edit self, until: Moment, edit tally: Tally) {
+  var due = List<(Moment, Text)>()
+  for id, waiting in @waiting {
+    if waiting.spans.has_error and waiting.quiet_at <= until { due.push((waiting.quiet_at, id)) }
+  }
+
+  due.sort()
+  for (_, id) in due {
+    is_kept = @budget.admit_failed(part_cost(id, @packed(id)))
+    tally.increment(@settle(id, :failed, is_kept))
+  }
+}
+
+// Decides the rest of the period's traces, the most interesting first. Ties go by a hash of the id,
+// so that the ordinary traces that are kept are a fair sample of the whole period.
+fn Engine.close_period(edit self, edit tally: Tally) {
+  var due = List<Text>()
+  for id, waiting in @waiting {
+    if waiting.quiet_at <= @period_end { due.push(id) }
+  }
+
+  profiles = due.map(id => baseline.profile(tree.assemble(traces.unpack(@packed(id)))))
+  ratings = @baseline.rate(profiles)
+  var ranked = List.filled_by(due.size, at => (due[at], ratings[at]))
+  ranked.sort_by(((id, rating)) => (Int(rating.kind), -rating.priority, xxh.xxh64(id)))
+
+  is_kept = @budget.close(ranked.map(((id, _)) => part_cost(id, @packed(id))))
+  for at, (id, rating) in ranked { tally.increment(@settle(id, rating.kind, is_kept[at])) }
+}
+
+// Skips the periods in which nothing goes quiet, however many there are.
+fn Engine.open_next_period(edit self) {
+  var next_event = @clock
+  for _, waiting in @waiting { next_event = min(next_event, waiting.quiet_at) }
+  idle_periods = max((next_event - @period_end - 1us) / @settings.period, 0)
+  @budget.pass_idle(idle_periods)
+  @period_end += @settings.period * (idle_periods + 1)
+}
+
+fn Engine.packed(self, id: Str) -> [u8] {
+  waiting = @waiting.get(id) else panic("only a waiting trace is decided")
+  waiting.spans.packed
+}
+
+// This is the only way that a trace stops waiting.
+fn Engine.settle(edit self, id: Str, kind: Kind, is_kept: Bool) -> Outcome {
+  waiting = @waiting.swap_remove(id) else panic("only a waiting trace is decided")
+  if not is_kept { return :dropped(kind) }
+
+  decision = Decision { serial: @next_serial, kind, at: @clock }
+  @next_serial += 1
+  @unsealed[decision.serial] = Part {
+    trace_id: id,
+    decision,
+    is_late: false,
+    packed: waiting.spans.packed,
+  }
+
+  :kept(kind)
+}

@@ -1,0 +1,90 @@
+import ./samples { timed }
+import ./span { Span }
+
+fn fine(trace_id: Str, span_id: Str = "a", micros: span.Micros = 10) -> Arrival {
+  Arrival { trace_id, span: timed(span_id, none, 0, micros) }
+}
+
+fn failing(trace_id: Str, span_id: Str = "a") -> Arrival {
+  Arrival { trace_id, span: Span { ..timed(span_id, none, 0, 10), error: "no" } }
+}
+
+// Each trace of one span costs between 120 and 150 bytes.
+fn with_room_for(count: Size) -> Engine {
+  Engine(Settings { quiet: 10s, grace: 100s, period: 60s, budget: 150 * count })
+}
+
+fn Engine.at(edit self, seconds: Int, take arrivals: List<Arrival> = []) {
+  _ = @run(Batch { at: Moment.from_seconds(seconds), arrivals })
+}
+
+// Lists the unsealed parts, each with the ids of its spans.
+fn Engine.kept(self) -> Text {
+  @unsealed
+    .map((_, part) => {
+      "{part.trace_id}:{traces.unpack(part.packed).map(span => span.id).join("")}"
+    })
+    .join(" ")
+}
+
+test "a failed trace is kept as soon as it goes quiet" {
+  var engine = with_room_for(2)
+  engine.at(0, [failing("t", "b")])
+  engine.at(9, [fine("t")])
+  engine.at(18)
+  expect engine.kept() == ""
+  engine.at(19)
+  expect engine.kept() == "t:ba" and engine.waiting.is_empty()
+}
+
+test "a span that's sent again isn't stored again, and doesn't keep its trace awake" {
+  var engine = with_room_for(2)
+  engine.at(0, [failing("t")])
+  engine.at(9, [failing("t")])
+  engine.at(10)
+  expect engine.kept() == "t:a" and engine.totals.get(:duplicate) == 1
+}
+
+test "an ordinary trace is kept when its period ends" {
+  var engine = with_room_for(2)
+  engine.at(50, [fine("t")])
+  engine.at(51, [fine("u")])
+  engine.at(59)
+  expect engine.kept() == ""
+  engine.at(60)
+  expect engine.kept() == "t:a"
+}
+
+test "an early ordinary trace doesn't take the space of a later failure" {
+  var engine = with_room_for(1)
+  engine.at(0, [fine("o")])
+  engine.at(50, [failing("f")])
+  engine.at(each(60, 1_000_000_000))
+  expect engine.kept() == "f:a" and engine.totals.get(:dropped(:ordinary)) == 1
+}
+
+test "a quiet trace that's still waiting can turn out to have failed" {
+  var engine = with_room_for(2)
+  engine.at(0, [fine("t")])
+  engine.at(30, [failing("t", "b")])
+  engine.at(40)
+  expect engine.kept() == "t:ab"
+}
+
+test "after a long stop, each trace draws on the period in which it went quiet" {
+  var engine = with_room_for(1)
+  engine.at(45, [failing("z")])
+  engine.at(46, [failing("y")])
+  engine.at(51, [failing("x")])
+  engine.at(1_000_000_000)
+  expect engine.kept() == "z:a x:a" and engine.period_end == Moment.from_seconds(1_000_000_020)
+}
+
+test "space goes to failed, slow, rare and then ordinary traces" {
+  room = each(1..=3)
+  var engine = with_room_for(room)
+  crowd = List.filled_by(200, number => fine("{number}"))
+  engine.at(0, crowd + [fine("r", "b"), fine("s", micros: 900), failing("f")])
+  engine.at(60)
+  expect engine.kept() == ["f:a", "s:a", "r:b"][..room].join(" ")
+}

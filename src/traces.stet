@@ -1,0 +1,51 @@
+// The forms that a trace takes while it's collected and once it's kept. Its spans stay packed as
+// bytes, which is how they're sealed, so their size in memory is also what they cost the budget.
+import bytes { Bytes }
+import ./baseline { Kind }
+import ./span { Span }
+
+// The spans that a trace has collected so far.
+pub type Bundle {
+  pub readonly ids: Set<Text> = Set(),
+  pub readonly packed: List<u8> = [],
+  pub readonly has_error: Bool = false,
+}
+
+pub Bundle is Bytes
+
+pub fn Bundle.new() -> Bundle { Bundle {} }
+
+// Returns false, and changes nothing, if there's already a span with this id.
+pub fn Bundle.add(edit self, span: Span) -> Bool {
+  if not @ids.add(span.id) { return false }
+  bytes.encode_to(span, edit @packed)
+  if span.is_failed() { @has_error = true }
+  true
+}
+
+pub fn unpack(packed: [u8]) -> List<Span> {
+  var spans = List<Span>(), at = 0
+  while at < packed.size {
+    spans.push(bytes.try_decode_at<Span>(packed, edit at) else panic("only whole spans are packed"))
+  }
+
+  spans
+}
+
+// The decision to keep a trace. `serial` numbers the kept traces, since an id can be used again
+// once its grace period is over.
+pub data Decision { serial: Int, kind: Kind, at: Moment }
+
+// A kept trace has one part with all the spans that it had when it was decided, and a late part for
+// each later period in which more came.
+pub data Part { trace_id: Text, decision: Decision, is_late: Bool, packed: List<u8> }
+
+pub Part is Bytes
+
+// This covers a part's header, checksum and index entry in a sealed file.
+const part_overhead = 96
+
+// Returns the bytes that a part takes from the budget.
+pub fn part_cost(trace_id: Str, packed: [u8]) -> Size {
+  part_overhead + trace_id.size + packed.size
+}
