@@ -17,10 +17,15 @@ pub data Batch { at: Moment, arrivals: List<Arrival> = [] }
 pub Batch is Bytes
 
 // What became of a span, or of a trace.
-pub type Outcome = collected | duplicate | kept(Kind) | dropped(Kind)
+pub type Outcome = collected | duplicate | late_kept | late_dropped | kept(Kind) | dropped(Kind)
 pub type Tally = Map<Outcome, Int>
 
 pub data Waiting { spans: Bundle, quiet_at: Moment }
+
+// A decision that late spans have to follow. `kept` is none if the trace was dropped, and it's
+// boxed because most are.
+pub data Decided { grace_end: Moment, kept: Box<Kept>? }
+pub data Kept { decision: Decision, span_ids: Set<Text> }
 
 // `unsealed` has the parts that aren't in a sealed file yet, by their serial numbers.
 pub type Engine {
@@ -29,6 +34,7 @@ pub type Engine {
   pub readonly period_end: Moment,
   pub readonly budget: Budget,
   pub readonly waiting: Map<Text, Waiting> = Map(),
+  pub readonly decided: Map<Text, Decided> = Map(),
   pub readonly unsealed: Map<Int, Part> = Map(),
   pub readonly totals: Tally = Map(),
   next_serial: Int = 0,
@@ -64,7 +70,34 @@ pub fn add_tally(edit total: Tally, more: Tally) {
 // Hands over the kept parts, for a sealed file.
 pub fn Engine.take_unsealed(edit self) -> List<Part> { replace(edit @unsealed, Map()).values() }
 
+pub fn Engine.is_in_grace(self, id: Str) -> Bool {
+  @decided.get(id) is some(decided) and @clock <= decided.grace_end
+}
+
 fn Engine.accept(edit self, arrival: Arrival) -> Outcome {
+  if @is_in_grace(arrival.trace_id) { @follow_decision(arrival) } else { @collect(arrival) }
+}
+
+fn Engine.follow_decision(edit self, arrival: Arrival) -> Outcome {
+  id = arrival.trace_id
+  edit decided = @decided.get(id) else panic("a trace in its grace period has been decided")
+  edit kept = decided.kept else return :late_dropped
+  if not kept.span_ids.add(arrival.span.id) { return :duplicate }
+
+  decision = kept.decision
+  packed = bytes.encode(arrival.span)
+  if edit @unsealed.get(decision.serial) is some(part) {
+    @budget.owe(packed.size)
+    part.packed.extend(packed)
+  } else {
+    @budget.owe(part_cost(id, packed))
+    @unsealed[decision.serial] = Part { trace_id: id, decision, is_late: true, packed }
+  }
+
+  :late_kept
+}
+
+fn Engine.collect(edit self, arrival: Arrival) -> Outcome {
   quiet_at = @clock + @settings.quiet
   edit waiting = @waiting.get_or_insert(arrival.trace_id, Waiting { spans: Bundle(), quiet_at })
   if not waiting.spans.add(arrival.span) { return :duplicate }
@@ -74,14 +107,24 @@ fn Engine.accept(edit self, arrival: Arrival) -> Outcome {
 
 // A trace draws on the period in which it went quiet, even if nothing was running at the time.
 fn Engine.advance(edit self, now: Moment, edit tally: Tally) {
+  if now < @clock { @rewind(@clock - now) }
   @clock = now
   while @period_end <= now {
     @decide_failed(@period_end, edit tally)
     @close_period(edit tally)
     @open_next_period()
+    @decided.retain((_, decided) => now <= decided.grace_end)
   }
 
   @decide_failed(now, edit tally)
+}
+
+// When the clock is set back, every deadline moves with it. Otherwise a clock that had once been
+// years ahead would stop all decisions until that date came.
+fn Engine.rewind(edit self, step: Duration) {
+  @period_end -= step
+  for _, edit waiting in @waiting { waiting.quiet_at -= step }
+  for _, edit decided in @decided { decided.grace_end -= step }
 }
 
 // Decides the failed traces that were quiet by then, in the order that they went quiet.
@@ -132,10 +175,15 @@ fn Engine.packed(self, id: Str) -> [u8] {
 // This is the only way that a trace stops waiting.
 fn Engine.settle(edit self, id: Str, kind: Kind, is_kept: Bool) -> Outcome {
   waiting = @waiting.swap_remove(id) else panic("only a waiting trace is decided")
-  if not is_kept { return :dropped(kind) }
+  grace_end = @clock + @settings.grace
+  if not is_kept {
+    @decided[id] = Decided { grace_end, kept: none }
+    return :dropped(kind)
+  }
 
   decision = Decision { serial: @next_serial, kind, at: @clock }
   @next_serial += 1
+  @decided[id] = Decided { grace_end, kept: Box.of(Kept { decision, span_ids: waiting.spans.ids }) }
   @unsealed[decision.serial] = Part {
     trace_id: id,
     decision,

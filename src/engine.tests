@@ -88,3 +88,48 @@ test "space goes to failed, slow, rare and then ordinary traces" {
   engine.at(60)
   expect engine.kept() == ["f:a", "s:a", "r:b"][..room].join(" ")
 }
+
+test "a late span joins its kept trace, even if the budget is full" {
+  var engine = with_room_for(1)
+  engine.at(0, [failing("t")])
+  engine.at(20, [fine("t", "b"), fine("t", "a"), fine("t", "b"), fine("t", "c")])
+  expect engine.kept() == "t:abc" and engine.budget.spent_on_failed + engine.budget.owed > 150
+}
+
+test "a decision holds until the grace period ends, and then the id starts again" {
+  var engine = with_room_for(1)
+  engine.at(0, [fine("d")])
+  engine.at(50, [failing("k")])
+  engine.at(60)
+  expect engine.take_unsealed().size == 1
+
+  engine.at(160, [fine("k", "b"), failing("d", "b")])
+  expect engine.kept() == "k:b" and engine.waiting.is_empty()
+  engine.at(161, [fine("k", "c"), failing("d", "c")])
+  expect engine.kept() == "k:b" and engine.waiting.keys() == ["k", "d"]
+}
+
+test "old decisions are forgotten" {
+  var engine = with_room_for(1)
+  engine.at(0, [failing("t"), failing("u")])
+  engine.at(10)
+  expect engine.decided.size == 2
+  engine.at(120)
+  expect engine.decided.is_empty()
+}
+
+test "setting the clock back neither shortens nor lengthens a wait" {
+  far = 60_000_000_000
+  var engine = with_room_for(3)
+  engine.at(far, [failing("k")])
+  engine.at(far + 10, [failing("w")])
+  engine.at(0)
+  engine.at(9)
+  expect engine.kept() == "k:a"
+  engine.at(10)
+  expect engine.kept() == "k:a w:a" and engine.period_end == Moment.from_seconds(50)
+  engine.at(100)
+  expect engine.is_in_grace("k")
+  engine.at(101)
+  expect not engine.is_in_grace("k")
+}
