@@ -1,0 +1,90 @@
+// A sealed file holds the parts that were kept in one period, and never changes.
+//
+//     part ... | index page ... | directory | where the directory starts, in 8 bytes
+//
+// The index is sorted by a hash of the trace's id, and the directory has each page's range of
+// hashes. So a lookup reads the directory, usually one page, and only the parts that it's after.
+import bytes { Bytes }
+import io
+import xxh
+import ./frame { Damaged }
+import ./traces { Part }
+
+const entries_per_page = 128
+const footer_size = 8
+
+data Entry { hash: u64, offset: Size }
+data Page is Bytes { entries: List<Entry> }
+data PageRange { first: u64, last: u64, offset: Size }
+data Directory is Bytes { parts_end: Size, pages: List<PageRange> }
+
+pub fn encode(parts: [Part]) -> List<u8> {
+  var out = List<u8>(), entries = List<Entry>()
+  for part in parts {
+    entries.push(Entry { hash: xxh.xxh64(part.trace_id), offset: out.size })
+    out.append(frame.encode(part))
+  }
+
+  entries.sort_by(entry => entry.hash)
+  var directory = Directory { parts_end: out.size, pages: [] }
+  for page in entries.chunks(entries_per_page) {
+    last = page[page.size - 1].hash
+    directory.pages.push(PageRange { first: page[0].hash, last, offset: out.size })
+    out.append(frame.encode(Page { entries: page }))
+  }
+
+  directory_start = out.size
+  out.append(frame.encode(directory))
+  out.put_le64(u64(directory_start))
+  out
+}
+
+pub type SealedFile { file: io.File, size: Size, directory: Directory }
+
+pub fn open(path: Path) -> SealedFile {
+  file = io.open(path)
+  size = file.size()
+  end = Size.of(size - footer_size) else fail Damaged { file: file.name, offset: 0 }
+  damaged = Damaged { file: file.name, offset: end }
+  footer = file.read_exact(end, footer_size) else fail damaged
+  var at = Size.of(footer.load_le64(0)) else fail damaged
+  directory = frame.read<Directory>(file, edit at, end)
+  if at != end { fail damaged }
+  SealedFile { file, size, directory }
+}
+
+pub fn SealedFile.find(self, trace_id: Str) -> List<Part> {
+  hash = xxh.xxh64(trace_id)
+  var found = List<Part>()
+  for range in @directory.pages {
+    if not (range.first <= hash <= range.last) { continue }
+    for entry in @read_at<Page>(range.offset).entries {
+      if entry.hash != hash { continue }
+      part = @read_at<Part>(entry.offset)
+      if part.trace_id == trace_id { found.push(part) }
+    }
+  }
+
+  found
+}
+
+// Returns all the parts, in the order that they were given to `encode`.
+pub fn SealedFile.parts(self) -> List<Part> {
+  var parts = List<Part>(), at: Size = 0
+  while at < @directory.parts_end {
+    parts.push(frame.read<Part>(@file, edit at, @directory.parts_end))
+  }
+
+  parts
+}
+
+// Reads every frame, and fails if one is damaged.
+pub fn SealedFile.verify(self) {
+  _ = @parts()
+  for range in @directory.pages { _ = @read_at<Page>(range.offset) }
+}
+
+fn SealedFile.read_at<T: Bytes<bytes.Anywhere> + Owned>(self, offset: Size) -> T {
+  var at = offset
+  frame.read<T>(@file, edit at, @size)
+}

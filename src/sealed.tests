@@ -1,0 +1,51 @@
+import system { FakeDisk }
+import ./traces { Decision, part_cost }
+
+with Fs, Disk, FileInfo, FileControl = FakeDisk.new()
+
+// The serial numbers and the time are large, so that they take as many bytes as they can.
+fn sample_parts(count: Size, packed_size: Size = 3) -> List<Part> {
+  List.filled_by(count, number => Part {
+    trace_id: "t{number}",
+    decision: Decision { serial: (1 << 62) + number, kind: :slow, at: Moment.epoch() + forever },
+    is_late: false,
+    packed: List.filled(packed_size, u8.wrap(number)),
+  })
+}
+
+test "each part is found by its trace's id" {
+  parts = sample_parts(each(1, 128, 129, 400))
+  Fs.files["sealed"] = encode(parts)
+  file = open("sealed")
+  expect file.parts() == parts
+  for part in parts { expect file.find(part.trace_id) == [part] }
+  expect file.find("absent") == []
+}
+
+test "parts with the same id are all found, even across pages" {
+  parts = sample_parts(200).map(part => Part { ..part, trace_id: "same" })
+  Fs.files["sealed"] = encode(parts + sample_parts(50))
+  expect open("sealed").find("same") == parts
+}
+
+test "a file takes at most 100 bytes more than its parts were charged" {
+  parts = sample_parts(each(1, 2, 129), each(0, 70_000))
+  expect encode(parts).size <= parts.sum(part => part_cost(part.trace_id, part.packed)) + 100
+}
+
+fn verify_file(path: Path) { open(path).verify() }
+
+test "damage to any byte is noticed, and never changes what a lookup finds" {
+  parts = sample_parts(2)
+  whole = encode(parts)
+  for at in 0..whole.size {
+    var flipped = copy whole
+    flipped[at] ^= 1 << (at % 8)
+    Fs.files["flipped{at}"] = flipped
+    Fs.files["cut{at}"] = copy whole[..at]
+    expect verify_file("./flipped{at}") fails Damaged { .. }
+    expect verify_file("./cut{at}") fails Damaged { .. }
+    found = open("./flipped{at}").find("t1") catch Damaged(_) { continue }
+    expect found == [parts[1]]
+  }
+}
