@@ -1,13 +1,4 @@
-import ./samples { timed }
-import ./span { Span }
-
-fn fine(trace_id: Str, span_id: Str = "a", micros: span.Micros = 10) -> Arrival {
-  Arrival { trace_id, span: timed(span_id, none, 0, micros) }
-}
-
-fn failing(trace_id: Str, span_id: Str = "a") -> Arrival {
-  Arrival { trace_id, span: Span { ..timed(span_id, none, 0, 10), error: "no" } }
-}
+import ./samples { failing, fine }
 
 // Each trace of one span costs between 120 and 150 bytes.
 fn with_room_for(count: Size) -> Engine {

@@ -1,5 +1,5 @@
 // Spans for the other tests to use.
-import ./span { Micros, Span }
+import ./span { Arrival, Micros, Span }
 
 pub fn timed(id: Str, parent_id: Str?, start: Micros, end: Micros) -> Span {
   Span { id, parent_id, service: "web", name: id, start, duration: end - start }
@@ -16,4 +16,12 @@ pub fn sketched(sketches: [Sketch]) -> List<Span> {
     parent_id = sketch.parent.map(parent => "{parent}")
     timed("{at}", parent_id, sketch.start, sketch.start + sketch.duration)
   })
+}
+
+pub fn fine(trace_id: Str, span_id: Str = "a", micros: Micros = 10) -> Arrival {
+  Arrival { trace_id, span: timed(span_id, none, 0, micros) }
+}
+
+pub fn failing(trace_id: Str, span_id: Str = "a") -> Arrival {
+  Arrival { trace_id, span: Span { ..timed(span_id, none, 0, 10), error: "no" } }
 }

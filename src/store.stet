@@ -1,0 +1,158 @@
+// Keeps an engine in a folder:
+//
+//     head          names the current segment and its length, and counts the sealed files
+//     segments/N    a checkpoint of the engine, and then each batch that has come since
+//     sealed/N      what was kept in one period
+//
+// A segment lasts for one budget period. Then what was kept is sealed, what's still waiting moves
+// to the next segment's checkpoint, and the dropped spans go with the old file.
+//
+// Saving the head is the only step that changes what the store holds. Anything that it doesn't
+// cover was left by a crash, and is written over. So a bad frame that it does cover is damage.
+import bytes { Bytes }
+import io
+import ./engine { Batch, Engine, Settings, Tally }
+import ./frame
+import ./sealed
+import ./span { Arrival }
+
+data Head is Bytes { segment: Size, length: Size, sealed_count: Size }
+
+pub type Refusal = no_store | already_a_store | earlier_than(Moment)
+
+pub Refusal is Shown {
+  fn text(self) -> LogLine {
+    match self {
+      :no_store => "there's no store in that folder; make one with init"
+      :already_a_store => "there's a store in that folder already"
+      :earlier_than(clock) => "the store has already reached {clock}"
+    }
+  }
+}
+
+// `is_unsaved` is true while the engine may be ahead of the files, as it is after a failed commit.
+pub type Store { folder: Path, head: Head, pub readonly engine: Engine, is_unsaved: Bool = false }
+
+fn head_path(folder: Path) -> Path { "{folder}/head" }
+fn segment_name(number: Size) -> Text { "{number.zero_pad(8)}.spans" }
+fn segment_path(folder: Path, number: Size) -> Path { "{folder}/segments/{segment_name(number)}" }
+fn sealed_path(folder: Path, number: Size) -> Path { "{folder}/sealed/{number.zero_pad(8)}.traces" }
+
+pub fn create(folder: Path, settings: Settings) {
+  io.make_folders(folder)
+  _lock = io.lock("{folder}/")
+  if io.exists(head_path(folder)) or io.exists(sealed_path(folder, 0)) {
+    fail Refusal.already_a_store
+  }
+
+  io.make_folders("{folder}/segments")
+  io.make_folders("{folder}/sealed")
+  checkpoint = frame.encode(Engine(settings))
+  io.save(segment_path(folder, 0), checkpoint)
+  save_head(folder, Head { segment: 0, length: checkpoint.size, sealed_count: 0 })
+}
+
+// Returns the store as it is now. It stays readable whatever other runs go on to do.
+pub fn open(folder: Path) -> Store {
+  if not io.exists(head_path(folder)) { fail Refusal.no_store }
+  _lock = io.lock("{folder}/", shared: true)
+  load(folder, read_head(folder))
+}
+
+fn read_head(folder: Path) -> Head {
+  file = io.open(head_path(folder))
+  var at: Size = 0
+  frame.read<Head>(file, edit at, file.size())
+}
+
+fn save_head(folder: Path, head: Head) { io.save(head_path(folder), frame.encode(head)) }
+
+fn load(folder: Path, head: Head) -> Store {
+  file = io.open(segment_path(folder, head.segment))
+  var at: Size = 0
+  var restored = frame.read<Engine>(file, edit at, head.length)
+  replay(edit restored, file, at, head.length)
+  Store { folder, head, engine: restored }
+}
+
+fn replay(edit restored: Engine, segment: io.File, from: Size, to: Size) {
+  var at = from
+  while at < to { _ = restored.run(frame.read<Batch>(segment, edit at, to)) }
+}
+
+// Takes in what other runs have committed. The caller holds the lock.
+fn Store.catch_up(edit self) {
+  head = read_head(@folder)
+  if @is_unsaved or head.segment != @head.segment or head.length < @head.length {
+    self = load(@folder, head)
+    return
+  }
+
+  @is_unsaved = true
+  replay(edit @engine, io.open(segment_path(@folder, head.segment)), @head.length, head.length)
+  @head = head
+  @is_unsaved = false
+}
+
+// Makes the decisions that are due, and adds the spans. It's all durable when this returns, and
+// after a failure or a crash, either all of it has happened or none has. Other runs take turns.
+//
+// The time is `at`, or else the clock's. Only the clock may go backward.
+pub fn Store.commit(edit self, take arrivals: List<Arrival>, at: Moment?) -> Tally {
+  _lock = io.lock("{@folder}/")
+  @catch_up()
+  if at is some(given) and given < @engine.clock { fail Refusal.earlier_than(@engine.clock) }
+
+  batch = Batch { at: at else Clock.now(), arrivals }
+  ends_period = batch.at >= @engine.period_end
+  @is_unsaved = true
+  tally = @engine.run(batch)
+  head = if ends_period { @start_next_segment() } else { @append(batch) }
+  save_head(@folder, head)
+  @head = head
+  @is_unsaved = false
+
+  @remove_old_segments()
+  tally
+}
+
+// Returns the head that would commit the batch.
+fn Store.append(self, batch: Batch) -> Head {
+  var segment = io.open_appender(segment_path(@folder, @head.segment))
+  segment.cut_to(@head.length)
+  segment.add(frame.encode(batch))
+  segment.sync()
+  Head { ..@head, length: segment.size }
+}
+
+// Seals what's been kept, and writes a checkpoint. Returns the head that would commit both.
+fn Store.start_next_segment(edit self) -> Head {
+  var sealed_count = @head.sealed_count
+  parts = @engine.take_unsealed()
+  if not parts.is_empty() {
+    io.save(sealed_path(@folder, sealed_count), sealed.encode(parts))
+    sealed_count += 1
+  }
+
+  segment = @head.segment + 1
+  checkpoint = frame.encode(@engine)
+  io.save(segment_path(@folder, segment), checkpoint)
+  Head { segment, length: checkpoint.size, sealed_count }
+}
+
+fn Store.remove_old_segments(self) {
+  for name in io.list_names("{@folder}/segments") {
+    if name.ends_with(".spans") and name != segment_name(@head.segment) {
+      io.remove("{@folder}/segments/{name}")
+    }
+  }
+}
+
+pub fn Store.sealed_count(self) -> Size { @head.sealed_count }
+
+pub fn Store.segment_size(self) -> Size { @head.length }
+
+// The sealed files are numbered from 0, oldest first.
+pub fn Store.open_sealed(self, number: Size) -> sealed.SealedFile {
+  sealed.open(sealed_path(@folder, number))
+}

@@ -1,0 +1,80 @@
+import system { FakeDisk, FakeLog }
+import ./samples { failing, fine }
+
+with Fs, Disk, FileInfo, FileControl = FakeDisk.new()
+
+fn new_store() -> Store {
+  create("db", Settings { quiet: 10s, grace: 100s, period: 60s, budget: 150 })
+  open("db")
+}
+
+fn Store.at(edit self, seconds: Int, take arrivals: List<Arrival> = []) {
+  _ = @commit(arrivals, Moment.from_seconds(seconds))
+}
+
+test "a store opens as it was left" {
+  var store = new_store()
+  for seconds in [0, 15, 55, 60, 65, 500] {
+    store.at(seconds, [failing("f", "{seconds}"), fine("o", "{seconds}")])
+    expect bytes.encode(open("db").engine) == bytes.encode(store.engine)
+  }
+}
+
+test "when a period ends, kept traces are sealed and dropped spans leave the disk" {
+  var store = new_store()
+  store.at(0, [failing("f"), fine("o", "humdrum")])
+  expect Fs.files.any((_, contents) => contents.contains("humdrum"))
+  store.at(60)
+  expect not Fs.files.any((_, contents) => contents.contains("humdrum"))
+  expect store.open_sealed(0).find("f").size == 1
+
+  store.at(120)
+  expect io.list_names("db/segments") == ["00000002.spans"] and store.sealed_count() == 1
+}
+
+test "each writer takes in what the other has written" {
+  var first = new_store(), second = open("db")
+  first.at(0, [fine("t", "a")])
+  second.at(1, [fine("t", "b")])
+  first.at(59, [fine("t", "c")])
+  second.at(61, [fine("t", "d")])
+  first.at(62)
+  expect first.engine.waiting.get("t")?.spans.ids.keys() == ["a", "b", "c", "d"]
+}
+
+test "a commit that failed leaves nothing behind for the next one" {
+  var store = new_store()
+  store.at(0, [failing("f")])
+  Fs.free_bytes = 0
+  expect store.at(each(20, 60), [fine("lost")]) fails io.Error { reason: :full, .. }
+  Fs.free_bytes = 1 << 20
+  store.at(61)
+  expect store.engine.waiting.is_empty() and store.open_sealed(0).find("f").size == 1
+}
+
+const first_segment = "db/segments/00000000.spans"
+
+test "a torn end is written over" {
+  var store = new_store()
+  Fs.files[first_segment] = io.read("db/segments/00000000.spans") + List.filled(500, u8(7))
+  expect open("db").engine.waiting.is_empty()
+  store.at(1, [fine("t")])
+  expect open("db").engine.waiting.keys() == ["t"]
+}
+
+test "a segment that has lost its last batch is damaged" {
+  var store = new_store()
+  before = io.read("db/segments/00000000.spans")
+  store.at(1, [fine("t")])
+  Fs.files[first_segment] = before
+  expect open("db") fails frame.Damaged { .. }
+}
+
+test "a store is never made over another, even one that has lost its head" {
+  var store = new_store()
+  expect new_store() fails Refusal.already_a_store
+  store.at(0, [failing("f")])
+  store.at(60)
+  io.remove("db/head")
+  expect new_store() fails Refusal.already_a_store
+}
