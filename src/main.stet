@@ -1,10 +1,13 @@
 import cli
 import io
 import settings
+import system
 import ./engine { Interval, Settings }
 import ./ingest
+import ./lookup
 import ./report
-import ./store
+import ./store { Store }
+import ./view
 
 // Keeps the request traces that failed, were slow or took a rare path, within a byte budget.
 data Options {
@@ -13,10 +16,11 @@ data Options {
 }
 
 type Command =
-  | init(Init)    // make an empty store
-  | ingest(When)  // add the spans on standard input, one JSON object on each line
-  | decide(When)  // make the decisions that are due
-  | status        // print the settings, the budget and the totals
+  | init(Init)            // make an empty store
+  | ingest(When)          // add the spans on standard input, one JSON object on each line
+  | decide(When)          // make the decisions that are due
+  | show(trace_id: Text)  // print a trace's tree, and the calls that delayed it
+  | status                // print the settings, the budget and the totals
 
 data Init {
   quiet: Interval = 10s,  // how long a trace gets no new span before it's quiet
@@ -69,8 +73,18 @@ fn run(folder: Path, command: Command) -> u8 {
       var opened = store.open(folder)
       io.write_stdout(report.tally_text(opened.commit([], when.now)))
     }
+    :show(trace_id) => return show(store.open(folder), trace_id)
     :status => io.write_stdout(report.status_text(store.open(folder)))
   }
 
   0
+}
+
+fn show(opened: Store, trace_id: Str) -> u8 {
+  found = lookup.find(opened, trace_id)
+  io.write_stdout(found.map(trace => view.trace_text(trace)).join("\n"))
+  if not found.is_empty() { return 0 }
+
+  reason = report.unkept_text(opened, trace_id) else "isn't in the store"
+  io.report(exit_incomplete, "traces: {trace_id} {system.unquoted_line(reason)}")
 }

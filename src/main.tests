@@ -80,3 +80,51 @@ test "a command that can't be carried out says why" with scenarios {
     }
   })
 }
+
+test "a trace is shown with its late spans, whether or not they're sealed yet" with scenarios {
+  with_store(() => {
+    send(1, [span_line("t", "pay", "book", error: "declined")])
+    send(20, [span_line("t", "seat", "book")])
+    expect output_of("show t").starts_with("trace t: 2 spans, kept as failed")
+    send(60, [])
+    send(70, [span_line("t", "book")])
+    send(120, [])
+    send(130, [span_line("t", "bank", "pay"), span_line("t", "seat", "book")])
+    expect output_of("show t").lines()[..7] == [
+      "trace t: 4 spans, kept as failed at 1970-01-01T00:00:20.000Z",
+      "",
+      "  start ms    took ms    call (* is on the critical path)",
+      "     0.000      2.000  * web: book",
+      "     0.000      2.000  *   web: pay  ERROR: declined",
+      "     0.000      2.000  *     web: bank",
+      "     0.000      2.000      web: seat",
+    ]
+  })
+}
+
+test "an id that's used after its grace period is a second trace" with scenarios {
+  with_store(() => {
+    send(1, [span_line("t", "book", error: "declined")])
+    send(20, [])
+    send(321, [span_line("t", "mail")])
+    send(360, [span_line("t", "smtp")])
+    expect output_of("show t").lines().filter(line => line.starts_with("trace")) == [
+      "trace t: 2 spans, kept as ordinary at 1970-01-01T00:06:00.000Z",
+      "trace t: 1 span, kept as failed at 1970-01-01T00:00:20.000Z",
+    ]
+  })
+}
+
+fn not_shown(message: Str) -> CommandResult {
+  CommandResult { exit_code: 1, stderr: "traces: {message}\n" }
+}
+
+test "show says why it has no trace to print" with scenarios {
+  with_store(() => {
+    expect run_command("db show t") == not_shown("t isn't in the store")
+    send(1, ["a", "b", "c", "d"].map(id => span_line("t", id)))
+    expect run_command("db show t") == not_shown("t is waiting for a decision, with 4 spans")
+    send(60, [])
+    expect run_command("db show t") == not_shown("t was dropped")
+  })
+}

@@ -48,6 +48,16 @@ pub fn status_text(store: Store) -> Text {
   rows.join("") + tally_text(state.totals)
 }
 
+// Says so if spans with this id are waiting or have lately been dropped.
+pub fn unkept_text(store: Store, id: Str) -> Text? {
+  state = store.engine
+  if state.waiting.get(id) is some(trace) {
+    return "is waiting for a decision, with {trace.spans.ids.size.with_noun("span", "spans")}"
+  }
+
+  if (try state.decided.get(id)).kept is none { "was dropped" } else { none }
+}
+
 fn size_text(size: Size) -> Text { printf.format_size(size, :decimal) }
 
 fn row(label: Str, value: Str) -> Text { "{label.pad_end(9)}{value}\n" }
