@@ -1,4 +1,5 @@
 // Reads kept traces back, each with all of its late parts.
+import ./baseline { Kind }
 import ./span { Span }
 import ./store { Store }
 import ./traces { Decision, Part, unpack }
@@ -6,16 +7,56 @@ import ./tree { Tree }
 
 pub data Trace { id: Text, decision: Decision, tree: Tree }
 
-// Returns the kept traces with this id, newest first. There's more than one only if the id was used
-// again after its grace period.
-pub fn find(store: Store, id: Str) -> List<Trace> {
-  var parts = store.engine.unsealed.filter((_, part) => part.trace_id == id).values().reversed()
-  for number in reverse 0..store.sealed_count() {
-    parts.append(store.open_sealed(number).find(id).reversed())
+pub type Limit = Int where it > 0
+
+// A field that's none matches every trace. An id matches several only if it was used again after
+// its grace period.
+pub data Query { trace_id: Text? = none, kind: Kind? = none, limit: Limit? = none }
+
+fn Query.matches(self, part: Part) -> Bool {
+  (@trace_id is none or @trace_id == part.trace_id)
+    and (@kind is none or @kind == part.decision.kind)
+}
+
+// If there are `problems`, the search may have missed traces, or some of their late spans.
+pub data Findings { count: Int = 0, problems: List<Text> = [] }
+
+// Visits the matching traces, most recently kept first. It goes on past a sealed file that can't be
+// read, so that one damaged file doesn't hide all the others.
+pub fn search<E>(store: Store, query: Query, visit: fn(Trace) fails E) -> Findings {
+  var findings = Findings {}, joiner = Joiner {}
+  for number in reverse 0..=store.sealed_count() {
+    parts = candidates(store, number, query) catch e {
+      findings.problems.push("{e}")
+      continue
+    }
+
+    for part in reverse parts {
+      if not query.matches(part) { continue }
+      visit(joiner.join(part) else continue)
+      findings.count += 1
+      if query.limit == findings.count { return findings }
+    }
   }
 
-  var joiner = Joiner {}
-  parts.filter_map(part => joiner.join(part))
+  findings
+}
+
+// The number after the last sealed file's stands for the parts that aren't sealed yet.
+fn candidates(store: Store, number: Size, query: Query) -> List<Part> {
+  if number == store.sealed_count() { return store.engine.unsealed.values() }
+  file = store.open_sealed(number)
+  if query.trace_id is some(id) { file.find(id) } else { file.parts() }
+}
+
+// Reads all of every sealed file, and says what's wrong with each bad one.
+pub fn find_damage(store: Store) -> List<Text> {
+  var problems = List<Text>()
+  for number in 0..store.sealed_count() {
+    store.open_sealed(number).verify() catch e { problems.push("{e}") }
+  }
+
+  problems
 }
 
 // Takes parts from newest to oldest, and so meets a trace's late parts before its first one.

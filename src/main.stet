@@ -2,9 +2,10 @@ import cli
 import io
 import settings
 import system
+import ./baseline { Kind }
 import ./engine { Interval, Settings }
 import ./ingest
-import ./lookup
+import ./lookup { Query }
 import ./report
 import ./store { Store }
 import ./view
@@ -20,7 +21,9 @@ type Command =
   | ingest(When)          // add the spans on standard input, one JSON object on each line
   | decide(When)          // make the decisions that are due
   | show(trace_id: Text)  // print a trace's tree, and the calls that delayed it
+  | list(Filter)          // list the kept traces, newest first
   | status                // print the settings, the budget and the totals
+  | check                 // read every file, and report any damage
 
 data Init {
   quiet: Interval = 10s,  // how long a trace gets no new span before it's quiet
@@ -33,7 +36,13 @@ data When {
   now: Moment?,  // use this time in place of the clock's, as in 2024-05-01T09:00:00Z
 }
 
+data Filter {
+  kind: Kind?,               // only traces that were kept as this kind
+  limit: lookup.Limit = 20,  // how many to list
+}
+
 Options is cli.Cli { folder as "STORE", command as "COMMAND" }
+Filter is cli.Cli { kind as "--kind", limit as "-n --limit" }
 Init is cli.Cli { budget as "--budget SIZE" }
 
 data ByteCount { size: Size }
@@ -74,6 +83,8 @@ fn run(folder: Path, command: Command) -> u8 {
       io.write_stdout(report.tally_text(opened.commit([], when.now)))
     }
     :show(trace_id) => return show(store.open(folder), trace_id)
+    :list(filter) => return list(store.open(folder), filter)
+    :check => return check(store.open(folder))
     :status => io.write_stdout(report.status_text(store.open(folder)))
   }
 
@@ -81,10 +92,29 @@ fn run(folder: Path, command: Command) -> u8 {
 }
 
 fn show(opened: Store, trace_id: Str) -> u8 {
-  found = lookup.find(opened, trace_id)
-  io.write_stdout(found.map(trace => view.trace_text(trace)).join("\n"))
-  if not found.is_empty() { return 0 }
+  var texts = List<Text>()
+  findings = lookup.search(opened, Query { trace_id }, trace => texts.push(view.trace_text(trace)))
+  io.write_stdout(texts.join("\n"))
+  if findings.count > 0 or not findings.problems.is_empty() { return report_all(findings.problems) }
 
   reason = report.unkept_text(opened, trace_id) else "isn't in the store"
   io.report(exit_incomplete, "traces: {trace_id} {system.unquoted_line(reason)}")
+}
+
+fn list(opened: Store, filter: Filter) -> u8 {
+  query = Query { kind: filter.kind, limit: filter.limit }
+  findings = lookup.search(opened, query, trace => Console.print(view.summary_line(trace)))
+  report_all(findings.problems)
+}
+
+// Opening the store has already checked its head and its segment.
+fn check(opened: Store) -> u8 {
+  problems = lookup.find_damage(opened)
+  if problems.is_empty() { Console.print("no damage found") }
+  report_all(problems)
+}
+
+fn report_all(problems: [Text]) -> u8 {
+  for problem in problems { io.print_error("traces: {problem}") }
+  if problems.is_empty() { 0 } else { exit_failed }
 }

@@ -1,5 +1,5 @@
 // These tests run the real main on a simulated machine. Each command is a restart.
-import server/scenarios { CommandResult, run_command }
+import server/scenarios { CommandResult, read_file_bytes, remove_file, run_command, write_file }
 
 // Makes a store, in the folder db, whose budget has room for one small trace.
 fn with_store(scene: fn()) {
@@ -126,5 +126,59 @@ test "show says why it has no trace to print" with scenarios {
     expect run_command("db show t") == not_shown("t is waiting for a decision, with 4 spans")
     send(60, [])
     expect run_command("db show t") == not_shown("t was dropped")
+  })
+}
+
+// Leaves a in the first sealed file, b in the second, and c and a late span of a unsealed.
+fn keep_three_traces() {
+  send(1, [span_line("a", "book", error: "declined")])
+  send(60, [span_line("b", "search")])
+  send(120, [span_line("c", "book", error: "declined")])
+  send(130, [span_line("a", "mail", "book")])
+}
+
+test "kept traces are listed newest first" with scenarios {
+  with_store(() => {
+    expect output_of("list") == ""
+    keep_three_traces()
+    lines = [
+      "1970-01-01T00:02:10.000Z  failed    c      2.000 ms    1 span   web: book",
+      "1970-01-01T00:02:00.000Z  ordinary  b      2.000 ms    1 span   web: search",
+      "1970-01-01T00:01:00.000Z  failed    a      2.000 ms    2 spans  web: book",
+    ]
+    expect output_of("list").lines() == lines
+    expect output_of("list -n 2").lines() == lines[..2]
+    expect output_of("list --kind failed").lines() == [lines[0], lines[2]]
+  })
+}
+
+test "a damaged or missing sealed file is reported, and hides no other" with scenarios {
+  with_store(() => {
+    keep_three_traces()
+    expect output_of("check") == "no damage found\n"
+    file = "db/sealed/00000001.traces"
+    if each(false, true) { remove_file(file) } else { write_file(file, "something else") }
+
+    for command in ["check", "list", "show a", "show b"] {
+      result = run_command("db {command}")
+      expect result.exit_code == 3 and result.stderr.contains(file)
+    }
+
+    expect run_command("db show a").stdout.starts_with("trace a: 2 spans")
+    expect run_command("db list").stdout.lines().size == 2
+  })
+}
+
+test "a damaged head or segment stops every command" with scenarios {
+  with_store(() => {
+    send(1, [span_line("t", "book")])
+    file = each("db/head", "db/segments/00000000.spans")
+    var contents = read_file_bytes(file) else panic("the store has this file")
+    contents[contents.size - 1] ^= 1
+    write_file(file, contents)
+    for command in ["check", "show t", "decide"] {
+      result = run_command("db {command}")
+      expect result.exit_code == 3 and result.stderr.contains("\"{file}\" is damaged")
+    }
   })
 }

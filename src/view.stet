@@ -33,6 +33,19 @@ pub fn trace_text(trace: Trace) -> Text {
   text
 }
 
+pub fn summary_line(trace: Trace) -> Text {
+  request = trace.tree.request()
+  columns = [
+    "{trace.decision.at}",
+    trace.decision.kind.name.pad_end(8),
+    printable(trace.id),
+    "{milliseconds(request.duration).pad_start(9)} ms",
+    trace.tree.nodes.size.with_noun("span ", "spans").pad_start(9),
+    call_text(request),
+  ]
+  columns.join("  ")
+}
+
 fn row(first: Str, second: Str, rest: Str) -> Text {
   "{first.pad_start(10)} {second.pad_start(10)}  {rest}\n"
 }
