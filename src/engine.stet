@@ -63,6 +63,15 @@ pub fn Engine.run(edit self, batch: Batch) -> Tally {
   tally
 }
 
+// Returns whether an empty batch at this time would do more than move the clock forward.
+pub fn Engine.is_due(self, now: Moment) -> Bool {
+  now < @clock
+    or now >= @period_end
+    or @waiting.any((_, waiting) => waiting.is_failed_and_quiet(now))
+}
+
+fn Waiting.is_failed_and_quiet(self, now: Moment) -> Bool { @spans.has_error and @quiet_at <= now }
+
 pub fn add_tally(edit total: Tally, more: Tally) {
   for outcome, count in more { total.get_or_insert(outcome, 0) += count }
 }
@@ -131,7 +140,7 @@ fn Engine.rewind(edit self, step: Duration) {
 fn Engine.decide_failed(edit self, until: Moment, edit tally: Tally) {
   var due = List<(Moment, Text)>()
   for id, waiting in @waiting {
-    if waiting.spans.has_error and waiting.quiet_at <= until { due.push((waiting.quiet_at, id)) }
+    if waiting.is_failed_and_quiet(until) { due.push((waiting.quiet_at, id)) }
   }
 
   due.sort()

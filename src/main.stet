@@ -76,7 +76,7 @@ fn run(folder: Path, command: Command) -> u8 {
       var opened = store.open(folder)
       summary = ingest.run(edit opened, when.now)
       io.write_stdout(report.tally_text(summary.tally))
-      if summary.refused_lines > 0 { return exit_incomplete }
+      if not summary.is_complete { return exit_incomplete }
     }
     :decide(when) => {
       var opened = store.open(folder)

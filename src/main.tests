@@ -1,5 +1,7 @@
 // These tests run the real main on a simulated machine. Each command is a restart.
-import server/scenarios { CommandResult, read_file_bytes, remove_file, run_command, write_file }
+import server/scenarios {
+  CommandResult, read_file_bytes, remove_file, run_command, start_command, wait, write_file,
+}
 
 // Makes a store, in the folder db, whose budget has room for one small trace.
 fn with_store(scene: fn()) {
@@ -180,5 +182,35 @@ test "a damaged head or segment stops every command" with scenarios {
       result = run_command("db {command}")
       expect result.exit_code == 3 and result.stderr.contains("\"{file}\" is damaged")
     }
+  })
+}
+
+test "while its input stays open, ingest stores spans and decides traces" with scenarios {
+  with_store(() => {
+    process = start_command("db ingest")
+    line = span_line("t", "book", error: "declined")
+    process.type_bytes(line.bytes[..20])
+    wait(1s)
+    process.type_bytes(line.bytes[20..])
+    wait(9s)
+    expect run_command("db show t") == not_shown("t is waiting for a decision, with 1 span")
+    wait(2s)
+    expect output_of("show t").starts_with("trace t: 1 span, kept as failed")
+    wait(1m)
+    expect output_of("status").contains("1 sealed")
+
+    process.close_input()
+    expect process.wait_for_exit(1s) == 0 and process.stdout().contains("kept     1 failed")
+  })
+}
+
+test "a signal stops ingest once it has stored the lines that it has read" with scenarios {
+  with_store(() => {
+    process = start_command("db ingest")
+    process.type_text(span_line("t", "book") + span_line("t", "pay")[..20])
+    wait(100ms)
+    process.signal(each(:term, :int))
+    expect process.wait_for_exit(1s) == 1 and process.stderr() == "traces: stopped after line 1\n"
+    expect run_command("db show t") == not_shown("t is waiting for a decision, with 1 span")
   })
 }

@@ -94,6 +94,13 @@ fn Store.catch_up(edit self) {
   @is_unsaved = false
 }
 
+// Returns whether an empty commit would have anything to do by now.
+pub fn Store.is_due(edit self) -> Bool {
+  _lock = io.lock("{@folder}/", shared: true)
+  @catch_up()
+  @engine.is_due(Clock.now())
+}
+
 // Makes the decisions that are due, and adds the spans. It's all durable when this returns, and
 // after a failure or a crash, either all of it has happened or none has. Other runs take turns.
 //
