@@ -51,7 +51,11 @@ pub fn run(edit store: Store, at: Moment?) -> Summary {
   var intake = Intake { lines: streams.LineReader(system.no_limit) }
   sockets.receive_signals([:int, :term], signals => {
     intake.follow_input(edit store, at, signals)
-    intake.commit(edit store, at)
+
+    // A run that went wrong and has no spans to store shouldn't decide traces without them.
+    if intake.summary.is_complete or not intake.arrivals.is_empty() {
+      intake.commit(edit store, at)
+    }
   })
 
   intake.summary

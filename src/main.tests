@@ -1,6 +1,7 @@
 // These tests run the real main on a simulated machine. Each command is a restart.
 import server/scenarios {
-  CommandResult, read_file_bytes, remove_file, run_command, start_command, wait, write_file,
+  CommandResult, check_all_or_nothing, check_concurrent, read_file_bytes, remove_file, run_command,
+  start_command, wait, write_file,
 }
 
 // Makes a store, in the folder db, whose budget has room for one small trace.
@@ -212,5 +213,70 @@ test "a signal stops ingest once it has stored the lines that it has read" with 
     process.signal(each(:term, :int))
     expect process.wait_for_exit(1s) == 1 and process.stderr() == "traces: stopped after line 1\n"
     expect run_command("db show t") == not_shown("t is waiting for a decision, with 1 span")
+  })
+}
+
+// Leaves a sealed trace, a dropped one, and a failed one that goes quiet at second 75.
+fn fill_store() {
+  send(1, [span_line("kept", "book", error: "declined"), span_line("dropped", "book")])
+  send(60, [])
+  send(65, [span_line("waiting", "book", error: "declined")])
+}
+
+fn more_spans(span_id: Str) -> Text {
+  ["kept", "dropped", "waiting", "new"].map(trace_id => span_line(trace_id, span_id)).join("")
+}
+
+// These leave out status, whose totals rightly count the spans of a second try as repeated.
+const reads: List<Text> = [
+  "db list", "db show dropped", "db show waiting", "db show new", "db check",
+]
+
+test "whatever fails, a batch and its decisions are stored whole or not at all" with scenarios {
+  with_store(() => {
+    fill_store()
+    check_all_or_nothing("db ingest {now(80)}", more_spans("pay"), reads: reads)
+  })
+}
+
+test "whatever fails, a period is sealed whole or not at all" with scenarios {
+  with_store(() => {
+    fill_store()
+    check_all_or_nothing("db ingest {now(120)}", more_spans("pay"), reads: reads)
+  })
+}
+
+test "whatever fails in init, there's a store afterward or one can be made" with scenarios {
+  scenarios.run(main, autostart: false, () => {
+    first = simulate(() => run_command("db init --budget 200"))
+    second = run_command("db init --budget 200")
+    if first.exit_code == 0 {
+      expect second == refusal("there's a store in that folder already")
+    }
+
+    fill_store()
+    expect output_of("list").lines().size == 1
+  })
+}
+
+// A command that appends, one that ends the period, and one that reads.
+table Concurrent | arguments: Str {
+  append         | "db ingest --now 1970-01-01T00:01:20Z"
+  seal           | "db ingest --now 1970-01-01T00:02:00Z"
+  list           | "db list"
+}
+
+test "two commands at once act as if one ran after the other" with scenarios {
+  first = each(Concurrent.all)
+  second = each(Concurrent.all)
+  with_store(() => {
+    fill_store()
+    check_concurrent(
+      first.arguments,
+      second.arguments,
+      reads: reads,
+      first_input: more_spans("pay"),
+      second_input: more_spans("seat"),
+    )
   })
 }

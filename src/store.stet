@@ -42,6 +42,7 @@ pub fn create(folder: Path, settings: Settings) {
   io.make_folders(folder)
   _lock = io.lock("{folder}/")
   if io.exists(head_path(folder)) or io.exists(sealed_path(folder, 0)) {
+    io.sync(folder)  // The run that made it may have failed just before its head was durable.
     fail Refusal.already_a_store
   }
 
