@@ -1,0 +1,110 @@
+#!/usr/bin/env python3
+"""Runs a busy few minutes of an airline's site, and some outsized traces, through $PROGRAM."""
+import json
+import os
+import random
+import subprocess
+
+BUDGET = 2_000_000
+MINUTES = 3
+BOOKINGS_PER_MINUTE = 10_000
+
+# A booking's calls: service, caller, and start and end as percentages of the request's time.
+CALLS = [
+    ("web", "", 0, 100), ("session", "web", 1, 5), ("booking", "web", 6, 97),
+    ("fares", "booking", 8, 30), ("taxes", "fares", 12, 20), ("seats", "booking", 8, 24),
+    ("inventory", "seats", 10, 22), ("payments", "booking", 31, 85), ("fraud", "payments", 33, 45),
+    ("bank", "payments", 46, 83), ("tickets", "booking", 86, 93), ("mail", "booking", 93, 96),
+]
+
+
+def run(*args, lines=()):
+    command = [os.environ["PROGRAM"], *args]
+    text = "\n".join(lines)
+    return subprocess.run(command, input=text, text=True, stdout=subprocess.PIPE, check=True).stdout
+
+
+def now(minute, second):
+    return f"--now=2024-05-01T09:{minute:02}:{second:02}Z"
+
+
+def span(trace_id, span_id, parent_id, start=0, duration=10, service="web", **more):
+    return json.dumps(dict(trace_id=trace_id, span_id=span_id, parent_id=parent_id, service=service,
+                           name="book", start_us=start, duration_us=duration, **more))
+
+
+def booking(trace_id, kind, rng):
+    unit = rng.randint(3000, 4000) * (10 if kind == "slow" else 1)
+    calls = CALLS + ([("vouchers", "payments", 83, 84)] if kind == "rare" else [])
+    return [span(trace_id, service, caller, start * unit, (end - start) * unit, service,
+                 error="declined" if kind == "failed" and service == "bank" else "")
+            for service, caller, start, end in calls]
+
+
+def test_busy_site():
+    rng = random.Random(1)
+    kinds = {}
+    run("busy", "init", f"--budget={BUDGET}")
+    for minute in range(MINUTES):
+        lines = []
+        for _ in range(BOOKINGS_PER_MINUTE):
+            trace_id = f"{rng.getrandbits(128):032x}"
+            weights = [200, 100, 30, BOOKINGS_PER_MINUTE]
+            [kinds[trace_id]] = rng.choices(["failed", "slow", "rare", "ordinary"], weights)
+            lines += booking(trace_id, kinds[trace_id], rng)
+        rng.shuffle(lines)
+        run("busy", "ingest", now(minute, 5), lines=lines)
+    run("busy", "decide", now(MINUTES, 0))
+
+    kept = {}
+    for line in run("busy", "list", f"--limit={len(kinds)}").splitlines():
+        _, kind, trace_id, _, _, span_count, *_ = line.split()
+        assert kind == kinds[trace_id] and int(span_count) == len(CALLS) + (kind == "rare"), line
+        kept[trace_id] = kind
+    assert all(trace_id in kept for trace_id, kind in kinds.items() if kind != "ordinary")
+    for trace_id in rng.sample(sorted(kept), 20):
+        assert f"kept as {kept[trace_id]}" in run("busy", "show", trace_id)
+
+    sizes = [entry.stat().st_size for entry in os.scandir("busy/sealed")]
+    assert len(sizes) == MINUTES and all(0.9 * BUDGET < size <= BUDGET for size in sizes), sizes
+    assert len(os.listdir("busy/segments")) == 1
+    run("busy", "check")
+
+
+def test_outsized_traces():
+    count = 100_000
+    lines = [span("deep", str(n), str(n - 1) if n else "") for n in range(count)]
+    lines += [span("wide", str(n), "0" if n else "") for n in range(count)]
+    lines += [span("cycle", str(n), str((n + 1) % count)) for n in range(count)]
+    lines += [span("long", "0", "", attributes={"body": "x" * 20_000_000})]
+    run("outsized", "init", "--budget=1GB")
+    run("outsized", "ingest", now(0, 0), lines=lines)
+    run("outsized", "decide", now(1, 0))
+    for trace_id in ["deep", "wide", "cycle"]:
+        _, tree, _ = run("outsized", "show", trace_id).split("\n\n")
+        assert tree.count("web: book") == count
+    assert "x" * 20_000_000 in run("outsized", "show", "long")
+
+
+def test_services_that_report_at_once():
+    run("shared", "init", "--quiet=20ms", "--period=100ms", "--grace=1h", "--budget=1GB")
+    command = [os.environ["PROGRAM"], "shared", "ingest"]
+    pipes = dict(stdin=subprocess.PIPE, stdout=subprocess.DEVNULL, text=True)
+    reporters = [subprocess.Popen(command, **pipes) for _ in CALLS]
+    rng = random.Random(2)
+    count = 8_000
+    for number in range(count):
+        for reporter, line in zip(reporters, booking(str(number), "failed", rng)):
+            print(line, file=reporter.stdin, flush=True)
+    for reporter in reporters:
+        reporter.stdin.close()
+        assert reporter.wait() == 0
+
+    run("shared", "decide", "--now=9999-01-01T00:00:00Z")
+    listed = run("shared", "list", f"--limit={2 * count}").splitlines()
+    assert len(listed) == count and all(f"{len(CALLS)} spans" in line for line in listed)
+
+
+test_busy_site()
+test_outsized_traces()
+test_services_that_report_at_once()
