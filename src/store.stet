@@ -56,8 +56,13 @@ pub fn create(folder: Path, settings: Settings) {
 // Returns the store as it is now. It stays readable whatever other runs go on to do.
 pub fn open(folder: Path) -> Store {
   if not io.exists(head_path(folder)) { fail Refusal.no_store }
-  _lock = io.lock("{folder}/", shared: true)
-  load(folder, read_head(folder))
+  lock = io.lock("{folder}/", shared: true)
+  head = read_head(folder)
+  segment = io.open(segment_path(folder, head.segment))
+
+  // What the head covers never changes, so writers needn't wait for a long replay.
+  _ = take lock
+  load(folder, head, segment)
 }
 
 fn read_head(folder: Path) -> Head {
@@ -68,11 +73,10 @@ fn read_head(folder: Path) -> Head {
 
 fn save_head(folder: Path, head: Head) { io.save(head_path(folder), frame.encode(head)) }
 
-fn load(folder: Path, head: Head) -> Store {
-  file = io.open(segment_path(folder, head.segment))
+fn load(folder: Path, head: Head, segment: io.File) -> Store {
   var at: Size = 0
-  var restored = frame.read<Engine>(file, edit at, head.length)
-  replay(edit restored, file, at, head.length)
+  var restored = frame.read<Engine>(segment, edit at, head.length)
+  replay(edit restored, segment, at, head.length)
   Store { folder, head, engine: restored }
 }
 
@@ -84,13 +88,14 @@ fn replay(edit restored: Engine, segment: io.File, from: Size, to: Size) {
 // Takes in what other runs have committed. The caller holds the lock.
 fn Store.catch_up(edit self) {
   head = read_head(@folder)
+  segment = io.open(segment_path(@folder, head.segment))
   if @is_unsaved or head.segment != @head.segment or head.length < @head.length {
-    self = load(@folder, head)
+    self = load(@folder, head, segment)
     return
   }
 
   @is_unsaved = true
-  replay(edit @engine, io.open(segment_path(@folder, head.segment)), @head.length, head.length)
+  replay(edit @engine, segment, @head.length, head.length)
   @head = head
   @is_unsaved = false
 }
