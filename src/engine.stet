@@ -40,6 +40,8 @@ pub type Engine {
   next_serial: Int = 0,
   baseline: Baseline,
 }
+  // A trace can't be decided a second time while the first decision is remembered.
+  claim every id, _ in @waiting { not @decided.has(id) }
 
 pub Engine is Bytes
 
@@ -84,7 +86,27 @@ pub fn Engine.is_in_grace(self, id: Str) -> Bool {
 }
 
 fn Engine.accept(edit self, arrival: Arrival) -> Outcome {
+  // Within the grace period, a span is stored if its trace was kept, and only then.
+  claim if (old @decided).get(arrival.trace_id) is some(decided) and @clock <= decided.grace_end {
+    identical(@waiting, old @waiting)
+      and if decided.kept is some(kept) and not kept.span_ids.has(arrival.span.id) {
+        @unsealed_bytes(kept.decision.serial)
+          == (old self).unsealed_bytes(kept.decision.serial) + bytes.encode(arrival.span)
+      } else {
+        identical(@unsealed, old @unsealed)
+      }
+  }
+
+  // Otherwise it waits with the rest of its trace.
+  claim if not (old self).is_in_grace(arrival.trace_id) {
+    @waiting.get(arrival.trace_id) is some(waiting) and waiting.spans.ids.has(arrival.span.id)
+  }
+
   if @is_in_grace(arrival.trace_id) { @follow_decision(arrival) } else { @collect(arrival) }
+}
+
+spec fn Engine.unsealed_bytes(self, serial: Int) -> [u8] {
+  if @unsealed.get(serial) is some(part) { part.packed } else { [] }
 }
 
 fn Engine.follow_decision(edit self, arrival: Arrival) -> Outcome {
@@ -107,6 +129,7 @@ fn Engine.follow_decision(edit self, arrival: Arrival) -> Outcome {
 }
 
 fn Engine.collect(edit self, arrival: Arrival) -> Outcome {
+  @decided.swap_remove(arrival.trace_id)  // Any decision about this id has run out.
   quiet_at = @clock + @settings.quiet
   edit waiting = @waiting.get_or_insert(arrival.trace_id, Waiting { spans: Bundle(), quiet_at })
   if not waiting.spans.add(arrival.span) { return :duplicate }
@@ -114,11 +137,35 @@ fn Engine.collect(edit self, arrival: Arrival) -> Outcome {
   :collected
 }
 
+// No decision is changed or forgotten before its grace period ends.
+spec fn keeps_decisions(
+  earlier: Map<Text, Decided>,
+  later: Map<Text, Decided>,
+  now: Moment,
+) -> Bool {
+  every id, decided in earlier {
+    if now <= decided.grace_end { identical(later.get(id), decided) }
+  }
+}
+
 // A trace draws on the period in which it went quiet, even if nothing was running at the time.
 fn Engine.advance(edit self, now: Moment, edit tally: Tally) {
+  claim if now >= old @clock { keeps_decisions(old @decided, @decided, now) }
+
+  // Until the period ends, only failed traces are decided.
+  claim if old @clock <= now < old @period_end {
+    every id, waiting in old @waiting { waiting.spans.has_error or @waiting.has(id) }
+  }
+
   if now < @clock { @rewind(@clock - now) }
   @clock = now
   while @period_end <= now {
+    invariant @clock == now
+    invariant if now >= old @clock { keeps_decisions(old @decided, @decided, now) }
+    invariant if old @clock <= now < old @period_end {
+      @period_end == old @period_end and identical(@waiting, old @waiting)
+    }
+
     @decide_failed(@period_end, edit tally)
     @close_period(edit tally)
     @open_next_period()
@@ -138,21 +185,53 @@ fn Engine.rewind(edit self, step: Duration) {
 
 // Decides the failed traces that were quiet by then, in the order that they went quiet.
 fn Engine.decide_failed(edit self, until: Moment, edit tally: Tally) {
-  var due = List<(Moment, Text)>()
-  for id, waiting in @waiting {
-    if waiting.is_failed_and_quiet(until) { due.push((waiting.quiet_at, id)) }
-  }
+  claim every _, waiting in @waiting { not (waiting.spans.has_error and waiting.quiet_at <= until) }
+  claim every id, waiting in old @waiting { waiting.spans.has_error or @waiting.has(id) }
+  claim @period_end == old @period_end
+  claim keeps_decisions(old @decided, @decided, @clock)
 
-  due.sort()
-  for (_, id) in due {
+  due = @due_failed(until)
+  for at, (_, id) in due {
+    invariant every other, waiting in @waiting { identical((old @waiting).get(other), waiting) }
+    invariant keeps_decisions(old @decided, @decided, @clock)
+    invariant every done in 0..at { not @waiting.has(due[done].1) }
+    invariant every other, waiting in old @waiting {
+      waiting.spans.has_error or @waiting.has(other)
+    }
+
     is_kept = @budget.admit_failed(part_cost(id, @packed(id)))
     tally.increment(@settle(id, :failed, is_kept))
   }
 }
 
+fn Engine.due_failed(self, until: Moment) -> List<(Moment, Text)> {
+  claim every id, waiting in @waiting {
+    if waiting.is_failed_and_quiet(until) { result.any(due => due.1 == id) }
+  }
+
+  claim every due in result {
+    @waiting.get(due.1) is some(waiting) and waiting.spans.has_error
+  }
+
+  var found = List<(Moment, Text)>()
+  for id, waiting in @waiting {
+    if waiting.is_failed_and_quiet(until) { found.push((waiting.quiet_at, id)) }
+  }
+
+  found.sort()
+  found
+}
+
 // Decides the rest of the period's traces, the most interesting first. Ties go by a hash of the id,
 // so that the ordinary traces that are kept are a fair sample of the whole period.
 fn Engine.close_period(edit self, edit tally: Tally) {
+  // No other trace gets space while one of the period's failed traces is still waiting.
+  proved require every _, waiting in @waiting {
+    not (waiting.spans.has_error and waiting.quiet_at <= @period_end)
+  }
+
+  claim keeps_decisions(old @decided, @decided, @clock)
+
   var due = List<Text>()
   for id, waiting in @waiting {
     if waiting.quiet_at <= @period_end { due.push(id) }
@@ -183,6 +262,21 @@ fn Engine.packed(self, id: Str) -> [u8] {
 
 // This is the only way that a trace stops waiting.
 fn Engine.settle(edit self, id: Str, kind: Kind, is_kept: Bool) -> Outcome {
+  // All that the trace has collected is kept, or none of it is.
+  claim not @waiting.has(id)
+  claim every other: Text {
+    if other != id { identical(@waiting.get(other), (old @waiting).get(other)) }
+  }
+
+  claim keeps_decisions(old @decided, @decided, @clock)
+  claim @decided.get(id) is some(decided) and (decided.kept is not none) == is_kept
+  claim if is_kept {
+    (old @waiting).get(id) is some(waiting)
+      and @unsealed_bytes(old @next_serial) == waiting.spans.packed
+  } else {
+    identical(@unsealed, old @unsealed)
+  }
+
   waiting = @waiting.swap_remove(id) else panic("only a waiting trace is decided")
   grace_end = @clock + @settings.grace
   if not is_kept {

@@ -112,6 +112,13 @@ pub fn Store.is_due(edit self) -> Bool {
 //
 // The time is `at`, or else the clock's. Only the clock may go backward.
 pub fn Store.commit(edit self, take arrivals: List<Arrival>, at: Moment?) -> Tally {
+  claim before save_head(_, _) {
+    Store.append returned _ or Store.start_next_segment returned _
+  }
+
+  claim before io.remove(_, _) { save_head returned _ }
+  claim if succeeds { save_head returned _ }
+
   _lock = io.lock("{@folder}/")
   @catch_up()
   if at is some(given) and given < @engine.clock { fail Refusal.earlier_than(@engine.clock) }
@@ -131,6 +138,8 @@ pub fn Store.commit(edit self, take arrivals: List<Arrival>, at: Moment?) -> Tal
 
 // Returns the head that would commit the batch.
 fn Store.append(self, batch: Batch) -> Head {
+  claim if succeeds { io.Appender.sync returned _ }
+
   var segment = io.open_appender(segment_path(@folder, @head.segment))
   segment.cut_to(@head.length)
   segment.add(frame.encode(batch))
