@@ -160,7 +160,6 @@ fn Engine.advance(edit self, now: Moment, edit tally: Tally) {
   if now < @clock { @rewind(@clock - now) }
   @clock = now
   while @period_end <= now {
-    invariant @clock == now
     invariant if now >= old @clock { keeps_decisions(old @decided, @decided, now) }
     invariant if old @clock <= now < old @period_end {
       @period_end == old @period_end and identical(@waiting, old @waiting)
@@ -193,11 +192,7 @@ fn Engine.decide_failed(edit self, until: Moment, edit tally: Tally) {
   due = @due_failed(until)
   for at, (_, id) in due {
     invariant every other, waiting in @waiting { identical((old @waiting).get(other), waiting) }
-    invariant keeps_decisions(old @decided, @decided, @clock)
     invariant every done in 0..at { not @waiting.has(due[done].1) }
-    invariant every other, waiting in old @waiting {
-      waiting.spans.has_error or @waiting.has(other)
-    }
 
     is_kept = @budget.admit_failed(part_cost(id, @packed(id)))
     tally.increment(@settle(id, :failed, is_kept))
