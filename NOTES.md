@@ -4,6 +4,9 @@
 - **How soon is a quiet trace decided?** If an ordinary trace were kept the moment it went quiet, it
   could take the space that a failure needs later in the same period. So only failed traces are
   decided at once. The others are decided when the period ends, and share what the failures left.
+- **Which failed traces are "waiting" in a period?** Those that go quiet in it. One that's still
+  getting spans when the period ends draws on the next. One that doesn't fit beside its period's
+  earlier failures, or is larger than the whole budget, is dropped and doesn't wait for another.
 - **What if a late span doesn't fit the budget?** The spec asks for whole traces and for a budget.
   Whole traces win: the span is kept, and its bytes are owed. The debt is paid from what failed
   traces leave, in that period or later ones, before any other trace gets space.
@@ -20,3 +23,29 @@
 6. A lookup shows every span of a kept trace once, and its critical path accounts for all of the
    request's time.
 7. A damaged file is reported. It never passes for a missing or a shorter trace.
+
+## Other rules
+- A trace has failed if any of its spans has an `error`. An empty or null `error` or `parent_id` is none.
+- A request is slow if at most 1 in 20 recent requests with the same root service and name took even
+  about two thirds as long. That takes at least 20 of them.
+- A path is who called whom, however often. It's rare if at most 1 in 100 recent traces took it.
+- "Recent" is roughly the last 10,000 to 20,000 traces that didn't fail, and those of this period.
+- A trace that has no root and didn't fail is ordinary.
+- Failed traces get space in the order that they went quiet, slow ones longest first, rare ones
+  rarest first, and ordinary ones by a hash of their id. One that doesn't fit blocks no smaller one.
+- A trace costs its stored spans, its id and 96 bytes. Unused budget isn't saved up.
+- A span arrives when its batch is committed. `ingest` commits every 250 ms or 4 MiB. A span's own
+  start time has no part in quiet, grace or budget periods.
+- A new span wakes a quiet trace that hasn't been decided. A trace that never goes quiet keeps waiting.
+- The grace period starts when the decision is made, and includes its last instant. A late span
+  doesn't extend it, and a late error doesn't change the decision.
+- Of two spans with the same trace id and span id, the first stands, even if they differ.
+- A wrong line, including one with an unknown field, is reported and skipped. The rest are stored.
+- If the clock goes back, all deadlines move back with it. If it jumps ahead, that time has passed.
+  A `--now` that's earlier than the store's last commit is refused.
+- Only `ingest` and `decide` make decisions. A store's settings can't be changed.
+- On the critical path, a span waits for whichever of its running children ends last. A child that
+  outlives its parent counts until the parent ends, even if it was never waited for.
+- A span whose parent is missing, or at which a cycle of parents was cut, is shown as detached.
+- A lookup reports a damaged or missing sealed file, prints what the others hold, and exits with 3.
+  A damaged head or segment stops every command, and nothing repairs it.
