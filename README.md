@@ -64,15 +64,15 @@ After a failure or a crash, send the same spans again within the grace period. R
 ## What's proved
 
 - When a trace is decided, all the spans that it has collected are kept, or none are.
-- A span that comes within the grace period is added to its trace if that was kept, and isn't added
-  anywhere if it was dropped. As time moves forward, no decision is changed or forgotten before the
-  end of grace that was set for it.
-- No other trace is decided until its period ends and every failed trace that went quiet in that
-  period has been. The budget refuses a failed trace only if the period's other failed traces have
-  left too little for it.
+- A new span that comes within the grace period is added to its trace if that was kept, and neither
+  waits nor is kept if it was dropped. As time moves forward, no decision is changed or forgotten
+  before the end of grace that was set for it.
+- Until a period ends, only failed traces are decided. Its leftover space is shared out only after
+  every failed trace that went quiet in it has been decided. The budget refuses a failed trace only
+  if the period's other failed traces have left too little for it.
 - The sizes that a period's budget admits, with the debt that it repays, never exceed its limit.
-- A commit succeeds only after its spans have been written and then the store's head has been saved.
-  It removes no segment before that.
+- A commit's steps come in order: it saves the store's head only after the step that writes the
+  segment has succeeded, and it neither succeeds nor removes an old segment before that.
 
 The first four are about the engine in memory. That it comes back the same from its files, that its
 deadlines and sizes are worked out rightly, and that it acts on the budget's answers are only tested.
