@@ -18,6 +18,12 @@ fn Engine.kept(self) -> Text {
     .join(" ")
 }
 
+fn Engine.kept_as(self, kind: Kind) -> Text {
+  @unsealed.values().filter(part => part.decision.kind == kind).map(part => part.trace_id).join(" ")
+}
+
+fn crowd(size: Size) -> List<Arrival> { List.filled_by(size, number => fine("{number}")) }
+
 test "a failed trace is kept as soon as it goes quiet" {
   var engine = with_room_for(2)
   engine.at(0, [failing("t", "b")])
@@ -74,10 +80,30 @@ test "after a long stop, each trace draws on the period in which it went quiet" 
 test "space goes to failed, slow, rare and then ordinary traces" {
   room = each(1..=3)
   var engine = with_room_for(room)
-  crowd = List.filled_by(200, number => fine("{number}"))
-  engine.at(0, crowd + [fine("r", "b"), fine("s", micros: 900), failing("f")])
+  engine.at(0, crowd(200) + [fine("r", "b"), fine("s", micros: 900), failing("f")])
   engine.at(60)
   expect engine.kept() == ["f:a", "s:a", "r:b"][..room].join(" ")
+}
+
+// Each order of the ids is tried, so that their hashes can't be what puts them in order.
+const orders: List<Text> = ["x y z", "x z y", "y x z", "y z x", "z x y", "z y x"]
+
+test "slow traces get space longest first" {
+  room = each(1..=3)
+  ids = each(orders).words().list()
+  var engine = with_room_for(room)
+  engine.at(0, crowd(200) + [fine(ids[1], micros: 800), fine(ids[2], micros: 700)])
+  engine.at(1, [fine(ids[0], micros: 900)])
+  engine.at(60)
+  expect engine.kept_as(:slow) == ids[..room].join(" ")
+}
+
+test "rare traces get space rarest first" {
+  ids = each(orders).words().list()
+  var engine = with_room_for(1)
+  engine.at(0, crowd(300) + [fine(ids[1], "twice"), fine(ids[0], "once"), fine(ids[2], "twice")])
+  engine.at(60)
+  expect engine.kept_as(:rare) == ids[0] and engine.totals.get(:dropped(:rare)) == 2
 }
 
 test "a late span joins its kept trace, even if the budget is full" {
