@@ -1,11 +1,17 @@
-// Compares the engine with a plain model, which lives through every second and never restarts.
+// Compares the engine and the store with a plain model, which lives through every second, has no
+// files and never restarts.
 import bytes
 import random
+import system { FakeDisk }
 import xxh
 import ./engine { Batch, Engine, Settings }
+import ./lookup { Query }
 import ./samples { timed }
 import ./span { Arrival, Span }
+import ./store { Store }
 import ./traces
+
+with Fs, Disk, FileInfo, FileControl = FakeDisk.new()
 
 type Seconds = Int where 1 <= it <= 12
 type Room = Int where 0 <= it <= 8
@@ -13,7 +19,20 @@ data Rules { quiet: Seconds, grace: Seconds, period: Seconds, room: Room }
 
 fn Rules.budget(self) -> Size { @room * 70 }
 
-data Trace { id: Text, spans: List<Span>, heard: Int, decided: Int? = none, is_kept: Bool = false }
+fn Rules.settings(self) -> Settings {
+  Settings { quiet: @quiet * 1s, grace: @grace * 1s, period: @period * 1s, budget: @budget() }
+}
+
+// `is_sealed` is true if all of a kept trace's spans are in sealed files.
+data Trace {
+  id: Text,
+  spans: List<Span>,
+  heard: Int,
+  decided: Int? = none,
+  is_kept: Bool = false,
+  is_sealed: Bool = false,
+}
+
 data Model { rules: Rules, now: Int = 0, spent: Int = 0, owed: Int = 0, traces: List<Trace> = [] }
 
 fn cost(trace: Trace) -> Int {
@@ -61,10 +80,28 @@ fn Model.receive(edit self, id: Str, span: Span) {
     trace.spans.push(span)
     trace.heard = @now
     if trace.is_kept { @owed += bytes.encode(span).size }
+    if trace.is_sealed { @owed += 96 + id.size }
+    trace.is_sealed = false
     return
   }
 
   @traces.push(Trace { id, spans: [span], heard: @now })
+}
+
+fn Model.seal(edit self) {
+  for edit trace in @traces { trace.is_sealed = trace.is_kept }
+}
+
+// There are so few ids that spans are often late or repeated.
+fn random_arrival(edit rng: random.Rng) -> Arrival {
+  trace_id = "t{rng.below(6)}"
+  var span = timed("{rng.below(5)}", none, 0, 10)
+  if rng.below(4) == 0 { span.error = "no" }
+  Arrival { trace_id, span }
+}
+
+fn random_pause(edit rng: random.Rng) -> Int {
+  if rng.below(10) == 0 { rng.below(40) } else { rng.below(3) }
 }
 
 fn describe(id: Str, decided: Int?, spans: [Span]) -> Text {
@@ -73,23 +110,12 @@ fn describe(id: Str, decided: Int?, spans: [Span]) -> Text {
 
 test "the engine keeps what the model keeps, however often it restarts" (rules: Rules, seed: u64) {
   var rng = random.new(seed), model = Model { rules }
-  var real = Engine(Settings {
-    quiet: rules.quiet * 1s,
-    grace: rules.grace * 1s,
-    period: rules.period * 1s,
-    budget: rules.budget(),
-  })
-
+  var real = Engine(rules.settings())
   for _ in 0..60 {
-    model.wait(if rng.below(10) == 0 { rng.below(40) } else { rng.below(3) })
-    trace_id = "t{rng.below(6)}"
-    var span = timed("{rng.below(5)}", none, 0, 10)
-    if rng.below(4) == 0 { span.error = "no" }
-    model.receive(trace_id, span)
-    _ = real.run(Batch {
-      at: Moment.from_seconds(model.now),
-      arrivals: [Arrival { trace_id, span }],
-    })
+    model.wait(random_pause(edit rng))
+    arrival = random_arrival(edit rng)
+    model.receive(arrival.trace_id, arrival.span)
+    _ = real.run(Batch { at: Moment.from_seconds(model.now), arrivals: [arrival] })
 
     if rng.below(3) == 0 {
       real = bytes.try_decode<Engine>(bytes.encode(real)) else panic("an engine reads back")
@@ -106,4 +132,57 @@ test "the engine keeps what the model keeps, however often it restarts" (rules: 
     expect real.waiting.size == model.traces.count(trace => trace.decided is none)
     expect real.budget.owed == model.owed
   }
+}
+
+// A model, and two writers of one store that has been sent the same spans.
+type Trial { model: Model, writers: List<Store> }
+
+fn Trial.new(rules: Rules) -> Trial {
+  store.create("db", rules.settings())
+  Trial { model: Model { rules }, writers: [store.open("db"), store.open("db")] }
+}
+
+// Lets some seconds pass, and then has either writer commit the spans, perhaps after a restart.
+fn Trial.send(edit self, edit rng: random.Rng, pause: Int, arrivals: [Arrival]) {
+  period = @model.rules.period
+  ends_period = (@model.now + pause) / period > @model.now / period
+  @model.wait(pause)
+  for arrival in arrivals { @model.receive(arrival.trace_id, arrival.span) }
+  if ends_period { @model.seal() }
+
+  edit writer = @writers[rng.below(2)]
+  if rng.below(3) == 0 { writer = store.open("db") }
+  _ = writer.commit(arrivals, Moment.from_seconds(@model.now))
+  expect writer.engine.waiting.size == @model.traces.count(trace => trace.decided is none)
+  expect writer.engine.budget.owed == @model.owed
+}
+
+// Expects that a new reader finds just the model's kept traces: all of them, or those with an id.
+fn Trial.look_up(self, trace_id: Str?) {
+  expected = @model.traces
+    .filter(trace => trace.is_kept and (trace_id is none or trace_id == trace.id))
+    .map(trace => describe(trace.id, trace.decided, trace.spans.sorted_by(span => copy span.id)))
+
+  var found = List<Text>()
+  findings = lookup.search(store.open("db"), Query { trace_id }, trace => {
+    spans = trace.tree.nodes.map(node => node.span).sorted_by(span => copy span.id)
+    found.push(describe(trace.id, trace.decision.at.seconds(), spans))
+  })
+
+  expect found.sorted() == expected.sorted() and findings.problems == []
+}
+
+test "lookups find what the model keeps, through sealing, restarts and a second writer" (
+  rules: Rules,
+  seed: u64,
+) {
+  var rng = random.new(seed), trial = Trial(rules)
+  for _ in 0..30 {
+    pause = random_pause(edit rng)
+    arrivals = List.filled_by(rng.below(4), _ => random_arrival(edit rng))
+    trial.send(edit rng, pause, arrivals)
+    trial.look_up(arrivals.first()?.trace_id)
+  }
+
+  expect lookup.find_damage(store.open("db")) == []
 }
