@@ -4,6 +4,7 @@ import bytes
 import random
 import system { FakeDisk }
 import xxh
+import ./baseline { Kind }
 import ./engine { Batch, Engine, Settings }
 import ./lookup { Query }
 import ./samples { timed }
@@ -23,20 +24,77 @@ fn Rules.settings(self) -> Settings {
   Settings { quiet: @quiet * 1s, grace: @grace * 1s, period: @period * 1s, budget: @budget() }
 }
 
-// `is_sealed` is true if all of a kept trace's spans are in sealed files.
+// Among traces of one kind, a lower `rank` gets space first. `is_sealed` is true if all of a kept
+// trace's spans are in sealed files.
 data Trace {
   id: Text,
   spans: List<Span>,
   heard: Int,
   decided: Int? = none,
+  kind: Kind = :failed,
+  rank: Int = 0,
   is_kept: Bool = false,
   is_sealed: Bool = false,
 }
 
-data Model { rules: Rules, now: Int = 0, spent: Int = 0, owed: Int = 0, traces: List<Trace> = [] }
+// `path` lists who called whom.
+data Request { name: Text, duration: Int, path: List<Text> }
+
+// No run is long enough for old requests to fade from `history`.
+data Model {
+  rules: Rules,
+  now: Int = 0,
+  spent: Int = 0,
+  owed: Int = 0,
+  traces: List<Trace> = [],
+  history: List<Request> = [],
+}
 
 fn cost(trace: Trace) -> Int {
   96 + trace.id.size + trace.spans.sum(span => bytes.encode(span).size)
+}
+
+fn request_of(trace: Trace) -> Request? {
+  roots = trace.spans.filter(span => span.parent_id is none)
+  root = try roots.min_by(span => (-span.duration, copy span.id))
+  path = trace.spans.map(span => {
+    caller = trace.spans.first_where(other => other.id == span.parent_id)
+    "{caller?.name else ""} > {span.name}"
+  })
+
+  Request { name: root.name, duration: root.duration, path: path.sorted() }
+}
+
+// The tests' durations are round numbers in binary, so "about two thirds" is exact.
+fn is_slow(request: Request, history: [Request]) -> Bool {
+  alike = history.count(other => other.name == request.name)
+  as_long = history.count(
+    other => other.name == request.name and other.duration * 3 >= request.duration * 2
+  )
+  alike >= 20 and as_long * 20 <= alike
+}
+
+// Gives a kind and a rank to each waiting trace that's quiet by this second.
+fn Model.rate(edit self, second: Int) {
+  earlier_count = @history.size
+  var due = List<(Size, Request)>()
+  for at, edit trace in @traces {
+    if trace.decided is not none or trace.heard + @rules.quiet > second { continue }
+    trace.kind = :ordinary
+    request = request_of(trace) else continue
+    @history.push(request)
+    due.push((at, request))
+  }
+
+  for (at, request) in due {
+    edit trace = @traces[at]
+    same_path = @history.count(other => other.path == request.path)
+    if is_slow(request, @history[..earlier_count]) or is_slow(request, @history) {
+      (trace.kind, trace.rank) = (:slow, -request.duration)
+    } else if same_path * 100 <= @history.size {
+      (trace.kind, trace.rank) = (:rare, same_path)
+    }
+  }
 }
 
 // Decides the traces that `is_due` picks, in the order of `key`.
@@ -68,7 +126,11 @@ fn Model.wait(edit self, seconds: Int) {
     repaid = min(@owed, rules.budget() - @spent)
     @owed -= repaid
     @spent += repaid
-    @decide(trace => trace.heard + rules.quiet <= second, trace => xxh.xxh64(trace.id))
+    @rate(second)
+    @decide(
+      trace => trace.heard + rules.quiet <= second,
+      trace => (Int(trace.kind), trace.rank, xxh.xxh64(trace.id)),
+    )
     @spent = 0
   }
 }
@@ -104,8 +166,8 @@ fn random_pause(edit rng: random.Rng) -> Int {
   if rng.below(10) == 0 { rng.below(40) } else { rng.below(3) }
 }
 
-fn describe(id: Str, decided: Int?, spans: [Span]) -> Text {
-  "{id} at {decided else -1}: {spans.map(span => span.id)}"
+fn describe(id: Str, kind: Kind, decided: Int?, spans: [Span]) -> Text {
+  "{id} as {kind.name} at {decided else -1}: {spans.map(span => span.id)}"
 }
 
 test "the engine keeps what the model keeps, however often it restarts" (rules: Rules, seed: u64) {
@@ -123,9 +185,14 @@ test "the engine keeps what the model keeps, however often it restarts" (rules: 
 
     expected = model.traces
       .filter(trace => trace.is_kept)
-      .map(trace => { describe(trace.id, trace.decided, trace.spans) })
+      .map(trace => { describe(trace.id, trace.kind, trace.decided, trace.spans) })
     kept = real.unsealed.map((_, part) => {
-      describe(part.trace_id, part.decision.at.seconds(), traces.unpack(part.packed))
+      describe(
+        part.trace_id,
+        part.decision.kind,
+        part.decision.at.seconds(),
+        traces.unpack(part.packed),
+      )
     })
 
     expect kept.sorted() == expected.sorted()
@@ -161,12 +228,19 @@ fn Trial.send(edit self, edit rng: random.Rng, pause: Int, arrivals: [Arrival]) 
 fn Trial.look_up(self, trace_id: Str?) {
   expected = @model.traces
     .filter(trace => trace.is_kept and (trace_id is none or trace_id == trace.id))
-    .map(trace => describe(trace.id, trace.decided, trace.spans.sorted_by(span => copy span.id)))
+    .map(
+      trace => describe(
+        trace.id,
+        trace.kind,
+        trace.decided,
+        trace.spans.sorted_by(span => copy span.id),
+      )
+    )
 
   var found = List<Text>()
   findings = lookup.search(store.open("db"), Query { trace_id }, trace => {
     spans = trace.tree.nodes.map(node => node.span).sorted_by(span => copy span.id)
-    found.push(describe(trace.id, trace.decision.at.seconds(), spans))
+    found.push(describe(trace.id, trace.decision.kind, trace.decision.at.seconds(), spans))
   })
 
   expect found.sorted() == expected.sorted() and findings.problems == []
@@ -185,4 +259,35 @@ test "lookups find what the model keeps, through sealing, restarts and a second 
   }
 
   expect lookup.find_damage(store.open("db")) == []
+}
+
+// Returns a booking's spans. A few bookings are slow, make an unusual call, fail or lack a root.
+fn random_booking(edit rng: random.Rng, trace_id: Str) -> List<Arrival> {
+  duration = if rng.below(50) == 0 { 64 * (8 + rng.below(8)) } else { 8 + rng.below(4) }
+  var spans: List<Span> = [timed("book", none, 0, duration)]
+  if rng.below(20) == 0 { spans.push(timed("extra{rng.below(6)}", "book", 0, 1)) }
+  if rng.below(100) == 0 { spans[0].error = "no" }
+  if rng.below(100) == 0 { spans[0].parent_id = "gone" }
+  spans.map(span => Arrival { trace_id, span })
+}
+
+test "slow, rare and ordinary traces compete for space as they do in the model" (
+  rules: Rules,
+  seed: u64,
+) {
+  var rng = random.new(seed), trial = Trial(rules), delayed = List<Arrival>()
+  for round in 0..6 {
+    var arrivals = replace(edit delayed, [])
+    for number in 0..50 {
+      for arrival in random_booking(edit rng, "{round}.{number}") {
+        if rng.below(10) == 0 { delayed.push(arrival) } else { arrivals.push(arrival) }
+      }
+    }
+
+    pause = rng.below(12)
+    trial.send(edit rng, pause, arrivals)
+  }
+
+  trial.send(edit rng, rules.quiet + rules.period, delayed)
+  trial.look_up(none)
 }
