@@ -172,6 +172,21 @@ test "a damaged or missing sealed file is reported, and hides no other" with sce
   })
 }
 
+// These are the files that the first version of the program left after `keep_three_traces`.
+const first_format = embed "first_format/"
+
+test "a store in the first format is read, and carried on" with scenarios {
+  with_store(() => {
+    for (name, contents) in first_format { write_file("db/{name}", contents) }
+    for seconds in [140, 180, 190, 240] {
+      expect output_of("check") == "no damage found\n" and output_of("list").lines().size == 3
+      send(seconds, [span_line("a", "{seconds}", "book")])
+    }
+
+    expect output_of("show a").starts_with("trace a: 6 spans")
+  })
+}
+
 test "a damaged head or segment stops every command" with scenarios {
   with_store(() => {
     send(1, [span_line("t", "book")])
