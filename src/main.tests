@@ -47,7 +47,7 @@ test "late spans follow both kinds of decision after a restart" with scenarios {
       clock    1970-01-01T00:06:01.000Z, in a period that ends at 1970-01-01T00:07:00.000Z
       budget   200 B, 0 B spent on failed traces, 137 B owed
       waiting  1 trace, 1 failed
-      files    2 sealed, and a segment of 286 B
+      files    2 sealed, and a segment of 311 B
       spans    3 collected, 1 late and kept, 1 late and dropped, 1 repeated
       kept     1 failed, 0 slow, 0 rare, 0 ordinary
       dropped  0 failed, 0 slow, 0 rare, 1 ordinary
@@ -172,6 +172,41 @@ test "a damaged or missing sealed file is reported, and hides no other" with sce
   })
 }
 
+fn contents_of(file: Str) -> List<u8> {
+  read_file_bytes(file) else panic("the store has this file")
+}
+
+fn misplaced(file: Str) -> CommandResult {
+  refusal("\"{file}\" isn't the file that this store wrote there")
+}
+
+test "a sealed file that's copied over another is reported, and nothing is listed twice"
+    with scenarios {
+  (from, to) = each((0, 1), (1, 0))
+  with_store(() => {
+    keep_three_traces()
+    file = "db/sealed/0000000{to}.traces"
+    write_file(file, contents_of("db/sealed/0000000{from}.traces"))
+    for command in ["check", "list", "show a", "show b"] {
+      expect CommandResult { ..run_command("db {command}"), stdout: "" } == misplaced(file)
+    }
+
+    listed = run_command("db list").stdout
+    expect listed.lines().map(line => line.words().get(2) else "") == ["c", ["a", "b"][from]]
+  })
+}
+
+test "another store's sealed file is reported, even with the same number and trace" with scenarios {
+  with_store(() => {
+    keep_three_traces()
+    expect run_command("other init").exit_code == 0
+    _ = run_command("other ingest {now(1)}", input: span_line("a", "book", error: "timedout"))
+    _ = run_command("other decide {now(60)}")
+    write_file("db/sealed/00000000.traces", contents_of("other/sealed/00000000.traces"))
+    expect run_command("db show a") == misplaced("db/sealed/00000000.traces")
+  })
+}
+
 // These are the files that the first version of the program left after `keep_three_traces`.
 const first_format = embed "first_format/"
 
@@ -184,6 +219,10 @@ test "a store in the first format is read, and carried on" with scenarios {
     }
 
     expect output_of("show a").starts_with("trace a: 6 spans")
+
+    (from, to) = each((1, 2), (2, 1))
+    write_file("db/sealed/0000000{to}.traces", contents_of("db/sealed/0000000{from}.traces"))
+    expect run_command("db check") == misplaced("db/sealed/0000000{to}.traces")
   })
 }
 
@@ -191,7 +230,7 @@ test "a damaged head or segment stops every command" with scenarios {
   with_store(() => {
     send(1, [span_line("t", "book")])
     file = each("db/head", "db/segments/00000000.spans")
-    var contents = read_file_bytes(file) else panic("the store has this file")
+    var contents = contents_of(file)
     contents[contents.size - 1] ^= 1
     write_file(file, contents)
     for command in ["check", "show t", "decide"] {

@@ -4,44 +4,60 @@
 //
 // The index is sorted by a hash of the trace's id, and the directory has each page's range of
 // hashes. So a lookup reads the directory, usually one page, and only the parts that it's after.
+//
+// The store remembers each file's stamp, which is in its directory. Every other frame's checksum
+// starts from the stamp and the frame's offset. So neither a file nor a frame can pass for another.
 import bytes { Bytes }
+import crc
 import io
 import xxh
-import ./frame { Damaged }
+import ./frame { Damaged, Misplaced }
 import ./traces { Part }
 
 const entries_per_page = 128
 const footer_size = 8
 
+// A checksum of all of a file's parts. Files in the first format have none.
+pub type Stamp = u32
+
 data Entry { hash: u64, offset: Size }
 data Page is Bytes { entries: List<Entry> }
 data PageRange { first: u64, last: u64, offset: Size }
-data Directory is Bytes { parts_end: Size, pages: List<PageRange> }
+data Directory is Bytes { parts_end: Size, pages: List<PageRange>, stamp: Stamp? = none }
 
-pub fn encode(parts: [Part]) -> List<u8> {
+fn seed(stamp: Stamp?, offset: Size) -> u32 {
+  crc.crc32c(stamp else return 0, u64(offset).le_bytes())
+}
+
+pub data Encoded { contents: List<u8>, stamp: Stamp }
+
+pub fn encode(parts: [Part]) -> Encoded {
+  var stamp: Stamp = 0
+  for part in parts { stamp = crc.crc32c(stamp, bytes.encode(part)) }
+
   var out = List<u8>(), entries = List<Entry>()
   for part in parts {
     entries.push(Entry { hash: xxh.xxh64(part.trace_id), offset: out.size })
-    out.append(frame.encode(part))
+    out.append(frame.encode(part, seed(stamp, out.size)))
   }
 
   entries.sort_by(entry => entry.hash)
-  var directory = Directory { parts_end: out.size, pages: [] }
+  var directory = Directory { parts_end: out.size, pages: [], stamp }
   for page in entries.chunks(entries_per_page) {
     last = page[page.size - 1].hash
     directory.pages.push(PageRange { first: page[0].hash, last, offset: out.size })
-    out.append(frame.encode(Page { entries: page }))
+    out.append(frame.encode(Page { entries: page }, seed(stamp, out.size)))
   }
 
   directory_start = out.size
   out.append(frame.encode(directory))
   out.put_le64(u64(directory_start))
-  out
+  Encoded { contents: out, stamp }
 }
 
 pub type SealedFile { file: io.File, size: Size, directory: Directory }
 
-pub fn open(path: Path) -> SealedFile {
+pub fn open(path: Path, stamp: Stamp?) -> SealedFile {
   file = io.open(path)
   size = file.size()
   end = Size.of(size - footer_size) else fail Damaged { file: file.name, offset: 0 }
@@ -50,6 +66,7 @@ pub fn open(path: Path) -> SealedFile {
   var at = Size.of(footer.load_le64(0)) else fail damaged
   directory = frame.read<Directory>(file, edit at, end)
   if at != end { fail damaged }
+  if directory.stamp != stamp { fail Misplaced { file: file.name } }
   SealedFile { file, size, directory }
 }
 
@@ -72,7 +89,8 @@ pub fn SealedFile.find(self, trace_id: Str) -> List<Part> {
 pub fn SealedFile.parts(self) -> List<Part> {
   var parts = List<Part>(), at: Size = 0
   while at < @directory.parts_end {
-    parts.push(frame.read<Part>(@file, edit at, @directory.parts_end))
+    part_seed = seed(@directory.stamp, at)
+    parts.push(frame.read<Part>(@file, edit at, @directory.parts_end, part_seed))
   }
 
   parts
@@ -86,5 +104,5 @@ pub fn SealedFile.verify(self) {
 
 fn SealedFile.read_at<T: Bytes<bytes.Anywhere> + Owned>(self, offset: Size) -> T {
   var at = offset
-  frame.read<T>(@file, edit at, @size)
+  frame.read<T>(@file, edit at, @size, seed(@directory.stamp, offset))
 }

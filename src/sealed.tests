@@ -13,10 +13,15 @@ fn sample_parts(count: Size, packed_size: Size = 3) -> List<Part> {
   })
 }
 
+fn seal(parts: [Part]) -> SealedFile {
+  encoded = encode(parts)
+  Fs.files["sealed"] = encoded.contents
+  open("sealed", encoded.stamp)
+}
+
 test "each part is found by its trace's id" {
   parts = sample_parts(each(1, 128, 129, 400))
-  Fs.files["sealed"] = encode(parts)
-  file = open("sealed")
+  file = seal(parts)
   expect file.parts() == parts
   for part in parts { expect file.find(part.trace_id) == [part] }
   expect file.find("absent") == []
@@ -24,28 +29,49 @@ test "each part is found by its trace's id" {
 
 test "parts with the same id are all found, even across pages" {
   parts = sample_parts(200).map(part => Part { ..part, trace_id: "same" })
-  Fs.files["sealed"] = encode(parts + sample_parts(50))
-  expect open("sealed").find("same") == parts
+  expect seal(parts + sample_parts(50)).find("same") == parts
 }
 
 test "a file takes at most 100 bytes more than its parts were charged" {
   parts = sample_parts(each(1, 2, 129), each(0, 70_000))
-  expect encode(parts).size <= parts.sum(part => part_cost(part.trace_id, part.packed)) + 100
+  expect encode(parts).contents.size
+    <= parts.sum(part => part_cost(part.trace_id, part.packed)) + 100
 }
 
-fn verify_file(path: Path) { open(path).verify() }
+fn verify_file(path: Path, stamp: Stamp) { open(path, stamp).verify() }
 
 test "damage to any byte is noticed, and never changes what a lookup finds" {
   parts = sample_parts(2)
-  whole = encode(parts)
+  Encoded { contents: whole, stamp } = encode(parts)
   for at in 0..whole.size {
     var flipped = copy whole
     flipped[at] ^= 1 << (at % 8)
     Fs.files["flipped{at}"] = flipped
     Fs.files["cut{at}"] = copy whole[..at]
-    expect verify_file("./flipped{at}") fails Damaged { .. }
-    expect verify_file("./cut{at}") fails Damaged { .. }
-    found = open("./flipped{at}").find("t1") catch Damaged(_) { continue }
+    expect verify_file("./flipped{at}", stamp) fails Damaged { .. }
+    expect verify_file("./cut{at}", stamp) fails Damaged { .. }
+    found = open("./flipped{at}", stamp).find("t1") catch Damaged(_) { continue }
     expect found == [parts[1]]
   }
+}
+
+test "a file that's partly written over by a sound one of the same layout is noticed" {
+  parts = sample_parts(2)
+  Encoded { contents: ours, stamp } = encode(parts)
+  theirs = encode(parts.map(part => Part { ..part, packed: [7, 7, 7] })).contents
+  expect theirs.size == ours.size
+  for at in 1..=ours.size {
+    Fs.files["mixed{at}"] = theirs[..at] + ours[at..]
+    expect verify_file("./mixed{at}", stamp) fails _
+    found = open("./mixed{at}", stamp).find("t1") catch _ { continue }
+    expect found == [parts[1]]
+  }
+}
+
+test "two parts that have changed places are noticed" {
+  parts = sample_parts(2)
+  Encoded { contents, stamp } = encode(parts)
+  size = frame.encode(parts[0]).size
+  Fs.files["swapped"] = contents[size..2 * size] + contents[..size] + contents[2 * size..]
+  expect open("swapped", stamp).find("t0") fails Damaged { .. }
 }

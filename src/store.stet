@@ -1,7 +1,7 @@
 // Keeps an engine in a folder:
 //
 //     head          names the current segment and its length, and counts the sealed files
-//     segments/N    a checkpoint of the engine, and then each batch that has come since
+//     segments/N    a checkpoint of the engine, the sealed files' stamps, and each batch since
 //     sealed/N      what was kept in one period
 //
 // A segment lasts for one budget period. Then what was kept is sealed, what's still waiting moves
@@ -13,10 +13,11 @@ import bytes { Bytes }
 import io
 import ./engine { Batch, Engine, Settings, Tally }
 import ./frame
-import ./sealed
+import ./sealed { Stamp }
 import ./span { Arrival }
 
-data Head is Bytes { segment: Size, length: Size, sealed_count: Size }
+data Head is Bytes { segment: Size, length: Size, sealed_count: Size, has_stamps: Bool = false }
+data Stamps is Bytes { all: List<Stamp> }
 
 pub type Refusal = no_store | already_a_store | earlier_than(Moment)
 
@@ -30,8 +31,15 @@ pub Refusal is Shown {
   }
 }
 
+// `stamps` ends with the newest sealed file's, and leaves out any files in the first format.
 // `is_unsaved` is true while the engine may be ahead of the files, as it is after a failed commit.
-pub type Store { folder: Path, head: Head, pub readonly engine: Engine, is_unsaved: Bool = false }
+pub type Store {
+  folder: Path,
+  head: Head,
+  stamps: List<Stamp>,
+  pub readonly engine: Engine,
+  is_unsaved: Bool = false,
+}
 
 fn head_path(folder: Path) -> Path { "{folder}/head" }
 fn segment_name(number: Size) -> Text { "{number.zero_pad(8)}.spans" }
@@ -76,8 +84,9 @@ fn save_head(folder: Path, head: Head) { io.save(head_path(folder), frame.encode
 fn load(folder: Path, head: Head, segment: io.File) -> Store {
   var at: Size = 0
   var restored = frame.read<Engine>(segment, edit at, head.length)
+  stamps = if head.has_stamps { frame.read<Stamps>(segment, edit at, head.length).all } else { [] }
   replay(edit restored, segment, at, head.length)
-  Store { folder, head, engine: restored }
+  Store { folder, head, stamps, engine: restored }
 }
 
 fn replay(edit restored: Engine, segment: io.File, from: Size, to: Size) {
@@ -152,14 +161,18 @@ fn Store.start_next_segment(edit self) -> Head {
   var sealed_count = @head.sealed_count
   parts = @engine.take_unsealed()
   if not parts.is_empty() {
-    io.save(sealed_path(@folder, sealed_count), sealed.encode(parts))
+    encoded = sealed.encode(parts)
+    io.save(sealed_path(@folder, sealed_count), encoded.contents)
+    @stamps.push(encoded.stamp)
     sealed_count += 1
   }
 
   segment = @head.segment + 1
-  checkpoint = frame.encode(@engine)
+  var checkpoint = frame.encode(@engine)
+  has_stamps = not @stamps.is_empty()
+  if has_stamps { checkpoint.append(frame.encode(Stamps { all: @stamps })) }
   io.save(segment_path(@folder, segment), checkpoint)
-  Head { segment, length: checkpoint.size, sealed_count }
+  Head { segment, length: checkpoint.size, sealed_count, has_stamps }
 }
 
 fn Store.remove_old_segments(self) {
@@ -176,5 +189,6 @@ pub fn Store.segment_size(self) -> Size { @head.length }
 
 // The sealed files are numbered from 0, oldest first.
 pub fn Store.open_sealed(self, number: Size) -> sealed.SealedFile {
-  sealed.open(sealed_path(@folder, number))
+  unstamped_count = @head.sealed_count - @stamps.size
+  sealed.open(sealed_path(@folder, number), @stamps.get(number - unstamped_count))
 }
