@@ -1,6 +1,6 @@
 // Keeps an engine in a folder:
 //
-//     head          names the current segment and its length, and counts the sealed files
+//     head          has the current segment's number, length and digest, and counts the sealed files
 //     segments/N    a checkpoint of the engine, the sealed files' stamps, and each batch since
 //     sealed/N      what was kept in one period
 //
@@ -9,17 +9,27 @@
 //
 // Saving the head is the only step that changes what the store holds. Anything that it doesn't
 // cover was left by a crash, and is written over. So a bad frame that it does cover is damage.
+// The head vouches for the segment by its digest, and the segment for the sealed files by their
+// stamps, so files from different stores or backups are never read as one store.
 import bytes { Bytes }
 import io
 import ./engine { Batch, Engine, Settings, Tally }
-import ./frame
+import ./frame { Prefix }
 import ./sealed { Stamp }
 import ./span { Arrival }
 
-data Head is Bytes { segment: Size, length: Size, sealed_count: Size, has_stamps: Bool = false }
+// A head in the first format has no digest.
+data Head is Bytes {
+  segment: Size,
+  length: Size,
+  sealed_count: Size,
+  has_stamps: Bool = false,
+  digest: u64? = none,
+}
+
 data Stamps is Bytes { all: List<Stamp> }
 
-pub type Refusal = no_store | already_a_store | earlier_than(Moment)
+pub type Refusal = no_store | already_a_store | earlier_than(Moment) | wrong_segment(Text)
 
 pub Refusal is Shown {
   fn text(self) -> LogLine {
@@ -27,15 +37,18 @@ pub Refusal is Shown {
       :no_store => "there's no store in that folder; make one with init"
       :already_a_store => "there's a store in that folder already"
       :earlier_than(clock) => "the store has already reached {clock}"
+      :wrong_segment(file) => "{file} and the store's head don't belong together"
     }
   }
 }
 
+// `prefix` is the part of the segment that the engine has run.
 // `stamps` ends with the newest sealed file's, and leaves out any files in the first format.
 // `is_unsaved` is true while the engine may be ahead of the files, as it is after a failed commit.
 pub type Store {
   folder: Path,
   head: Head,
+  prefix: Prefix,
   stamps: List<Stamp>,
   pub readonly engine: Engine,
   is_unsaved: Bool = false,
@@ -56,9 +69,15 @@ pub fn create(folder: Path, settings: Settings) {
 
   io.make_folders("{folder}/segments")
   io.make_folders("{folder}/sealed")
-  checkpoint = frame.encode(Engine(settings))
+  var prefix = Prefix {}
+  checkpoint = prefix.encode_next(Engine(settings))
   io.save(segment_path(folder, 0), checkpoint)
-  save_head(folder, Head { segment: 0, length: checkpoint.size, sealed_count: 0 })
+  save_head(folder, Head {
+    segment: 0,
+    length: prefix.length,
+    sealed_count: 0,
+    digest: prefix.digest,
+  })
 }
 
 // Returns the store as it is now. It stays readable whatever other runs go on to do.
@@ -82,16 +101,22 @@ fn read_head(folder: Path) -> Head {
 fn save_head(folder: Path, head: Head) { io.save(head_path(folder), frame.encode(head)) }
 
 fn load(folder: Path, head: Head, segment: io.File) -> Store {
-  var at: Size = 0
-  var restored = frame.read<Engine>(segment, edit at, head.length)
-  stamps = if head.has_stamps { frame.read<Stamps>(segment, edit at, head.length).all } else { [] }
-  replay(edit restored, segment, at, head.length)
-  Store { folder, head, stamps, engine: restored }
+  var prefix = Prefix {}
+  var restored = prefix.read_next<Engine>(segment, head.length)
+  stamps = if head.has_stamps { prefix.read_next<Stamps>(segment, head.length).all } else { [] }
+  replay(edit restored, edit prefix, segment, head)
+  Store { folder, head, prefix, stamps, engine: restored }
 }
 
-fn replay(edit restored: Engine, segment: io.File, from: Size, to: Size) {
-  var at = from
-  while at < to { _ = restored.run(frame.read<Batch>(segment, edit at, to)) }
+// Runs the batches that come after the prefix, as far as the head covers.
+fn replay(edit restored: Engine, edit prefix: Prefix, segment: io.File, head: Head) {
+  while prefix.length < head.length {
+    _ = restored.run(prefix.read_next<Batch>(segment, head.length))
+  }
+
+  if head.digest is some(digest) and digest != prefix.digest {
+    fail Refusal.wrong_segment(segment.name)
+  }
 }
 
 // Takes in what other runs have committed. The caller holds the lock.
@@ -104,7 +129,7 @@ fn Store.catch_up(edit self) {
   }
 
   @is_unsaved = true
-  replay(edit @engine, segment, @head.length, head.length)
+  replay(edit @engine, edit @prefix, segment, head)
   @head = head
   @is_unsaved = false
 }
@@ -146,14 +171,14 @@ pub fn Store.commit(edit self, take arrivals: List<Arrival>, at: Moment?) -> Tal
 }
 
 // Returns the head that would commit the batch.
-fn Store.append(self, batch: Batch) -> Head {
+fn Store.append(edit self, batch: Batch) -> Head {
   claim if succeeds { io.Appender.sync returned _ }
 
   var segment = io.open_appender(segment_path(@folder, @head.segment))
   segment.cut_to(@head.length)
-  segment.add(frame.encode(batch))
+  segment.add(@prefix.encode_next(batch))
   segment.sync()
-  Head { ..@head, length: segment.size }
+  Head { ..@head, length: @prefix.length, digest: @prefix.digest }
 }
 
 // Seals what's been kept, and writes a checkpoint. Returns the head that would commit both.
@@ -168,11 +193,15 @@ fn Store.start_next_segment(edit self) -> Head {
   }
 
   segment = @head.segment + 1
-  var checkpoint = frame.encode(@engine)
+  @prefix = Prefix {}
+  var checkpoint = @prefix.encode_next(@engine)
   has_stamps = not @stamps.is_empty()
-  if has_stamps { checkpoint.append(frame.encode(Stamps { all: @stamps })) }
+  if has_stamps {
+    checkpoint.append(@prefix.encode_next(Stamps { all: @stamps }))
+  }
+
   io.save(segment_path(@folder, segment), checkpoint)
-  Head { segment, length: checkpoint.size, sealed_count, has_stamps }
+  Head { segment, length: @prefix.length, sealed_count, has_stamps, digest: @prefix.digest }
 }
 
 fn Store.remove_old_segments(self) {

@@ -1,4 +1,5 @@
 import system { FakeDisk, FakeLog }
+import ./lookup
 import ./samples { failing, fine }
 
 with Fs, Disk, FileInfo, FileControl = FakeDisk.new()
@@ -68,6 +69,68 @@ test "a segment that has lost its last batch is damaged" {
   store.at(1, [fine("t")])
   Fs.files[first_segment] = before
   expect open("db") fails frame.Damaged { .. }
+}
+
+test "a sound segment of the right length doesn't pass for the store's own" {
+  var store = new_store()
+  fresh = copy Fs.files
+  store.at(1, [fine("t")])
+  abandoned = io.read("db/segments/00000000.spans")
+
+  restore(fresh)
+  var follower = open("db")
+  store.at(1, [fine("u")])
+  Fs.files[first_segment] = abandoned
+  expect open("db") fails Refusal.wrong_segment(_)
+  expect follower.at(2) fails Refusal.wrong_segment(_)
+}
+
+type Backup = Map<Text, List<u8>>
+
+fn restore(backup: Backup) {
+  for name, contents in backup { Fs.files[name] = contents }
+}
+
+// Returns all that the store holds, or none if it reports a problem.
+fn read_everything() -> (List<u8>, List<lookup.Trace>)? {
+  store = open("db") catch _ { return none }
+  var found = List<lookup.Trace>()
+  findings = lookup.search(store, lookup.Query {}, trace => found.push(trace))
+  expect findings.problems.sorted() == lookup.find_damage(store)
+  if findings.problems.is_empty() { (bytes.encode(store.engine), found) } else { none }
+}
+
+test "any file from any backup, in any place, is reported or changes nothing" {
+  // The store lives two lives from one start, whose files have the same names and sizes.
+  _ = new_store()
+  var backups: List<Backup> = [Fs.files]
+  for life in ["a", "b"] {
+    restore(backups[0])
+    var store = open("db")
+    for seconds in [0, 20, 60, 70, 120, 130] {
+      store.at(seconds, [failing("f", "{life}{seconds}"), failing("{seconds}", life)])
+      backups.push(Fs.files)
+    }
+  }
+
+  for backup in backups {
+    restore(backup)
+    whole = read_everything() else panic("a whole backup is sound")
+    for other in backups {
+      restore(other)
+      its_own = read_everything()
+      for name, _ in backup {
+        for other_name, contents in other {
+          restore(backup)
+          Fs.files[name] = contents
+
+          // A head that finds all of its files gives the store as it was when the head was saved.
+          expected = if name == "db/head" and other_name == name { its_own } else { whole }
+          if read_everything() is some(found) { expect found == expected }
+        }
+      }
+    }
+  }
 }
 
 test "a store is never made over another, even one that has lost its head" {
