@@ -59,10 +59,28 @@ fn segment_name(number: Size) -> Text { "{number.zero_pad(8)}.spans" }
 fn segment_path(folder: Path, number: Size) -> Path { "{folder}/segments/{segment_name(number)}" }
 fn sealed_path(folder: Path, number: Size) -> Path { "{folder}/sealed/{number.zero_pad(8)}.traces" }
 
+// A store that has lost its head still counts. What an unfinished `create` leaves doesn't: that's
+// at most a first segment, with nothing after its checkpoint.
+fn has_store(folder: Path) -> Bool {
+  if io.exists(head_path(folder)) or io.exists(sealed_path(folder, 0)) { return true }
+
+  names = segment_names(folder) catch io.Error { reason: :missing, .. } { [] }
+  if names != [segment_name(0)] { return not names.is_empty() }
+
+  segment = io.open(segment_path(folder, 0))
+  var prefix = Prefix {}
+  _ = prefix.read_next<Engine>(segment, segment.size())
+  prefix.length < segment.size()
+}
+
+fn segment_names(folder: Path) -> List<Text> {
+  io.list_names("{folder}/segments").filter(name => name.ends_with(".spans"))
+}
+
 pub fn create(folder: Path, settings: Settings) {
   io.make_folders(folder)
   _lock = io.lock("{folder}/")
-  if io.exists(head_path(folder)) or io.exists(sealed_path(folder, 0)) {
+  if has_store(folder) {
     io.sync(folder)  // The run that made it may have failed just before its head was durable.
     fail Refusal.already_a_store
   }
@@ -82,7 +100,7 @@ pub fn create(folder: Path, settings: Settings) {
 
 // Returns the store as it is now. It stays readable whatever other runs go on to do.
 pub fn open(folder: Path) -> Store {
-  if not io.exists(head_path(folder)) { fail Refusal.no_store }
+  if not has_store(folder) { fail Refusal.no_store }
   lock = io.lock("{folder}/", shared: true)
   head = read_head(folder)
   segment = io.open(segment_path(folder, head.segment))
@@ -205,10 +223,8 @@ fn Store.start_next_segment(edit self) -> Head {
 }
 
 fn Store.remove_old_segments(self) {
-  for name in io.list_names("{@folder}/segments") {
-    if name.ends_with(".spans") and name != segment_name(@head.segment) {
-      io.remove("{@folder}/segments/{name}")
-    }
+  for name in segment_names(@folder) {
+    if name != segment_name(@head.segment) { io.remove("{@folder}/segments/{name}") }
   }
 }
 

@@ -141,3 +141,11 @@ test "a store is never made over another, even one that has lost its head" {
   io.remove("db/head")
   expect new_store() fails Refusal.already_a_store
 }
+
+test "a lost head is reported, even if nothing has been sealed yet" {
+  var store = new_store()
+  store.at(each(1, 60), [failing("f")])
+  io.remove("db/head")
+  expect open("db") fails io.Error { reason: :missing, .. }
+  expect new_store() fails Refusal.already_a_store
+}
