@@ -8,6 +8,8 @@ import ./span { Arrival }
 import ./traces { Bundle, Decision, Part, part_cost }
 import ./tree
 
+part engine_rules
+
 pub type Interval = Duration where it > 0s, "has to be more than zero"
 pub data Settings { quiet: Interval, grace: Interval, period: Interval, budget: Size }
 
@@ -60,7 +62,7 @@ pub fn Engine.new(settings: Settings) -> Engine {
 pub fn Engine.run(edit self, batch: Batch) -> Tally {
   var tally: Tally = Map()
   @advance(batch.at, edit tally)
-  for arrival in batch.arrivals { tally.increment(@accept(arrival)) }
+  @accept_all(batch.arrivals, edit tally)
   add_tally(edit @totals, tally)
   tally
 }
@@ -85,6 +87,16 @@ pub fn Engine.is_in_grace(self, id: Str) -> Bool {
   @decided.get(id) is some(decided) and @clock <= decided.grace_end
 }
 
+fn Engine.accept_all(edit self, arrivals: [Arrival], edit tally: Tally) {
+  claim if (old self).has_own_serials() { has_taken_in(old self, self, arrivals, arrivals.size) }
+
+  for at, arrival in arrivals {
+    invariant if (old self).has_own_serials() { has_taken_in(old self, self, arrivals, at) }
+
+    tally.increment(@accept(arrival))
+  }
+}
+
 fn Engine.accept(edit self, arrival: Arrival) -> Outcome {
   // Within the grace period, a span is stored if its trace was kept, and only then.
   claim if (old @decided).get(arrival.trace_id) is some(decided) and @clock <= decided.grace_end {
@@ -102,11 +114,10 @@ fn Engine.accept(edit self, arrival: Arrival) -> Outcome {
     @waiting.get(arrival.trace_id) is some(waiting) and waiting.spans.ids.has(arrival.span.id)
   }
 
-  if @is_in_grace(arrival.trace_id) { @follow_decision(arrival) } else { @collect(arrival) }
-}
+  // The trace's earlier spans are left alone, and so is every other trace.
+  claim if (old self).has_own_serials() { has_taken_in(old self, self, [arrival], 1) }
 
-spec fn Engine.unsealed_bytes(self, serial: Int) -> [u8] {
-  if @unsealed.get(serial) is some(part) { part.packed } else { [] }
+  if @is_in_grace(arrival.trace_id) { @follow_decision(arrival) } else { @collect(arrival) }
 }
 
 fn Engine.follow_decision(edit self, arrival: Arrival) -> Outcome {

@@ -18,6 +18,7 @@ pub fn Bundle.new() -> Bundle { Bundle {} }
 // Returns false, and changes nothing, if there's already a span with this id.
 pub fn Bundle.add(edit self, span: Span) -> Bool {
   claim result == not (old @ids).has(span.id)
+  claim every id: Text { @ids.has(id) == ((old @ids).has(id) or id == span.id) }
   claim @packed == if result { old @packed + bytes.encode(span) } else { old @packed }
   claim @has_error == (old @has_error or (result and span.error is not none))
 

@@ -1,0 +1,175 @@
+// The terms that the engine's claims are written in. None of this runs. It calls none of the
+// engine's code, so that one slip can't change both.
+part of engine
+
+// Returns the decision that a span with this trace id has to follow at this time.
+spec fn Engine.in_force(self, id: Text, now: Moment) -> Decided? {
+  if @decided.get(id) is some(decided) and now <= decided.grace_end { decided } else { none }
+}
+
+spec fn Decided.decision(self) -> Decision? {
+  if @kept is some(kept) { kept.decision } else { none }
+}
+
+spec fn Engine.is_dropped(self, id: Text, now: Moment) -> Bool {
+  @in_force(id, now) is some(decided) and decided.kept is none
+}
+
+spec fn Engine.unsealed_bytes(self, serial: Int) -> [u8] {
+  if @unsealed.get(serial) is some(part) { part.packed } else { [] }
+}
+
+// Returns a trace's spans that aren't sealed yet, whether it's kept or waiting.
+spec fn Engine.held_spans(self, id: Text, now: Moment) -> [u8] {
+  if @in_force(id, now) is some(decided) {
+    if decided.kept is some(kept) { @unsealed_bytes(kept.decision.serial) } else { [] }
+  } else {
+    if @waiting.get(id) is some(waiting) { waiting.spans.packed } else { [] }
+  }
+}
+
+spec fn Engine.has_span(self, id: Text, span_id: Text, now: Moment) -> Bool {
+  if @in_force(id, now) is some(decided) {
+    decided.kept is some(kept) and kept.span_ids.has(span_id)
+  } else {
+    @waiting.get(id) is some(waiting) and waiting.spans.ids.has(span_id)
+  }
+}
+
+spec fn brings(arrivals: [Arrival], count: Int, id: Text, span_id: Text) -> Bool {
+  decreases count
+
+  last = arrivals.get(count - 1) else return false
+  (last.trace_id == id and last.span.id == span_id) or brings(arrivals, count - 1, id, span_id)
+}
+
+// What some arrivals add to one trace.
+spec data News { packed: List<u8>, is_empty: Bool, has_error: Bool }
+
+// Looks at the first `count` arrivals. Of two spans with the same id, the first stands.
+spec fn Engine.news(self, id: Text, now: Moment, arrivals: [Arrival], count: Int) -> News {
+  decreases count
+  claim if result.is_empty { not result.has_error }
+
+  last = arrivals.get(count - 1) else return News { packed: [], is_empty: true, has_error: false }
+  earlier = @news(id, now, arrivals, count - 1)
+  if last.trace_id != id
+      or @has_span(id, last.span.id, now)
+      or brings(arrivals, count - 1, id, last.span.id) {
+    return earlier
+  }
+
+  News {
+    packed: earlier.packed + bytes.written(last.span),
+    is_empty: false,
+    has_error: earlier.has_error or last.span.error is not none,
+  }
+}
+
+// Each kept trace has a serial number of its own, and the part with that number is that trace's.
+spec fn Engine.has_own_serials(self) -> Bool {
+  (every serial, _ in @unsealed { serial < @next_serial })
+    and (every id, decided in @decided {
+      if decided.decision() is some(decision) {
+        decision.serial < @next_serial
+          and (if @unsealed.get(decision.serial) is some(part) {
+            part.trace_id == id and part.decision == decision
+          })
+          and every other_id, other in @decided {
+            if other.decision() is some(theirs) and theirs.serial == decision.serial {
+              other_id == id
+            }
+          }
+      }
+    })
+}
+
+// The same decisions are in force.
+spec fn has_same_decisions(earlier: Engine, later: Engine) -> Bool {
+  every id: Text {
+    if earlier.in_force(id, earlier.clock) is some(was) {
+      later.decided.get(id) is some(decided)
+        and decided.grace_end == was.grace_end
+        and decided.decision() == was.decision()
+    } else {
+      not later.decided.has(id) or identical(later.decided.get(id), earlier.decided.get(id))
+    }
+  }
+}
+
+// No part is removed. One that's new or has changed belongs to a trace that's kept, and a new one
+// is marked as late just if its trace had been kept already.
+spec fn changes_only_kept_parts(earlier: Engine, later: Engine) -> Bool {
+  (every serial, _ in earlier.unsealed { later.unsealed.has(serial) })
+    and every serial, part in later.unsealed {
+      identical(earlier.unsealed.get(serial), part)
+        or (later.in_force(part.trace_id, later.clock) is some(decided)
+          and decided.decision() == part.decision
+          and part.decision.serial == serial
+          and part.is_late
+            == if earlier.unsealed.get(serial) is some(was) {
+              was.is_late
+            } else {
+              serial < earlier.next_serial
+            })
+    }
+}
+
+spec fn cost(id: Text, packed: [u8]) -> Int { 96 + id.size + packed.size }
+
+spec fn Engine.unsealed_cost(self) -> Int {
+  @unsealed.values().sum(part => cost(part.trace_id, part.packed))
+}
+
+// Nothing has changed but traces' spans, and the debt for them.
+spec fn only_adds_spans(earlier: Engine, later: Engine) -> Bool {
+  later.settings == earlier.settings
+    and later.clock == earlier.clock
+    and later.period_end == earlier.period_end
+    and later.next_serial == earlier.next_serial
+    and later.budget.limit == earlier.budget.limit
+    and later.budget.spent_on_failed == earlier.budget.spent_on_failed
+    and later.budget.owed - earlier.budget.owed == later.unsealed_cost() - earlier.unsealed_cost()
+    and later.has_own_serials()
+    and has_same_decisions(earlier, later)
+    and changes_only_kept_parts(earlier, later)
+}
+
+// A new span puts off the time at which its trace goes quiet, and an error makes it a failed trace.
+spec fn has_heard(was: Waiting?, waiting: Waiting?, news: News, quiet_at: Moment) -> Bool {
+  if news.is_empty { return identical(waiting, was) }
+  had_error = was is some(trace) and trace.spans.has_error
+  waiting is some(heard)
+    and heard.quiet_at == quiet_at
+    and heard.spans.has_error == (had_error or news.has_error)
+}
+
+// Each trace that isn't dropped has gained just its new spans from the first `count` arrivals.
+spec fn has_taken_in(earlier: Engine, later: Engine, arrivals: [Arrival], count: Int) -> Bool {
+  now = earlier.clock
+  only_adds_spans(earlier, later)
+    and (every id: Text {
+      if not earlier.is_dropped(id, now) {
+        later.held_spans(id, now)
+          == earlier.held_spans(id, now) + earlier.news(id, now, arrivals, count).packed
+      }
+    })
+    and (every id: Text {
+      every span_id: Text {
+        if not earlier.is_dropped(id, now) {
+          later.has_span(id, span_id, now)
+            == (earlier.has_span(id, span_id, now) or brings(arrivals, count, id, span_id))
+        }
+      }
+    })
+    and every id: Text {
+      if earlier.in_force(id, now) is none {
+        has_heard(
+          earlier.waiting.get(id),
+          later.waiting.get(id),
+          earlier.news(id, now, arrivals, count),
+          now + earlier.settings.quiet,
+        )
+      }
+    }
+}
