@@ -8,7 +8,7 @@ import ./span { Arrival }
 import ./traces { Bundle, Decision, Part, part_cost }
 import ./tree
 
-part engine_rules
+part engine_lemmas, engine_rules
 
 pub type Interval = Duration where it > 0s, "has to be more than zero"
 pub data Settings { quiet: Interval, grace: Interval, period: Interval, budget: Size }
@@ -44,11 +44,17 @@ pub type Engine {
 }
   // A trace can't be decided a second time while the first decision is remembered.
   claim every id, _ in @waiting { not @decided.has(id) }
+  // A new engine is sound, and stays so. As a plain claim, this would be tested at each restart.
+  claim every method {
+    if (old self).is_sound() { @is_sound() }
+  }
 
 pub Engine is Bytes
 
 // The clock stays at the epoch until the first batch sets it.
 pub fn Engine.new(settings: Settings) -> Engine {
+  claim result.is_sound() and result.settings == settings
+
   Engine {
     settings,
     clock: Moment.epoch(),
@@ -60,10 +66,22 @@ pub fn Engine.new(settings: Settings) -> Engine {
 
 // Makes the decisions that are due by the batch's time, and then takes in its spans.
 pub fn Engine.run(edit self, batch: Batch) -> Tally {
+  spec is_covered = (old self).is_sound() and is_real(batch.at)
+  claim if is_covered { @settings == old @settings and @clock == batch.at }
+  claim if is_covered { keeps_traces_whole(old self, self, batch) }
+  claim if is_covered { changes_only_kept_parts(old self, self) }
+  claim if is_covered { upholds_decisions(old self, self) }
+  claim if is_covered { gives_full_grace(old self, self) }
+  claim if is_covered { waits_for_quiet(old self, self, batch) }
+
   var tally: Tally = Map()
-  @advance(batch.at, edit tally)
+  @set_clock(batch.at)
+  spec timed = self
+  @decide_due(edit tally)
+  spec settled = self
   @accept_all(batch.arrivals, edit tally)
   add_tally(edit @totals, tally)
+  proof if is_covered { run_keeps_traces(old self, timed, settled, self, batch) }
   tally
 }
 
@@ -88,10 +106,10 @@ pub fn Engine.is_in_grace(self, id: Str) -> Bool {
 }
 
 fn Engine.accept_all(edit self, arrivals: [Arrival], edit tally: Tally) {
-  claim if (old self).has_own_serials() { has_taken_in(old self, self, arrivals, arrivals.size) }
+  claim if (old self).is_sound() { has_taken_in(old self, self, arrivals, arrivals.size) }
 
   for at, arrival in arrivals {
-    invariant if (old self).has_own_serials() { has_taken_in(old self, self, arrivals, at) }
+    invariant if (old self).is_sound() { has_taken_in(old self, self, arrivals, at) }
 
     tally.increment(@accept(arrival))
   }
@@ -115,7 +133,7 @@ fn Engine.accept(edit self, arrival: Arrival) -> Outcome {
   }
 
   // The trace's earlier spans are left alone, and so is every other trace.
-  claim if (old self).has_own_serials() { has_taken_in(old self, self, [arrival], 1) }
+  claim if (old self).is_sound() { has_taken_in(old self, self, [arrival], 1) }
 
   if @is_in_grace(arrival.trace_id) { @follow_decision(arrival) } else { @collect(arrival) }
 }
@@ -148,46 +166,60 @@ fn Engine.collect(edit self, arrival: Arrival) -> Outcome {
   :collected
 }
 
-// No decision is changed or forgotten before its grace period ends.
-spec fn keeps_decisions(
-  earlier: Map<Text, Decided>,
-  later: Map<Text, Decided>,
-  now: Moment,
-) -> Bool {
-  every id, decided in earlier {
-    if now <= decided.grace_end { identical(later.get(id), decided) }
-  }
-}
-
 // A trace draws on the period in which it went quiet, even if nothing was running at the time.
-fn Engine.advance(edit self, now: Moment, edit tally: Tally) {
-  claim if now >= old @clock { keeps_decisions(old @decided, @decided, now) }
+fn Engine.decide_due(edit self, edit tally: Tally) {
+  claim keeps_decisions(old @decided, @decided, @clock)
+  claim if (old self).is_sound() { only_settles(old self, self) }
 
   // Until the period ends, only failed traces are decided.
-  claim if old @clock <= now < old @period_end {
+  claim if @clock < old @period_end {
     every id, waiting in old @waiting { waiting.spans.has_error or @waiting.has(id) }
   }
 
-  if now < @clock { @rewind(@clock - now) }
-  @clock = now
+  now = @clock
   while @period_end <= now {
-    invariant if now >= old @clock { keeps_decisions(old @decided, @decided, now) }
-    invariant if old @clock <= now < old @period_end {
+    invariant @clock == now and keeps_decisions(old @decided, @decided, now)
+    invariant if (old self).is_sound() { only_settles(old self, self) }
+    invariant if now < old @period_end {
       @period_end == old @period_end and identical(@waiting, old @waiting)
     }
 
-    @decide_failed(@period_end, edit tally)
-    @close_period(edit tally)
-    @open_next_period()
-    @decided.retain((_, decided) => now <= decided.grace_end)
+    @end_period(edit tally)
   }
 
   @decide_failed(now, edit tally)
 }
 
+fn Engine.end_period(edit self, edit tally: Tally) {
+  claim keeps_decisions(old @decided, @decided, @clock)
+  claim if (old self).is_sound() { only_settles(old self, self) }
+
+  @decide_failed(@period_end, edit tally)
+  spec after_failed = self
+  @close_period(edit tally)
+  spec closed = self
+  proof settles_in_turn(old self, after_failed, closed)
+  @open_next_period()
+  @forget_old_decisions()
+  proof settles_in_turn(old self, closed, self)
+}
+
+fn Engine.forget_old_decisions(edit self) {
+  claim keeps_decisions(old @decided, @decided, @clock)
+  claim if (old self).is_sound() { only_settles(old self, self) }
+
+  now = @clock
+  @decided.retain((_, decided) => now <= decided.grace_end)
+}
+
 // When the clock is set back, every deadline moves with it. Otherwise a clock that had once been
 // years ahead would stop all decisions until that date came.
-fn Engine.rewind(edit self, step: Duration) {
+fn Engine.set_clock(edit self, now: Moment) {
+  claim if (old self).is_sound() { only_sets_clock(old self, self, now) }
+
+  step = replace(edit @clock, now) - now
+  if step <= 0s { return }
+
   @period_end -= step
   for _, edit waiting in @waiting { waiting.quiet_at -= step }
   for _, edit decided in @decided { decided.grace_end -= step }
@@ -199,10 +231,12 @@ fn Engine.decide_failed(edit self, until: Moment, edit tally: Tally) {
   claim every id, waiting in old @waiting { waiting.spans.has_error or @waiting.has(id) }
   claim @period_end == old @period_end
   claim keeps_decisions(old @decided, @decided, @clock)
+  claim if (old self).is_sound() { only_settles(old self, self) }
 
   due = @due_failed(until)
   for at, (_, id) in due {
     invariant every other, waiting in @waiting { identical((old @waiting).get(other), waiting) }
+    invariant if (old self).is_sound() { only_settles(old self, self) }
     invariant every done in 0..at { not @waiting.has(due[done].1) }
 
     is_kept = @budget.admit_failed(part_cost(id, @packed(id)))
@@ -237,6 +271,7 @@ fn Engine.close_period(edit self, edit tally: Tally) {
   }
 
   claim keeps_decisions(old @decided, @decided, @clock)
+  claim if (old self).is_sound() { only_settles(old self, self) }
 
   var due = List<Text>()
   for id, waiting in @waiting {
@@ -249,7 +284,11 @@ fn Engine.close_period(edit self, edit tally: Tally) {
   ranked.sort_by(((id, rating)) => (Int(rating.kind), -rating.priority, xxh.xxh64(id)))
 
   is_kept = @budget.close(ranked.map(((id, _)) => part_cost(id, @packed(id))))
-  for at, (id, rating) in ranked { tally.increment(@settle(id, rating.kind, is_kept[at])) }
+  for at, (id, rating) in ranked {
+    invariant if (old self).is_sound() { only_settles(old self, self) }
+
+    tally.increment(@settle(id, rating.kind, is_kept[at]))
+  }
 }
 
 // Skips the periods in which nothing goes quiet, however many there are.
@@ -275,6 +314,7 @@ fn Engine.settle(edit self, id: Str, kind: Kind, is_kept: Bool) -> Outcome {
   }
 
   claim keeps_decisions(old @decided, @decided, @clock)
+  claim if (old self).is_sound() { only_settles(old self, self) }
   claim @decided.get(id) is some(decided) and (decided.kept is not none) == is_kept
   claim if is_kept {
     (old @waiting).get(id) is some(waiting)

@@ -67,8 +67,10 @@ spec fn Engine.news(self, id: Text, now: Moment, arrivals: [Arrival], count: Int
 }
 
 // Each kept trace has a serial number of its own, and the part with that number is that trace's.
-spec fn Engine.has_own_serials(self) -> Bool {
-  (every serial, _ in @unsealed { serial < @next_serial })
+// The budget's limit is the one in the settings.
+spec fn Engine.is_sound(self) -> Bool {
+  @budget.limit == @settings.budget
+    and (every serial, _ in @unsealed { serial < @next_serial })
     and (every id, decided in @decided {
       if decided.decision() is some(decision) {
         decision.serial < @next_serial
@@ -130,7 +132,7 @@ spec fn only_adds_spans(earlier: Engine, later: Engine) -> Bool {
     and later.budget.limit == earlier.budget.limit
     and later.budget.spent_on_failed == earlier.budget.spent_on_failed
     and later.budget.owed - earlier.budget.owed == later.unsealed_cost() - earlier.unsealed_cost()
-    and later.has_own_serials()
+    and later.is_sound()
     and has_same_decisions(earlier, later)
     and changes_only_kept_parts(earlier, later)
 }
@@ -173,3 +175,147 @@ spec fn has_taken_in(earlier: Engine, later: Engine, arrivals: [Arrival], count:
       }
     }
 }
+
+// No decision is changed or forgotten before its grace period ends.
+spec fn keeps_decisions(
+  earlier: Map<Text, Decided>,
+  later: Map<Text, Decided>,
+  now: Moment,
+) -> Bool {
+  every id, decided in earlier {
+    if now <= decided.grace_end { identical(later.get(id), decided) }
+  }
+}
+
+// The trace has just been decided, with a full grace period. If it's kept, so are all of its spans.
+spec fn Engine.has_settled(self, id: Text, waiting: Waiting, first_serial: Int) -> Bool {
+  decided = @decided.get(id) else return false
+  decided.grace_end == @clock + @settings.grace
+    and if decided.kept is some(kept) {
+      decision = kept.decision
+      first_serial <= decision.serial < @next_serial
+        and decision.at == @clock
+        and identical(kept.span_ids, waiting.spans.ids)
+        and @unsealed.get(decision.serial) is some(part)
+        and part.packed == waiting.spans.packed
+    }
+}
+
+// Some waiting traces have been settled, and decisions that had run out may have been forgotten.
+// Nothing else has happened to any trace.
+spec fn only_settles(earlier: Engine, later: Engine) -> Bool {
+  later.settings == earlier.settings
+    and later.clock == earlier.clock
+    and later.budget.limit == earlier.budget.limit
+    and later.next_serial >= earlier.next_serial
+    and later.is_sound()
+    and (every id, waiting in later.waiting { identical(earlier.waiting.get(id), waiting) })
+    and (every id, waiting in earlier.waiting {
+      later.waiting.has(id) or later.has_settled(id, waiting, earlier.next_serial)
+    })
+    and keeps_decisions(earlier.decided, later.decided, earlier.clock)
+    and (every id, decided in later.decided {
+      earlier.waiting.has(id) or identical(earlier.decided.get(id), decided)
+    })
+    and (every serial: Int {
+      if serial < earlier.next_serial {
+        identical(later.unsealed.get(serial), earlier.unsealed.get(serial))
+      }
+    })
+    and changes_only_kept_parts(earlier, later)
+}
+
+// Returns where a deadline is once the clock has been set to `now`.
+spec fn Engine.moved(self, deadline: Moment, now: Moment) -> Moment {
+  if now < @clock { deadline - (@clock - now) } else { deadline }
+}
+
+spec fn only_sets_clock(earlier: Engine, later: Engine, now: Moment) -> Bool {
+  later.settings == earlier.settings
+    and later.clock == now
+    and later.period_end == earlier.moved(earlier.period_end, now)
+    and later.budget == earlier.budget
+    and later.next_serial == earlier.next_serial
+    and later.is_sound()
+    and identical(later.unsealed, earlier.unsealed)
+    and (every id, _ in later.waiting { earlier.waiting.has(id) })
+    and (every id, _ in later.decided { earlier.decided.has(id) })
+    and (every id, was in earlier.waiting {
+      identical(later.waiting.get(id), Waiting {
+        ..was,
+        quiet_at: earlier.moved(was.quiet_at, now),
+      })
+    })
+    and every id, was in earlier.decided {
+      identical(later.decided.get(id), Decided {
+        ..was,
+        grace_end: earlier.moved(was.grace_end, now),
+      })
+    }
+}
+
+// A trace that isn't dropped has all the spans that it had, and then each new one, once. That holds
+// whether it goes on waiting, is kept now, or had been kept and is within its grace period.
+spec fn keeps_traces_whole(earlier: Engine, later: Engine, batch: Batch) -> Bool {
+  then = max(earlier.clock, batch.at)
+  (every id: Text {
+    if not later.is_dropped(id, batch.at) {
+      later.held_spans(id, batch.at)
+        == earlier.held_spans(id, then)
+          + earlier.news(id, then, batch.arrivals, batch.arrivals.size).packed
+    }
+  })
+    and every id: Text {
+      every span_id: Text {
+        if not later.is_dropped(id, batch.at) {
+          later.has_span(id, span_id, batch.at)
+            == (earlier.has_span(id, span_id, then)
+              or brings(batch.arrivals, batch.arrivals.size, id, span_id))
+        }
+      }
+    }
+}
+
+// A decision stands until its grace period ends, and that end moves only if the clock is set back.
+spec fn upholds_decisions(earlier: Engine, later: Engine) -> Bool {
+  every id, was in earlier.decided {
+    if max(earlier.clock, later.clock) <= was.grace_end {
+      later.in_force(id, later.clock) is some(decided)
+        and decided.decision() == was.decision()
+        and decided.grace_end == earlier.moved(was.grace_end, later.clock)
+    }
+  }
+}
+
+// Any other decision is about a trace that was waiting, and has all of the set grace ahead of it.
+spec fn gives_full_grace(earlier: Engine, later: Engine) -> Bool {
+  every id, decided in later.decided {
+    if not earlier.decided.has(id) {
+      earlier.waiting.has(id) and decided.grace_end == later.clock + earlier.settings.grace
+    }
+  }
+}
+
+// An undecided trace goes quiet the set time after its last new span.
+spec fn waits_for_quiet(earlier: Engine, later: Engine, batch: Batch) -> Bool {
+  then = max(earlier.clock, batch.at)
+  every id: Text {
+    if later.in_force(id, batch.at) is none {
+      has_heard(
+        earlier.waiting_at(id, batch.at),
+        later.waiting.get(id),
+        earlier.news(id, then, batch.arrivals, batch.arrivals.size),
+        batch.at + earlier.settings.quiet,
+      )
+    }
+  }
+}
+
+spec fn Engine.waiting_at(self, id: Text, now: Moment) -> Waiting? {
+  was = @waiting.get(id) else return none
+  Waiting { ..was, quiet_at: @moved(was.quiet_at, now) }
+}
+
+// Leaves out the first instant that a Moment can hold, some 18,000 years ago. If the clock were set
+// back to that, no deadline could stay in the past.
+spec fn is_real(time: Moment) -> Bool { time - 1us < time }
