@@ -55,10 +55,25 @@ pub fn Baseline.new() -> Baseline { Baseline {} }
 pub fn Baseline.rate(edit self, profiles: [Profile?]) -> List<Rating> {
   claim result.size == profiles.size
 
+  // A longer request has a higher priority, and so has a path that fewer traces took.
+  claim every at, rating in result {
+    match rating.kind {
+      :failed => false
+      :slow => profiles[at] is some(trace) and rating.priority == trace.duration
+      :rare =>
+        profiles[at] is some(trace) and -rating.priority == (old self).takers(trace.path, profiles)
+      :ordinary => rating.priority == 0
+    }
+  }
+
   // A slowdown that hits every request shows only against earlier periods, and a new operation's
   // slow requests show only against this one. So a request is compared with both.
   earlier = copy self
-  for known in profiles {
+  for at, known in profiles {
+    invariant every path: u64 {
+      (@paths.get(path) else 0) == (old self).takers(path, profiles[..at])
+    }
+
     if known is some(trace) { @learn(trace) }
   }
 
@@ -77,6 +92,11 @@ pub fn Baseline.rate(edit self, profiles: [Profile?]) -> List<Rating> {
 
   while @trace_count() > remembered_traces { @fade() }
   ratings
+}
+
+// Counts the traces that took a path, among those that are remembered and these.
+spec fn Baseline.takers(self, path: u64, profiles: [Profile?]) -> Int {
+  min((@paths.get(path) else 0) + profiles.count(other => other?.path == path), Int.max_value())
 }
 
 fn Baseline.trace_count(self) -> Int { @paths.values().sum() }

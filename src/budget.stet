@@ -34,15 +34,26 @@ pub fn Budget.owe(edit self, size: Size) {
   @owed += size
 }
 
-spec fn total_kept(sizes: [Size], is_kept: [Bool], count: Int) -> Int {
+pub spec fn total_kept(sizes: [Size], is_kept: [Bool], count: Int) -> Int {
   range_list(0, count).sum(at => if is_kept.get(at) == true { sizes.get(at) else 0 } else { 0 })
 }
+
+// Each size is kept just if it fits beside those that were kept before it.
+pub spec fn is_first_fit(sizes: [Size], is_kept: [Bool], room: Int) -> Bool {
+  every at, answer in is_kept {
+    sizes.get(at) is some(size) and answer == (total_kept(sizes, is_kept, at) + size <= room)
+  }
+}
+
+// What's left for other traces, after the period's failed ones and the debt.
+pub spec fn Budget.room(self) -> Int { max(@limit - @spent_on_failed - @owed, 0) }
 
 // Ends the period. What the failed traces left pays the debt first, and then goes to the traces
 // with these sizes, in order. Returns which of them are kept.
 pub fn Budget.close(edit self, sizes: [Size]) -> List<Bool> {
   claim result.size == sizes.size
   claim old @spent_on_failed + (old @owed - @owed) + total_kept(sizes, result, sizes.size) <= @limit
+  claim is_first_fit(sizes, result, (old self).room())
   claim @owed == max(old @owed - (@limit - old @spent_on_failed), 0)
   claim @limit == old @limit and @spent_on_failed == 0
 
@@ -56,10 +67,12 @@ pub fn Budget.close(edit self, sizes: [Size]) -> List<Bool> {
 fn first_fit(sizes: [Size], room: Size) -> List<Bool> {
   claim result.size == sizes.size
   claim total_kept(sizes, result, sizes.size) <= room
+  claim is_first_fit(sizes, result, room)
 
   var is_kept = List<Bool>(), left = room
   for at, size in sizes {
     invariant is_kept.size == at and total_kept(sizes, is_kept, at) + left == room
+    invariant is_first_fit(sizes, is_kept, room)
 
     is_kept.push(size <= left)
     if size <= left { left -= size }

@@ -2,7 +2,7 @@
 // the same decisions, and a restart only has to run them again.
 import bytes { Bytes }
 import xxh
-import ./baseline { Baseline, Kind }
+import ./baseline { Baseline, Kind, Rating }
 import ./budget { Budget }
 import ./span { Arrival }
 import ./traces { Bundle, Decision, Part, part_cost }
@@ -262,8 +262,7 @@ fn Engine.due_failed(self, until: Moment) -> List<(Moment, Text)> {
   found
 }
 
-// Decides the rest of the period's traces, the most interesting first. Ties go by a hash of the id,
-// so that the ordinary traces that are kept are a fair sample of the whole period.
+// Decides the rest of the period's traces, the most interesting first.
 fn Engine.close_period(edit self, edit tally: Tally) {
   // No other trace gets space while one of the period's failed traces is still waiting.
   proved require every _, waiting in @waiting {
@@ -280,12 +279,37 @@ fn Engine.close_period(edit self, edit tally: Tally) {
 
   profiles = due.map(id => baseline.profile(tree.assemble(traces.unpack(@packed(id)))))
   ratings = @baseline.rate(profiles)
-  var ranked = List.filled_by(due.size, at => (due[at], ratings[at]))
-  ranked.sort_by(((id, rating)) => (Int(rating.kind), -rating.priority, xxh.xxh64(id)))
+  @share_out(rank(due, ratings), edit tally)
+}
 
-  is_kept = @budget.close(ranked.map(((id, _)) => part_cost(id, @packed(id))))
+// Ties go by a hash of the id, so that the ordinary traces that are kept are a fair sample of the
+// whole period.
+fn rank(ids: [Text], ratings: [Rating]) -> List<(Text, Rating)> {
+  require ids.size == ratings.size
+  claim is_ranked(result)
+  claim every at, id in ids { result.has((id, ratings[at])) }
+  claim every entry in result { ids.has(entry.0) }
+
+  var ranked = List.filled_by(ids.size, at => (ids[at], ratings[at]))
+  ranked.sort_by(((id, rating)) => (Int(rating.kind), -rating.priority, xxh.xxh64(id)))
+  ranked
+}
+
+fn Engine.share_out(edit self, ranked: [(Text, Rating)], edit tally: Tally) {
+  proved require is_ranked(ranked)
+  claim keeps_decisions(old @decided, @decided, @clock)
+  claim if (old self).is_sound() { only_settles(old self, self) }
+
+  // A trace is kept just if it fits beside those that were kept ahead of it.
+  claim has_shared_out(old self, self, ranked, ranked.size)
+
+  sizes = ranked.map(((id, _)) => part_cost(id, @packed(id)))
+  is_kept = @budget.close(sizes)
+  prove every at, entry in ranked { sizes[at] == (old self).waiting_cost(entry.0) }
   for at, (id, rating) in ranked {
     invariant if (old self).is_sound() { only_settles(old self, self) }
+    invariant has_shared_out(old self, self, ranked, at)
+    invariant space_taken(old self, ranked, at) == budget.total_kept(sizes, is_kept, at)
 
     tally.increment(@settle(id, rating.kind, is_kept[at]))
   }
@@ -310,9 +334,13 @@ fn Engine.settle(edit self, id: Str, kind: Kind, is_kept: Bool) -> Outcome {
   // All that the trace has collected is kept, or none of it is.
   claim not @waiting.has(id)
   claim every other: Text {
-    if other != id { identical(@waiting.get(other), (old @waiting).get(other)) }
+    if other != id {
+      identical(@waiting.get(other), (old @waiting).get(other))
+        and identical(@decided.get(other), (old @decided).get(other))
+    }
   }
 
+  claim @budget == old @budget and @period_end == old @period_end
   claim keeps_decisions(old @decided, @decided, @clock)
   claim if (old self).is_sound() { only_settles(old self, self) }
   claim @decided.get(id) is some(decided) and (decided.kept is not none) == is_kept

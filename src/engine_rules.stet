@@ -319,3 +319,48 @@ spec fn Engine.waiting_at(self, id: Text, now: Moment) -> Waiting? {
 // Leaves out the first instant that a Moment can hold, some 18,000 years ago. If the clock were set
 // back to that, no deadline could stay in the past.
 spec fn is_real(time: Moment) -> Bool { time - 1us < time }
+
+spec fn Engine.keeps(self, id: Text) -> Bool {
+  @decided.get(id) is some(decided) and decided.kept is not none
+}
+
+spec fn Engine.waiting_cost(self, id: Text) -> Int {
+  if @waiting.get(id) is some(waiting) { cost(id, waiting.spans.packed) } else { 0 }
+}
+
+spec fn outranks(one: Rating, other: Rating) -> Bool {
+  if one.kind == other.kind { return one.priority > other.priority }
+  (one.kind is :slow and other.kind is :rare) or other.kind is :ordinary
+}
+
+spec fn is_ranked(ranked: [(Text, Rating)]) -> Bool {
+  every later in 0..ranked.size {
+    every earlier in 0..later { not outranks(ranked[later].1, ranked[earlier].1) }
+  }
+}
+
+// Returns the bytes that the first `count` traces take, if each one that fits is kept.
+spec fn space_taken(engine: Engine, ranked: [(Text, Rating)], count: Int) -> Int {
+  decreases count
+
+  last = ranked.get(count - 1) else return 0
+  taken = space_taken(engine, ranked, count - 1)
+  wanted = taken + engine.waiting_cost(last.0)
+  if wanted <= engine.budget.room() { wanted } else { taken }
+}
+
+spec fn has_shared_out(
+  earlier: Engine,
+  later: Engine,
+  ranked: [(Text, Rating)],
+  count: Int,
+) -> Bool {
+  every at, entry in ranked {
+    if at < count {
+      later.decided.has(entry.0)
+        and later.keeps(entry.0)
+          == (space_taken(earlier, ranked, at) + earlier.waiting_cost(entry.0)
+            <= earlier.budget.room())
+    }
+  }
+}
