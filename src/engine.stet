@@ -232,15 +232,24 @@ fn Engine.decide_failed(edit self, until: Moment, edit tally: Tally) {
   claim @period_end == old @period_end
   claim keeps_decisions(old @decided, @decided, @clock)
   claim if (old self).is_sound() { only_settles(old self, self) }
+  claim every id, waiting in old @waiting { waiting.quiet_at <= until or @waiting.has(id) }
+  claim charges_as_failed(old self, self)
 
   due = @due_failed(until)
   for at, (_, id) in due {
     invariant every other, waiting in @waiting { identical((old @waiting).get(other), waiting) }
     invariant if (old self).is_sound() { only_settles(old self, self) }
     invariant every done in 0..at { not @waiting.has(due[done].1) }
+    invariant every other, waiting in old @waiting {
+      (waiting.spans.has_error and waiting.quiet_at <= until) or @waiting.has(other)
+    }
 
+    invariant charges_as_failed(old self, self)
+
+    spec undecided = self
     is_kept = @budget.admit_failed(part_cost(id, @packed(id)))
     tally.increment(@settle(id, :failed, is_kept))
+    proof one_more_is_settled(old self, undecided, self, id)
   }
 }
 
@@ -250,7 +259,7 @@ fn Engine.due_failed(self, until: Moment) -> List<(Moment, Text)> {
   }
 
   claim every due in result {
-    @waiting.get(due.1) is some(waiting) and waiting.spans.has_error
+    @waiting.get(due.1) is some(waiting) and waiting.spans.has_error and waiting.quiet_at <= until
   }
 
   var found = List<(Moment, Text)>()
@@ -271,12 +280,15 @@ fn Engine.close_period(edit self, edit tally: Tally) {
 
   claim keeps_decisions(old @decided, @decided, @clock)
   claim if (old self).is_sound() { only_settles(old self, self) }
+  claim every id, waiting in old @waiting { @waiting.has(id) == (waiting.quiet_at > @period_end) }
+  claim spends_the_rest(old self, self)
 
   var due = List<Text>()
   for id, waiting in @waiting {
     if waiting.quiet_at <= @period_end { due.push(id) }
   }
 
+  prove every id, waiting in @waiting { due.has(id) == (waiting.quiet_at <= @period_end) }
   profiles = due.map(id => baseline.profile(tree.assemble(traces.unpack(@packed(id)))))
   ratings = @baseline.rate(profiles)
   @share_out(rank(due, ratings), edit tally)
@@ -302,16 +314,30 @@ fn Engine.share_out(edit self, ranked: [(Text, Rating)], edit tally: Tally) {
 
   // A trace is kept just if it fits beside those that were kept ahead of it.
   claim has_shared_out(old self, self, ranked, ranked.size)
+  claim every id, _ in old @waiting { @waiting.has(id) or ranked.any(entry => entry.0 == id) }
+  claim every entry in ranked { not @waiting.has(entry.0) }
+  claim spends_the_rest(old self, self)
 
   sizes = ranked.map(((id, _)) => part_cost(id, @packed(id)))
   is_kept = @budget.close(sizes)
+  spec closed = @budget
   prove every at, entry in ranked { sizes[at] == (old self).waiting_cost(entry.0) }
   for at, (id, rating) in ranked {
     invariant if (old self).is_sound() { only_settles(old self, self) }
     invariant has_shared_out(old self, self, ranked, at)
     invariant space_taken(old self, ranked, at) == budget.total_kept(sizes, is_kept, at)
+    invariant every other, _ in @waiting { (old @waiting).has(other) }
+    invariant every other, _ in old @waiting {
+      @waiting.has(other) or ranked.any(entry => entry.0 == other)
+    }
 
+    invariant kept_cost(old self, self) == space_taken(old self, ranked, at) <= (old @budget).room()
+    invariant drops_only_over(old self, self, (old @budget).room() - kept_cost(old self, self))
+    invariant @budget == closed and @period_end == old @period_end
+
+    spec undecided = self
     tally.increment(@settle(id, rating.kind, is_kept[at]))
+    proof one_more_is_settled(old self, undecided, self, id)
   }
 }
 

@@ -80,3 +80,20 @@ proof fn run_keeps_traces(
     trace_is_carried(earlier, timed, settled, batch, id)
   }
 }
+
+proof fn one_more_is_settled(start: Engine, earlier: Engine, later: Engine, id: Text) {
+  require start.waiting.has(id) and not earlier.keeps(id)
+  require every other: Text { other == id or later.keeps(other) == earlier.keeps(other) }
+  claim kept_cost(start, later)
+    == kept_cost(start, earlier) + if later.keeps(id) { start.waiting_cost(id) } else { 0 }
+
+  entries = start.waiting.entry_list()
+  if entries.find_where(entry => entry.key == id) is some(at) {
+    sum_differs_at(
+      entries,
+      at,
+      entry => if later.keeps(entry.key) { cost(entry.key, entry.value.spans.packed) } else { 0 },
+      entry => if earlier.keeps(entry.key) { cost(entry.key, entry.value.spans.packed) } else { 0 },
+    )
+  }
+}

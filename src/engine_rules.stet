@@ -364,3 +364,38 @@ spec fn has_shared_out(
     }
   }
 }
+
+// Returns the cost of the traces that were waiting earlier, and have been kept since.
+spec fn kept_cost(earlier: Engine, later: Engine) -> Int {
+  claim result >= 0
+
+  earlier.waiting.entry_list().sum(entry => if later.keeps(entry.key) {
+    cost(entry.key, entry.value.spans.packed)
+  } else {
+    0
+  })
+}
+
+// Each trace that has been dropped since is larger than this.
+spec fn drops_only_over(earlier: Engine, later: Engine, room: Int) -> Bool {
+  every id, waiting in earlier.waiting {
+    later.waiting.has(id) or later.keeps(id) or cost(id, waiting.spans.packed) > room
+  }
+}
+
+// The budget has been charged for just the traces that were kept, and has no room for the others.
+spec fn charges_as_failed(earlier: Engine, later: Engine) -> Bool {
+  later.budget.spent_on_failed == earlier.budget.spent_on_failed + kept_cost(earlier, later)
+    and later.budget.owed == earlier.budget.owed
+    and drops_only_over(earlier, later, later.budget.limit - later.budget.spent_on_failed)
+}
+
+// What the failed traces left has paid the debt, and then gone to traces until no more would fit.
+spec fn spends_the_rest(earlier: Engine, later: Engine) -> Bool {
+  was = earlier.budget
+  kept_cost(earlier, later) <= was.room()
+    and drops_only_over(earlier, later, was.room() - kept_cost(earlier, later))
+    and later.budget.owed == max(was.owed - (was.limit - was.spent_on_failed), 0)
+    and later.budget.spent_on_failed == 0
+    and later.period_end == earlier.period_end
+}
