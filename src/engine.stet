@@ -68,11 +68,27 @@ pub fn Engine.new(settings: Settings) -> Engine {
 pub fn Engine.run(edit self, batch: Batch) -> Tally {
   spec is_covered = (old self).is_sound() and is_real(batch.at)
   claim if is_covered { @settings == old @settings and @clock == batch.at }
+
+  // A trace is kept or dropped as a whole.
   claim if is_covered { keeps_traces_whole(old self, self, batch) }
   claim if is_covered { changes_only_kept_parts(old self, self) }
-  claim if is_covered { upholds_decisions(old self, self) }
+
+  // Its decision lasts for the grace period in the settings.
   claim if is_covered { gives_full_grace(old self, self) }
+  claim if is_covered { upholds_decisions(old self, self) }
+
+  // Failed traces get space first, and what's kept fits each period's budget.
+  spec is_forward = batch.at >= old @clock
+  claim if is_covered and is_forward { puts_failures_first(old self, self) }
+  claim if is_covered and is_forward { fits_the_budget(old self, self) }
+
+  // A trace is decided when it's due, and no sooner. Setting the clock back decides nothing.
   claim if is_covered { waits_for_quiet(old self, self, batch) }
+  claim if is_covered { @has_nothing_due() }
+  claim if is_covered and is_forward { decides_on_time(old self, self) }
+  claim if is_covered and not is_forward and (old self).has_nothing_due() {
+    decides_nothing(old self, self)
+  }
 
   var tally: Tally = Map()
   @set_clock(batch.at)
@@ -82,6 +98,8 @@ pub fn Engine.run(edit self, batch: Batch) -> Tally {
   @accept_all(batch.arrivals, edit tally)
   add_tally(edit @totals, tally)
   proof if is_covered { run_keeps_traces(old self, timed, settled, self, batch) }
+  proof if is_covered and is_forward { run_spends_fairly(old self, timed, settled, self) }
+
   tally
 }
 
@@ -168,6 +186,7 @@ fn Engine.collect(edit self, arrival: Arrival) -> Outcome {
 
 // A trace draws on the period in which it went quiet, even if nothing was running at the time.
 fn Engine.decide_due(edit self, edit tally: Tally) {
+  spec is_covered = (old self).is_sound() and is_real(old @clock)
   claim keeps_decisions(old @decided, @decided, @clock)
   claim if (old self).is_sound() { only_settles(old self, self) }
 
@@ -176,31 +195,52 @@ fn Engine.decide_due(edit self, edit tally: Tally) {
     every id, waiting in old @waiting { waiting.spans.has_error or @waiting.has(id) }
   }
 
+  claim if is_covered {
+    fits_the_budget(old self, self) and puts_failures_first(old self, self)
+  }
+
+  claim if is_covered { decides_on_time(old self, self) }
+  claim @has_nothing_due()
+  claim if (old self).has_nothing_due() { decides_nothing(old self, self) }
+
+  proof if is_covered { starts_on_course(self) }
   now = @clock
   while @period_end <= now {
     invariant @clock == now and keeps_decisions(old @decided, @decided, now)
     invariant if (old self).is_sound() { only_settles(old self, self) }
+    invariant if is_covered { is_on_course(old self, self) }
     invariant if now < old @period_end {
       @period_end == old @period_end and identical(@waiting, old @waiting)
     }
 
-    @end_period(edit tally)
+    @end_period(edit tally, proof_only(old self))
   }
 
+  spec ended = self
   @decide_failed(now, edit tally)
+  proof if is_covered { failed_keep_course(old self, ended, self, now) }
+  proof if is_covered { ends_on_time(old self, self) }
 }
 
-fn Engine.end_period(edit self, edit tally: Tally) {
+// `start` is the engine as it was before any of this batch's decisions.
+fn Engine.end_period(edit self, edit tally: Tally, start: ProofOnly<Engine>) {
+  proved require @period_end <= @clock
+  spec is_covered = is_on_course(start, old self) and is_real(old @clock)
+  claim if is_covered { is_on_course(start, self) }
   claim keeps_decisions(old @decided, @decided, @clock)
   claim if (old self).is_sound() { only_settles(old self, self) }
 
   @decide_failed(@period_end, edit tally)
   spec after_failed = self
+  proof if is_covered { failed_keep_course(start, old self, self, @period_end) }
   @close_period(edit tally)
   spec closed = self
   proof settles_in_turn(old self, after_failed, closed)
   @open_next_period()
+  spec opened = self
   @forget_old_decisions()
+  proof settles_in_turn(closed, opened, self)
+  proof if is_covered { closing_keeps_course(start, after_failed, closed, self) }
   proof settles_in_turn(old self, closed, self)
 }
 
@@ -216,6 +256,7 @@ fn Engine.forget_old_decisions(edit self) {
 // years ahead would stop all decisions until that date came.
 fn Engine.set_clock(edit self, now: Moment) {
   claim if (old self).is_sound() { only_sets_clock(old self, self, now) }
+  claim if now >= old @clock { identical(self, Engine { ..old self, clock: now }) }
 
   step = replace(edit @clock, now) - now
   if step <= 0s { return }
@@ -343,11 +384,15 @@ fn Engine.share_out(edit self, ranked: [(Text, Rating)], edit tally: Tally) {
 
 // Skips the periods in which nothing goes quiet, however many there are.
 fn Engine.open_next_period(edit self) {
+  claim any idle: Int { skips_periods(old self, self, idle) }
+  claim if (old self).is_sound() { only_settles(old self, self) }
+
   var next_event = @clock
   for _, waiting in @waiting { next_event = min(next_event, waiting.quiet_at) }
   idle_periods = max((next_event - @period_end - 1us) / @settings.period, 0)
   @budget.pass_idle(idle_periods)
   @period_end += @settings.period * (idle_periods + 1)
+  prove skips_periods(old self, self, idle_periods)
 }
 
 fn Engine.packed(self, id: Str) -> [u8] {

@@ -316,9 +316,8 @@ spec fn Engine.waiting_at(self, id: Text, now: Moment) -> Waiting? {
   Waiting { ..was, quiet_at: @moved(was.quiet_at, now) }
 }
 
-// Leaves out the first instant that a Moment can hold, some 18,000 years ago. If the clock were set
-// back to that, no deadline could stay in the past.
-spec fn is_real(time: Moment) -> Bool { time - 1us < time }
+// Leaves out the first and last instants that a Moment can hold, each some 18,000 years away.
+spec fn is_real(time: Moment) -> Bool { time - 1us < time < time + 1us }
 
 spec fn Engine.keeps(self, id: Text) -> Bool {
   @decided.get(id) is some(decided) and decided.kept is not none
@@ -398,4 +397,115 @@ spec fn spends_the_rest(earlier: Engine, later: Engine) -> Bool {
     and later.budget.owed == max(was.owed - (was.limit - was.spent_on_failed), 0)
     and later.budget.spent_on_failed == 0
     and later.period_end == earlier.period_end
+}
+
+// Numbers the period that a time is in. The current one is 0, and each includes its last instant.
+spec fn Engine.period_of(self, time: Moment) -> Int {
+  opaque
+
+  claim 0 <= result <= 1 << 60
+
+  max((time.micros() - @period_end.micros()).ceil_div(@settings.period.micros()), 0)
+}
+
+spec fn Engine.is_period_end(self, time: Moment) -> Bool {
+  opaque
+
+  time.micros() == min(@period_end.micros() + @period_of(time) * @settings.period.micros(), 1 << 59)
+}
+
+// Returns the cost of the traces that went quiet in a period and have been kept since: either the
+// failed ones, or the others.
+spec fn kept_in(earlier: Engine, later: Engine, period: Int, is_failed: Bool) -> Int {
+  opaque
+
+  claim result >= 0
+
+  earlier.waiting.entry_list().sum(entry => share(earlier, later, period, is_failed, entry))
+}
+
+spec fn share(
+  earlier: Engine,
+  later: Engine,
+  period: Int,
+  is_failed: Bool,
+  entry: MapEntry<Text, Waiting>,
+) -> Int {
+  waiting = entry.value
+  is_counted =
+    earlier.period_of(waiting.quiet_at) == period and waiting.spans.has_error == is_failed
+  if is_counted and later.keeps(entry.key) { cost(entry.key, waiting.spans.packed) } else { 0 }
+}
+
+spec fn left_by_failed(earlier: Engine, later: Engine, period: Int) -> Int {
+  spent_before = if period == 0 { earlier.budget.spent_on_failed } else { 0 }
+  earlier.settings.budget - spent_before - kept_in(earlier, later, period, true)
+}
+
+// The traces that are kept fit each period's budget, and the count for the open period is right.
+// In the first period, the debt comes before any trace that didn't fail.
+spec fn fits_the_budget(earlier: Engine, later: Engine) -> Bool {
+  (every period: Int {
+    kept_in(earlier, later, period, false) <= left_by_failed(earlier, later, period)
+  })
+    and kept_in(earlier, later, 0, false)
+      <= max(left_by_failed(earlier, later, 0) - earlier.budget.owed, 0)
+    and earlier.settings.budget - later.budget.spent_on_failed
+      == left_by_failed(earlier, later, earlier.period_of(later.period_end))
+}
+
+// A failed trace is dropped only if it wouldn't fit even with all of its period's other kinds of
+// trace left out. Any other is dropped only if it doesn't fit beside what's kept and what's owed.
+spec fn puts_failures_first(earlier: Engine, later: Engine) -> Bool {
+  every id, waiting in earlier.waiting {
+    period = earlier.period_of(waiting.quiet_at)
+    taken = if waiting.spans.has_error {
+      0
+    } else {
+      kept_in(earlier, later, period, false) + earlier.budget.owed
+    }
+
+    not later.decided.has(id)
+      or later.keeps(id)
+      or cost(id, waiting.spans.packed) > left_by_failed(earlier, later, period) - taken
+  }
+}
+
+// A failed trace is decided just if it's quiet, and any other just if its period has ended. The
+// period that's then open is the one that the clock is in.
+spec fn decides_on_time(earlier: Engine, later: Engine) -> Bool {
+  earlier.is_period_end(later.period_end)
+    and later.period_end <= max(earlier.period_end, later.clock + earlier.settings.period)
+    and every id, waiting in earlier.waiting {
+      later.decided.has(id)
+        == if waiting.spans.has_error {
+          waiting.quiet_at <= later.clock
+        } else {
+          earlier.period_of(waiting.quiet_at) < earlier.period_of(later.period_end)
+        }
+    }
+}
+
+spec fn decides_nothing(earlier: Engine, later: Engine) -> Bool {
+  later.budget.spent_on_failed == earlier.budget.spent_on_failed
+    and later.period_end == earlier.moved(earlier.period_end, later.clock)
+    and every id, _ in earlier.waiting { not later.decided.has(id) }
+}
+
+spec fn Engine.has_nothing_due(self) -> Bool {
+  @clock < @period_end and every _, waiting in @waiting {
+    not (waiting.spans.has_error and waiting.quiet_at <= @clock)
+  }
+}
+
+// The next period has opened, after this many that are over, and in which no trace went quiet.
+spec fn skips_periods(earlier: Engine, later: Engine, idle: Int) -> Bool {
+  length = earlier.settings.period.micros()
+  start = earlier.period_end.micros() + idle * length
+  idle >= 0
+    and later.period_end.micros() == min(start + length, 1 << 59)
+    and later.budget.owed == max(earlier.budget.owed - idle * earlier.budget.limit, 0)
+    and (idle == 0
+      or (start < earlier.clock.micros()
+        and every _, waiting in earlier.waiting { start < waiting.quiet_at.micros() }))
 }
