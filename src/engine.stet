@@ -51,9 +51,16 @@ pub type Engine {
 
 pub Engine is Bytes
 
+// A checkpoint or a batch loses nothing by being written as bytes.
+pub proof fn reads_back(engine: Engine, batch: Batch) {
+  claim if bytes.encode(engine) returns saved { bytes.spells(saved, engine) }
+  claim if bytes.encode(batch) returns saved { bytes.spells(saved, batch) }
+  claim bytes.is_lossless<Engine>() and bytes.is_lossless<Batch>()
+}
+
 // The clock stays at the epoch until the first batch sets it.
 pub fn Engine.new(settings: Settings) -> Engine {
-  claim result.is_sound() and result.settings == settings
+  claim result.is_sound() and result.has_nothing_due() and result.settings == settings
 
   Engine {
     settings,
@@ -105,6 +112,8 @@ pub fn Engine.run(edit self, batch: Batch) -> Tally {
 
 // Returns whether an empty batch at this time would do more than move the clock forward.
 pub fn Engine.is_due(self, now: Moment) -> Bool {
+  claim result == (now < @clock or not Engine { ..self, clock: now }.has_nothing_due())
+
   now < @clock
     or now >= @period_end
     or @waiting.any((_, waiting) => waiting.is_failed_and_quiet(now))
@@ -117,7 +126,12 @@ pub fn add_tally(edit total: Tally, more: Tally) {
 }
 
 // Hands over the kept parts, for a sealed file.
-pub fn Engine.take_unsealed(edit self) -> List<Part> { replace(edit @unsealed, Map()).values() }
+pub fn Engine.take_unsealed(edit self) -> List<Part> {
+  claim result == (old @unsealed).values() and @unsealed.is_empty()
+  claim identical(self, Engine { ..old self, unsealed: @unsealed })
+
+  replace(edit @unsealed, Map()).values()
+}
 
 pub fn Engine.is_in_grace(self, id: Str) -> Bool {
   @decided.get(id) is some(decided) and @clock <= decided.grace_end

@@ -259,6 +259,19 @@ test "while its input stays open, ingest stores spans and decides traces" with s
   })
 }
 
+test "an idle ingest decides the traces that another command stored" with scenarios {
+  with_store(() => {
+    process = start_command("db ingest")
+    wait(1s)
+    _ = output_of("ingest", span_line("t", "book", error: "declined"))
+    wait(11s)
+    expect output_of("show t").starts_with("trace t: 1 span, kept as failed")
+
+    process.close_input()
+    expect process.wait_for_exit(1s) == 0
+  })
+}
+
 test "a signal stops ingest once it has stored the lines that it has read" with scenarios {
   with_store(() => {
     process = start_command("db ingest")

@@ -171,6 +171,15 @@ pub fn Store.commit(edit self, take arrivals: List<Arrival>, at: Moment?) -> Tal
   claim before io.remove(_, _) { save_head returned _ }
   claim if succeeds { save_head returned _ }
 
+  // The batch that a restart will replay is the one that was run, and has all of the spans.
+  claim before Store.append(_, logged) {
+    last Engine.run(_, ran) returned _ and identical(ran, logged)
+  }
+
+  claim before save_head(_, _) {
+    last Engine.run(_, ran) returned _ and identical(ran.arrivals, old arrivals)
+  }
+
   _lock = io.lock("{@folder}/")
   @catch_up()
   if at is some(given) and given < @engine.clock { fail Refusal.earlier_than(@engine.clock) }
