@@ -222,10 +222,12 @@ fn Engine.decide_due(edit self, edit tally: Tally) {
   while @period_end <= now {
     invariant @clock == now and keeps_decisions(old @decided, @decided, now)
     invariant if (old self).is_sound() { only_settles(old self, self) }
-    invariant if is_covered { is_on_course(old self, self) }
     invariant if now < old @period_end {
       @period_end == old @period_end and identical(@waiting, old @waiting)
     }
+
+    // The budget's rules hold for every period so far, and nothing waits from one that has ended.
+    invariant if is_covered { is_on_course(old self, self) }
 
     @end_period(edit tally, proof_only(old self))
   }
@@ -251,11 +253,8 @@ fn Engine.end_period(edit self, edit tally: Tally, start: ProofOnly<Engine>) {
   spec closed = self
   proof settles_in_turn(old self, after_failed, closed)
   @open_next_period()
-  spec opened = self
   @forget_old_decisions()
-  proof settles_in_turn(closed, opened, self)
   proof if is_covered { closing_keeps_course(start, after_failed, closed, self) }
-  proof settles_in_turn(old self, closed, self)
 }
 
 fn Engine.forget_old_decisions(edit self) {

@@ -86,16 +86,6 @@ proof fn one_more_is_settled(start: Engine, earlier: Engine, later: Engine, id: 
   require every other: Text { other == id or later.keeps(other) == earlier.keeps(other) }
   claim kept_cost(start, later)
     == kept_cost(start, earlier) + if later.keeps(id) { start.waiting_cost(id) } else { 0 }
-
-  entries = start.waiting.entry_list()
-  if entries.find_where(entry => entry.key == id) is some(at) {
-    sum_differs_at(
-      entries,
-      at,
-      entry => if later.keeps(entry.key) { cost(entry.key, entry.value.spans.packed) } else { 0 },
-      entry => if earlier.keeps(entry.key) { cost(entry.key, entry.value.spans.packed) } else { 0 },
-    )
-  }
 }
 
 proof fn period_is_reached(start: Engine, time: Moment, period: Int) {
@@ -107,8 +97,6 @@ proof fn period_is_reached(start: Engine, time: Moment, period: Int) {
 proof fn end_splits_periods(start: Engine, end: Moment, time: Moment) {
   require start.is_period_end(end)
   claim (time <= end) == (start.period_of(time) <= start.period_of(end))
-
-  period_is_reached(start, time, start.period_of(end))
 }
 
 spec fn has_distinct_keys(entries: [MapEntry<Text, Waiting>]) -> Bool {
@@ -136,7 +124,6 @@ proof fn sum_of_subset(
 
   if all.last() is some(last) {
     if some_of.find_where(entry => entry.key == last.key) is some(at) {
-      sum_without(some_of, at, term)
       sum_of_subset(some_of.without(at), all[..all.size - 1], term)
     } else {
       sum_of_subset(some_of, all[..all.size - 1], term)
@@ -241,11 +228,6 @@ spec fn is_on_course(start: Engine, engine: Engine) -> Bool {
 proof fn starts_on_course(start: Engine) {
   require start.is_sound()
   claim is_on_course(start, start)
-
-  prove start.period_of(start.period_end) == 0
-  prove every period: Int {
-    kept_in(start, start, period, true) == 0 and kept_in(start, start, period, false) == 0
-  }
 }
 
 proof fn failed_keep_course(start: Engine, earlier: Engine, later: Engine, until: Moment) {
@@ -291,14 +273,7 @@ proof fn skipping_misses_nothing(start: Engine, closed: Engine, later: Engine, i
   claim opens_later_period(start, closed, later)
 
   last_idle = start.period_of(closed.period_end) + idle
-  length = start.settings.period.micros()
-  prove closed.period_end.micros() + idle * length == start.period_end.micros() + last_idle * length
-  period_is_reached(start, later.period_end, last_idle)
   period_is_reached(start, later.period_end, last_idle + 1)
-  prove start.period_of(later.period_end) == last_idle + 1
-  prove every _, waiting in closed.waiting { start.period_of(waiting.quiet_at) > last_idle } by {
-    period_is_reached(start, waiting.quiet_at, last_idle)
-  }
 }
 
 proof fn closing_keeps_course(start: Engine, earlier: Engine, closed: Engine, later: Engine) {
