@@ -290,7 +290,8 @@ spec fn upholds_decisions(earlier: Engine, later: Engine) -> Bool {
 // Any other decision is about a trace that was waiting, and has all of the set grace ahead of it.
 spec fn gives_full_grace(earlier: Engine, later: Engine) -> Bool {
   every id, decided in later.decided {
-    if not earlier.decided.has(id) {
+    was_in_force = earlier.in_force(id, max(earlier.clock, later.clock)) is not none
+    if not earlier.decided.has(id) or (later.clock <= decided.grace_end and not was_in_force) {
       earlier.waiting.has(id) and decided.grace_end == later.clock + earlier.settings.grace
     }
   }
