@@ -8,7 +8,7 @@ import ./span { Arrival }
 import ./traces { Bundle, Decision, Part, part_cost }
 import ./tree
 
-part engine_lemmas, engine_rules
+part engine_lemmas, engine_rules, engine_steps
 
 pub type Interval = Duration where it > 0s, "has to be more than zero"
 pub data Settings { quiet: Interval, grace: Interval, period: Interval, budget: Size }

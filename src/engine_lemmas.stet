@@ -1,4 +1,4 @@
-// The steps that lead from the claims of the engine's helpers to those of `Engine.run`.
+// The lemmas that lead from the claims of the engine's helpers to those of `Engine.run`.
 part of engine
 
 proof fn settles_in_turn(first: Engine, second: Engine, third: Engine) {
@@ -105,6 +105,7 @@ spec fn has_distinct_keys(entries: [MapEntry<Text, Waiting>]) -> Bool {
   }
 }
 
+// A sum is the same over any subset that has all of its nonzero terms, in whatever order.
 proof fn sum_of_subset(
   some_of: [MapEntry<Text, Waiting>],
   all: [MapEntry<Text, Waiting>],
@@ -131,6 +132,7 @@ proof fn sum_of_subset(
   }
 }
 
+// A class is the failed traces of one period, or its other traces.
 spec fn settles_one_class(
   start: Engine,
   earlier: Engine,

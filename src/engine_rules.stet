@@ -1,6 +1,163 @@
-// The terms that the engine's claims are written in. None of this runs. It calls none of the
+// The rules that `Engine.run` is proved to keep, and then the terms that they use. Most compare the
+// engine before a batch with the engine after it. None of this runs, and it calls none of the
 // engine's code, so that one slip can't change both.
 part of engine
+
+// A trace that isn't dropped has all the spans that it had, and then each new one, once. That holds
+// whether it goes on waiting, is kept now, or had been kept and is within its grace period.
+spec fn keeps_traces_whole(earlier: Engine, later: Engine, batch: Batch) -> Bool {
+  then = max(earlier.clock, batch.at)
+  (every id: Text {
+    if not later.is_dropped(id, batch.at) {
+      later.held_spans(id, batch.at)
+        == earlier.held_spans(id, then)
+          + earlier.news(id, then, batch.arrivals, batch.arrivals.size).packed
+    }
+  })
+    and every id: Text {
+      every span_id: Text {
+        if not later.is_dropped(id, batch.at) {
+          later.has_span(id, span_id, batch.at)
+            == (earlier.has_span(id, span_id, then)
+              or brings(batch.arrivals, batch.arrivals.size, id, span_id))
+        }
+      }
+    }
+}
+
+// No part is removed. One that's new or has changed belongs to a trace that's kept, and a new one
+// is marked as late just if its trace had been kept already.
+spec fn changes_only_kept_parts(earlier: Engine, later: Engine) -> Bool {
+  (every serial, _ in earlier.unsealed { later.unsealed.has(serial) })
+    and every serial, part in later.unsealed {
+      identical(earlier.unsealed.get(serial), part)
+        or (later.in_force(part.trace_id, later.clock) is some(decided)
+          and decided.decision() == part.decision
+          and part.decision.serial == serial
+          and part.is_late
+            == if earlier.unsealed.get(serial) is some(was) {
+              was.is_late
+            } else {
+              serial < earlier.next_serial
+            })
+    }
+}
+
+// Any other decision is about a trace that was waiting, and has all of the set grace ahead of it.
+spec fn gives_full_grace(earlier: Engine, later: Engine) -> Bool {
+  every id, decided in later.decided {
+    was_in_force = earlier.in_force(id, max(earlier.clock, later.clock)) is not none
+    if not earlier.decided.has(id) or (later.clock <= decided.grace_end and not was_in_force) {
+      earlier.waiting.has(id) and decided.grace_end == later.clock + earlier.settings.grace
+    }
+  }
+}
+
+// A decision stands until its grace period ends, and that end moves only if the clock is set back.
+spec fn upholds_decisions(earlier: Engine, later: Engine) -> Bool {
+  every id, was in earlier.decided {
+    if max(earlier.clock, later.clock) <= was.grace_end {
+      later.in_force(id, later.clock) is some(decided)
+        and decided.decision() == was.decision()
+        and decided.grace_end == earlier.moved(was.grace_end, later.clock)
+    }
+  }
+}
+
+// A failed trace is dropped only if it wouldn't fit even with all of its period's other kinds of
+// trace left out. Any other is dropped only if it doesn't fit beside what's kept and what's owed.
+spec fn puts_failures_first(earlier: Engine, later: Engine) -> Bool {
+  every id, waiting in earlier.waiting {
+    period = earlier.period_of(waiting.quiet_at)
+    taken = if waiting.spans.has_error {
+      0
+    } else {
+      kept_in(earlier, later, period, false) + earlier.budget.owed
+    }
+
+    not later.decided.has(id)
+      or later.keeps(id)
+      or cost(id, waiting.spans.packed) > left_by_failed(earlier, later, period) - taken
+  }
+}
+
+// The traces that are kept fit each period's budget, and the count for the open period is right.
+// In the first period, the debt comes before any trace that didn't fail.
+spec fn fits_the_budget(earlier: Engine, later: Engine) -> Bool {
+  (every period: Int {
+    kept_in(earlier, later, period, false) <= left_by_failed(earlier, later, period)
+  })
+    and kept_in(earlier, later, 0, false)
+      <= max(left_by_failed(earlier, later, 0) - earlier.budget.owed, 0)
+    and earlier.settings.budget - later.budget.spent_on_failed
+      == left_by_failed(earlier, later, earlier.period_of(later.period_end))
+}
+
+// An undecided trace goes quiet the set time after its last new span.
+spec fn waits_for_quiet(earlier: Engine, later: Engine, batch: Batch) -> Bool {
+  then = max(earlier.clock, batch.at)
+  every id: Text {
+    if later.in_force(id, batch.at) is none {
+      has_heard(
+        earlier.waiting_at(id, batch.at),
+        later.waiting.get(id),
+        earlier.news(id, then, batch.arrivals, batch.arrivals.size),
+        batch.at + earlier.settings.quiet,
+      )
+    }
+  }
+}
+
+// The open period hasn't ended, and no failed trace is both quiet and waiting.
+spec fn Engine.has_nothing_due(self) -> Bool {
+  @clock < @period_end and every _, waiting in @waiting {
+    not (waiting.spans.has_error and waiting.quiet_at <= @clock)
+  }
+}
+
+// A failed trace is decided just if it's quiet, and any other just if its period has ended. The
+// period that's then open is the one that the clock is in.
+spec fn decides_on_time(earlier: Engine, later: Engine) -> Bool {
+  earlier.is_period_end(later.period_end)
+    and later.period_end <= max(earlier.period_end, later.clock + earlier.settings.period)
+    and every id, waiting in earlier.waiting {
+      later.decided.has(id)
+        == if waiting.spans.has_error {
+          waiting.quiet_at <= later.clock
+        } else {
+          earlier.period_of(waiting.quiet_at) < earlier.period_of(later.period_end)
+        }
+    }
+}
+
+spec fn decides_nothing(earlier: Engine, later: Engine) -> Bool {
+  later.budget.spent_on_failed == earlier.budget.spent_on_failed
+    and later.period_end == earlier.moved(earlier.period_end, later.clock)
+    and every id, _ in earlier.waiting { not later.decided.has(id) }
+}
+
+// Each kept trace has a serial number of its own, and the part with that number is that trace's.
+// The budget's limit is the one in the settings.
+spec fn Engine.is_sound(self) -> Bool {
+  @budget.limit == @settings.budget
+    and (every serial, _ in @unsealed { serial < @next_serial })
+    and (every id, decided in @decided {
+      if decided.decision() is some(decision) {
+        decision.serial < @next_serial
+          and (if @unsealed.get(decision.serial) is some(part) {
+            part.trace_id == id and part.decision == decision
+          })
+          and every other_id, other in @decided {
+            if other.decision() is some(theirs) and theirs.serial == decision.serial {
+              other_id == id
+            }
+          }
+      }
+    })
+}
+
+// Leaves out the first and last instants that a Moment can hold, each some 18,000 years away.
+spec fn is_real(time: Moment) -> Bool { time - 1us < time < time + 1us }
 
 // Returns the decision that a span with this trace id has to follow at this time.
 spec fn Engine.in_force(self, id: Text, now: Moment) -> Decided? {
@@ -13,6 +170,10 @@ spec fn Decided.decision(self) -> Decision? {
 
 spec fn Engine.is_dropped(self, id: Text, now: Moment) -> Bool {
   @in_force(id, now) is some(decided) and decided.kept is none
+}
+
+spec fn Engine.keeps(self, id: Text) -> Bool {
+  @decided.get(id) is some(decided) and decided.kept is not none
 }
 
 spec fn Engine.unsealed_bytes(self, serial: Int) -> [u8] {
@@ -36,6 +197,7 @@ spec fn Engine.has_span(self, id: Text, span_id: Text, now: Moment) -> Bool {
   }
 }
 
+// Returns whether this span is among the first `count` arrivals.
 spec fn brings(arrivals: [Arrival], count: Int, id: Text, span_id: Text) -> Bool {
   decreases count
 
@@ -66,77 +228,6 @@ spec fn Engine.news(self, id: Text, now: Moment, arrivals: [Arrival], count: Int
   }
 }
 
-// Each kept trace has a serial number of its own, and the part with that number is that trace's.
-// The budget's limit is the one in the settings.
-spec fn Engine.is_sound(self) -> Bool {
-  @budget.limit == @settings.budget
-    and (every serial, _ in @unsealed { serial < @next_serial })
-    and (every id, decided in @decided {
-      if decided.decision() is some(decision) {
-        decision.serial < @next_serial
-          and (if @unsealed.get(decision.serial) is some(part) {
-            part.trace_id == id and part.decision == decision
-          })
-          and every other_id, other in @decided {
-            if other.decision() is some(theirs) and theirs.serial == decision.serial {
-              other_id == id
-            }
-          }
-      }
-    })
-}
-
-// The same decisions are in force.
-spec fn has_same_decisions(earlier: Engine, later: Engine) -> Bool {
-  every id: Text {
-    if earlier.in_force(id, earlier.clock) is some(was) {
-      later.decided.get(id) is some(decided)
-        and decided.grace_end == was.grace_end
-        and decided.decision() == was.decision()
-    } else {
-      not later.decided.has(id) or identical(later.decided.get(id), earlier.decided.get(id))
-    }
-  }
-}
-
-// No part is removed. One that's new or has changed belongs to a trace that's kept, and a new one
-// is marked as late just if its trace had been kept already.
-spec fn changes_only_kept_parts(earlier: Engine, later: Engine) -> Bool {
-  (every serial, _ in earlier.unsealed { later.unsealed.has(serial) })
-    and every serial, part in later.unsealed {
-      identical(earlier.unsealed.get(serial), part)
-        or (later.in_force(part.trace_id, later.clock) is some(decided)
-          and decided.decision() == part.decision
-          and part.decision.serial == serial
-          and part.is_late
-            == if earlier.unsealed.get(serial) is some(was) {
-              was.is_late
-            } else {
-              serial < earlier.next_serial
-            })
-    }
-}
-
-spec fn cost(id: Text, packed: [u8]) -> Int { 96 + id.size + packed.size }
-
-spec fn Engine.unsealed_cost(self) -> Int {
-  @unsealed.values().sum(part => cost(part.trace_id, part.packed))
-}
-
-// Nothing has changed but traces' spans, and the debt for them.
-spec fn only_adds_spans(earlier: Engine, later: Engine) -> Bool {
-  later.settings == earlier.settings
-    and later.clock == earlier.clock
-    and later.period_end == earlier.period_end
-    and later.next_serial == earlier.next_serial
-    and later.budget.limit == earlier.budget.limit
-    and later.budget.spent_on_failed == earlier.budget.spent_on_failed
-    and later.budget.owed - earlier.budget.owed == later.unsealed_cost() - earlier.unsealed_cost()
-    and later.is_sound()
-    and has_same_decisions(earlier, later)
-    and changes_only_kept_parts(earlier, later)
-}
-
 // A new span puts off the time at which its trace goes quiet, and an error makes it a failed trace.
 spec fn has_heard(was: Waiting?, waiting: Waiting?, news: News, quiet_at: Moment) -> Bool {
   if news.is_empty { return identical(waiting, was) }
@@ -146,170 +237,9 @@ spec fn has_heard(was: Waiting?, waiting: Waiting?, news: News, quiet_at: Moment
     and heard.spans.has_error == (had_error or news.has_error)
 }
 
-// Each trace that isn't dropped has gained just its new spans from the first `count` arrivals.
-spec fn has_taken_in(earlier: Engine, later: Engine, arrivals: [Arrival], count: Int) -> Bool {
-  now = earlier.clock
-  only_adds_spans(earlier, later)
-    and (every id: Text {
-      if not earlier.is_dropped(id, now) {
-        later.held_spans(id, now)
-          == earlier.held_spans(id, now) + earlier.news(id, now, arrivals, count).packed
-      }
-    })
-    and (every id: Text {
-      every span_id: Text {
-        if not earlier.is_dropped(id, now) {
-          later.has_span(id, span_id, now)
-            == (earlier.has_span(id, span_id, now) or brings(arrivals, count, id, span_id))
-        }
-      }
-    })
-    and every id: Text {
-      if earlier.in_force(id, now) is none {
-        has_heard(
-          earlier.waiting.get(id),
-          later.waiting.get(id),
-          earlier.news(id, now, arrivals, count),
-          now + earlier.settings.quiet,
-        )
-      }
-    }
-}
-
-// No decision is changed or forgotten before its grace period ends.
-spec fn keeps_decisions(
-  earlier: Map<Text, Decided>,
-  later: Map<Text, Decided>,
-  now: Moment,
-) -> Bool {
-  every id, decided in earlier {
-    if now <= decided.grace_end { identical(later.get(id), decided) }
-  }
-}
-
-// The trace has just been decided, with a full grace period. If it's kept, so are all of its spans.
-spec fn Engine.has_settled(self, id: Text, waiting: Waiting, first_serial: Int) -> Bool {
-  decided = @decided.get(id) else return false
-  decided.grace_end == @clock + @settings.grace
-    and if decided.kept is some(kept) {
-      decision = kept.decision
-      first_serial <= decision.serial < @next_serial
-        and decision.at == @clock
-        and identical(kept.span_ids, waiting.spans.ids)
-        and @unsealed.get(decision.serial) is some(part)
-        and part.packed == waiting.spans.packed
-    }
-}
-
-// Some waiting traces have been settled, and decisions that had run out may have been forgotten.
-// Nothing else has happened to any trace.
-spec fn only_settles(earlier: Engine, later: Engine) -> Bool {
-  later.settings == earlier.settings
-    and later.clock == earlier.clock
-    and later.budget.limit == earlier.budget.limit
-    and later.next_serial >= earlier.next_serial
-    and later.is_sound()
-    and (every id, waiting in later.waiting { identical(earlier.waiting.get(id), waiting) })
-    and (every id, waiting in earlier.waiting {
-      later.waiting.has(id) or later.has_settled(id, waiting, earlier.next_serial)
-    })
-    and keeps_decisions(earlier.decided, later.decided, earlier.clock)
-    and (every id, decided in later.decided {
-      earlier.waiting.has(id) or identical(earlier.decided.get(id), decided)
-    })
-    and (every serial: Int {
-      if serial < earlier.next_serial {
-        identical(later.unsealed.get(serial), earlier.unsealed.get(serial))
-      }
-    })
-    and changes_only_kept_parts(earlier, later)
-}
-
 // Returns where a deadline is once the clock has been set to `now`.
 spec fn Engine.moved(self, deadline: Moment, now: Moment) -> Moment {
   if now < @clock { deadline - (@clock - now) } else { deadline }
-}
-
-spec fn only_sets_clock(earlier: Engine, later: Engine, now: Moment) -> Bool {
-  later.settings == earlier.settings
-    and later.clock == now
-    and later.period_end == earlier.moved(earlier.period_end, now)
-    and later.budget == earlier.budget
-    and later.next_serial == earlier.next_serial
-    and later.is_sound()
-    and identical(later.unsealed, earlier.unsealed)
-    and (every id, _ in later.waiting { earlier.waiting.has(id) })
-    and (every id, _ in later.decided { earlier.decided.has(id) })
-    and (every id, was in earlier.waiting {
-      identical(later.waiting.get(id), Waiting {
-        ..was,
-        quiet_at: earlier.moved(was.quiet_at, now),
-      })
-    })
-    and every id, was in earlier.decided {
-      identical(later.decided.get(id), Decided {
-        ..was,
-        grace_end: earlier.moved(was.grace_end, now),
-      })
-    }
-}
-
-// A trace that isn't dropped has all the spans that it had, and then each new one, once. That holds
-// whether it goes on waiting, is kept now, or had been kept and is within its grace period.
-spec fn keeps_traces_whole(earlier: Engine, later: Engine, batch: Batch) -> Bool {
-  then = max(earlier.clock, batch.at)
-  (every id: Text {
-    if not later.is_dropped(id, batch.at) {
-      later.held_spans(id, batch.at)
-        == earlier.held_spans(id, then)
-          + earlier.news(id, then, batch.arrivals, batch.arrivals.size).packed
-    }
-  })
-    and every id: Text {
-      every span_id: Text {
-        if not later.is_dropped(id, batch.at) {
-          later.has_span(id, span_id, batch.at)
-            == (earlier.has_span(id, span_id, then)
-              or brings(batch.arrivals, batch.arrivals.size, id, span_id))
-        }
-      }
-    }
-}
-
-// A decision stands until its grace period ends, and that end moves only if the clock is set back.
-spec fn upholds_decisions(earlier: Engine, later: Engine) -> Bool {
-  every id, was in earlier.decided {
-    if max(earlier.clock, later.clock) <= was.grace_end {
-      later.in_force(id, later.clock) is some(decided)
-        and decided.decision() == was.decision()
-        and decided.grace_end == earlier.moved(was.grace_end, later.clock)
-    }
-  }
-}
-
-// Any other decision is about a trace that was waiting, and has all of the set grace ahead of it.
-spec fn gives_full_grace(earlier: Engine, later: Engine) -> Bool {
-  every id, decided in later.decided {
-    was_in_force = earlier.in_force(id, max(earlier.clock, later.clock)) is not none
-    if not earlier.decided.has(id) or (later.clock <= decided.grace_end and not was_in_force) {
-      earlier.waiting.has(id) and decided.grace_end == later.clock + earlier.settings.grace
-    }
-  }
-}
-
-// An undecided trace goes quiet the set time after its last new span.
-spec fn waits_for_quiet(earlier: Engine, later: Engine, batch: Batch) -> Bool {
-  then = max(earlier.clock, batch.at)
-  every id: Text {
-    if later.in_force(id, batch.at) is none {
-      has_heard(
-        earlier.waiting_at(id, batch.at),
-        later.waiting.get(id),
-        earlier.news(id, then, batch.arrivals, batch.arrivals.size),
-        batch.at + earlier.settings.quiet,
-      )
-    }
-  }
 }
 
 spec fn Engine.waiting_at(self, id: Text, now: Moment) -> Waiting? {
@@ -317,88 +247,7 @@ spec fn Engine.waiting_at(self, id: Text, now: Moment) -> Waiting? {
   Waiting { ..was, quiet_at: @moved(was.quiet_at, now) }
 }
 
-// Leaves out the first and last instants that a Moment can hold, each some 18,000 years away.
-spec fn is_real(time: Moment) -> Bool { time - 1us < time < time + 1us }
-
-spec fn Engine.keeps(self, id: Text) -> Bool {
-  @decided.get(id) is some(decided) and decided.kept is not none
-}
-
-spec fn Engine.waiting_cost(self, id: Text) -> Int {
-  if @waiting.get(id) is some(waiting) { cost(id, waiting.spans.packed) } else { 0 }
-}
-
-spec fn outranks(one: Rating, other: Rating) -> Bool {
-  if one.kind == other.kind { return one.priority > other.priority }
-  (one.kind is :slow and other.kind is :rare) or other.kind is :ordinary
-}
-
-spec fn is_ranked(ranked: [(Text, Rating)]) -> Bool {
-  every later in 0..ranked.size {
-    every earlier in 0..later { not outranks(ranked[later].1, ranked[earlier].1) }
-  }
-}
-
-// Returns the bytes that the first `count` traces take, if each one that fits is kept.
-spec fn space_taken(engine: Engine, ranked: [(Text, Rating)], count: Int) -> Int {
-  decreases count
-
-  last = ranked.get(count - 1) else return 0
-  taken = space_taken(engine, ranked, count - 1)
-  wanted = taken + engine.waiting_cost(last.0)
-  if wanted <= engine.budget.room() { wanted } else { taken }
-}
-
-spec fn has_shared_out(
-  earlier: Engine,
-  later: Engine,
-  ranked: [(Text, Rating)],
-  count: Int,
-) -> Bool {
-  every at, entry in ranked {
-    if at < count {
-      later.decided.has(entry.0)
-        and later.keeps(entry.0)
-          == (space_taken(earlier, ranked, at) + earlier.waiting_cost(entry.0)
-            <= earlier.budget.room())
-    }
-  }
-}
-
-// Returns the cost of the traces that were waiting earlier, and have been kept since.
-spec fn kept_cost(earlier: Engine, later: Engine) -> Int {
-  claim result >= 0
-
-  earlier.waiting.entry_list().sum(entry => if later.keeps(entry.key) {
-    cost(entry.key, entry.value.spans.packed)
-  } else {
-    0
-  })
-}
-
-// Each trace that has been dropped since is larger than this.
-spec fn drops_only_over(earlier: Engine, later: Engine, room: Int) -> Bool {
-  every id, waiting in earlier.waiting {
-    later.waiting.has(id) or later.keeps(id) or cost(id, waiting.spans.packed) > room
-  }
-}
-
-// The budget has been charged for just the traces that were kept, and has no room for the others.
-spec fn charges_as_failed(earlier: Engine, later: Engine) -> Bool {
-  later.budget.spent_on_failed == earlier.budget.spent_on_failed + kept_cost(earlier, later)
-    and later.budget.owed == earlier.budget.owed
-    and drops_only_over(earlier, later, later.budget.limit - later.budget.spent_on_failed)
-}
-
-// What the failed traces left has paid the debt, and then gone to traces until no more would fit.
-spec fn spends_the_rest(earlier: Engine, later: Engine) -> Bool {
-  was = earlier.budget
-  kept_cost(earlier, later) <= was.room()
-    and drops_only_over(earlier, later, was.room() - kept_cost(earlier, later))
-    and later.budget.owed == max(was.owed - (was.limit - was.spent_on_failed), 0)
-    and later.budget.spent_on_failed == 0
-    and later.period_end == earlier.period_end
-}
+spec fn cost(id: Text, packed: [u8]) -> Int { 96 + id.size + packed.size }
 
 // Numbers the period that a time is in. The current one is 0, and each includes its last instant.
 spec fn Engine.period_of(self, time: Moment) -> Int {
@@ -438,75 +287,8 @@ spec fn share(
   if is_counted and later.keeps(entry.key) { cost(entry.key, waiting.spans.packed) } else { 0 }
 }
 
+// Returns the bytes of a period's budget that its kept failed traces haven't taken.
 spec fn left_by_failed(earlier: Engine, later: Engine, period: Int) -> Int {
   spent_before = if period == 0 { earlier.budget.spent_on_failed } else { 0 }
   earlier.settings.budget - spent_before - kept_in(earlier, later, period, true)
-}
-
-// The traces that are kept fit each period's budget, and the count for the open period is right.
-// In the first period, the debt comes before any trace that didn't fail.
-spec fn fits_the_budget(earlier: Engine, later: Engine) -> Bool {
-  (every period: Int {
-    kept_in(earlier, later, period, false) <= left_by_failed(earlier, later, period)
-  })
-    and kept_in(earlier, later, 0, false)
-      <= max(left_by_failed(earlier, later, 0) - earlier.budget.owed, 0)
-    and earlier.settings.budget - later.budget.spent_on_failed
-      == left_by_failed(earlier, later, earlier.period_of(later.period_end))
-}
-
-// A failed trace is dropped only if it wouldn't fit even with all of its period's other kinds of
-// trace left out. Any other is dropped only if it doesn't fit beside what's kept and what's owed.
-spec fn puts_failures_first(earlier: Engine, later: Engine) -> Bool {
-  every id, waiting in earlier.waiting {
-    period = earlier.period_of(waiting.quiet_at)
-    taken = if waiting.spans.has_error {
-      0
-    } else {
-      kept_in(earlier, later, period, false) + earlier.budget.owed
-    }
-
-    not later.decided.has(id)
-      or later.keeps(id)
-      or cost(id, waiting.spans.packed) > left_by_failed(earlier, later, period) - taken
-  }
-}
-
-// A failed trace is decided just if it's quiet, and any other just if its period has ended. The
-// period that's then open is the one that the clock is in.
-spec fn decides_on_time(earlier: Engine, later: Engine) -> Bool {
-  earlier.is_period_end(later.period_end)
-    and later.period_end <= max(earlier.period_end, later.clock + earlier.settings.period)
-    and every id, waiting in earlier.waiting {
-      later.decided.has(id)
-        == if waiting.spans.has_error {
-          waiting.quiet_at <= later.clock
-        } else {
-          earlier.period_of(waiting.quiet_at) < earlier.period_of(later.period_end)
-        }
-    }
-}
-
-spec fn decides_nothing(earlier: Engine, later: Engine) -> Bool {
-  later.budget.spent_on_failed == earlier.budget.spent_on_failed
-    and later.period_end == earlier.moved(earlier.period_end, later.clock)
-    and every id, _ in earlier.waiting { not later.decided.has(id) }
-}
-
-spec fn Engine.has_nothing_due(self) -> Bool {
-  @clock < @period_end and every _, waiting in @waiting {
-    not (waiting.spans.has_error and waiting.quiet_at <= @clock)
-  }
-}
-
-// The next period has opened, after this many that are over, and in which no trace went quiet.
-spec fn skips_periods(earlier: Engine, later: Engine, idle: Int) -> Bool {
-  length = earlier.settings.period.micros()
-  start = earlier.period_end.micros() + idle * length
-  idle >= 0
-    and later.period_end.micros() == min(start + length, 1 << 59)
-    and later.budget.owed == max(earlier.budget.owed - idle * earlier.budget.limit, 0)
-    and (idle == 0
-      or (start < earlier.clock.micros()
-        and every _, waiting in earlier.waiting { start < waiting.quiet_at.micros() }))
 }
