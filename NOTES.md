@@ -13,6 +13,12 @@
 - **What happens to a span that comes after the grace period?** The decision is forgotten by then,
   so the span starts a new trace with the same id, which is decided by itself.
 - **How long do kept traces stay?** The spec names no end, so they're never removed.
+- **Is an older head damage?** If a head is restored, and the files that it covered are still as it
+  knew them, the store is taken to be as it was then, just as after restoring a whole backup. Nothing
+  is reported, and later commits write over what came since. Any other mix of files is reported.
+- **What about files that were sealed before there were stamps?** They're still read, but if one of
+  them takes the place of another of them, that isn't noticed. A head from that time vouches for its
+  segment only from the next commit on, after which the earlier program can't read the store.
 
 ## Rules that must always hold
 1. A trace is kept or dropped as a whole. I never get some of its spans without the rest.
@@ -22,7 +28,7 @@
 5. Once a command has succeeded, no crash or power cut loses its spans or changes its decisions.
 6. A lookup shows every span of a kept trace once, and its critical path accounts for all of the
    request's time.
-7. A damaged file is reported. It never passes for a missing or a shorter trace.
+7. A damaged, missing or misplaced file is reported. It never passes for a missing or a shorter trace.
 
 ## Other rules
 - A trace has failed if any of its spans has an `error`. An empty or null `error` or `parent_id` is none.
@@ -47,5 +53,6 @@
 - On the critical path, a span waits for whichever of its running children ends last. A child that
   outlives its parent counts until the parent ends, even if it was never waited for.
 - A span whose parent is missing, or at which a cycle of parents was cut, is shown as detached.
-- A lookup reports a damaged or missing sealed file, prints what the others hold, and exits with 3.
-  A damaged head or segment stops every command, and nothing repairs it.
+- A lookup reports a damaged, missing or misplaced sealed file, prints what the others hold, and exits
+  with 3. Such a head or segment stops every command, and nothing repairs it.
+- `init` refuses a store that has lost its head, unless nothing was ever committed to it.

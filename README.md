@@ -63,32 +63,58 @@ After a failure or a crash, send the same spans again within the grace period. R
 
 ## What's proved
 
-- When a trace is decided, all the spans that it has collected are kept, or none are.
-- A new span that comes within the grace period is added to its trace if that was kept, and neither
-  waits nor is kept if it was dropped. As time moves forward, no decision is changed or forgotten
-  before the end of grace that was set for it.
-- Until a period ends, only failed traces are decided. Its leftover space is shared out only after
-  every failed trace that went quiet in it has been decided. The budget refuses a failed trace only
-  if the period's other failed traces have left too little for it.
-- The sizes that a period's budget admits, with the debt that it repays, never exceed its limit.
-- A commit's steps come in order: it saves the store's head only after the step that writes the
-  segment has succeeded, and it neither succeeds nor removes an old segment before that.
+These hold for each batch that goes through `Engine.run`, which is what a commit and a replay call.
+src/engine_rules.stet states them.
 
-The first four are about the engine in memory. That it comes back the same from its files, that its
-deadlines and sizes are worked out rightly, and that it acts on the budget's answers are only tested.
+- **Whole traces.** A trace that isn't dropped keeps every span that it had, and gains each new one
+  once. Nothing is added to what's kept for any trace but a kept one.
+- **Grace.** A decision stands for just the grace period in the settings, even if the clock is set
+  back. Until then, late spans follow it, and no trace's spans can change it.
+- **Failures first.** A failed trace is dropped only if it doesn't fit beside the failed traces that
+  were kept in its own period. That holds even when one batch ends many periods.
+- **The budget.** The traces that are kept in a period, at the sizes that they had when they were
+  decided, fit its budget. None is dropped if it would fit beside them and the debt that was owed
+  before the batch.
+- **Timing.** A trace goes quiet the set time after its last new span. A batch decides a failed
+  trace just if it's quiet, and any other just if its period has ended. One that sets the clock back
+  decides nothing.
+
+These are proved of single steps, and not of a whole batch:
+
+- A late span's bytes are added to the debt. When a period ends, what its failed traces left pays
+  the debt before any other trace gets space.
+- The rest are ranked slow, rare and then ordinary, the slow ones longest first and the rare ones
+  rarest first. Each is kept just if it fits beside those ahead of it. What counts as slow or rare,
+  and that each trace is given its own rating, are only tested.
+- A commit runs all the spans that it's given, and any batch that it logs is the one that it ran. It
+  saves the head only after the step that writes the segment has succeeded, and it neither succeeds
+  nor removes an old segment before that.
+- A checkpoint or a batch loses nothing by being encoded as bytes.
+
+The proofs about traces stop at the engine in memory, and are about calls that return. They take the
+engine to be one that this program made, so they rely on the files giving back what was written.
+
+## What's checked on every read
+
+Each frame has a checksum. The head has a digest of its segment, and the segment has a stamp for
+each sealed file, so a sound file in the wrong place is reported too. NOTES.md has the two limits.
 
 ## What's only tested
 
-- Decisions, against a second-by-second model, with restarts.
+- Restarts, sealing and lookups, against a second-by-second model. It covers late spans after
+  sealing, two writers, and slow, rare and ordinary traces that compete for space.
 - A kill, a power cut or a failing disk at each file operation, and commands that overlap.
-- Trees, critical paths, what counts as slow or rare, a clock that's set back, and lookups.
-- Damaged files. Checksums are checked on every read.
+- That damage is noticed: changed bytes, cut or missing files, and files from the wrong place, store
+  or backup.
+- Trees, critical paths, the order among failed traces and among ordinary ones, reading the input,
+  and all that's printed.
 
 ## Size
 
 Waiting spans are held in memory, and each command begins by replaying the current segment, so both
 grow with one period's traffic. With 2.4 million spans (440 MB of JSON) in one period, `ingest` took
 3.6 s and 480 MB. Opening the store took 2.8 s before that period ended, and `show` took 0.03 s after.
-A lookup also opens every sealed file, and there's one for each period that kept something.
+A lookup also opens every sealed file, and there's one for each period that kept something. Each
+adds about 5 bytes to every later segment.
 
 src/engine.stet makes the decisions, and src/store.stet and src/sealed.stet describe the files.
