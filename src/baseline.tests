@@ -58,6 +58,20 @@ test "old traffic fades, so names that never repeat don't pile up" {
   expect baseline.trace_count() == remembered_traces / 2
 }
 
+test "a slow request stands out after fading, though the usual ones were spread thinly" {
+  var baseline = Baseline(), usual = requests(remembered_traces, 10)
+  for duration in 0..16 { usual += requests(3, duration, operation: 2) }
+  _ = baseline.rate(usual)
+  expect baseline.last_kind(requests(1, 9000, operation: 2)) == :slow
+}
+
+test "a path stays rare after fading, though most other paths were taken only once" {
+  var baseline = Baseline(), others = requests(4000, 10)
+  for path in 3..16_003 { others += requests(1, 10, path: u64(path)) }
+  expect baseline.last_kind(others + requests(60, 10, path: 2)) == :rare
+  expect baseline.last_kind(requests(1, 10, path: 2)) == :rare
+}
+
 fn path_of(calls: [Span]) -> u64? {
   profile(tree.assemble([timed("book", none, 0, 9)] + calls))?.path
 }
