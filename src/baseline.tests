@@ -1,4 +1,4 @@
-import ./samples { timed }
+import ./samples { Small, timed }
 
 fn requests(count: Size, duration: Micros, operation: u64 = 1, path: u64 = 1) -> List<Profile?> {
   List<Profile?>.filled(count, Profile { operation, path, duration })
@@ -70,6 +70,29 @@ test "a path stays rare after fading, though most other paths were taken only on
   for path in 3..16_003 { others += requests(1, 10, path: u64(path)) }
   expect baseline.last_kind(others + requests(60, 10, path: 2)) == :rare
   expect baseline.last_kind(requests(1, 10, path: 2)) == :rare
+}
+
+fn Baseline.count_as_long(self, duration: Int) -> Int {
+  counts = @durations.get(1) else return 0
+  counts.map((other, count) => if Int(other) >= duration { count } else { 0 }).sum()
+}
+
+fn is_half(part: Int, whole: Int) -> Bool { (2 * part - whole).abs() <= 1 }
+
+data Request { duration: Small, path: Small }
+
+test "fading leaves half of every number that a rating depends on" (seen: List<Request>) {
+  var baseline = Baseline()
+  _ = baseline.rate(seen.flat_map(one => requests(1, one.duration, path: u64(one.path))))
+  baseline.fade()
+
+  expect is_half(baseline.trace_count(), seen.size)
+  for one in seen {
+    as_long = seen.count(other => other.duration >= one.duration)
+    alike = seen.count(other => other.path == one.path)
+    expect is_half(baseline.count_as_long(one.duration), as_long)
+    expect is_half(baseline.paths.get(u64(one.path)) else 0, alike)
+  }
 }
 
 fn path_of(calls: [Span]) -> u64? {
