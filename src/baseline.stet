@@ -129,7 +129,13 @@ fn Baseline.fade(edit self) {
   @durations.retain((_, counts) => not counts.is_empty())
 }
 
+// An odd count passes its remainder on to the next key. So the counts from any key up are halved
+// too, however small each of them is.
 fn halve(edit counts: Map<u64, Int>) {
-  for _, edit count in counts { count /= 2 }
-  counts.retain((_, count) => count > 0)
+  var remainder = 0
+  for entry in replace(edit counts, Map()).entry_list().sorted_by(other => other.key) {
+    count = entry.value + remainder
+    remainder = count % 2
+    if count >= 2 { counts[entry.key] = count / 2 }
+  }
 }
