@@ -30,5 +30,12 @@ expect_exit 0 "$PROGRAM" db ingest --now 2024-05-01T09:00:00Z < spans
 expect_exit 0 "$PROGRAM" db decide --now 2024-05-01T09:01:00Z
 expect_text out 'kept     1 failed'
 
+to_full_disk() { "$@" > /dev/full; }
+
+for command in list check status 'show t' decide ingest; do
+  expect_exit 3 to_full_disk "$PROGRAM" db $command < /dev/null
+  expect_text err 'the disk is full'
+done
+
 expect_exit 0 "$PROGRAM" --help
 expect_text out usage
