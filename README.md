@@ -52,7 +52,8 @@ Each is run as `traces STORE COMMAND`, and any number of them can use a store at
 | `check` | Reads every file, and reports any damage |
 
 `--now` stands in for the clock. The exit code is 1 if some input wasn't stored or there's no trace
-to show, 2 for a wrong command line, and 3 for any other failure, such as a damaged file.
+to show, 2 for a wrong command line, and 3 for any other failure, such as a damaged file or
+output that can't be written. But `list | head` ends quietly, with 141.
 
 A span is one line of JSON. Times are microseconds since 1970. `parent_id`, `error` and `attributes`
 (whose values are strings) may be left out.

@@ -103,14 +103,18 @@ fn show(opened: Store, trace_id: Str) -> u8 {
 
 fn list(opened: Store, filter: Filter) -> u8 {
   query = Query { kind: filter.kind, limit: filter.limit }
-  findings = lookup.search(opened, query, trace => Console.print(view.summary_line(trace)))
+  var findings = lookup.Findings {}
+  io.with_stdout(add => {
+    findings = lookup.search(opened, query, trace => add("{view.summary_line(trace)}\n"))
+  })
+
   report_all(findings.problems)
 }
 
 // Opening the store has already checked its head and its segment.
 fn check(opened: Store) -> u8 {
   problems = lookup.find_damage(opened)
-  if problems.is_empty() { Console.print("no damage found") }
+  if problems.is_empty() { io.write_stdout("no damage found\n") }
   report_all(problems)
 }
 
