@@ -149,3 +149,12 @@ test "a lost head is reported, even if nothing has been sealed yet" {
   expect open("db") fails io.Error { reason: :missing, .. }
   expect new_store() fails Refusal.already_a_store
 }
+
+test "a store is never made over sealed files, even if the first of them is gone" {
+  var store = new_store()
+  for seconds in [0, 60, 120] { store.at(seconds, [failing("{seconds}")]) }
+  io.remove("db/head")
+  io.remove_tree("db/segments")
+  io.remove("db/sealed/00000000.traces")
+  expect new_store() fails Refusal.already_a_store
+}
