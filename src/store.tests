@@ -158,3 +158,15 @@ test "a store is never made over sealed files, even if the first of them is gone
   io.remove("db/sealed/00000000.traces")
   expect new_store() fails Refusal.already_a_store
 }
+
+test "whichever of its files are left, a store is never made over them" {
+  var store = new_store()
+  for period in 0..each(1..=4) { store.at(60 * period, [failing("{period}")]) }
+  lost = Fs.files.keys().filter(_ => each(false, true))
+  Fs.files.retain((name, _) => not lost.has(name))
+  if Fs.files.is_empty() {
+    expect new_store().sealed_count() == 0
+  } else {
+    expect new_store() fails Refusal.already_a_store
+  }
+}
