@@ -62,9 +62,9 @@ fn sealed_path(folder: Path, number: Size) -> Path { "{folder}/sealed/{number.ze
 // A store that has lost its head still counts. What an unfinished `create` leaves doesn't: that's
 // at most a first segment, with nothing after its checkpoint.
 fn has_store(folder: Path) -> Bool {
-  if io.exists(head_path(folder)) or io.exists(sealed_path(folder, 0)) { return true }
+  if io.exists(head_path(folder)) or not sealed_names(folder).is_empty() { return true }
 
-  names = segment_names(folder) catch io.Error { reason: :missing, .. } { [] }
+  names = segment_names(folder)
   if names != [segment_name(0)] { return not names.is_empty() }
 
   segment = io.open(segment_path(folder, 0))
@@ -73,8 +73,12 @@ fn has_store(folder: Path) -> Bool {
   prefix.length < segment.size()
 }
 
-fn segment_names(folder: Path) -> List<Text> {
-  io.list_names("{folder}/segments").filter(name => name.ends_with(".spans"))
+fn segment_names(folder: Path) -> List<Text> { names_in("{folder}/segments", ".spans") }
+fn sealed_names(folder: Path) -> List<Text> { names_in("{folder}/sealed", ".traces") }
+
+fn names_in(folder: Path, suffix: Str) -> List<Text> {
+  names = io.list_names(folder) catch io.Error { reason: :missing, .. } { [] }
+  names.filter(name => name.ends_with(suffix))
 }
 
 pub fn create(folder: Path, settings: Settings) {
