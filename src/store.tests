@@ -170,3 +170,11 @@ test "whichever of its files are left, a store is never made over them" {
     expect new_store() fails Refusal.already_a_store
   }
 }
+
+test "a store goes on working after a copy that leaves out its empty folder" {
+  var store = new_store()
+  store.at(0, [failing("f")])
+  io.remove("db/sealed")
+  store.at(60)
+  expect open("db").open_sealed(0).find("f").size == 1
+}
