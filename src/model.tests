@@ -1,6 +1,7 @@
 // Compares the engine and the store with a plain model, which lives through every second, has no
 // files and never restarts.
 import bytes
+import io
 import random
 import system { FakeDisk }
 import xxh
@@ -209,6 +210,15 @@ fn Trial.new(rules: Rules) -> Trial {
   Trial { model: Model { rules }, writers: [store.open("db"), store.open("db")] }
 }
 
+// A restart may rely on the store's files alone, since a copy needn't keep an empty folder.
+fn restart() -> Store {
+  for entry in io.list("db") {
+    if entry.stat.kind is :folder { _ = io.remove_folder_if_empty("db/{entry.name}") }
+  }
+
+  store.open("db")
+}
+
 // Lets some seconds pass, and then has either writer commit the spans, perhaps after a restart.
 fn Trial.send(edit self, edit rng: random.Rng, pause: Int, arrivals: [Arrival]) {
   period = @model.rules.period
@@ -218,7 +228,7 @@ fn Trial.send(edit self, edit rng: random.Rng, pause: Int, arrivals: [Arrival]) 
   if ends_period { @model.seal() }
 
   edit writer = @writers[rng.below(2)]
-  if rng.below(3) == 0 { writer = store.open("db") }
+  if rng.below(3) == 0 { writer = restart() }
   _ = writer.commit(arrivals, Moment.from_seconds(@model.now))
   expect writer.engine.waiting.size == @model.traces.count(trace => trace.decided is none)
   expect writer.engine.budget.owed == @model.owed
