@@ -218,6 +218,7 @@ fn Store.start_next_segment(edit self) -> Head {
   parts = @engine.take_unsealed()
   if not parts.is_empty() {
     encoded = sealed.encode(parts)
+    io.make_folders("{@folder}/sealed")  // A copy of the store may have left out the empty folder.
     io.save(sealed_path(@folder, sealed_count), encoded.contents)
     @stamps.push(encoded.stamp)
     sealed_count += 1
