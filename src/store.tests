@@ -69,6 +69,15 @@ test "a segment that has lost its last batch is damaged" {
   store.at(1, [fine("t")])
   Fs.files[first_segment] = before
   expect open("db") fails frame.Damaged { .. }
+  expect store.at(2) fails frame.Damaged { .. }
+}
+
+test "a head that has another one after it is damaged" {
+  var store = new_store()
+  before = io.read("db/head")
+  store.at(1, [fine("t")])
+  Fs.files["db/head"] = before + io.read("db/head")
+  expect open("db") fails frame.Damaged { .. }
 }
 
 test "a sound segment of the right length doesn't pass for the store's own" {
