@@ -142,6 +142,29 @@ test "any file from any backup, in any place, is reported or changes nothing" {
   }
 }
 
+fn read_each_file() {
+  store = open("db")
+  for number in 0..store.sealed_count() { store.open_sealed(number).verify() }
+}
+
+test "a file of any wrong length is reported as damaged, but for a segment's torn end" {
+  var store = new_store()
+  for seconds in [0, 60, 70] { store.at(seconds, [failing("{seconds}")]) }
+  backup = copy Fs.files
+  for name, whole in backup {
+    twice = whole + whole
+    longest = if name.ends_with(".spans") { whole.size } else { twice.size }
+    for size in 0..=longest {
+      if size == whole.size { continue }
+      restore(backup)
+      var writer = open("db")
+      Fs.files[name] = copy twice[..size]
+      expect read_each_file() fails frame.Damaged { .. }
+      if not name.ends_with(".traces") { expect writer.at(71) fails frame.Damaged { .. } }
+    }
+  }
+}
+
 test "a store is never made over another, even one that has lost its head" {
   var store = new_store()
   expect new_store() fails Refusal.already_a_store
