@@ -14,7 +14,7 @@
 import bytes { Bytes }
 import io
 import ./engine { Batch, Engine, Settings, Tally }
-import ./frame { Prefix }
+import ./frame { Damaged, Prefix }
 import ./sealed { Stamp }
 import ./span { Arrival }
 
@@ -116,8 +116,11 @@ pub fn open(folder: Path) -> Store {
 
 fn read_head(folder: Path) -> Head {
   file = io.open(head_path(folder))
+  size = file.size()
   var at: Size = 0
-  frame.read<Head>(file, edit at, file.size())
+  head = frame.read<Head>(file, edit at, size)
+  if at != size { fail Damaged { file: file.name, offset: at } }
+  head
 }
 
 fn save_head(folder: Path, head: Head) { io.save(head_path(folder), frame.encode(head)) }
@@ -206,6 +209,10 @@ fn Store.append(edit self, batch: Batch) -> Head {
   claim if succeeds { io.Appender.sync returned _ }
 
   var segment = io.open_appender(segment_path(@folder, @head.segment))
+  if segment.size < @head.length {
+    fail Damaged { file: segment.file.name, offset: segment.size }
+  }
+
   segment.cut_to(@head.length)
   segment.add(@prefix.encode_next(batch))
   segment.sync()
