@@ -277,7 +277,7 @@ test "a signal stops ingest once it has stored the lines that it has read" with 
     process = start_command("db ingest")
     process.type_text(span_line("t", "book") + span_line("t", "pay")[..20])
     wait(100ms)
-    process.signal(each(:term, :int))
+    process.signal(each(:term, :int, :hup))
     expect process.wait_for_exit(1s) == 1 and process.stderr() == "traces: stopped after line 1\n"
     expect run_command("db show t") == not_shown("t is waiting for a decision, with 1 span")
   })
