@@ -49,7 +49,7 @@ fn Intake.commit(edit self, edit store: Store, at: Moment?) {
 // read. While the input is idle, it goes on making decisions as they come due.
 pub fn run(edit store: Store, at: Moment?) -> Summary {
   var intake = Intake { lines: streams.LineReader(system.no_limit) }
-  sockets.receive_signals([:int, :term], signals => {
+  sockets.receive_signals([:int, :term, :hup], signals => {
     intake.follow_input(edit store, at, signals)
 
     // A run that went wrong and has no spans to store shouldn't decide traces without them.
