@@ -123,7 +123,11 @@ fn read_head(folder: Path) -> Head {
   head
 }
 
-fn save_head(folder: Path, head: Head) { io.save(head_path(folder), frame.encode(head)) }
+fn save_head(folder: Path, head: Head) {
+  claim if succeeds { io.save(durable: true) returned _ }
+
+  io.save(head_path(folder), frame.encode(head))
+}
 
 fn load(folder: Path, head: Head, segment: io.File) -> Store {
   var prefix = Prefix {}
@@ -171,8 +175,13 @@ pub fn Store.is_due(edit self) -> Bool {
 //
 // The time is `at`, or else the clock's. Only the clock may go backward.
 pub fn Store.commit(edit self, take arrivals: List<Arrival>, at: Moment?) -> Tally {
-  claim before save_head(_, _) {
-    Store.append returned _ or Store.start_next_segment returned _
+  claim before Store.catch_up(_) { io.lock(shared: false) returned _ }
+  claim before save_head(_, _) { Store.catch_up returned _ }
+
+  // The head that's saved is the one that covers what has just been written.
+  claim before save_head(_, saved) {
+    (last Store.append returned appended and appended == saved)
+      or (last Store.start_next_segment returned started and started == saved)
   }
 
   claim before io.remove(_, _) { save_head returned _ }
@@ -206,6 +215,7 @@ pub fn Store.commit(edit self, take arrivals: List<Arrival>, at: Moment?) -> Tal
 
 // Returns the head that would commit the batch.
 fn Store.append(edit self, batch: Batch) -> Head {
+  claim before io.Appender.sync(_) { io.Appender.add returned _ }
   claim if succeeds { io.Appender.sync returned _ }
 
   var segment = io.open_appender(segment_path(@folder, @head.segment))
@@ -221,6 +231,16 @@ fn Store.append(edit self, batch: Batch) -> Head {
 
 // Seals what's been kept, and writes a checkpoint. Returns the head that would commit both.
 fn Store.start_next_segment(edit self) -> Head {
+  spec new_files = if (old @engine).unsealed.is_empty() { 0 } else { 1 }
+  claim before sealed.encode(all) { all == (old @engine).unsealed.values() }
+  claim before io.save(_, _, durable) { durable }
+  claim if succeeds {
+    io.save.calls.size == new_files + 1
+      and io.save never failed _
+      and result.sealed_count == (old @head).sealed_count + new_files
+      and result.segment > (old @head).segment
+  }
+
   var sealed_count = @head.sealed_count
   parts = @engine.take_unsealed()
   if not parts.is_empty() {
