@@ -12,6 +12,18 @@
   traces leave, in that period or later ones, before any other trace gets space.
 - **What happens to a span that comes after the grace period?** The decision is forgotten by then,
   so the span starts a new trace with the same id, which is decided by itself.
+- **Should a trace wait for its root?** It doesn't. A root span is reported last, so a request that
+  hangs for longer than the quiet time may be dropped as ordinary before its timeout is heard of.
+  The alternative is a longer quiet time for a trace that has no root yet.
+- **Should one trace have a limit?** It has none. One that never goes quiet grows in memory without
+  end, and one trace's late spans can owe so much that only failed traces are kept for hours. The
+  alternatives are to drop a waiting trace once it outgrows the budget, and to cap the debt.
+- **When does a span arrive?** When its batch is committed. So one that's read in the last 250 ms of
+  its grace period, or while another command holds the lock, may miss it. The alternative is to
+  time each span as it's read, and to remember decisions for longer.
+- **What if the clock is set back, and then put right?** If a commit comes in between, the correction
+  counts as time that has passed, and may end every grace period at once. The alternative is never
+  to move a grace period back, so that a clock that was once years ahead leaves some open for years.
 - **How long do kept traces stay?** The spec names no end, so they're never removed.
 - **Is an older head damage?** If a head is restored, and the files that it covered are still as it
   knew them, the store is taken to be as it was then, just as after restoring a whole backup. Nothing
@@ -40,8 +52,9 @@
 - Failed traces get space in the order that they went quiet, slow ones longest first, rare ones
   rarest first, and ordinary ones by a hash of their id. One that doesn't fit blocks no smaller one.
 - A trace costs its stored spans, its id and 96 bytes. Unused budget isn't saved up.
-- A span arrives when its batch is committed. `ingest` commits every 250 ms or 4 MiB. A span's own
-  start time has no part in quiet, grace or budget periods.
+- A span's own start time has no part in quiet, grace or budget periods.
+- `ingest` commits every 250 ms or 4 MiB. At SIGINT, SIGTERM or SIGHUP, it stores the whole lines
+  that it has read, and exits with 1.
 - A new span wakes a quiet trace that hasn't been decided. A trace that never goes quiet keeps waiting.
 - The grace period starts when the decision is made, and includes its last instant. A late span
   doesn't extend it, and a late error doesn't change the decision.
@@ -54,5 +67,8 @@
   outlives its parent counts until the parent ends, even if it was never waited for.
 - A span whose parent is missing, or at which a cycle of parents was cut, is shown as detached.
 - A lookup reports a damaged, missing or misplaced sealed file, prints what the others hold, and exits
-  with 3. Such a head or segment stops every command, and nothing repairs it.
+  with 3. Such a head or segment stops every command that starts.
+- A running `ingest` doesn't read its segment twice, so it misses bytes that change behind it. It
+  goes on storing spans, which can be read only if it lives to write the next period's segment.
+  Nothing else repairs a store.
 - `init` refuses a store that has lost its head, unless nothing was ever committed to it.

@@ -69,8 +69,9 @@ src/engine_rules.stet states them.
 
 - **Whole traces.** A trace that isn't dropped keeps every span that it had, and gains each new one
   once. Nothing is added to what's kept for any trace but a kept one.
-- **Grace.** A decision stands for just the grace period in the settings, even if the clock is set
-  back. Until then, late spans follow it, and no trace's spans can change it.
+- **Grace.** A decision stands for just the grace period in the settings. Until then, late spans
+  follow it, and no trace's spans can change it. Time is counted from batch to batch: a step back
+  counts as nothing, and a step forward counts in full, even if it only puts the clock right.
 - **Failures first.** A failed trace is dropped only if it doesn't fit beside the failed traces that
   were kept in its own period. That holds even when one batch ends many periods.
 - **The budget.** The traces that are kept in a period, at the sizes that they had when they were
@@ -86,10 +87,12 @@ These are proved of single steps, and not of a whole batch:
   the debt before any other trace gets space.
 - The rest are ranked slow, rare and then ordinary, the slow ones longest first and the rare ones
   rarest first. Each is kept just if it fits beside those ahead of it. What counts as slow or rare,
-  and that each trace is given its own rating, are only tested.
-- A commit runs all the spans that it's given, and any batch that it logs is the one that it ran. It
-  saves the head only after the step that writes the segment has succeeded, and it neither succeeds
-  nor removes an old segment before that.
+  how old traffic fades, and that each trace is given its own rating, are only tested.
+- A commit takes a writer's lock, and runs all the spans that it's given. It hands that same batch
+  to the step that logs it, or else all the kept parts to the step that seals them. Then it saves
+  the head that this step returned, and it neither succeeds nor removes an old segment before that.
+  Each of those steps syncs. Which bytes go to which file, and that the lock is held to the end,
+  are only tested.
 - A checkpoint or a batch loses nothing by being encoded as bytes.
 
 The proofs about traces stop at the engine in memory, and are about calls that return. They take the
@@ -105,8 +108,8 @@ each sealed file, so a sound file in the wrong place is reported too. NOTES.md h
 - Restarts, sealing and lookups, against a second-by-second model. It covers late spans after
   sealing, two writers, and slow, rare and ordinary traces that compete for space.
 - A kill, a power cut or a failing disk at each file operation, and commands that overlap.
-- That damage is noticed: changed bytes, cut or missing files, and files from the wrong place, store
-  or backup.
+- That damage is noticed: changed bytes, files that are cut, too long or missing, and files from the
+  wrong place, store or backup.
 - Trees, critical paths, the order among failed traces and among ordinary ones, reading the input,
   and all that's printed.
 
@@ -115,6 +118,8 @@ each sealed file, so a sound file in the wrong place is reported too. NOTES.md h
 Waiting spans are held in memory, and each command begins by replaying the current segment, so both
 grow with one period's traffic. With 2.4 million spans (440 MB of JSON) in one period, `ingest` took
 3.6 s and 480 MB. Opening the store took 2.8 s before that period ended, and `show` took 0.03 s after.
+The ids of decided traces stay in memory and in each segment for the grace period, at about 50 bytes
+on disk for a dropped one. So does all of a trace that never goes quiet, with no limit.
 A lookup also opens every sealed file, and there's one for each period that kept something. Each
 adds about 5 bytes to every later segment.
 
