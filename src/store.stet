@@ -178,7 +178,7 @@ pub fn Store.commit(edit self, take arrivals: List<Arrival>, at: Moment?) -> Tal
   claim before Store.catch_up(_) { io.lock(shared: false) returned _ }
   claim before save_head(_, _) { Store.catch_up returned _ }
 
-  // The head that's saved is the one that covers what has just been written.
+  // The head that's saved is the one from the step that wrote the segment.
   claim before save_head(_, saved) {
     (last Store.append returned appended and appended == saved)
       or (last Store.start_next_segment returned started and started == saved)
