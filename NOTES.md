@@ -1,33 +1,11 @@
 # Notes
 
 ## Open questions about the spec
-- **How soon is a quiet trace decided?** If an ordinary trace were kept the moment it went quiet, it
-  could take the space that a failure needs later in the same period. So only failed traces are
-  decided at once. The others are decided when the period ends, and share what the failures left.
-- **Which failed traces are "waiting" in a period?** Those that go quiet in it. One that's still
-  getting spans when the period ends draws on the next. One that doesn't fit beside its period's
-  earlier failures, or is larger than the whole budget, is dropped and doesn't wait for another.
-- **What if a late span doesn't fit the budget?** The spec asks for whole traces and for a budget.
-  Whole traces win: the span is kept, and its bytes are owed. The debt is paid from what failed
-  traces leave, in that period or later ones, before any other trace gets space.
-- **What happens to a span that comes after the grace period?** The decision is forgotten by then,
-  so the span starts a new trace with the same id, which is decided by itself.
 - **Should a trace wait for its root?** It doesn't. A root span is reported last, so a request that
   hangs for longer than the quiet time may be dropped as ordinary before its timeout is heard of.
   The alternative is a longer quiet time for a trace that has no root yet.
-- **Should one trace have a limit?** It has none. One that never goes quiet grows in memory without
-  end, and one trace's late spans can owe so much that only failed traces are kept for hours. The
-  alternatives are to drop a waiting trace once it outgrows the budget, and to cap the debt.
-- **When does a span arrive?** When its batch is committed. So one that's read in the last 250 ms of
-  its grace period, or while another command holds the lock, may miss it. The alternative is to
-  time each span as it's read, and to remember decisions for longer.
-- **What if the clock is set back, and then put right?** If a commit comes in between, the correction
-  counts as time that has passed, and may end every grace period at once. The alternative is never
-  to move a grace period back, so that a clock that was once years ahead leaves some open for years.
-- **How long do kept traces stay?** The spec names no end, so they're never removed.
-- **Is an older head damage?** If a head is restored, and the files that it covered are still as it
-  knew them, the store is taken to be as it was then, just as after restoring a whole backup. Nothing
-  is reported, and later commits write over what came since. Any other mix of files is reported.
+- **Should a waiting trace have a limit?** It has none, so one that never goes quiet grows in memory
+  without end. The alternative is to drop it once it outgrows the budget.
 - **What about files that were sealed before there were stamps?** They're still read, but if one of
   them takes the place of another of them, that isn't noticed. A head from that time vouches for its
   segment only from the next commit on, after which the earlier program can't read the store.
@@ -49,25 +27,40 @@
 - A path is who called whom, however often. It's rare if at most 1 in 100 recent traces took it.
 - "Recent" is roughly the last 10,000 to 20,000 traces that didn't fail, and those of this period.
 - A trace that has no root and didn't fail is ordinary.
+- A failed trace is decided as soon as it's quiet. The others are decided when the period ends, and
+  share what the failures left.
+- A trace draws on the period in which it goes quiet, and a failed one reserves nothing before then.
+  One that doesn't fit is dropped, and doesn't wait for another period.
 - Failed traces get space in the order that they went quiet, slow ones longest first, rare ones
   rarest first, and ordinary ones by a hash of their id. One that doesn't fit blocks no smaller one.
 - A trace costs its stored spans, its id and 96 bytes. Unused budget isn't saved up.
+- A kept trace's late span is kept even if it doesn't fit, and its bytes are owed. The debt is paid
+  from what failed traces leave, in that period or later ones, before any other trace gets space.
+  It has no cap, so it can mean that only failed traces are kept for hours.
+- Kept traces are never removed.
+- A span arrives when its batch is committed. So one that's read in the last 250 ms of its grace
+  period, or while another command holds the lock, may miss it.
 - A span's own start time has no part in quiet, grace or budget periods.
 - `ingest` commits every 250 ms or 4 MiB. At SIGINT, SIGTERM or SIGHUP, it stores the whole lines
   that it has read, and exits with 1.
 - A new span wakes a quiet trace that hasn't been decided. A trace that never goes quiet keeps waiting.
 - The grace period starts when the decision is made, and includes its last instant. A late span
   doesn't extend it, and a late error doesn't change the decision.
+- A span that comes after the grace period starts a new trace with the same id, which is decided by
+  itself.
 - Of two spans with the same trace id and span id, the first stands, even if they differ.
 - A wrong line, including one with an unknown field, is reported and skipped. The rest are stored.
 - If the clock goes back, all deadlines move back with it. If it jumps ahead, that time has passed.
-  A `--now` that's earlier than the store's last commit is refused.
+  So putting right a clock that was set back, after a commit, may end every grace period at once.
+- A `--now` that's earlier than the store's last commit is refused.
 - Only `ingest` and `decide` make decisions. A store's settings can't be changed.
 - On the critical path, a span waits for whichever of its running children ends last. A child that
   outlives its parent counts until the parent ends, even if it was never waited for.
 - A span whose parent is missing, or at which a cycle of parents was cut, is shown as detached.
 - A lookup reports a damaged, missing or misplaced sealed file, prints what the others hold, and exits
   with 3. Such a head or segment stops every command that starts.
+- An older head isn't damage. If the files that it covered are still as it knew them, the store is as
+  it was then, and later commits write over what came since. Any other mix of files is reported.
 - A running `ingest` doesn't read its segment twice, so it misses bytes that change behind it. It
   goes on storing spans, which can be read only if it lives to write the next period's segment.
   Nothing else repairs a store.
