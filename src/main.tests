@@ -56,6 +56,17 @@ test "late spans follow both kinds of decision after a restart" with scenarios {
   })
 }
 
+test "a request that hangs and then fails is kept, though the budget was full" with scenarios {
+  scenarios.run(main, autostart: false, () => {
+    expect output_of("init --budget 300") == ""
+    send(45, [span_line("hung", "price", "book"), span_line("other", "book", error: "declined")])
+    send(46, [span_line("another", "book", error: "declined")])
+    send(105, [span_line("hung", "bank", "book", error: "timed out"), span_line("hung", "book")])
+    send(115, [])
+    expect output_of("show hung").starts_with("trace hung: 3 spans, kept as failed")
+  })
+}
+
 test "a wrong line is reported, and the others are stored" with scenarios {
   with_store(() => {
     input = span_line("t", "a") + "\n" + span_line("", "b") + span_line("t", "c").trim()
