@@ -11,7 +11,16 @@ import ./tree
 part engine_lemmas, engine_rules, engine_steps
 
 pub type Interval = Duration where it > 0s, "has to be more than zero"
-pub data Settings { quiet: Interval, grace: Interval, period: Interval, budget: Size }
+
+pub const default_root_wait = 2m
+
+pub data Settings {
+  quiet: Interval,
+  root_wait: Interval = default_root_wait,
+  grace: Interval,
+  period: Interval,
+  budget: Size,
+}
 
 // Spans that arrived together. A batch without any only lets time pass.
 pub data Batch { at: Moment, arrivals: List<Arrival> = [] }

@@ -3,7 +3,7 @@ import io
 import settings
 import system
 import ./baseline { Kind }
-import ./engine { Interval, Settings }
+import ./engine { Interval, Settings, default_root_wait }
 import ./ingest
 import ./lookup { Query }
 import ./report
@@ -27,6 +27,7 @@ type Command =
 
 data Init {
   quiet: Interval = 10s,  // how long a trace gets no new span before it's quiet
+  root_wait: Interval = default_root_wait,  // the same, while it has no root span and no error
   grace: Interval = 5m,  // how long late spans follow a decision
   period: Interval = 1m,  // how often the budget is renewed
   budget: ByteCount = ByteCount { size: 10_000_000 },  // bytes to keep in each period, as in 50MB
@@ -70,8 +71,8 @@ fn main() -> u8 {
 
 fn run(folder: Path, command: Command) -> u8 {
   match command {
-    :init(Init { quiet, grace, period, budget }) =>
-      store.create(folder, Settings { quiet, grace, period, budget: budget.size })
+    :init(Init { quiet, root_wait, grace, period, budget }) =>
+      store.create(folder, Settings { quiet, root_wait, grace, period, budget: budget.size })
     :ingest(when) => {
       var opened = store.open(folder)
       summary = ingest.run(edit opened, when.now)

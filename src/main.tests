@@ -43,16 +43,24 @@ test "late spans follow both kinds of decision after a restart" with scenarios {
     send(360, [span_line("dull", "mail"), span_line("bad", "mail"), span_line("bad", "book")])
     send(361, [span_line("new", "book", error: "declined")])
     expect output_of("status") == """
-      timing   quiet 10s, grace 300s, period 60s
+      timing   quiet 10s, root wait 120s, grace 300s, period 60s
       clock    1970-01-01T00:06:01.000Z, in a period that ends at 1970-01-01T00:07:00.000Z
       budget   200 B, 0 B spent on failed traces, 137 B owed
       waiting  1 trace, 1 failed
-      files    2 sealed, and a segment of 311 B
+      files    2 sealed, and a segment of 318 B
       spans    3 collected, 1 late and kept, 1 late and dropped, 1 repeated
       kept     1 failed, 0 slow, 0 rare, 0 ordinary
       dropped  0 failed, 0 slow, 0 rare, 1 ordinary
 
       """
+  })
+}
+
+test "init sets the root wait" with scenarios {
+  scenarios.run(main, autostart: false, () => {
+    expect output_of("init --root-wait 1.5m") == ""
+    expect output_of("status").lines()[0]
+      == "timing   quiet 10s, root wait 90s, grace 300s, period 60s"
   })
 }
 
@@ -89,7 +97,8 @@ test "a command that can't be carried out says why" with scenarios {
     send(5, [])
     expect run_command("db decide {now(4)}")
       == refusal("the store has already reached 1970-01-01T00:00:05.000Z")
-    for option in ["--period 0s", "--quiet=-1s", "--budget lots", "--budget 9000PB"] {
+    durations = ["--period 0s", "--quiet=-1s", "--root-wait 0s", "--root-wait 90"]
+    for option in durations[..] + ["--budget lots", "--budget 9000PB"] {
       expect run_command("other init {option}").exit_code == 2
     }
   })

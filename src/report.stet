@@ -35,8 +35,9 @@ pub fn status_text(store: Store) -> Text {
   owed = size_text(state.budget.owed)
   waiting = state.waiting.size.with_noun("trace", "traces")
   failed = state.waiting.count((_, trace) => trace.spans.has_error)
+  waits = "quiet {settings.quiet}, root wait {settings.root_wait}"
   rows = [
-    row("timing", "quiet {settings.quiet}, grace {settings.grace}, period {settings.period}"),
+    row("timing", "{waits}, grace {settings.grace}, period {settings.period}"),
     row("clock", clock),
     row("budget", "{size_text(settings.budget)}, {spent} spent on failed traces, {owed} owed"),
     row("waiting", "{waiting}, {failed} failed"),

@@ -27,6 +27,8 @@ pub fn Span.end(self) -> Int { @start + @duration }
 
 pub fn Span.is_failed(self) -> Bool { @error is not none }
 
+pub fn Span.is_root(self) -> Bool { @parent_id is none }
+
 data Line is Json {
   trace_id: Name,
   span_id: Name,

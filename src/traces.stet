@@ -9,6 +9,7 @@ pub type Bundle {
   pub readonly ids: Set<Text> = Set(),
   pub readonly packed: List<u8> = [],
   pub readonly has_error: Bool = false,
+  pub readonly has_root: Bool = false,
 }
 
 pub Bundle is Bytes
@@ -21,10 +22,12 @@ pub fn Bundle.add(edit self, span: Span) -> Bool {
   claim every id: Text { @ids.has(id) == ((old @ids).has(id) or id == span.id) }
   claim @packed == if result { old @packed + bytes.encode(span) } else { old @packed }
   claim @has_error == (old @has_error or (result and span.error is not none))
+  claim @has_root == (old @has_root or (result and span.parent_id is none))
 
   if not @ids.add(span.id) { return false }
   bytes.encode_to(span, edit @packed)
   if span.is_failed() { @has_error = true }
+  if span.is_root() { @has_root = true }
   true
 }
 
