@@ -106,6 +106,9 @@ pub fn Engine.run(edit self, batch: Batch) -> Tally {
     decides_nothing(old self, self)
   }
 
+  // A request that may still be running isn't decided before its root wait has passed.
+  claim if is_covered and (old self).has_nothing_due() { waits_for_roots(old self, self, batch) }
+
   var tally: Tally = Map()
   @set_clock(batch.at)
   spec timed = self

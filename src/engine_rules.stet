@@ -102,10 +102,26 @@ spec fn waits_for_quiet(earlier: Engine, later: Engine, batch: Batch) -> Bool {
         earlier.waiting_at(id, batch.at),
         later.waiting.get(id),
         earlier.news(id, then, batch.arrivals, batch.arrivals.size),
-        batch.at + earlier.settings.quiet,
+        batch.at,
+        earlier.settings,
       )
     }
   }
+}
+
+// A new span that leaves a trace with neither a root nor an error puts its deadline at least the
+// root wait ahead. No trace stops waiting before its deadline.
+spec fn waits_for_roots(earlier: Engine, later: Engine, batch: Batch) -> Bool {
+  then = max(earlier.clock, batch.at)
+  (every id, waiting in later.waiting {
+    waiting.spans.has_root
+      or waiting.spans.has_error
+      or earlier.news(id, then, batch.arrivals, batch.arrivals.size).is_empty
+      or waiting.quiet_at >= batch.at + earlier.settings.root_wait
+  })
+    and every id, was in earlier.waiting {
+      later.waiting.has(id) or earlier.moved(was.quiet_at, batch.at) <= batch.at
+    }
 }
 
 // The open period hasn't ended, and no failed trace is both quiet and waiting.
@@ -206,14 +222,17 @@ spec fn brings(arrivals: [Arrival], count: Int, id: Text, span_id: Text) -> Bool
 }
 
 // What some arrivals add to one trace.
-spec data News { packed: List<u8>, is_empty: Bool, has_error: Bool }
+spec data News { packed: List<u8>, is_empty: Bool, has_error: Bool, has_root: Bool }
 
 // Looks at the first `count` arrivals. Of two spans with the same id, the first stands.
 spec fn Engine.news(self, id: Text, now: Moment, arrivals: [Arrival], count: Int) -> News {
   decreases count
-  claim if result.is_empty { not result.has_error }
+  claim if result.is_empty { not result.has_error and not result.has_root }
 
-  last = arrivals.get(count - 1) else return News { packed: [], is_empty: true, has_error: false }
+  last = arrivals.get(count - 1) else {
+    return News { packed: [], is_empty: true, has_error: false, has_root: false }
+  }
+
   earlier = @news(id, now, arrivals, count - 1)
   if last.trace_id != id
       or @has_span(id, last.span.id, now)
@@ -225,16 +244,27 @@ spec fn Engine.news(self, id: Text, now: Moment, arrivals: [Arrival], count: Int
     packed: earlier.packed + bytes.written(last.span),
     is_empty: false,
     has_error: earlier.has_error or last.span.error is not none,
+    has_root: earlier.has_root or last.span.parent_id is none,
   }
 }
 
-// A new span puts off the time at which its trace goes quiet, and an error makes it a failed trace.
-spec fn has_heard(was: Waiting?, waiting: Waiting?, news: News, quiet_at: Moment) -> Bool {
+// A new span starts its trace's wait again, and an error makes it a failed trace. The wait is the
+// quiet time, or the root wait if that's longer and the trace has neither a root nor an error.
+spec fn has_heard(
+  was: Waiting?,
+  waiting: Waiting?,
+  news: News,
+  now: Moment,
+  settings: Settings,
+) -> Bool {
   if news.is_empty { return identical(waiting, was) }
-  had_error = was is some(trace) and trace.spans.has_error
+  has_error = news.has_error or (was is some(trace) and trace.spans.has_error)
+  has_root = news.has_root or (was is some(trace) and trace.spans.has_root)
+  uses_root_wait = not has_root and not has_error and settings.root_wait > settings.quiet
   waiting is some(heard)
-    and heard.quiet_at == quiet_at
-    and heard.spans.has_error == (had_error or news.has_error)
+    and heard.quiet_at == now + if uses_root_wait { settings.root_wait } else { settings.quiet }
+    and heard.spans.has_error == has_error
+    and heard.spans.has_root == has_root
 }
 
 // Returns where a deadline is once the clock has been set to `now`.

@@ -56,7 +56,8 @@ spec fn has_taken_in(earlier: Engine, later: Engine, arrivals: [Arrival], count:
           earlier.waiting.get(id),
           later.waiting.get(id),
           earlier.news(id, now, arrivals, count),
-          now + earlier.settings.quiet,
+          now,
+          earlier.settings,
         )
       }
     }

@@ -17,12 +17,18 @@ with Fs, Disk, FileInfo, FileControl = FakeDisk.new()
 
 type Seconds = Int where 1 <= it <= 12
 type Room = Int where 0 <= it <= 8
-data Rules { quiet: Seconds, grace: Seconds, period: Seconds, room: Room }
+data Rules { quiet: Seconds, root_wait: Seconds, grace: Seconds, period: Seconds, room: Room }
 
 fn Rules.budget(self) -> Size { @room * 70 }
 
 fn Rules.settings(self) -> Settings {
-  Settings { quiet: @quiet * 1s, grace: @grace * 1s, period: @period * 1s, budget: @budget() }
+  Settings {
+    quiet: @quiet * 1s,
+    root_wait: @root_wait * 1s,
+    grace: @grace * 1s,
+    period: @period * 1s,
+    budget: @budget(),
+  }
 }
 
 // Among traces of one kind, a lower `rank` gets space first. `is_sealed` is true if all of a kept
@@ -55,6 +61,14 @@ fn cost(trace: Trace) -> Int {
   96 + trace.id.size + trace.spans.sum(span => bytes.encode(span).size)
 }
 
+fn Trace.has_failed(self) -> Bool { @spans.any(span => span.error is not none) }
+
+fn Trace.is_quiet(self, rules: Rules, second: Int) -> Bool {
+  is_over = @has_failed() or @spans.any(span => span.parent_id is none)
+  silence = second - @heard
+  silence >= rules.quiet and (is_over or silence >= rules.root_wait)
+}
+
 fn request_of(trace: Trace) -> Request? {
   roots = trace.spans.filter(span => span.parent_id is none)
   root = try roots.min_by(span => (-span.duration, copy span.id))
@@ -80,7 +94,7 @@ fn Model.rate(edit self, second: Int) {
   earlier_count = @history.size
   var due = List<(Size, Request)>()
   for at, edit trace in @traces {
-    if trace.decided is not none or trace.heard + @rules.quiet > second { continue }
+    if trace.decided is not none or not trace.is_quiet(@rules, second) { continue }
     trace.kind = :ordinary
     request = request_of(trace) else continue
     @history.push(request)
@@ -118,10 +132,7 @@ fn Model.wait(edit self, seconds: Int) {
   rules = @rules
   @now += seconds
   for second in @now - seconds + 1..=@now {
-    @decide(
-      trace => trace.heard + rules.quiet <= second and trace.spans.any(span => span.error == "no"),
-      trace => copy trace.id,
-    )
+    @decide(trace => trace.is_quiet(rules, second) and trace.has_failed(), trace => copy trace.id)
     if second % rules.period != 0 { continue }
 
     repaid = min(@owed, rules.budget() - @spent)
@@ -129,7 +140,7 @@ fn Model.wait(edit self, seconds: Int) {
     @spent += repaid
     @rate(second)
     @decide(
-      trace => trace.heard + rules.quiet <= second,
+      trace => trace.is_quiet(rules, second),
       trace => (Int(trace.kind), trace.rank, xxh.xxh64(trace.id)),
     )
     @spent = 0
@@ -159,6 +170,7 @@ fn Model.seal(edit self) {
 fn random_arrival(edit rng: random.Rng) -> Arrival {
   trace_id = "t{rng.below(6)}"
   var span = timed("{rng.below(5)}", none, 0, 10)
+  if rng.below(2) == 0 { span.parent_id = "gone" }
   if rng.below(4) == 0 { span.error = "no" }
   Arrival { trace_id, span }
 }
@@ -298,6 +310,6 @@ test "slow, rare and ordinary traces compete for space as they do in the model" 
     trial.send(edit rng, pause, arrivals)
   }
 
-  trial.send(edit rng, rules.quiet + rules.period, delayed)
+  trial.send(edit rng, max(rules.quiet, rules.root_wait) + rules.period, delayed)
   trial.look_up(none)
 }
