@@ -1,9 +1,6 @@
 # Notes
 
 ## Open questions about the spec
-- **Should a trace wait for its root?** It doesn't. A root span is reported last, so a request that
-  hangs for longer than the quiet time may be dropped as ordinary before its timeout is heard of.
-  The alternative is a longer quiet time for a trace that has no root yet.
 - **Should a waiting trace have a limit?** It has none, so one that never goes quiet grows in memory
   without end. The alternative is to drop it once it outgrows the budget.
 - **What about files that were sealed before there were stamps?** They're still read, but if one of
@@ -19,6 +16,7 @@
 6. A lookup shows every span of a kept trace once, and its critical path accounts for all of the
    request's time.
 7. A damaged, missing or misplaced file is reported. It never passes for a missing or a shorter trace.
+8. A trace with neither a root nor an error is never decided before its root wait has passed.
 
 ## Other rules
 - A trace has failed if any of its spans has an `error`. An empty or null `error` or `parent_id` is none.
@@ -27,6 +25,8 @@
 - A path is who called whom, however often. It's rare if at most 1 in 100 recent traces took it.
 - "Recent" is roughly the last 10,000 to 20,000 traces that didn't fail, and those of this period.
 - A trace that has no root and didn't fail is ordinary.
+- A root is a span with no parent. A trace goes quiet the quiet time after its last new span. While it
+  has neither a root nor an error, it waits the longer of that and the root wait.
 - A failed trace is decided as soon as it's quiet. The others are decided when the period ends, and
   share what the failures left.
 - A trace draws on the period in which it goes quiet, and a failed one reserves nothing before then.

@@ -5,6 +5,9 @@ appends them to a short-lived segment. Each trace is then kept or dropped whole,
 budget: failed traces as soon as they go quiet, and when the budget period ends, slow ones, rare ones
 and a sample of the rest. Kept traces are sealed in indexed files.
 
+A trace that has neither a root span nor an error may be a request that hangs, so it's given the
+root wait to go quiet, if that's longer than the quiet time.
+
 ## Try it
 
     stet build -o tmp/traces
@@ -43,7 +46,7 @@ Each is run as `traces STORE COMMAND`, and any number of them can use a store at
 
 | Command | What it does |
 |-|-|
-| `init [--quiet 10s] [--grace 5m] [--period 1m] [--budget 10MB]` | Makes a store. These are the defaults |
+| `init [--quiet 10s] [--root-wait 2m] [--grace 5m] [--period 1m] [--budget 10MB]` | Makes a store. These are the defaults |
 | `ingest [--now TIME]` | Stores the spans on standard input. Left on a pipe, it keeps making decisions as they come due |
 | `decide [--now TIME]` | Makes the decisions that are due, for when no `ingest` is running |
 | `show TRACE-ID` | Prints a trace's tree and critical path, or says why there's none |

@@ -22,6 +22,12 @@ pub data Settings {
   budget: Size,
 }
 
+// Returns how long a trace has to get no new span before it's quiet. A root is reported last, so
+// until there's one, or an error, silence may only mean that the request hangs.
+fn Settings.wait_for(self, spans: Bundle) -> Interval {
+  if spans.has_root or spans.has_error { @quiet } else { max(@quiet, @root_wait) }
+}
+
 // Spans that arrived together. A batch without any only lets time pass.
 pub data Batch { at: Moment, arrivals: List<Arrival> = [] }
 
@@ -107,7 +113,7 @@ pub fn Engine.run(edit self, batch: Batch) -> Tally {
   }
 
   // A request that may still be running isn't decided before its root wait has passed.
-  claim if is_covered and (old self).has_nothing_due() { waits_for_roots(old self, self, batch) }
+  claim if is_covered { waits_for_roots(old self, self, batch) }
 
   var tally: Tally = Map()
   @set_clock(batch.at)
@@ -203,10 +209,10 @@ fn Engine.follow_decision(edit self, arrival: Arrival) -> Outcome {
 
 fn Engine.collect(edit self, arrival: Arrival) -> Outcome {
   @decided.swap_remove(arrival.trace_id)  // Any decision about this id has run out.
-  quiet_at = @clock + @settings.quiet
-  edit waiting = @waiting.get_or_insert(arrival.trace_id, Waiting { spans: Bundle(), quiet_at })
+  edit waiting =
+    @waiting.get_or_insert(arrival.trace_id, Waiting { spans: Bundle(), quiet_at: @clock })
   if not waiting.spans.add(arrival.span) { return :duplicate }
-  waiting.quiet_at = quiet_at
+  waiting.quiet_at = @clock + @settings.wait_for(waiting.spans)
   :collected
 }
 
@@ -226,6 +232,10 @@ fn Engine.decide_due(edit self, edit tally: Tally) {
   }
 
   claim if is_covered { decides_on_time(old self, self) }
+  claim if is_covered {
+    every id, waiting in old @waiting { waiting.quiet_at <= @clock or @waiting.has(id) }
+  }
+
   claim @has_nothing_due()
   claim if (old self).has_nothing_due() { decides_nothing(old self, self) }
 

@@ -1,4 +1,4 @@
-import ./samples { failing, fine }
+import ./samples { failing, fine, rootless }
 
 // Each trace of one span costs between 120 and 150 bytes.
 fn with_room_for(count: Size) -> Engine {
@@ -66,6 +66,37 @@ test "a quiet trace that's still waiting can turn out to have failed" {
   engine.at(30, [failing("t", "b")])
   engine.at(40)
   expect engine.kept() == "t:ab"
+}
+
+test "a trace with neither a root nor an error waits for the longer time after its last new span" {
+  (quiet, root_wait) = each((10s, 120s), (120s, 10s))
+  var engine = Engine(Settings { quiet, root_wait, grace: 100s, period: 1s, budget: 1000 })
+  engine.at(0, [rootless(fine("t"))])
+  engine.at(100, [rootless(fine("t", "b"))])
+  engine.at(110, [fine("t"), failing("t", "b")])  // These are repeats, so they don't count.
+  engine.at(219)
+  expect engine.kept() == ""
+  engine.at(220)
+  expect engine.kept() == "t:ab" and engine.kept_as(:ordinary) == "t"
+}
+
+test "a root or an error cuts the wait to the quiet time, for later spans too" {
+  var engine = with_room_for(2)
+  engine.at(0, [rootless(fine("t"))])
+  engine.at(45, [each(fine("t", "b"), rootless(failing("t", "b")))])
+  engine.at(50, [rootless(fine("t", "c"))])
+  engine.at(59)
+  expect engine.kept() == ""
+  engine.at(60)
+  expect engine.kept() == "t:abc"
+}
+
+test "a request that hangs and then succeeds is rated slow" {
+  var engine = with_room_for(2)
+  engine.at(45, crowd(200) + [rootless(fine("t", "b"))])
+  engine.at(105, [fine("t", micros: 60_000_000)])
+  engine.at(120)
+  expect engine.kept_as(:slow) == "t"
 }
 
 test "after a long stop, each trace draws on the period in which it went quiet" {

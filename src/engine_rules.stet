@@ -229,9 +229,8 @@ spec fn Engine.news(self, id: Text, now: Moment, arrivals: [Arrival], count: Int
   decreases count
   claim if result.is_empty { not result.has_error and not result.has_root }
 
-  last = arrivals.get(count - 1) else {
-    return News { packed: [], is_empty: true, has_error: false, has_root: false }
-  }
+  last = arrivals.get(count - 1)
+    else return News { packed: [], is_empty: true, has_error: false, has_root: false }
 
   earlier = @news(id, now, arrivals, count - 1)
   if last.trace_id != id

@@ -22,6 +22,10 @@ pub fn fine(trace_id: Str, span_id: Str = "a", micros: Micros = 10) -> Arrival {
   Arrival { trace_id, span: timed(span_id, none, 0, micros) }
 }
 
+pub fn rootless(take arrival: Arrival) -> Arrival {
+  Arrival { ..arrival, span: Span { ..arrival.span, parent_id: "root" } }
+}
+
 pub fn failing(trace_id: Str, span_id: Str = "a") -> Arrival {
   Arrival { trace_id, span: Span { ..timed(span_id, none, 0, 10), error: "no" } }
 }
