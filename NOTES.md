@@ -54,6 +54,8 @@
   So putting right a clock that was set back, after a commit, may end every grace period at once.
 - A `--now` that's earlier than the store's last commit is refused.
 - Only `ingest` and `decide` make decisions. A store's settings can't be changed.
+- A store that was made before there was a root wait gets the default, and so do its waiting traces.
+  Once this program has ended a period in it, the earlier one can't read it.
 - On the critical path, a span waits for whichever of its running children ends last. A child that
   outlives its parent counts until the parent ends, even if it was never waited for.
 - A span whose parent is missing, or at which a cycle of parents was cut, is shown as detached.

@@ -8,7 +8,7 @@ import ./span { Arrival }
 import ./traces { Bundle, Decision, Part, part_cost }
 import ./tree
 
-part engine_lemmas, engine_rules, engine_steps
+part engine_lemmas, engine_rules, engine_steps, engine_upgrade
 
 pub type Interval = Duration where it > 0s, "has to be more than zero"
 
@@ -64,7 +64,11 @@ pub type Engine {
     if (old self).is_sound() { @is_sound() }
   }
 
-pub Engine is Bytes
+pub Engine is Bytes {
+  is_saved = true
+  version = 2
+  fn upgrade(take old: EngineV1) -> Engine { old.upgraded() }
+}
 
 // A checkpoint or a batch loses nothing by being written as bytes.
 pub proof fn reads_back(engine: Engine, batch: Batch) {

@@ -1,6 +1,6 @@
 import system { FakeDisk, FakeLog }
 import ./lookup
-import ./samples { failing, fine }
+import ./samples { failing, fine, rootless }
 
 with Fs, Disk, FileInfo, FileControl = FakeDisk.new()
 
@@ -51,6 +51,34 @@ test "a commit that failed leaves nothing behind for the next one" {
   Fs.free_bytes = 1 << 20
   store.at(61)
   expect store.engine.waiting.is_empty() and store.open_sealed(0).find("f").size == 1
+}
+
+// The program made this store before it had a root wait. One trace is sealed. The checkpoint has
+// three from second 55: "done" has its root, "bad" has an error, and "hung" has neither. Nor has
+// "logged", which is in a batch from second 62.
+const before_root_wait = embed "before_root_wait/"
+
+fn Store.deadlines(self) -> Text {
+  @engine.waiting.map((id, trace) => "{id}:{trace.quiet_at.seconds()}").sorted().join(" ")
+}
+
+test "an older store gets the default root wait, even for the traces that were waiting" {
+  for (name, contents) in before_root_wait { Fs.files["db/{name}"] = contents }
+  var store = open("db")
+  expect store.engine.settings.root_wait == 2m
+  expect store.deadlines() == "bad:65 done:65 hung:175 logged:182"
+
+  store.at(63, [rootless(fine("done", "late"))])
+  expect open("db").deadlines() == "bad:65 done:73 hung:175 logged:182"
+  store.at(120)
+  expect open("db").deadlines() == "hung:175 logged:182"
+
+  var found = List<Text>()
+  _ = lookup.search(open("db"), lookup.Query {}, trace => {
+    found.push("{trace.id}:{trace.tree.nodes.size}")
+  })
+
+  expect found == ["done:4", "bad:1", "kept:1"] and lookup.find_damage(open("db")) == []
 }
 
 const first_segment = "db/segments/00000000.spans"

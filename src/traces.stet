@@ -31,6 +31,14 @@ pub fn Bundle.add(edit self, span: Span) -> Bool {
   true
 }
 
+// Sets `has_root` in a bundle that was saved without it.
+pub fn Bundle.look_for_root(edit self) {
+  var at = 0
+  while not @has_root and bytes.try_decode_at<Span>(@packed, edit at) is some(span) {
+    @has_root = span.is_root()
+  }
+}
+
 pub fn unpack(packed: [u8]) -> List<Span> {
   var spans = List<Span>(), at = 0
   while at < packed.size {
