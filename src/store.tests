@@ -33,6 +33,12 @@ test "when a period ends, kept traces are sealed and dropped spans leave the dis
   expect io.list_names("db/segments") == ["00000002.spans"] and store.sealed_count() == 1
 }
 
+test "a trace that never goes quiet doesn't fill the disk" {
+  var store = new_store()
+  for seconds in 0..=600 by 5 { store.at(seconds, [fine("worker", "{seconds}")]) }
+  expect store.engine.waiting.has("worker") and store.segment_size() < 400
+}
+
 test "each writer takes in what the other has written" {
   var first = new_store(), second = open("db")
   first.at(0, [fine("t", "a")])
