@@ -99,7 +99,10 @@ pub fn Engine.run(edit self, batch: Batch) -> Tally {
   claim if is_covered { keeps_traces_whole(old self, self, batch) }
   claim if is_covered { changes_only_kept_parts(old self, self) }
 
-  // Its decision lasts for the grace period in the settings.
+  // No waiting trace grows without end.
+  claim if is_covered { bounds_what_waits(old self, self, batch) }
+
+  // A decision lasts for the grace period in the settings.
   claim if is_covered { gives_full_grace(old self, self) }
   claim if is_covered { upholds_decisions(old self, self) }
 

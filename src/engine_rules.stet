@@ -43,6 +43,17 @@ spec fn changes_only_kept_parts(earlier: Engine, later: Engine) -> Bool {
     }
 }
 
+// Once a period has ended, no waiting trace holds more than the budget, besides the batch's spans.
+spec fn bounds_what_waits(earlier: Engine, later: Engine, batch: Batch) -> Bool {
+  then = max(earlier.clock, batch.at)
+  if earlier.ends_period_by(batch.at) {
+    every id, waiting in later.waiting {
+      news = earlier.news(id, then, batch.arrivals, batch.arrivals.size)
+      waiting.spans.packed.size <= earlier.settings.budget + news.packed.size
+    }
+  }
+}
+
 // Any other decision is about a trace that was waiting, and has all of the set grace ahead of it.
 spec fn gives_full_grace(earlier: Engine, later: Engine) -> Bool {
   every id, decided in later.decided {
@@ -270,6 +281,8 @@ spec fn has_heard(
 spec fn Engine.moved(self, deadline: Moment, now: Moment) -> Moment {
   if now < @clock { deadline - (@clock - now) } else { deadline }
 }
+
+spec fn Engine.ends_period_by(self, now: Moment) -> Bool { @moved(@period_end, now) <= now }
 
 spec fn Engine.waiting_at(self, id: Text, now: Moment) -> Waiting? {
   was = @waiting.get(id) else return none
