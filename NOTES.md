@@ -1,8 +1,6 @@
 # Notes
 
 ## Open questions about the spec
-- **Should a waiting trace have a limit?** It has none, so one that never goes quiet grows in memory
-  without end. The alternative is to drop it once it outgrows the budget.
 - **What about files that were sealed before there were stamps?** They're still read, but if one of
   them takes the place of another of them, that isn't noticed. A head from that time vouches for its
   segment only from the next commit on, after which the earlier program can't read the store.
@@ -17,6 +15,8 @@
    request's time.
 7. A damaged, missing or misplaced file is reported. It never passes for a missing or a shorter trace.
 8. A trace with neither a root nor an error is never decided before its root wait has passed.
+9. Only a trace that could never be kept loses spans while it waits, and none of it is then kept,
+   even after a restart.
 
 ## Other rules
 - A trace has failed if any of its spans has an `error`. An empty or null `error` or `parent_id` is none.
@@ -44,11 +44,18 @@
 - `ingest` commits every 250 ms or 4 MiB. At SIGINT, SIGTERM or SIGHUP, it stores the whole lines
   that it has read, and exits with 1.
 - A new span wakes a quiet trace that hasn't been decided. A trace that never goes quiet keeps waiting.
+- When a period ends, a trace that's still waiting and costs more than the whole budget becomes too
+  large. Its spans are let go, and memory and files grow only with those of the current period.
+- A trace that's too large goes quiet by the usual rules. Each further span counts as collected and
+  wakes it, even a repeat, and a root or an error in a repeat counts too.
+- It's then dropped, as failed if any span had an error and else as ordinary, and grace runs as usual.
+  It has no part in what counts as slow or rare.
 - The grace period starts when the decision is made, and includes its last instant. A late span
   doesn't extend it, and a late error doesn't change the decision.
 - A span that comes after the grace period starts a new trace with the same id, which is decided by
   itself.
-- Of two spans with the same trace id and span id, the first stands, even if they differ.
+- Of two spans with the same trace id and span id, the first stands, even if they differ, unless their
+  trace is too large.
 - A wrong line, including one with an unknown field, is reported and skipped. The rest are stored.
 - If the clock goes back, all deadlines move back with it. If it jumps ahead, that time has passed.
   So putting right a clock that was set back, after a commit, may end every grace period at once.

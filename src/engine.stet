@@ -125,6 +125,7 @@ pub fn Engine.run(edit self, batch: Batch) -> Tally {
   var tally: Tally = Map()
   @set_clock(batch.at)
   spec timed = self
+  @let_go_of_runaways()
   @decide_due(edit tally)
   spec settled = self
   @accept_all(batch.arrivals, edit tally)
@@ -207,7 +208,7 @@ fn Engine.follow_decision(edit self, arrival: Arrival) -> Outcome {
     @budget.owe(packed.size)
     part.packed.extend(packed)
   } else {
-    @budget.owe(part_cost(id, packed))
+    @budget.owe(part_cost(id, packed.size))
     @unsealed[decision.serial] = Part { trace_id: id, decision, is_late: true, packed }
   }
 
@@ -221,6 +222,18 @@ fn Engine.collect(edit self, arrival: Arrival) -> Outcome {
   if not waiting.spans.add(arrival.span) { return :duplicate }
   waiting.quiet_at = @clock + @settings.wait_for(waiting.spans)
   :collected
+}
+
+// If the period is over, lets go of the spans of each trace that waits beyond it and costs more
+// than the whole budget. Such a trace keeps that cost, so it never fits.
+fn Engine.let_go_of_runaways(edit self) {
+  if @clock < @period_end { return }
+
+  for id, edit waiting in @waiting {
+    if waiting.quiet_at > @period_end and part_cost(id, waiting.spans.size()) > @settings.budget {
+      waiting.spans.let_go()
+    }
+  }
 }
 
 // A trace draws on the period in which it went quiet, even if nothing was running at the time.
@@ -330,7 +343,7 @@ fn Engine.decide_failed(edit self, until: Moment, edit tally: Tally) {
     invariant charges_as_failed(old self, self)
 
     spec undecided = self
-    is_kept = @budget.admit_failed(part_cost(id, @packed(id)))
+    is_kept = @budget.admit_failed(part_cost(id, @spans_of(id).size()))
     tally.increment(@settle(id, :failed, is_kept))
     proof one_more_is_settled(old self, undecided, self, id)
   }
@@ -372,9 +385,15 @@ fn Engine.close_period(edit self, edit tally: Tally) {
   }
 
   prove every id, waiting in @waiting { due.has(id) == (waiting.quiet_at <= @period_end) }
-  profiles = due.map(id => baseline.profile(tree.assemble(traces.unpack(@packed(id)))))
+  profiles = due.map(id => profile_of(@spans_of(id)))
   ratings = @baseline.rate(profiles)
   @share_out(rank(due, ratings), edit tally)
+}
+
+// A trace that's too large has no profile, so it's ordinary and has no part in other ratings.
+fn profile_of(spans: Bundle) -> baseline.Profile? {
+  if spans.is_too_large() { return none }
+  baseline.profile(tree.assemble(traces.unpack(spans.packed)))
 }
 
 // Ties go by a hash of the id, so that the ordinary traces that are kept are a fair sample of the
@@ -401,7 +420,7 @@ fn Engine.share_out(edit self, ranked: [(Text, Rating)], edit tally: Tally) {
   claim every entry in ranked { not @waiting.has(entry.0) }
   claim spends_the_rest(old self, self)
 
-  sizes = ranked.map(((id, _)) => part_cost(id, @packed(id)))
+  sizes = ranked.map(((id, _)) => part_cost(id, @spans_of(id).size()))
   is_kept = @budget.close(sizes)
   spec closed = @budget
   prove every at, entry in ranked { sizes[at] == (old self).waiting_cost(entry.0) }
@@ -437,9 +456,9 @@ fn Engine.open_next_period(edit self) {
   prove skips_periods(old self, self, idle_periods)
 }
 
-fn Engine.packed(self, id: Str) -> [u8] {
+fn Engine.spans_of(self, id: Str) -> read Bundle {
   waiting = @waiting.get(id) else panic("only a waiting trace is decided")
-  waiting.spans.packed
+  waiting.spans
 }
 
 // This is the only way that a trace stops waiting.

@@ -137,6 +137,61 @@ test "rare traces get space rarest first" {
   expect engine.kept_as(:rare) == ids[0] and engine.totals.get(:dropped(:rare)) == 2
 }
 
+fn runaway(id: Str) -> List<Arrival> { List.filled_by(20, number => fine(id, "{number}")) }
+
+test "a trace is too large only if it costs more than the whole budget when a period ends" {
+  exact = part_cost("t", bytes.encode(fine("t").span).size)
+  budget = each(exact - 1, exact)
+  var engine = Engine(Settings { quiet: 10s, grace: 100s, period: 60s, budget })
+  engine.at(55, [fine("t")])
+  engine.at(59)
+  expect not engine.spans_of("t").is_too_large()
+  engine.at(60)
+  expect engine.spans_of("t").is_too_large() == (budget < exact)
+  engine.at(120)
+  expect engine.kept() == if budget < exact { "" } else { "t:a" }
+}
+
+test "a trace that's too large is woken even by a repeat, and its tail is never kept" {
+  var engine = with_room_for(2)
+  engine.at(55, runaway("t"))
+  for seconds in 60..=175 by 5 { engine.at(seconds, [fine("t", "0")]) }
+  engine.at(239)
+  expect engine.waiting.has("t") and engine.totals.get(:collected) == 44
+  engine.at(240, [failing("t", "late")])
+  engine.at(1000)
+  expect engine.kept() == "" and engine.totals.get(:dropped(:ordinary)) == 1
+  expect engine.totals.get(:late_dropped) == 1
+}
+
+test "a trace that's too large is dropped as failed, whenever its error came" {
+  is_early = each(false, true)
+  var engine = with_room_for(2)
+  engine.at(55, runaway("t") + [if is_early { failing("t") } else { fine("t") }])
+  engine.at(60, [if is_early { fine("t") } else { failing("t") }])
+  engine.at(69)
+  expect engine.waiting.has("t")
+  engine.at(70)
+  expect engine.totals.get(:dropped(:failed)) == 1 and engine.budget.spent_on_failed == 0
+}
+
+test "a trace that's too large has no part in what's slow or rare" {
+  var engine = with_room_for(2), without = with_room_for(2)
+  engine.at(55, crowd(200) + runaway("t") + [fine("t", micros: 900)])
+  without.at(55, crowd(200))
+  engine.at(1000)
+  without.at(1000)
+  expect bytes.encode(engine.baseline) == bytes.encode(without.baseline)
+  expect engine.totals.get(:dropped(:ordinary)) == 199
+}
+
+test "a trace that's over the budget, but is decided as its period ends, is rated as usual" {
+  var engine = with_room_for(2)
+  engine.at(50, crowd(200) + runaway("t") + [fine("t", micros: 900)])
+  engine.at(60)
+  expect engine.totals.get(:dropped(:slow)) == 1
+}
+
 test "a late span joins its kept trace, even if the budget is full" {
   var engine = with_room_for(1)
   engine.at(0, [failing("t")])

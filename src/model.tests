@@ -42,6 +42,7 @@ data Trace {
   rank: Int = 0,
   is_kept: Bool = false,
   is_sealed: Bool = false,
+  is_too_large: Bool = false,
 }
 
 // `path` lists who called whom.
@@ -55,6 +56,7 @@ data Model {
   owed: Int = 0,
   traces: List<Trace> = [],
   history: List<Request> = [],
+  collected: Int = 0,
 }
 
 fn cost(trace: Trace) -> Int {
@@ -96,6 +98,7 @@ fn Model.rate(edit self, second: Int) {
   for at, edit trace in @traces {
     if trace.decided is not none or not trace.is_quiet(@rules, second) { continue }
     trace.kind = :ordinary
+    if trace.is_too_large { continue }
     request = request_of(trace) else continue
     @history.push(request)
     due.push((at, request))
@@ -123,7 +126,7 @@ fn Model.decide<K: Ordered>(edit self, is_due: fn(Trace) -> Bool, key: fn(Trace)
   for at in due {
     edit trace = @traces[at]
     trace.decided = @now
-    trace.is_kept = @spent + cost(trace) <= @rules.budget()
+    trace.is_kept = not trace.is_too_large and @spent + cost(trace) <= @rules.budget()
     if trace.is_kept { @spent += cost(trace) }
   }
 }
@@ -144,13 +147,17 @@ fn Model.wait(edit self, seconds: Int) {
       trace => (Int(trace.kind), trace.rank, xxh.xxh64(trace.id)),
     )
     @spent = 0
+    for edit trace in @traces {
+      if trace.decided is none and cost(trace) > rules.budget() { trace.is_too_large = true }
+    }
   }
 }
 
 fn Model.receive(edit self, id: Str, span: Span) {
   for edit trace in @traces {
     if trace.id != id or (trace.decided is some(at) and @now > at + @rules.grace) { continue }
-    if trace.spans.any(other => other.id == span.id) { return }
+    if not trace.is_too_large and trace.spans.any(other => other.id == span.id) { return }
+    if trace.decided is none { @collected += 1 }
     trace.spans.push(span)
     trace.heard = @now
     if trace.is_kept { @owed += bytes.encode(span).size }
@@ -160,10 +167,26 @@ fn Model.receive(edit self, id: Str, span: Span) {
   }
 
   @traces.push(Trace { id, spans: [span], heard: @now })
+  @collected += 1
 }
 
 fn Model.seal(edit self) {
   for edit trace in @traces { trace.is_sealed = trace.is_kept }
+}
+
+fn Model.expect_same_state(self, real: Engine) {
+  waiting = @traces.filter(trace => trace.decided is none)
+  expect real.waiting.map((id, trace) => (copy id, trace.spans.ids.size)).sorted()
+    == waiting
+      .map(trace => (copy trace.id, if trace.is_too_large { 0 } else { trace.spans.size }))
+      .sorted()
+  expect real.budget.owed == @owed
+  expect (real.totals.get(:collected) else 0) == @collected
+
+  dropped = @traces.filter(trace => trace.decided is not none and not trace.is_kept)
+  for kind in Kind.all {
+    expect (real.totals.get(:dropped(kind)) else 0) == dropped.count(trace => trace.kind == kind)
+  }
 }
 
 // There are so few ids that spans are often late or repeated.
@@ -209,8 +232,7 @@ test "the engine keeps what the model keeps, however often it restarts" (rules: 
     })
 
     expect kept.sorted() == expected.sorted()
-    expect real.waiting.size == model.traces.count(trace => trace.decided is none)
-    expect real.budget.owed == model.owed
+    model.expect_same_state(real)
   }
 }
 
@@ -242,8 +264,7 @@ fn Trial.send(edit self, edit rng: random.Rng, pause: Int, arrivals: [Arrival]) 
   edit writer = @writers[rng.below(2)]
   if rng.below(3) == 0 { writer = restart() }
   _ = writer.commit(arrivals, Moment.from_seconds(@model.now))
-  expect writer.engine.waiting.size == @model.traces.count(trace => trace.decided is none)
-  expect writer.engine.budget.owed == @model.owed
+  @model.expect_same_state(writer.engine)
 }
 
 // Expects that a new reader finds just the model's kept traces: all of them, or those with an id.

@@ -35,7 +35,7 @@ test "parts with the same id are all found, even across pages" {
 test "a file takes at most 100 bytes more than its parts were charged" {
   parts = sample_parts(each(1, 2, 129), each(0, 70_000))
   expect encode(parts).contents.size
-    <= parts.sum(part => part_cost(part.trace_id, part.packed)) + 100
+    <= parts.sum(part => part_cost(part.trace_id, part.packed.size)) + 100
 }
 
 fn verify_file(path: Path, stamp: Stamp) { open(path, stamp).verify() }

@@ -4,8 +4,8 @@ import ./samples { failing, fine, rootless }
 
 with Fs, Disk, FileInfo, FileControl = FakeDisk.new()
 
-fn new_store() -> Store {
-  create("db", Settings { quiet: 10s, grace: 100s, period: 60s, budget: 150 })
+fn new_store(budget: Size = 150) -> Store {
+  create("db", Settings { quiet: 10s, grace: 100s, period: 60s, budget })
   open("db")
 }
 
@@ -40,7 +40,7 @@ test "a trace that never goes quiet doesn't fill the disk" {
 }
 
 test "each writer takes in what the other has written" {
-  var first = new_store(), second = open("db")
+  var first = new_store(budget: 1000), second = open("db")
   first.at(0, [fine("t", "a")])
   second.at(1, [fine("t", "b")])
   first.at(59, [fine("t", "c")])

@@ -4,28 +4,48 @@ import bytes { Bytes }
 import ./baseline { Kind }
 import ./span { Span }
 
-// The spans that a trace has collected so far.
+// The spans that a trace has collected so far. Once it's too large to keep, it holds none of them,
+// and `size_let_go` is the size that they had reached.
 pub type Bundle {
   pub readonly ids: Set<Text> = Set(),
   pub readonly packed: List<u8> = [],
   pub readonly has_error: Bool = false,
   pub readonly has_root: Bool = false,
+  pub readonly size_let_go: Size? = none,
 }
+  claim @size_let_go is none or (@ids.is_empty() and @packed.is_empty())
 
 pub Bundle is Bytes
 
 pub fn Bundle.new() -> Bundle { Bundle {} }
 
-// Returns false, and changes nothing, if there's already a span with this id.
+pub fn Bundle.is_too_large(self) -> Bool { @size_let_go is not none }
+
+pub fn Bundle.size(self) -> Size { @size_let_go else @packed.size }
+
+pub fn Bundle.let_go(edit self) {
+  self = Bundle { ..self, ids: Set(), packed: [], size_let_go: @size() }
+}
+
+// Returns false, and changes nothing, if there's already a span with this id. One that's too large
+// has no ids, so it takes every span as new.
 pub fn Bundle.add(edit self, span: Span) -> Bool {
   claim result == not (old @ids).has(span.id)
-  claim every id: Text { @ids.has(id) == ((old @ids).has(id) or id == span.id) }
-  claim @packed == if result { old @packed + bytes.encode(span) } else { old @packed }
+  claim @size_let_go == old @size_let_go
+  spec is_stored = not (old @ids).has(span.id) and (old @size_let_go) is none
+  claim every id: Text {
+    @ids.has(id) == ((old @ids).has(id) or (is_stored and id == span.id))
+  }
+
+  claim @packed == if is_stored { old @packed + bytes.encode(span) } else { old @packed }
   claim @has_error == (old @has_error or (result and span.error is not none))
   claim @has_root == (old @has_root or (result and span.parent_id is none))
 
-  if not @ids.add(span.id) { return false }
-  bytes.encode_to(span, edit @packed)
+  if not @is_too_large() {
+    if not @ids.add(span.id) { return false }
+    bytes.encode_to(span, edit @packed)
+  }
+
   if span.is_failed() { @has_error = true }
   if span.is_root() { @has_root = true }
   true
@@ -62,6 +82,6 @@ pub Part is Bytes
 const part_overhead = 96
 
 // Returns the bytes that a part takes from the budget.
-pub fn part_cost(trace_id: Str, packed: [u8]) -> Size {
-  part_overhead + trace_id.size + packed.size
+pub fn part_cost(trace_id: Str, packed_size: Size) -> Size {
+  part_overhead + trace_id.size + packed_size
 }
