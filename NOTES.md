@@ -1,6 +1,9 @@
 # Notes
 
 ## Open questions about the spec
+- **What does `show` do if a trace is too large, and an earlier one with its id was kept?** It prints
+  the earlier one, says that the id `is too large to keep`, and exits with 1. The alternative is to
+  print the earlier one and exit with 0, as it does beside any other waiting trace.
 - **What about files that were sealed before there were stamps?** They're still read, but if one of
   them takes the place of another of them, that isn't noticed. A head from that time vouches for its
   segment only from the next commit on, after which the earlier program can't read the store.

@@ -6,7 +6,9 @@ budget: failed traces as soon as they go quiet, and when the budget period ends,
 and a sample of the rest. Kept traces are sealed in indexed files.
 
 A trace that has neither a root span nor an error may be a request that hangs, so it's given the
-root wait to go quiet, if that's longer than the quiet time.
+root wait to go quiet, if that's longer than the quiet time. One that's still waiting when a period
+ends, and costs more than the whole budget, is *too large* to keep. Its spans are let go, and it's
+dropped once it's due.
 
 ## Try it
 
@@ -54,9 +56,9 @@ Each is run as `traces STORE COMMAND`, and any number of them can use a store at
 | `status` | Prints the settings, the budget and the totals |
 | `check` | Reads every file, and reports any damage |
 
-`--now` stands in for the clock. The exit code is 1 if some input wasn't stored or there's no trace
-to show, 2 for a wrong command line, and 3 for any other failure, such as a damaged file or
-output that can't be written. But `list | head` ends quietly, with 141.
+`--now` stands in for the clock. The exit code is 1 if some input wasn't stored, or there's no trace
+to show or it's too large. It's 2 for a wrong command line, and 3 for any other failure, such as a
+damaged file or output that can't be written. But `list | head` ends quietly, with 141.
 
 A span is one line of JSON. Times are microseconds since 1970. `parent_id`, `error` and `attributes`
 (whose values are strings) may be left out.

@@ -163,6 +163,10 @@ pub fn Engine.is_in_grace(self, id: Str) -> Bool {
   @decided.get(id) is some(decided) and @clock <= decided.grace_end
 }
 
+pub fn Engine.is_too_large(self, id: Str) -> Bool {
+  @waiting.get(id) is some(waiting) and waiting.spans.is_too_large()
+}
+
 fn Engine.accept_all(edit self, arrivals: [Arrival], edit tally: Tally) {
   claim if (old self).is_sound() { has_taken_in(old self, self, arrivals, arrivals.size) }
 

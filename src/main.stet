@@ -96,7 +96,10 @@ fn show(opened: Store, trace_id: Str) -> u8 {
   var texts = List<Text>()
   findings = lookup.search(opened, Query { trace_id }, trace => texts.push(view.trace_text(trace)))
   io.write_stdout(texts.join("\n"))
-  if findings.count > 0 or not findings.problems.is_empty() { return report_all(findings.problems) }
+  if not findings.problems.is_empty() { return report_all(findings.problems) }
+
+  // An earlier trace with the same id doesn't hide that this one's spans are being let go.
+  if findings.count > 0 and not opened.engine.is_too_large(trace_id) { return 0 }
 
   reason = report.unkept_text(opened, trace_id) else "isn't in the store"
   io.report(exit_incomplete, "traces: {trace_id} {system.unquoted_line(reason)}")

@@ -152,6 +152,28 @@ test "show says why it has no trace to print" with scenarios {
   })
 }
 
+test "show says that a trace is too large, after any earlier one with its id" with scenarios {
+  with_store(() => {
+    send(1, [span_line("t", "book", error: "declined")])
+    send(20, [])
+    earlier = output_of("show t")
+    for id in ["t", "u"] {
+      send(355, ["a", "b", "c", "d"].map(span_id => span_line(id, span_id)))
+    }
+
+    expect output_of("show t") == earlier
+
+    send(360, [span_line("u", "e", error: "declined")])
+    expect output_of("status").contains("waiting  2 traces, 1 failed")
+    expect run_command("db show u") == not_shown("u is too large to keep")
+    expect run_command("db show t")
+      == CommandResult { ..not_shown("t is too large to keep"), stdout: earlier }
+
+    send(420, [])
+    expect run_command("db show u") == not_shown("u was dropped") and output_of("show t") == earlier
+  })
+}
+
 // Leaves a in the first sealed file, b in the second, and c and a late span of a unsealed.
 fn keep_three_traces() {
   send(1, [span_line("a", "book", error: "declined")])

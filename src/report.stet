@@ -49,9 +49,10 @@ pub fn status_text(store: Store) -> Text {
   rows.join("") + tally_text(state.totals)
 }
 
-// Says so if spans with this id are waiting or have lately been dropped.
+// Says so if spans with this id are waiting, are too large or have lately been dropped.
 pub fn unkept_text(store: Store, id: Str) -> Text? {
   state = store.engine
+  if state.is_too_large(id) { return "is too large to keep" }
   if state.waiting.get(id) is some(trace) {
     return "is waiting for a decision, with {trace.spans.ids.size.with_noun("span", "spans")}"
   }
