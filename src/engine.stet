@@ -99,7 +99,8 @@ pub fn Engine.run(edit self, batch: Batch) -> Tally {
   claim if is_covered { keeps_traces_whole(old self, self, batch) }
   claim if is_covered { changes_only_kept_parts(old self, self) }
 
-  // No waiting trace grows without end.
+  // No waiting trace grows without end, and only one that could never be kept loses spans.
+  claim if is_covered { lets_go_of_just_runaways(old self, self) }
   claim if is_covered { bounds_what_waits(old self, self, batch) }
 
   // A decision lasts for the grace period in the settings.
@@ -126,12 +127,16 @@ pub fn Engine.run(edit self, batch: Batch) -> Tally {
   @set_clock(batch.at)
   spec timed = self
   @let_go_of_runaways()
+  spec trimmed = self
   @decide_due(edit tally)
   spec settled = self
   @accept_all(batch.arrivals, edit tally)
   add_tally(edit @totals, tally)
-  proof if is_covered { run_keeps_traces(old self, timed, settled, self, batch) }
-  proof if is_covered and is_forward { run_spends_fairly(old self, timed, settled, self) }
+  proof if is_covered {
+    run_keeps_traces(old self, timed, trimmed, settled, self, batch)
+  }
+
+  proof if is_covered and is_forward { run_spends_fairly(old self, timed, trimmed, settled, self) }
 
   tally
 }
@@ -191,7 +196,8 @@ fn Engine.accept(edit self, arrival: Arrival) -> Outcome {
 
   // Otherwise it waits with the rest of its trace.
   claim if not (old self).is_in_grace(arrival.trace_id) {
-    @waiting.get(arrival.trace_id) is some(waiting) and waiting.spans.ids.has(arrival.span.id)
+    @waiting.get(arrival.trace_id) is some(waiting)
+      and (waiting.spans.ids.has(arrival.span.id) or (old self).has_let_go(arrival.trace_id))
   }
 
   // The trace's earlier spans are left alone, and so is every other trace.
@@ -231,9 +237,20 @@ fn Engine.collect(edit self, arrival: Arrival) -> Outcome {
 // If the period is over, lets go of the spans of each trace that waits beyond it and costs more
 // than the whole budget. Such a trace keeps that cost, so it never fits.
 fn Engine.let_go_of_runaways(edit self) {
+  claim if (old self).is_sound() { only_lets_go(old self, self) }
+
   if @clock < @period_end { return }
 
   for id, edit waiting in @waiting {
+    invariant every other, was in old @waiting {
+      @waiting.get(other) is some(trace)
+        and if _rest.has(other) {
+          identical(trace, was)
+        } else {
+          is_trimmed(old self, other, was, trace)
+        }
+    }
+
     if waiting.quiet_at > @period_end and part_cost(id, waiting.spans.size()) > @settings.budget {
       waiting.spans.let_go()
     }
@@ -258,6 +275,10 @@ fn Engine.decide_due(edit self, edit tally: Tally) {
   claim if is_covered { decides_on_time(old self, self) }
   claim if is_covered {
     every id, waiting in old @waiting { waiting.quiet_at <= @clock or @waiting.has(id) }
+  }
+
+  claim if old @period_end <= @clock and is_covered {
+    every _, waiting in @waiting { waiting.quiet_at > old @period_end }
   }
 
   claim @has_nothing_due()
@@ -441,6 +462,8 @@ fn Engine.share_out(edit self, ranked: [(Text, Rating)], edit tally: Tally) {
     invariant drops_only_over(old self, self, (old @budget).room() - kept_cost(old self, self))
     invariant @budget == closed and @period_end == old @period_end
 
+    prove not is_kept[at] or sizes[at] <= (old @budget).room()
+    prove @waiting_cost(id) <= sizes[at]
     spec undecided = self
     tally.increment(@settle(id, rating.kind, is_kept[at]))
     proof one_more_is_settled(old self, undecided, self, id)
@@ -467,6 +490,8 @@ fn Engine.spans_of(self, id: Str) -> read Bundle {
 
 // This is the only way that a trace stops waiting.
 fn Engine.settle(edit self, id: Str, kind: Kind, is_kept: Bool) -> Outcome {
+  proved require not is_kept or @waiting_cost(id) <= @budget.limit
+
   // All that the trace has collected is kept, or none of it is.
   claim not @waiting.has(id)
   claim every other: Text {

@@ -15,32 +15,55 @@ proof fn same_news(
   arrivals: [Arrival],
   count: Int,
 ) {
-  require every span_id: Text {
+  require b.has_let_go(id) or every span_id: Text {
     a.has_span(id, span_id, a_time) == b.has_span(id, span_id, b.clock)
   }
 
   decreases count
-  claim a.news(id, a_time, arrivals, count) == b.news(id, b.clock, arrivals, count)
+  claim a.news(id, a_time, arrivals, count, b.has_let_go(id))
+    == b.news(id, b.clock, arrivals, count, b.has_let_go(id))
 
   if count > 0 { same_news(a, a_time, b, id, arrivals, count - 1) }
 }
 
-// Setting the clock and making decisions take nothing from a trace that isn't dropped.
+// The steps of `run` that come before it takes in the batch's spans.
+spec fn leads_to(
+  earlier: Engine,
+  timed: Engine,
+  trimmed: Engine,
+  settled: Engine,
+  now: Moment,
+) -> Bool {
+  earlier.is_sound()
+    and is_real(now)
+    and only_sets_clock(earlier, timed, now)
+    and only_lets_go(timed, trimmed)
+    and only_settles(trimmed, settled)
+}
+
+// Those steps take nothing from a trace that isn't dropped or too large.
 spec fn is_carried(earlier: Engine, settled: Engine, batch: Batch, id: Text) -> Bool {
   then = max(earlier.clock, batch.at)
   if not settled.is_dropped(id, batch.at) {
-    settled.held_spans(id, batch.at) == earlier.held_spans(id, then)
-      and settled.news(id, batch.at, batch.arrivals, batch.arrivals.size)
-        == earlier.news(id, then, batch.arrivals, batch.arrivals.size)
-      and every span_id: Text {
-        settled.has_span(id, span_id, batch.at) == earlier.has_span(id, span_id, then)
+    settled.news(id, batch.at, batch.arrivals, batch.arrivals.size, settled.has_let_go(id))
+        == batch_news(earlier, settled, batch, id)
+      and if not settled.has_let_go(id) {
+        settled.held_spans(id, batch.at) == earlier.held_spans(id, then) and every span_id: Text {
+          settled.has_span(id, span_id, batch.at) == earlier.has_span(id, span_id, then)
+        }
       }
   }
 }
 
-proof fn trace_is_carried(earlier: Engine, timed: Engine, settled: Engine, batch: Batch, id: Text) {
-  require earlier.is_sound() and is_real(batch.at)
-  require only_sets_clock(earlier, timed, batch.at) and only_settles(timed, settled)
+proof fn trace_is_carried(
+  earlier: Engine,
+  timed: Engine,
+  trimmed: Engine,
+  settled: Engine,
+  batch: Batch,
+  id: Text,
+) {
+  require leads_to(earlier, timed, trimmed, settled, batch.at)
   claim is_carried(earlier, settled, batch, id)
 
   if not settled.is_dropped(id, batch.at) {
@@ -58,26 +81,31 @@ proof fn trace_is_carried(earlier: Engine, timed: Engine, settled: Engine, batch
 proof fn run_keeps_traces(
   earlier: Engine,
   timed: Engine,
+  trimmed: Engine,
   settled: Engine,
   later: Engine,
   batch: Batch,
 ) {
-  require earlier.is_sound() and is_real(batch.at)
-  require only_sets_clock(earlier, timed, batch.at) and only_settles(timed, settled)
+  require leads_to(earlier, timed, trimmed, settled, batch.at)
   require has_taken_in(settled, later, batch.arrivals, batch.arrivals.size)
+  require if trimmed.period_end <= batch.at {
+    every _, waiting in settled.waiting { waiting.quiet_at > trimmed.period_end }
+  }
+
   claim keeps_traces_whole(earlier, later, batch)
   claim changes_only_kept_parts(earlier, later)
+  claim lets_go_of_just_runaways(earlier, later)
+  claim bounds_what_waits(earlier, later, batch)
   claim upholds_decisions(earlier, later)
   claim gives_full_grace(earlier, later)
   claim waits_for_quiet(earlier, later, batch)
 
-  then = max(earlier.clock, batch.at)
   prove every id: Text {
     later.is_dropped(id, batch.at) == settled.is_dropped(id, batch.at)
   }
 
   prove every id: Text { is_carried(earlier, settled, batch, id) } by {
-    trace_is_carried(earlier, timed, settled, batch, id)
+    trace_is_carried(earlier, timed, trimmed, settled, batch, id)
   }
 }
 
@@ -334,27 +362,69 @@ proof fn ends_on_time(start: Engine, later: Engine) {
   claim decides_on_time(start, later)
 }
 
-// Neither moving the clock forward nor taking in spans has a part in what's decided.
-proof fn run_spends_fairly(earlier: Engine, timed: Engine, settled: Engine, later: Engine) {
+// Moving the clock forward, letting go of spans and taking in others have no part in what's
+// decided.
+proof fn run_spends_fairly(
+  earlier: Engine,
+  timed: Engine,
+  trimmed: Engine,
+  settled: Engine,
+  later: Engine,
+) {
   require identical(timed, Engine { ..earlier, clock: later.clock })
-  require only_settles(timed, settled) and only_adds_spans(settled, later)
-  require fits_the_budget(timed, settled)
-    and puts_failures_first(timed, settled)
-    and decides_on_time(timed, settled)
+    and only_lets_go(timed, trimmed)
+  require only_settles(trimmed, settled) and only_adds_spans(settled, later)
+  require fits_the_budget(trimmed, settled)
+    and puts_failures_first(trimmed, settled)
+    and decides_on_time(trimmed, settled)
   claim fits_the_budget(earlier, later)
   claim puts_failures_first(earlier, later)
   claim decides_on_time(earlier, later)
 
-  prove every time: Moment { earlier.period_of(time) == timed.period_of(time) }
+  prove every time: Moment { earlier.period_of(time) == trimmed.period_of(time) }
   prove every id, _ in earlier.waiting {
     later.keeps(id) == settled.keeps(id) and later.decided.has(id) == settled.decided.has(id)
   }
 
   prove every period: Int {
-    kept_in(earlier, later, period, true) == kept_in(timed, settled, period, true)
+    kept_in(earlier, later, period, true) == kept_in(trimmed, settled, period, true)
+  } by {
+    trimming_keeps_shares(earlier, later, trimmed, settled, period, true)
   }
 
   prove every period: Int {
-    kept_in(earlier, later, period, false) == kept_in(timed, settled, period, false)
+    kept_in(earlier, later, period, false) == kept_in(trimmed, settled, period, false)
+  } by {
+    trimming_keeps_shares(earlier, later, trimmed, settled, period, false)
   }
+}
+
+proof fn trimming_keeps_shares(
+  earlier: Engine,
+  later: Engine,
+  trimmed: Engine,
+  settled: Engine,
+  period: Int,
+  is_failed: Bool,
+) {
+  require trimmed.waiting.keys() == earlier.waiting.keys()
+  require every id, was in earlier.waiting {
+    trimmed.waiting.get(id) is some(waiting)
+      and trace_cost(id, waiting.spans) == trace_cost(id, was.spans)
+      and trimmed.period_of(waiting.quiet_at) == earlier.period_of(was.quiet_at)
+      and waiting.spans.has_error == was.spans.has_error
+      and later.keeps(id) == settled.keeps(id)
+  }
+
+  claim kept_in(earlier, later, period, is_failed) == kept_in(trimmed, settled, period, is_failed)
+
+  before =
+    earlier.waiting.entry_list().map(entry => share(earlier, later, period, is_failed, entry))
+  after =
+    trimmed.waiting.entry_list().map(entry => share(trimmed, settled, period, is_failed, entry))
+  prove every at in 0..earlier.waiting.size {
+    trimmed.waiting.entry_list()[at].key == earlier.waiting.entry_list()[at].key
+  }
+
+  prove before == after
 }

@@ -3,20 +3,20 @@
 // engine's code, so that one slip can't change both.
 part of engine
 
-// A trace that isn't dropped has all the spans that it had, and then each new one, once. That holds
-// whether it goes on waiting, is kept now, or had been kept and is within its grace period.
+// A trace that isn't dropped or too large has all the spans that it had, and then each new one,
+// once. That holds whether it goes on waiting, is kept now, or had been kept and is within its
+// grace period.
 spec fn keeps_traces_whole(earlier: Engine, later: Engine, batch: Batch) -> Bool {
   then = max(earlier.clock, batch.at)
   (every id: Text {
-    if not later.is_dropped(id, batch.at) {
+    if not later.is_dropped(id, batch.at) and not later.has_let_go(id) {
       later.held_spans(id, batch.at)
-        == earlier.held_spans(id, then)
-          + earlier.news(id, then, batch.arrivals, batch.arrivals.size).packed
+        == earlier.held_spans(id, then) + batch_news(earlier, later, batch, id).packed
     }
   })
     and every id: Text {
       every span_id: Text {
-        if not later.is_dropped(id, batch.at) {
+        if not later.is_dropped(id, batch.at) and not later.has_let_go(id) {
           later.has_span(id, span_id, batch.at)
             == (earlier.has_span(id, span_id, then)
               or brings(batch.arrivals, batch.arrivals.size, id, span_id))
@@ -43,12 +43,21 @@ spec fn changes_only_kept_parts(earlier: Engine, later: Engine) -> Bool {
     }
 }
 
+// A trace's spans are let go just if it could never be kept, and none of it is kept after that.
+spec fn lets_go_of_just_runaways(earlier: Engine, later: Engine) -> Bool {
+  (every id, _ in later.waiting { later.has_let_go(id) == earlier.is_runaway(id, later.clock) })
+    and every id, _ in earlier.waiting {
+      if earlier.is_runaway(id, later.clock) {
+        later.has_let_go(id) or later.is_dropped(id, later.clock)
+      }
+    }
+}
+
 // Once a period has ended, no waiting trace holds more than the budget, besides the batch's spans.
 spec fn bounds_what_waits(earlier: Engine, later: Engine, batch: Batch) -> Bool {
-  then = max(earlier.clock, batch.at)
   if earlier.ends_period_by(batch.at) {
     every id, waiting in later.waiting {
-      news = earlier.news(id, then, batch.arrivals, batch.arrivals.size)
+      news = batch_news(earlier, later, batch, id)
       waiting.spans.packed.size <= earlier.settings.budget + news.packed.size
     }
   }
@@ -88,7 +97,7 @@ spec fn puts_failures_first(earlier: Engine, later: Engine) -> Bool {
 
     not later.decided.has(id)
       or later.keeps(id)
-      or cost(id, waiting.spans.packed) > left_by_failed(earlier, later, period) - taken
+      or trace_cost(id, waiting.spans) > left_by_failed(earlier, later, period) - taken
   }
 }
 
@@ -106,13 +115,12 @@ spec fn fits_the_budget(earlier: Engine, later: Engine) -> Bool {
 
 // An undecided trace goes quiet the set time after its last new span.
 spec fn waits_for_quiet(earlier: Engine, later: Engine, batch: Batch) -> Bool {
-  then = max(earlier.clock, batch.at)
   every id: Text {
     if later.in_force(id, batch.at) is none {
       has_heard(
         earlier.waiting_at(id, batch.at),
         later.waiting.get(id),
-        earlier.news(id, then, batch.arrivals, batch.arrivals.size),
+        batch_news(earlier, later, batch, id),
         batch.at,
         earlier.settings,
       )
@@ -123,11 +131,10 @@ spec fn waits_for_quiet(earlier: Engine, later: Engine, batch: Batch) -> Bool {
 // A new span that leaves a trace with neither a root nor an error puts its deadline at least the
 // root wait ahead. No trace stops waiting before its deadline.
 spec fn waits_for_roots(earlier: Engine, later: Engine, batch: Batch) -> Bool {
-  then = max(earlier.clock, batch.at)
   (every id, waiting in later.waiting {
     waiting.spans.has_root
       or waiting.spans.has_error
-      or earlier.news(id, then, batch.arrivals, batch.arrivals.size).is_empty
+      or batch_news(earlier, later, batch, id).is_empty
       or waiting.quiet_at >= batch.at + earlier.settings.root_wait
   })
     and every id, was in earlier.waiting {
@@ -164,9 +171,12 @@ spec fn decides_nothing(earlier: Engine, later: Engine) -> Bool {
 }
 
 // Each kept trace has a serial number of its own, and the part with that number is that trace's.
-// The budget's limit is the one in the settings.
+// The budget's limit is the one in the settings, and a trace that's too large costs more than that.
 spec fn Engine.is_sound(self) -> Bool {
   @budget.limit == @settings.budget
+    and (every id, waiting in @waiting {
+      waiting.spans.size_let_go is none or trace_cost(id, waiting.spans) > @settings.budget
+    })
     and (every serial, _ in @unsealed { serial < @next_serial })
     and (every id, decided in @decided {
       if decided.decision() is some(decision) {
@@ -203,6 +213,16 @@ spec fn Engine.keeps(self, id: Text) -> Bool {
   @decided.get(id) is some(decided) and decided.kept is not none
 }
 
+spec fn Engine.has_let_go(self, id: Text) -> Bool {
+  @waiting.get(id) is some(waiting) and waiting.spans.size_let_go is not none
+}
+
+// The trace is too large already, or costs more than the whole budget as a period ends.
+spec fn Engine.is_runaway(self, id: Text, now: Moment) -> Bool {
+  waiting = @waiting.get(id) else return false
+  @has_let_go(id) or (@ends_period_by(now) and cost(id, waiting.spans.packed) > @settings.budget)
+}
+
 spec fn Engine.unsealed_bytes(self, serial: Int) -> [u8] {
   if @unsealed.get(serial) is some(part) { part.packed } else { [] }
 }
@@ -235,20 +255,25 @@ spec fn brings(arrivals: [Arrival], count: Int, id: Text, span_id: Text) -> Bool
 // What some arrivals add to one trace.
 spec data News { packed: List<u8>, is_empty: Bool, has_error: Bool, has_root: Bool }
 
-// Looks at the first `count` arrivals. Of two spans with the same id, the first stands.
-spec fn Engine.news(self, id: Text, now: Moment, arrivals: [Arrival], count: Int) -> News {
+// Looks at the first `count` arrivals. Of two spans with the same id, the first stands, unless
+// the trace is too large.
+spec fn Engine.news(
+  self,
+  id: Text,
+  now: Moment,
+  arrivals: [Arrival],
+  count: Int,
+  is_too_large: Bool,
+) -> News {
   decreases count
   claim if result.is_empty { not result.has_error and not result.has_root }
 
   last = arrivals.get(count - 1)
     else return News { packed: [], is_empty: true, has_error: false, has_root: false }
 
-  earlier = @news(id, now, arrivals, count - 1)
-  if last.trace_id != id
-      or @has_span(id, last.span.id, now)
-      or brings(arrivals, count - 1, id, last.span.id) {
-    return earlier
-  }
+  earlier = @news(id, now, arrivals, count - 1, is_too_large)
+  is_repeat = @has_span(id, last.span.id, now) or brings(arrivals, count - 1, id, last.span.id)
+  if last.trace_id != id or (is_repeat and not is_too_large) { return earlier }
 
   News {
     packed: earlier.packed + bytes.written(last.span),
@@ -256,6 +281,11 @@ spec fn Engine.news(self, id: Text, now: Moment, arrivals: [Arrival], count: Int
     has_error: earlier.has_error or last.span.error is not none,
     has_root: earlier.has_root or last.span.parent_id is none,
   }
+}
+
+spec fn batch_news(earlier: Engine, later: Engine, batch: Batch, id: Text) -> News {
+  then = max(earlier.clock, batch.at)
+  earlier.news(id, then, batch.arrivals, batch.arrivals.size, later.has_let_go(id))
 }
 
 // A new span starts its trace's wait again, and an error makes it a failed trace. The wait is the
@@ -267,7 +297,12 @@ spec fn has_heard(
   now: Moment,
   settings: Settings,
 ) -> Bool {
-  if news.is_empty { return identical(waiting, was) }
+  if news.is_empty {
+    return waiting?.quiet_at == was?.quiet_at
+      and waiting?.spans.has_error == was?.spans.has_error
+      and waiting?.spans.has_root == was?.spans.has_root
+  }
+
   has_error = news.has_error or (was is some(trace) and trace.spans.has_error)
   has_root = news.has_root or (was is some(trace) and trace.spans.has_root)
   uses_root_wait = not has_root and not has_error and settings.root_wait > settings.quiet
@@ -290,6 +325,10 @@ spec fn Engine.waiting_at(self, id: Text, now: Moment) -> Waiting? {
 }
 
 spec fn cost(id: Text, packed: [u8]) -> Int { 96 + id.size + packed.size }
+
+spec fn trace_cost(id: Text, spans: Bundle) -> Int {
+  cost(id, spans.packed) + (spans.size_let_go else 0)
+}
 
 // Numbers the period that a time is in. The current one is 0, and each includes its last instant.
 spec fn Engine.period_of(self, time: Moment) -> Int {
@@ -326,7 +365,7 @@ spec fn share(
   waiting = entry.value
   is_counted =
     earlier.period_of(waiting.quiet_at) == period and waiting.spans.has_error == is_failed
-  if is_counted and later.keeps(entry.key) { cost(entry.key, waiting.spans.packed) } else { 0 }
+  if is_counted and later.keeps(entry.key) { trace_cost(entry.key, waiting.spans) } else { 0 }
 }
 
 // Returns the bytes of a period's budget that its kept failed traces haven't taken.

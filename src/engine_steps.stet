@@ -29,22 +29,24 @@ spec fn only_adds_spans(earlier: Engine, later: Engine) -> Bool {
     and later.budget.owed - earlier.budget.owed == later.unsealed_cost() - earlier.unsealed_cost()
     and later.is_sound()
     and has_same_decisions(earlier, later)
+    and (every id: Text { later.has_let_go(id) == earlier.has_let_go(id) })
     and changes_only_kept_parts(earlier, later)
 }
 
-// Each trace that isn't dropped has gained just its new spans from the first `count` arrivals.
+// Each trace that isn't dropped or too large has gained just its new spans from the first `count`
+// arrivals.
 spec fn has_taken_in(earlier: Engine, later: Engine, arrivals: [Arrival], count: Int) -> Bool {
   now = earlier.clock
   only_adds_spans(earlier, later)
     and (every id: Text {
-      if not earlier.is_dropped(id, now) {
+      if not earlier.is_dropped(id, now) and not earlier.has_let_go(id) {
         later.held_spans(id, now)
-          == earlier.held_spans(id, now) + earlier.news(id, now, arrivals, count).packed
+          == earlier.held_spans(id, now) + earlier.news(id, now, arrivals, count, false).packed
       }
     })
     and (every id: Text {
       every span_id: Text {
-        if not earlier.is_dropped(id, now) {
+        if not earlier.is_dropped(id, now) and not earlier.has_let_go(id) {
           later.has_span(id, span_id, now)
             == (earlier.has_span(id, span_id, now) or brings(arrivals, count, id, span_id))
         }
@@ -55,7 +57,7 @@ spec fn has_taken_in(earlier: Engine, later: Engine, arrivals: [Arrival], count:
         has_heard(
           earlier.waiting.get(id),
           later.waiting.get(id),
-          earlier.news(id, now, arrivals, count),
+          earlier.news(id, now, arrivals, count, earlier.has_let_go(id)),
           now,
           earlier.settings,
         )
@@ -82,6 +84,7 @@ spec fn Engine.has_settled(self, id: Text, waiting: Waiting, first_serial: Int) 
       decision = kept.decision
       first_serial <= decision.serial < @next_serial
         and decision.at == @clock
+        and trace_cost(id, waiting.spans) <= @budget.limit
         and identical(kept.span_ids, waiting.spans.ids)
         and @unsealed.get(decision.serial) is some(part)
         and part.packed == waiting.spans.packed
@@ -136,8 +139,30 @@ spec fn only_sets_clock(earlier: Engine, later: Engine, now: Moment) -> Bool {
     }
 }
 
+// A runaway that waits beyond the period has lost its spans, and any other trace is as it was.
+spec fn is_trimmed(earlier: Engine, id: Text, was: Waiting, waiting: Waiting) -> Bool {
+  is_over = earlier.period_end <= earlier.clock and earlier.period_end < was.quiet_at
+  if not is_over or trace_cost(id, was.spans) <= earlier.settings.budget {
+    return identical(waiting, was)
+  }
+
+  waiting.spans.size_let_go == was.spans.packed.size + (was.spans.size_let_go else 0)
+    and waiting.quiet_at == was.quiet_at
+    and waiting.spans.has_error == was.spans.has_error
+    and waiting.spans.has_root == was.spans.has_root
+}
+
+spec fn only_lets_go(earlier: Engine, later: Engine) -> Bool {
+  identical(later, Engine { ..earlier, waiting: later.waiting })
+    and later.is_sound()
+    and later.waiting.keys() == earlier.waiting.keys()
+    and every id, was in earlier.waiting {
+      later.waiting.get(id) is some(waiting) and is_trimmed(earlier, id, was, waiting)
+    }
+}
+
 spec fn Engine.waiting_cost(self, id: Text) -> Int {
-  if @waiting.get(id) is some(waiting) { cost(id, waiting.spans.packed) } else { 0 }
+  if @waiting.get(id) is some(waiting) { trace_cost(id, waiting.spans) } else { 0 }
 }
 
 spec fn outranks(one: Rating, other: Rating) -> Bool {
@@ -181,17 +206,14 @@ spec fn has_shared_out(
 spec fn kept_cost(earlier: Engine, later: Engine) -> Int {
   claim result >= 0
 
-  earlier.waiting.entry_list().sum(entry => if later.keeps(entry.key) {
-    cost(entry.key, entry.value.spans.packed)
-  } else {
-    0
-  })
+  earlier.waiting.entry_list()
+    .sum(entry => if later.keeps(entry.key) { trace_cost(entry.key, entry.value.spans) } else { 0 })
 }
 
 // Each trace that has been dropped since is larger than this.
 spec fn drops_only_over(earlier: Engine, later: Engine, room: Int) -> Bool {
   every id, waiting in earlier.waiting {
-    later.waiting.has(id) or later.keeps(id) or cost(id, waiting.spans.packed) > room
+    later.waiting.has(id) or later.keeps(id) or trace_cost(id, waiting.spans) > room
   }
 }
 
