@@ -26,6 +26,11 @@ test "an empty or null parent or error is the same as none" {
   expect not parse_arrival(line).span.is_failed()
 }
 
+test "a span with an error and null attributes is read" {
+  line = with_fields(`"error":"declined","attributes":null`)
+  expect parse_arrival(line) == parse_arrival(with_fields(`"error":"declined"`))
+}
+
 test "a wrong line is refused" {
   line = each(
     "not json",
