@@ -31,6 +31,33 @@ test "a span with an error and null attributes is read" {
   expect parse_arrival(line) == parse_arrival(with_fields(`"error":"declined"`))
 }
 
+table Field   | value: Str {
+  trace_id    | `"t"`
+  span_id     | `"a"`
+  parent_id   | `"p"`
+  service     | `"web"`
+  name        | `"book"`
+  start_us    | "5"
+  duration_us | "9"
+  error       | `"declined"`
+  attributes  | `{"flight":"BA117"}`
+}
+
+// Reads a line that has every field, but for some that are null, or else left out.
+fn parse_without(fields: [Field], as_null: Bool) -> Arrival? {
+  members = Field.all
+    .filter(field => as_null or not fields.has(field))
+    .map(field => "\"{field.name}\":{if fields.has(field) { "null" } else { field.value }}")
+  parse_arrival("\{{members.join(",")}}") catch _ { none }
+}
+
+test "any field that's null is the same as one that's left out" {
+  fields = Field.all.filter(_ => each(false, true))
+  expect parse_without(fields, as_null: true) == parse_without(fields, as_null: false)
+  expect (parse_without(fields, as_null: true) is not none)
+    == fields.all(field => field is :parent_id | :error | :attributes)
+}
+
 test "a wrong line is refused" {
   line = each(
     "not json",
