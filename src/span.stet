@@ -38,7 +38,7 @@ data Line is Json {
   start_us: Micros,
   duration_us: Micros,
   error: Text? = none,
-  attributes: Map<Text, Text> = Map(),
+  attributes: Map<Text, Text>? = none,
 }
 
 // Reads a line of JSON. An unknown field is refused, since a misspelled "error" would otherwise
@@ -53,7 +53,7 @@ pub fn parse_arrival(text: [u8]) -> Arrival {
     start: line.start_us,
     duration: line.duration_us,
     error: unless_empty(line.error),
-    attributes: line.attributes,
+    attributes: line.attributes else Map(),
   }
 
   Arrival { trace_id: line.trace_id, span }
