@@ -84,6 +84,14 @@ test "a wrong line is reported, and the others are stored" with scenarios {
   })
 }
 
+test "a wrong field is reported with the input's line" with scenarios {
+  with_store(() => {
+    input = span_line("t", "a") + span_line("t", "b").replace("error", "eror")
+    expect run_command("db ingest", input: input).stderr
+      == "traces: line 2: eror isn't allowed here. Did you mean error?\n"
+  })
+}
+
 fn refusal(message: Str) -> CommandResult {
   CommandResult { exit_code: 3, stderr: "traces: {message}\n" }
 }
