@@ -3,6 +3,7 @@ import server/scenarios {
   CommandResult, check_all_or_nothing, check_concurrent, read_file_bytes, remove_file, run_command,
   start_command, wait, write_file,
 }
+import ./span
 
 // Makes a store, in the folder db, whose budget has room for one small trace.
 fn with_store(scene: fn()) {
@@ -89,6 +90,30 @@ test "a wrong field is reported with the input's line" with scenarios {
     input = span_line("t", "a") + span_line("t", "b").replace("error", "eror")
     expect run_command("db ingest", input: input).stderr
       == "traces: line 2: eror isn't allowed here. Did you mean error?\n"
+  })
+}
+
+test "whatever is wrong with a line, its message gives just that line's number" with scenarios {
+  sound = span_line("t", "a").trim().replace("}", `,"attributes":{"k":"v"}}`)
+  var lines = List<Text>()
+  for at in 0..sound.size {
+    for slip in ["", "x", " ", "\r", "\"", "\\", "é", `"a":1,`, `"k":null,`] {
+      lines.push("{sound[..at]}{slip}{sound[at + 1..]}")
+      lines.push("{sound[..at]}{slip}{sound[at..]}")
+    }
+  }
+
+  var expected = List<Text>()
+  for at, line in lines {
+    _ = span.parse_arrival(line) catch _ { expected.push("line {at + 1}") }
+  }
+
+  with_store(() => {
+    messages = run_command("db ingest", input: lines.join("\n")).stderr.lines()
+    expect messages.size == expected.size
+    for at, message in messages {
+      expect message.starts_with("traces: {expected[at]}: ") and message.count("line ") == 1
+    }
   })
 }
 
