@@ -31,7 +31,8 @@ fn Intake.add(edit self, take chunk: List<u8>, is_last: Bool) {
     line = @lines.line()
     if line.trim().is_empty() { continue }
     arrival = parse_arrival(line) catch e {
-      @complain("line {@line_number}: {e}")
+      // The JSON reader only sees this line, so some of its messages call it line 1.
+      @complain("line {@line_number}: {"{e}".trim_prefix("line 1: ")}")
       continue
     }
 
