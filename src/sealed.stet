@@ -58,6 +58,9 @@ pub fn encode(parts: [Part]) -> Encoded {
 pub type SealedFile { file: io.File, size: Size, directory: Directory }
 
 pub fn open(path: Path, stamp: Stamp?) -> SealedFile {
+  // No file is read unless it has the stamp that the store remembers for it.
+  claim if succeeds { result.directory.stamp is some(found) and found == stamp }
+
   file = io.open(path)
   size = file.size()
   end = Size.of(size - footer_size) else fail Damaged { file: file.name, offset: 0 }

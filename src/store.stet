@@ -130,6 +130,11 @@ fn save_head(folder: Path, head: Head) {
 }
 
 fn load(folder: Path, head: Head, segment: io.File) -> Store {
+  // The head vouches for the segment, and the segment for every sealed file.
+  claim if succeeds {
+    head.digest == result.prefix.digest and result.stamps.size == head.sealed_count
+  }
+
   var prefix = Prefix {}
   var restored = prefix.read_next<Engine>(segment, head.length)
   stamps = if head.has_stamps { prefix.read_next<Stamps>(segment, head.length).all } else { [] }
