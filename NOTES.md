@@ -4,9 +4,6 @@
 - **What does `show` do if a trace is too large, and an earlier one with its id was kept?** It prints
   the earlier one, says that the id `is too large to keep`, and exits with 1. The alternative is to
   print the earlier one and exit with 0, as it does beside any other waiting trace.
-- **What about files that were sealed before there were stamps?** They're still read, but if one of
-  them takes the place of another of them, that isn't noticed. A head from that time vouches for its
-  segment only from the next commit on, after which the earlier program can't read the store.
 
 ## Rules that must always hold
 1. A trace is kept or dropped as a whole. I never get some of its spans without the rest.
@@ -71,6 +68,8 @@
 - A span whose parent is missing, or at which a cycle of parents was cut, is shown as detached.
 - A lookup reports a damaged, missing or misplaced sealed file, prints what the others hold, and exits
   with 3. Such a head or segment stops every command that starts.
+- A store with a head or a sealed file from before there were stamps is refused by every command,
+  with 3.
 - An older head isn't damage. If the files that it covered are still as it knew them, the store is as
   it was then, and later commits write over what came since. Any other mix of files is reported.
 - A running `ingest` doesn't read its segment twice, so it misses bytes that change behind it. It

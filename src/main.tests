@@ -285,19 +285,27 @@ test "another store's sealed file is reported, even with the same number and tra
 // These are the files that the first version of the program left after `keep_three_traces`.
 const first_format = embed "first_format/"
 
-test "a store in the first format is read, and carried on" with scenarios {
+test "a store in the first format is refused by every command, and left as it is" with scenarios {
   with_store(() => {
     for (name, contents) in first_format { write_file("db/{name}", contents) }
-    for seconds in [140, 180, 190, 240] {
-      expect output_of("check") == "no damage found\n" and output_of("list").lines().size == 3
-      send(seconds, [span_line("a", "{seconds}", "book")])
+    for command in ["check", "list", "show a", "status", "decide", "ingest"] {
+      expect run_command("db {command}")
+        == refusal("that store has files in the first format, which is no longer read")
     }
 
-    expect output_of("show a").starts_with("trace a: 6 spans")
+    expect run_command("db init") == refusal("there's a store in that folder already")
+    for (name, contents) in first_format { expect contents_of("db/{name}") == contents }
+  })
+}
 
-    (from, to) = each((1, 2), (2, 1))
-    write_file("db/sealed/0000000{to}.traces", contents_of("db/sealed/0000000{from}.traces"))
-    expect run_command("db check") == misplaced("db/sealed/0000000{to}.traces")
+test "a sealed file in the first format doesn't pass for a stamped one" with scenarios {
+  with_store(() => {
+    keep_three_traces()
+    for (name, contents) in first_format {
+      if name == "sealed/00000000.traces" { write_file("db/{name}", contents) }
+    }
+
+    expect run_command("db check") == misplaced("db/sealed/00000000.traces")
   })
 }
 

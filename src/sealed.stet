@@ -17,7 +17,7 @@ import ./traces { Part }
 const entries_per_page = 128
 const footer_size = 8
 
-// A checksum of all of a file's parts. Files in the first format have none.
+// A checksum of all of a file's parts. Files in the first format have none, and are refused.
 pub type Stamp = u32
 
 data Entry { hash: u64, offset: Size }
@@ -25,9 +25,7 @@ data Page is Bytes { entries: List<Entry> }
 data PageRange { first: u64, last: u64, offset: Size }
 data Directory is Bytes { parts_end: Size, pages: List<PageRange>, stamp: Stamp? = none }
 
-fn seed(stamp: Stamp?, offset: Size) -> u32 {
-  crc.crc32c(stamp else return 0, u64(offset).le_bytes())
-}
+fn seed(stamp: Stamp, offset: Size) -> u32 { crc.crc32c(stamp, u64(offset).le_bytes()) }
 
 pub data Encoded { contents: List<u8>, stamp: Stamp }
 
@@ -55,11 +53,11 @@ pub fn encode(parts: [Part]) -> Encoded {
   Encoded { contents: out, stamp }
 }
 
-pub type SealedFile { file: io.File, size: Size, directory: Directory }
+pub type SealedFile { file: io.File, size: Size, stamp: Stamp, directory: Directory }
 
-pub fn open(path: Path, stamp: Stamp?) -> SealedFile {
+pub fn open(path: Path, stamp: Stamp) -> SealedFile {
   // No file is read unless it has the stamp that the store remembers for it.
-  claim if succeeds { result.directory.stamp is some(found) and found == stamp }
+  claim if succeeds { result.directory.stamp == stamp and result.stamp == stamp }
 
   file = io.open(path)
   size = file.size()
@@ -70,7 +68,7 @@ pub fn open(path: Path, stamp: Stamp?) -> SealedFile {
   directory = frame.read<Directory>(file, edit at, end)
   if at != end { fail damaged }
   if directory.stamp != stamp { fail Misplaced { file: file.name } }
-  SealedFile { file, size, directory }
+  SealedFile { file, size, stamp, directory }
 }
 
 pub fn SealedFile.find(self, trace_id: Str) -> List<Part> {
@@ -92,7 +90,7 @@ pub fn SealedFile.find(self, trace_id: Str) -> List<Part> {
 pub fn SealedFile.parts(self) -> List<Part> {
   var parts = List<Part>(), at: Size = 0
   while at < @directory.parts_end {
-    part_seed = seed(@directory.stamp, at)
+    part_seed = seed(@stamp, at)
     parts.push(frame.read<Part>(@file, edit at, @directory.parts_end, part_seed))
   }
 
@@ -107,5 +105,5 @@ pub fn SealedFile.verify(self) {
 
 fn SealedFile.read_at<T: Bytes<bytes.Anywhere> + Owned>(self, offset: Size) -> T {
   var at = offset
-  frame.read<T>(@file, edit at, @size, seed(@directory.stamp, offset))
+  frame.read<T>(@file, edit at, @size, seed(@stamp, offset))
 }

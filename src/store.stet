@@ -18,7 +18,7 @@ import ./frame { Damaged, Prefix }
 import ./sealed { Stamp }
 import ./span { Arrival }
 
-// A head in the first format has no digest.
+// A head in the first format has no digest, and is refused.
 data Head is Bytes {
   segment: Size,
   length: Size,
@@ -29,13 +29,19 @@ data Head is Bytes {
 
 data Stamps is Bytes { all: List<Stamp> }
 
-pub type Refusal = no_store | already_a_store | earlier_than(Moment) | wrong_segment(Text)
+pub type Refusal =
+  | no_store
+  | already_a_store
+  | first_format
+  | earlier_than(Moment)
+  | wrong_segment(Text)
 
 pub Refusal is Shown {
   fn text(self) -> LogLine {
     match self {
       :no_store => "there's no store in that folder; make one with init"
       :already_a_store => "there's a store in that folder already"
+      :first_format => "that store has files in the first format, which is no longer read"
       :earlier_than(clock) => "the store has already reached {clock}"
       :wrong_segment(file) => "{file} and the store's head don't belong together"
     }
@@ -43,7 +49,7 @@ pub Refusal is Shown {
 }
 
 // `prefix` is the part of the segment that the engine has run.
-// `stamps` ends with the newest sealed file's, and leaves out any files in the first format.
+// `stamps` has each sealed file's, oldest first.
 // `is_unsaved` is true while the engine may be ahead of the files, as it is after a failed commit.
 pub type Store {
   folder: Path,
@@ -120,6 +126,7 @@ fn read_head(folder: Path) -> Head {
   var at: Size = 0
   head = frame.read<Head>(file, edit at, size)
   if at != size { fail Damaged { file: file.name, offset: at } }
+  if head.digest is none { fail Refusal.first_format }
   head
 }
 
@@ -139,6 +146,7 @@ fn load(folder: Path, head: Head, segment: io.File) -> Store {
   var restored = prefix.read_next<Engine>(segment, head.length)
   stamps = if head.has_stamps { prefix.read_next<Stamps>(segment, head.length).all } else { [] }
   replay(edit restored, edit prefix, segment, head)
+  if stamps.size != head.sealed_count { fail Refusal.first_format }
   Store { folder, head, prefix, stamps, engine: restored }
 }
 
@@ -148,9 +156,7 @@ fn replay(edit restored: Engine, edit prefix: Prefix, segment: io.File, head: He
     _ = restored.run(prefix.read_next<Batch>(segment, head.length))
   }
 
-  if head.digest is some(digest) and digest != prefix.digest {
-    fail Refusal.wrong_segment(segment.name)
-  }
+  if head.digest != prefix.digest { fail Refusal.wrong_segment(segment.name) }
 }
 
 // Takes in what other runs have committed. The caller holds the lock.
@@ -280,6 +286,5 @@ pub fn Store.segment_size(self) -> Size { @head.length }
 
 // The sealed files are numbered from 0, oldest first.
 pub fn Store.open_sealed(self, number: Size) -> sealed.SealedFile {
-  unstamped_count = @head.sealed_count - @stamps.size
-  sealed.open(sealed_path(@folder, number), @stamps.get(number - unstamped_count))
+  sealed.open(sealed_path(@folder, number), @stamps[number])
 }

@@ -128,6 +128,14 @@ test "a sound segment of the right length doesn't pass for the store's own" {
   expect follower.at(2) fails Refusal.wrong_segment(_)
 }
 
+test "a store that was carried on from the first format is refused, if any file has no stamp" {
+  var store = new_store()
+  store.at(0, [failing("f")])
+  store.at(each(20, 60))
+  save_head("db", Head { ..store.head, sealed_count: store.sealed_count() + 1 })
+  expect open("db") fails Refusal.first_format
+}
+
 type Backup = Map<Text, List<u8>>
 
 fn restore(backup: Backup) {
