@@ -76,6 +76,73 @@ test "a request that hangs and then fails is kept, though the budget was full" w
   })
 }
 
+// A span of a booking that began at 09:00:44. All but its root, r, are the root's children.
+fn booking_line(
+  trace_id: Str,
+  span_id: Str,
+  call: Str,
+  timing: (Int, Int),
+  more: Str = "",
+) -> Text {
+  (service, some(name)) = call.cut(' ') else panic("a call is a service and a name")
+  parent = if span_id == "r" { "" } else { `,"parent_id":"r"` }
+  ids = "\"trace_id\":\"{trace_id}\",\"span_id\":\"{span_id}\"{parent}"
+  times = "\"start_us\":{1_714_554_044_000_000 + timing.0},\"duration_us\":{timing.1}"
+  "\{{ids},\"service\":\"{service}\",\"name\":\"{name}\",{times}{more}}\n"
+}
+
+fn summary(collected: Int, kept_failed: Int = 0, kept_ordinary: Int = 0, dropped: Int = 0) -> Text {
+  """
+    spans    {collected} collected, 0 late and kept, 0 late and dropped, 0 repeated
+    kept     {kept_failed} failed, 0 slow, 0 rare, {kept_ordinary} ordinary
+    dropped  0 failed, 0 slow, 0 rare, {dropped} ordinary
+
+    """
+}
+
+test "a hung, a rootless and a runaway trace are each decided in their own time" with scenarios {
+  body = `,"attributes":{"body":"` + "x".repeat(500) + `"}`
+  worker = booking_line("worker", "a", "mailer send", (0, 5000), body)
+  early = [
+    booking_line("hung", "a", "fares price", (0, 200_000), `,"attributes":null`),
+    booking_line("lone", "a", "cache get", (0, 3000)),
+    worker,
+    booking_line("typo", "r", "web GET /", (0, 1000), `,"eror":"x"`),
+  ]
+  late = [
+    booking_line("hung", "b", "bank authorize", (200_000, 60_000_000), `,"error":"timed out"`),
+    booking_line("hung", "r", "web POST /bookings", (0, 60_200_000)),
+    worker,
+  ]
+
+  scenarios.run(main, autostart: false, () => {
+    expect output_of("init --budget 500 --root-wait 90s") == ""
+    first = run_command("db ingest --now 2024-05-01T09:00:45Z", input: early.join(""))
+    expect first.exit_code == 1 and first.stdout == summary(3)
+    expect first.stderr.contains("line 4: eror")
+    expect output_of("ingest --now 2024-05-01T09:01:45Z", late.join("")) == summary(3)
+    expect run_command("db show worker") == not_shown("worker is too large to keep")
+    expect output_of("decide --now 2024-05-01T09:02:00Z") == summary(0, kept_failed: 1)
+    expect output_of("show hung") == """
+      trace hung: 3 spans, kept as failed at 2024-05-01T09:02:00.000Z
+
+        start ms    took ms    call (* is on the critical path)
+           0.000  60200.000  * web: POST /bookings
+           0.000    200.000  *   fares: price
+         200.000  60000.000  *   bank: authorize  ERROR: timed out
+
+        delay ms      share    critical path
+           0.000       0.0%    web: POST /bookings
+         200.000       0.3%      fares: price
+       60000.000      99.7%      bank: authorize
+
+      """
+
+    expect output_of("decide --now 2024-05-01T09:03:00Z") == summary(0, kept_ordinary: 1)
+    expect output_of("decide --now 2024-05-01T09:04:00Z") == summary(0, dropped: 1)
+  })
+}
+
 test "a wrong line is reported, and the others are stored" with scenarios {
   with_store(() => {
     input = span_line("t", "a") + "\n" + span_line("", "b") + span_line("t", "c").trim()
@@ -401,6 +468,17 @@ test "whatever fails, a period is sealed whole or not at all" with scenarios {
   with_store(() => {
     fill_store()
     check_all_or_nothing("db ingest {now(120)}", more_spans("pay"), reads: reads)
+  })
+}
+
+test "whatever fails as a trace's spans are let go, none of it is ever kept" with scenarios {
+  with_store(() => {
+    send(55, ["a", "b", "c", "d"].map(span_id => span_line("t", span_id)))
+    _ = simulate(() => run_command("db decide {now(60)}"))
+    send(61, [span_line("t", "e", error: "declined")])
+    expect run_command("db show t") == not_shown("t is too large to keep")
+    send(71, [])
+    expect run_command("db show t") == not_shown("t was dropped")
   })
 }
 

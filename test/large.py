@@ -17,6 +17,9 @@ CALLS = [
     ("bank", "payments", 46, 83), ("tickets", "booking", 86, 93), ("mail", "booking", 93, 96),
 ]
 
+# These can't report until the bank answers.
+HELD_UP = ["web", "booking", "payments", "bank"]
+
 
 def run(*args, lines=()):
     command = [os.environ["PROGRAM"], *args]
@@ -79,11 +82,39 @@ def test_outsized_traces():
     lines += [span("long", "0", "", attributes={"body": "x" * 20_000_000})]
     run("outsized", "init", "--budget=1GB")
     run("outsized", "ingest", now(0, 0), lines=lines)
-    run("outsized", "decide", now(1, 0))
+    run("outsized", "decide", now(2, 0))  # The cycle has no root, so it gets the root wait.
     for trace_id in ["deep", "wide", "cycle"]:
         _, tree, _ = run("outsized", "show", trace_id).split("\n\n")
         assert tree.count("web: book") == count
     assert "x" * 20_000_000 in run("outsized", "show", "long")
+
+
+def test_hung_bookings_beside_a_runaway_worker():
+    """For half an hour, the budget is full, and a worker sends 100 spans a second with one id."""
+    rng = random.Random(3)
+    run("hung", "init", "--budget=100kB")
+    hung, tail, sizes = [], [], []
+    for minute in range(30):
+        for second in range(5, 60, 10):
+            lines = [span("worker", f"{minute}.{second}.{n}", "gone") for n in range(1000)]
+            for n in range(50):
+                lines += booking(f"{minute}.{second}.{n}", "ordinary", rng)
+            if second == 45:
+                lines += tail
+                tail = []
+                if minute < 25:
+                    hung.append(f"hung{minute}")
+                    for line in booking(hung[-1], "failed", rng):
+                        (tail if json.loads(line)["service"] in HELD_UP else lines).append(line)
+            run("hung", "ingest", now(minute, second), lines=lines)
+        sizes += [entry.stat().st_size for entry in os.scandir("hung/segments")]
+
+    failed = run("hung", "list", "--kind=failed", "--limit=100").splitlines()
+    assert [line.split()[2] for line in failed] == hung[::-1], failed
+    assert all(f"{len(CALLS)} spans" in line for line in failed), failed
+
+    # The segment stops growing once the first decisions have been forgotten.
+    assert max(sizes[20:]) < 1.05 * max(sizes[10:20]), sizes
 
 
 def test_services_that_report_at_once():
@@ -107,4 +138,5 @@ def test_services_that_report_at_once():
 
 test_busy_site()
 test_outsized_traces()
+test_hung_bookings_beside_a_runaway_worker()
 test_services_that_report_at_once()
