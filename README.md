@@ -72,8 +72,11 @@ After a failure or a crash, send the same spans again within the grace period. R
 These hold for each batch that goes through `Engine.run`, which is what a commit and a replay call.
 src/engine_rules.stet states them.
 
-- **Whole traces.** A trace that isn't dropped keeps every span that it had, and gains each new one
-  once. Nothing is added to what's kept for any trace but a kept one.
+- **Whole traces.** A trace that isn't dropped or too large keeps every span that it had, and gains
+  each new one once. Nothing is added to what's kept for any trace but a kept one.
+- **Runaways.** A waiting trace becomes too large just if it costs more than the whole budget when a
+  period ends. From then on it holds no spans, and it stays too large until it's dropped. So after a
+  period ends, no waiting trace holds more than the budget and that batch's spans.
 - **Grace.** A decision stands for just the grace period in the settings. Until then, late spans
   follow it, and no trace's spans can change it. Time is counted from batch to batch: a step back
   counts as nothing, and a step forward counts in full, even if it only puts the clock right.
@@ -82,9 +85,10 @@ src/engine_rules.stet states them.
 - **The budget.** The traces that are kept in a period, at the sizes that they had when they were
   decided, fit its budget. None is dropped if it would fit beside them and the debt that was owed
   before the batch.
-- **Timing.** A trace goes quiet the set time after its last new span. A batch decides a failed
-  trace just if it's quiet, and any other just if its period has ended. One that sets the clock back
-  decides nothing.
+- **Timing.** A trace goes quiet the quiet time after its last new span, or the root wait if that's
+  longer and it has neither a root nor an error. No trace is decided before then. A batch decides a
+  failed trace just if it's quiet, and any other just if its period has ended. One that sets the
+  clock back decides nothing.
 
 These are proved of single steps, and not of a whole batch:
 
@@ -98,6 +102,8 @@ These are proved of single steps, and not of a whole batch:
   the head that this step returned, and it neither succeeds nor removes an old segment before that.
   Each of those steps syncs. Which bytes go to which file, and that the lock is held to the end,
   are only tested.
+- A store opens only if its head's digest matches its segment, and it has a stamp for each sealed
+  file. A sealed file opens only if it has the stamp that's asked for.
 - A checkpoint or a batch loses nothing by being encoded as bytes.
 
 The proofs about traces stop at the engine in memory, and are about calls that return. They take the
@@ -112,6 +118,9 @@ each sealed file, so a sound file in the wrong place is reported too. NOTES.md h
 
 - Restarts, sealing and lookups, against a second-by-second model. It covers late spans after
   sealing, two writers, and slow, rare and ordinary traces that compete for space.
+- That a trace that's too large is counted as failed or ordinary, has no part in other ratings, and
+  leaves the disk.
+- That a store from before the root wait is read rightly, and that its waiting traces get the wait.
 - A kill, a power cut or a failing disk at each file operation, and commands that overlap.
 - That damage is noticed: changed bytes, files that are cut, too long or missing, and files from the
   wrong place, store or backup.
@@ -124,7 +133,9 @@ Waiting spans are held in memory, and each command begins by replaying the curre
 grow with one period's traffic. With 2.4 million spans (440 MB of JSON) in one period, `ingest` took
 3.6 s and 480 MB. Opening the store took 2.8 s before that period ended, and `show` took 0.03 s after.
 The ids of decided traces stay in memory and in each segment for the grace period, at about 50 bytes
-on disk for a dropped one. So does all of a trace that never goes quiet, with no limit.
+on disk for a dropped one. A trace with no root is carried from segment to segment for its root wait.
+One that's too large takes only its id and a few bytes: a trace of 2.4 million spans went from a
+segment of 117 MB to one of 153 bytes when its period ended.
 A lookup also opens every sealed file, and there's one for each period that kept something. Each
 adds about 5 bytes to every later segment.
 
