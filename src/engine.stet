@@ -453,7 +453,7 @@ fn Engine.share_out(edit self, ranked: [(Text, Rating)], edit tally: Tally) {
     invariant if (old self).is_sound() { only_settles(old self, self) }
     invariant has_shared_out(old self, self, ranked, at)
     invariant space_taken(old self, ranked, at) == budget.total_kept(sizes, is_kept, at)
-    invariant every other, _ in @waiting { (old @waiting).has(other) }
+    invariant every other, waiting in @waiting { identical((old @waiting).get(other), waiting) }
     invariant every other, _ in old @waiting {
       @waiting.has(other) or ranked.any(entry => entry.0 == other)
     }
@@ -463,7 +463,6 @@ fn Engine.share_out(edit self, ranked: [(Text, Rating)], edit tally: Tally) {
     invariant @budget == closed and @period_end == old @period_end
 
     prove not is_kept[at] or sizes[at] <= (old @budget).room()
-    prove @waiting_cost(id) <= sizes[at]
     spec undecided = self
     tally.increment(@settle(id, rating.kind, is_kept[at]))
     proof one_more_is_settled(old self, undecided, self, id)

@@ -422,9 +422,6 @@ proof fn trimming_keeps_shares(
     earlier.waiting.entry_list().map(entry => share(earlier, later, period, is_failed, entry))
   after =
     trimmed.waiting.entry_list().map(entry => share(trimmed, settled, period, is_failed, entry))
-  prove every at in 0..earlier.waiting.size {
-    trimmed.waiting.entry_list()[at].key == earlier.waiting.entry_list()[at].key
-  }
 
   prove before == after
 }
