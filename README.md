@@ -6,9 +6,10 @@ budget: failed traces as soon as they go quiet, and when the budget period ends,
 and a sample of the rest. Kept traces are sealed in indexed files.
 
 A trace that has neither a root span nor an error may be a request that hangs, so it's given the
-root wait to go quiet, if that's longer than the quiet time. One that's still waiting when a period
-ends, and costs more than the whole budget, is *too large* to keep. Its spans are let go, and it's
-dropped once it's due.
+root wait to go quiet, if that's longer than the quiet time.
+
+Any trace that's still waiting when a period ends, and costs more than the whole budget, is *too
+large* to keep. Its spans are let go, and it's dropped once it's due.
 
 ## Try it
 
@@ -65,7 +66,8 @@ A span is one line of JSON. Times are microseconds since 1970. `parent_id`, `err
 
     {"trace_id":"t1","span_id":"f","parent_id":"d","service":"bank","name":"authorize","start_us":1714553998220000,"duration_us":1000000,"error":"timed out","attributes":{"card":"visa"}}
 
-After a failure or a crash, send the same spans again within the grace period. Repeats are ignored.
+After a failure or a crash, send the same spans again within the grace period. Repeats are ignored,
+except that they wake a trace that's too large.
 
 ## What's proved
 
