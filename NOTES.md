@@ -1,9 +1,8 @@
 # Notes
 
 ## Open questions about the spec
-- **What does `show` do if a trace is too large, and an earlier one with its id was kept?** It prints
-  the earlier one, says that the id `is too large to keep`, and exits with 1. The alternative is to
-  print the earlier one and exit with 0, as it does beside any other waiting trace.
+- **Do the counts in `delays` have commas?** They do, as in `1,339 traces` and in the `traces` column,
+  since that's how `show` prints its count of spans. Times have none. Plain digits would suit a script.
 
 ## Rules that must always hold
 1. A trace is kept or dropped as a whole. I never get some of its spans without the rest.
@@ -17,9 +16,15 @@
 8. A trace with neither a root nor an error is never decided before its root wait has passed.
 9. Only a trace that could never be kept loses spans while it waits, and none of it is then kept,
    even after a restart.
+10. `find` gives every kept trace that matches, once, up to `-n`, and no other, wherever its spans
+    are stored.
+11. `delays` covers just the traces that `find` would give with no limit, and its rows add up exactly
+    to its total.
 
 ## Other rules
 - A trace has failed if any of its spans has an `error`. An empty or null `error` or `parent_id` is none.
+- An attribute that's a number, `true` or `false` is the string that spells it in the input, and costs
+  what that string does. One that's null is left out. A list or an object gets its span refused.
 - A request is slow if at most 1 in 20 recent requests with the same root service and name took even
   about two thirds as long. That takes at least 20 of them.
 - A path is who called whom, however often. It's rare if at most 1 in 100 recent traces took it.
@@ -50,6 +55,8 @@
   wakes it, even a repeat, and a root or an error in a repeat counts too.
 - It's then dropped, as failed if any span had an error and else as ordinary, and grace runs as usual.
   It has no part in what counts as slow or rare.
+- If a trace is too large, and an earlier one with its id was kept, `show` prints the earlier one, says
+  that the id `is too large to keep`, and exits with 1.
 - The grace period starts when the decision is made, and includes its last instant. A late span
   doesn't extend it, and a late error doesn't change the decision.
 - A span that comes after the grace period starts a new trace with the same id, which is decided by
@@ -66,6 +73,15 @@
 - On the critical path, a span waits for whichever of its running children ends last. A child that
   outlives its parent counts until the parent ends, even if it was never waited for.
 - A span whose parent is missing, or at which a cycle of parents was cut, is shown as detached.
+- `find` and `delays` judge each kept trace whole, as `show` would print it when they start. So a late
+  span can make it match, and a late root can change its request. Traces that share an id are judged
+  apart. Neither command changes the store, or holds all the matches unless `-n` asks for them.
+- `--request-min` and `--span-min` may be `0s`, and an `--attr` may have an empty key or value.
+- `find` compares microseconds, though it prints starts cut to the millisecond. Ties go in `list`'s order.
+- `delays` has a row for each service and name whose delay is above zero. Ties go by service and then
+  name, in byte order. If the matches took no time at all, it prints its headings and no rows.
+- Beside a sealed file that can't be read, `find` and `delays` judge a trace by the spans that `show`
+  would still print, and never say `no trace matches`.
 - A lookup reports a damaged, missing or misplaced sealed file, prints what the others hold, and exits
   with 3. Such a head or segment stops every command that starts.
 - A store with a head or a sealed file from before there were stamps is refused by every command,
