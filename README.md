@@ -62,7 +62,8 @@ to show or it's too large. It's 2 for a wrong command line, and 3 for any other 
 damaged file or output that can't be written. But `list | head` ends quietly, with 141.
 
 A span is one line of JSON. Times are microseconds since 1970. `parent_id`, `error` and `attributes`
-(whose values are strings) may be left out, or be null.
+may be left out, or be null. An attribute that's a number, `true` or `false` is stored as the string
+that spells it, and one that's null is left out.
 
     {"trace_id":"t1","span_id":"f","parent_id":"d","service":"bank","name":"authorize","start_us":1714553998220000,"duration_us":1000000,"error":"timed out","attributes":{"card":"visa"}}
 

@@ -38,7 +38,21 @@ data Line is Json {
   start_us: Micros,
   duration_us: Micros,
   error: Text? = none,
-  attributes: Map<Text, Text>? = none,
+  attributes: Map<Text, Scalar?>? = none,
+}
+
+// An attribute's value, as it's sent.
+type Scalar = text(Text) | number(json.Number) | flag(Bool)
+
+Scalar is Json { tag = :untagged }
+
+// A number keeps its spelling, so 1.50 stays 1.50.
+fn Scalar.into_text(take self) -> Text {
+  match take self {
+    :text(text) => text
+    :number(number) => number.source
+    :flag(flag) => "{flag}"
+  }
 }
 
 // Reads a line of JSON. An unknown field is refused, since a misspelled "error" would otherwise
@@ -53,10 +67,20 @@ pub fn parse_arrival(text: [u8]) -> Arrival {
     start: line.start_us,
     duration: line.duration_us,
     error: unless_empty(line.error),
-    attributes: line.attributes else Map(),
+    attributes: spelled_out(line.attributes else Map()),
   }
 
   Arrival { trace_id: line.trace_id, span }
+}
+
+// A null is left out.
+fn spelled_out(take sent: Map<Text, Scalar?>) -> Map<Text, Text> {
+  var attributes = Map<Text, Text>()
+  for (key, value) in take sent.into_list() {
+    if take value is some(scalar) { attributes.put(key, scalar.into_text()) }
+  }
+
+  attributes
 }
 
 // Many reporters write "" for a field that has no value.

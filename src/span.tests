@@ -31,6 +31,30 @@ test "a span with an error and null attributes is read" {
   expect parse_arrival(line) == parse_arrival(with_fields(`"error":"declined"`))
 }
 
+fn with_attribute(value: Str) -> Text {
+  with_fields(`"attributes":{"z":"first","k": ` + value + ` ,"a":"last"}`)
+}
+
+test "a number, true or false is stored just as the string that spells it is" {
+  value = each("504", "1.50", "0", "-0", "-0.0", "1E+02", "1e999", "9".repeat(400), "true", "false")
+  span = parse_arrival(with_attribute(value)).span
+  expect span.attributes.get("k") == value
+  expect bytes.encode(span) == bytes.encode(parse_arrival(with_attribute("\"{value}\"")).span)
+}
+
+test "a null attribute is left out, and the others keep their order" {
+  expect parse_arrival(with_attribute("null")).span.attributes.keys() == ["z", "a"]
+  expect parse_arrival(with_fields(`"attributes":{"k":null}`)) == parse_arrival(plain)
+  for (sent, stored) in [(`""`, ""), (`"null"`, "null"), (`"\u0035\n"`, "5\n")] {
+    expect parse_arrival(with_attribute(sent)).span.attributes.values() == ["first", stored, "last"]
+  }
+}
+
+test "an attribute that's a list, an object, not JSON or given twice is refused" {
+  value = each("[]", "[504]", `{}`, `{"a":"b"}`, "007", "1.", "+1", "NaN", "True", `null,"k":1`)
+  expect parse_arrival(with_attribute(value)) fails json.Error { .. }
+}
+
 table Field   | value: Str {
   trace_id    | `"t"`
   span_id     | `"a"`
