@@ -1,5 +1,5 @@
 // Reads kept traces back, each with all of its late parts.
-import ./baseline { Kind }
+import ./conditions { Conditions }
 import ./span { Span }
 import ./store { Store }
 import ./traces { Decision, Part, unpack }
@@ -9,13 +9,17 @@ pub data Trace { id: Text, decision: Decision, tree: Tree }
 
 pub type Limit = Int where it > 0
 
-// A field that's none matches every trace. An id matches several only if it was used again after
-// its grace period.
-pub data Query { trace_id: Text? = none, kind: Kind? = none, limit: Limit? = none }
+// A field that's left out matches every trace. An id matches several only if it was used again
+// after its grace period.
+pub data Query {
+  trace_id: Text? = none,
+  conditions: Conditions = Conditions {},
+  limit: Limit? = none,
+}
 
-fn Query.matches(self, part: Part) -> Bool {
-  (@trace_id is none or @trace_id == part.trace_id)
-    and (@kind is none or @kind == part.decision.kind)
+// A part is enough to tell its trace's id and kind. The other conditions need the whole trace.
+fn Query.may_match(self, part: Part) -> Bool {
+  (@trace_id is none or @trace_id == part.trace_id) and @conditions.allow_kind(part.decision.kind)
 }
 
 // If there are `problems`, the search may have missed traces, or some of their late spans.
@@ -32,8 +36,10 @@ pub fn search<E>(store: Store, query: Query, visit: fn(Trace) fails E) -> Findin
     }
 
     for part in reverse parts {
-      if not query.matches(part) { continue }
-      visit(joiner.join(part) else continue)
+      if not query.may_match(part) { continue }
+      trace = joiner.join(part) else continue
+      if not query.conditions.are_met_by(trace.decision.kind, trace.tree) { continue }
+      visit(trace)
       findings.count += 1
       if query.limit == findings.count { return findings }
     }

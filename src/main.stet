@@ -3,6 +3,7 @@ import io
 import settings
 import system
 import ./baseline { Kind }
+import ./conditions { Conditions }
 import ./engine { Interval, Settings, default_root_wait }
 import ./ingest
 import ./lookup { Query }
@@ -106,7 +107,7 @@ fn show(opened: Store, trace_id: Str) -> u8 {
 }
 
 fn list(opened: Store, filter: Filter) -> u8 {
-  query = Query { kind: filter.kind, limit: filter.limit }
+  query = Query { conditions: Conditions { kind: filter.kind }, limit: filter.limit }
   var findings = lookup.Findings {}
   io.with_stdout(add => {
     findings = lookup.search(opened, query, trace => add("{view.summary_line(trace)}\n"))
