@@ -8,6 +8,7 @@ import ./engine { Interval, Settings, default_root_wait }
 import ./ingest
 import ./lookup { Query }
 import ./report
+import ./shortlist { Shortlist }
 import ./store { Store }
 import ./view
 
@@ -18,13 +19,14 @@ data Options {
 }
 
 type Command =
-  | init(Init)            // make an empty store
-  | ingest(When)          // add the spans on standard input, one JSON object on each line
-  | decide(When)          // make the decisions that are due
-  | show(trace_id: Text)  // print a trace's tree, and the calls that delayed it
-  | list(Filter)          // list the kept traces, newest first
-  | status                // print the settings, the budget and the totals
-  | check                 // read every file, and report any damage
+  | init(Init)               // make an empty store
+  | ingest(When)             // add the spans on standard input, one JSON object on each line
+  | decide(When)             // make the decisions that are due
+  | show(trace_id: Text)     // print a trace's tree, and the calls that delayed it
+  | list(Filter)             // list the kept traces, newest first
+  | find(Conditions, Order)  // list the kept traces that match, the latest request first
+  | status                   // print the settings, the budget and the totals
+  | check                    // read every file, and report any damage
 
 data Init {
   quiet: Interval = 10s,  // how long a trace gets no new span before it's quiet
@@ -43,8 +45,14 @@ data Filter {
   limit: lookup.Limit = 20,  // how many to list
 }
 
+data Order {
+  longest: Bool,             // put the longest request first
+  limit: lookup.Limit = 20,  // how many to list
+}
+
 Options is cli.Cli { folder as "STORE", command as "COMMAND" }
 Filter is cli.Cli { kind as "--kind", limit as "-n --limit" }
+Order is cli.Cli { limit as "-n --limit" }
 Init is cli.Cli { budget as "--budget SIZE" }
 
 data ByteCount { size: Size }
@@ -86,6 +94,7 @@ fn run(folder: Path, command: Command) -> u8 {
     }
     :show(trace_id) => return show(store.open(folder), trace_id)
     :list(filter) => return list(store.open(folder), filter)
+    :find(wanted, order) => return find(store.open(folder), wanted, order)
     :check => return check(store.open(folder))
     :status => io.write_stdout(report.status_text(store.open(folder)))
   }
@@ -110,10 +119,32 @@ fn list(opened: Store, filter: Filter) -> u8 {
   query = Query { conditions: Conditions { kind: filter.kind }, limit: filter.limit }
   var findings = lookup.Findings {}
   io.with_stdout(add => {
-    findings = lookup.search(opened, query, trace => add("{view.summary_line(trace)}\n"))
+    findings = lookup.search(opened, query, trace => add("{view.listed_line(trace)}\n"))
   })
 
   report_all(findings.problems)
+}
+
+// A trace that was kept long ago may still come first, so the search has no limit of its own.
+fn find(opened: Store, wanted: Conditions, order: Order) -> u8 {
+  var best = Shortlist(order.limit)
+  findings = lookup.search(opened, Query { conditions: wanted }, trace => {
+    request = trace.tree.request()
+    best.offer(if order.longest { request.duration } else { request.start }, view.found_line(trace))
+  })
+
+  lines = best.into_lines()
+  io.with_stdout(add => {
+    for line in lines { add("{line}\n") }
+  })
+
+  report_search(findings)
+}
+
+// A file that can't be read may hold a match, so there's then no saying that none does.
+fn report_search(findings: lookup.Findings) -> u8 {
+  if findings.count > 0 or not findings.problems.is_empty() { return report_all(findings.problems) }
+  io.report(exit_incomplete, "traces: no trace matches")
 }
 
 // Opening the store has already checked its head and its segment.

@@ -314,6 +314,106 @@ test "a damaged or missing sealed file is reported, and hides no other" with sce
   })
 }
 
+const no_match = not_shown("no trace matches")
+
+fn ids_in(listing: Str) -> Text {
+  listing.lines().map(line => line.words().get(2) else "").join(" ")
+}
+
+fn found(options: Str) -> Text { ids_in(output_of("find {options}")) }
+
+// Makes a store that has room for every trace.
+fn with_roomy_store(scene: fn()) {
+  scenarios.run(main, autostart: false, () => {
+    expect output_of("init") == ""
+    scene()
+  })
+}
+
+test "find orders the whole store by microseconds, and ties go in list's order" with scenarios {
+  with_roomy_store(() => {
+    send(1, [booking_line("a", "r", "web book", (1999, 5))])
+    send(60, [booking_line("b", "r", "web book", (1998, 6))])
+    send(120, [booking_line("c", "r", "web book", (1998, 5), `,"error":"no"`)])
+    send(130, [])
+    expect ids_in(output_of("list")) == "c b a"
+    expect found("") == "a c b" and found("-n 2") == "a c"
+    expect found("--longest") == "b c a" and found("--longest -n 2") == "b c"
+    expect found("--longest --kind ordinary -n 2") == "b a"
+    expect output_of("find -n 1")
+      == "2024-05-01T09:00:44.001Z  ordinary  a      0.005 ms    1 span   web: book\n"
+  })
+}
+
+test "find gives 20 traces unless it's asked for more" with scenarios {
+  with_roomy_store(() => {
+    send(1, List.filled_by(21, number => span_line("t{number}", "book")))
+    send(60, [])
+    expect found("") == ids_in(output_of("list -n 20"))
+    expect found("-n {Int.max_value()}") == ids_in(output_of("list -n 21"))
+  })
+}
+
+test "a late span can make a trace match, and a late root changes its request" with scenarios {
+  with_roomy_store(() => {
+    send(1, [booking_line("t", "a", "bank pay", (1_000_000, 9000), `,"error":"no"`)])
+    send(60, [])
+    by_first_span = "--since 2024-05-01T09:00:45Z --request-min 9ms"
+    expect found(by_first_span) == "t" and run_command("db find --service mail") == no_match
+
+    send(70, [booking_line("t", "b", "mail send", (2_000_000, 1000))])
+    send(120, [])
+    send(130, [booking_line("t", "r", "web book", (0, 2000))])
+    if each(false, true) { send(180, []) }
+    expect run_command("db find {by_first_span}") == no_match
+    for service in ["bank", "mail", "web"] {
+      expect output_of("find --service {service} --until 2024-05-01T09:00:45Z")
+        == "2024-05-01T09:00:44.000Z  failed    t      2.000 ms    3 spans  web: book\n"
+    }
+  })
+}
+
+test "find judges traces that share an id apart" with scenarios {
+  with_roomy_store(() => {
+    send(1, [span_line("t", "book", error: "declined")])
+    send(20, [])
+    send(321, [span_line("t", "mail")])
+    send(360, [])
+    expect found("") == "t t" and found("--name book") == "t" and found("--name mail") == "t"
+    expect run_command("db find --kind failed --name mail") == no_match
+  })
+}
+
+test "waiting and dropped traces never match" with scenarios {
+  with_store(() => {
+    expect run_command("db find") == no_match
+    fill_store()
+    expect found("--name book") == "kept"
+  })
+}
+
+test "wrong conditions are a wrong command line" with scenarios {
+  with_store(() => {
+    time = "2024-05-01T09:00:00Z"
+    for options in ["--attr status", "--since {time} --until {time}", "--span-min 5", "-n 0"] {
+      expect run_command("db find {options}").exit_code == 2
+    }
+  })
+}
+
+test "beside a file that can't be read, find answers from the others" with scenarios {
+  with_store(() => {
+    keep_three_traces()
+    file = "db/sealed/00000001.traces"
+    if each(false, true) { remove_file(file) } else { write_file(file, "something else") }
+    damage = run_command("db check")
+    result = run_command("db find")
+    expect ids_in(result.stdout) == "c a" and CommandResult { ..result, stdout: "" } == damage
+    expect run_command("db find -n 1").exit_code == 3
+    expect run_command("db find --name search") == damage
+  })
+}
+
 fn contents_of(file: Str) -> List<u8> {
   read_file_bytes(file) else panic("the store has this file")
 }
@@ -355,7 +455,7 @@ const first_format = embed "first_format/"
 test "a store in the first format is refused by every command, and left as it is" with scenarios {
   with_store(() => {
     for (name, contents) in first_format { write_file("db/{name}", contents) }
-    for command in ["check", "list", "show a", "status", "decide", "ingest"] {
+    for command in ["check", "list", "find", "show a", "status", "decide", "ingest"] {
       expect run_command("db {command}")
         == refusal("that store has files in the first format, which is no longer read")
     }

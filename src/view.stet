@@ -33,10 +33,16 @@ pub fn trace_text(trace: Trace) -> Text {
   text
 }
 
-pub fn summary_line(trace: Trace) -> Text {
+pub fn listed_line(trace: Trace) -> Text { summary_line(trace.decision.at, trace) }
+
+pub fn found_line(trace: Trace) -> Text {
+  summary_line(Moment.from_ms(trace.tree.request().start / 1000), trace)
+}
+
+fn summary_line(time: Moment, trace: Trace) -> Text {
   request = trace.tree.request()
   columns = [
-    "{trace.decision.at}",
+    "{time}",
     trace.decision.kind.name.pad_end(8),
     printable(trace.id),
     "{milliseconds(request.duration).pad_start(9)} ms",
