@@ -4,6 +4,7 @@ import settings
 import system
 import ./baseline { Kind }
 import ./conditions { Conditions }
+import ./delay_totals { DelayTotals }
 import ./engine { Interval, Settings, default_root_wait }
 import ./ingest
 import ./lookup { Query }
@@ -25,6 +26,7 @@ type Command =
   | show(trace_id: Text)     // print a trace's tree, and the calls that delayed it
   | list(Filter)             // list the kept traces, newest first
   | find(Conditions, Order)  // list the kept traces that match, the latest request first
+  | delays(Conditions)       // add up the calls that delayed the kept traces that match
   | status                   // print the settings, the budget and the totals
   | check                    // read every file, and report any damage
 
@@ -95,6 +97,7 @@ fn run(folder: Path, command: Command) -> u8 {
     :show(trace_id) => return show(store.open(folder), trace_id)
     :list(filter) => return list(store.open(folder), filter)
     :find(wanted, order) => return find(store.open(folder), wanted, order)
+    :delays(wanted) => return delays(store.open(folder), wanted)
     :check => return check(store.open(folder))
     :status => io.write_stdout(report.status_text(store.open(folder)))
   }
@@ -138,6 +141,13 @@ fn find(opened: Store, wanted: Conditions, order: Order) -> u8 {
     for line in lines { add("{line}\n") }
   })
 
+  report_search(findings)
+}
+
+fn delays(opened: Store, wanted: Conditions) -> u8 {
+  var totals = DelayTotals()
+  findings = lookup.search(opened, Query { conditions: wanted }, trace => totals.add(trace.tree))
+  if findings.count > 0 { io.write_stdout(view.delays_text(totals)) }
   report_search(findings)
 }
 

@@ -330,6 +330,76 @@ fn with_roomy_store(scene: fn()) {
   })
 }
 
+// A span of a booking, timed in microseconds from 09:00:00.
+fn morning_line(
+  trace_id: Str,
+  span_id: Str,
+  call: Str,
+  timing: (Int, Int),
+  more: Str = "",
+) -> Text {
+  booking_line(trace_id, span_id, call, (timing.0 - 44_000_000, timing.1), more)
+}
+
+test "bookings are found without their ids, and their delays are added up" with scenarios {
+  customer = `,"attributes":{"customer":"c7"}`
+  timed_out = `,"error":"timed out","attributes":{"status":504,"retry":true,"fee":1.50,"card":null}`
+  early = [
+    morning_line("b1", "r", "web POST /bookings", (1_000_000, 1_200_000), customer),
+    morning_line("b1", "a", "bank authorize", (1_100_000, 1_000_000), timed_out),
+    morning_line("b2", "r", "web POST /bookings", (3_000_000, 700_000)),
+    morning_line("b2", "a", "seats hold", (3_000_000, 200_000), `,"error":"lock timed out"`),
+    morning_line("b2", "b", "seats hold", (3_200_000, 200_000)),
+    morning_line("b2", "c", "bank authorize", (3_400_000, 200_000), `,"attributes":{"status":200}`),
+    morning_line("b2", "d", "cache get", (3_410_000, 5000)),
+    morning_line("b3", "r", "web POST /bookings", (2_000_999, 500_000)),
+    morning_line("s1", "r", "web GET /flights", (4_000_000, 3_000_000)),
+  ]
+  read_timed_out = `,"error":"read timed out","attributes":{"status":"504"}`
+  late = [
+    morning_line("b3", "a", "bank authorize", (2_050_000, 400_000), read_timed_out),
+    morning_line("w1", "r", "bank authorize", (58_000_000, 900_000), `,"error":"timed out"`),
+  ]
+
+  with_roomy_store(() => {
+    expect output_of("ingest --now 2024-05-01T09:00:10Z", early.join("")) == summary(9)
+    expect output_of("ingest --now 2024-05-01T09:01:00Z", late.join("")) == """
+      spans    1 collected, 1 late and kept, 0 late and dropped, 0 repeated
+      kept     2 failed, 0 slow, 0 rare, 2 ordinary
+      dropped  0 failed, 0 slow, 0 rare, 0 ordinary
+
+      """
+
+    b1 = "2024-05-01T09:00:01.000Z  failed    b1   1200.000 ms    2 spans  web: POST /bookings\n"
+    b2 = "2024-05-01T09:00:03.000Z  failed    b2    700.000 ms    5 spans  web: POST /bookings\n"
+    b3 = "2024-05-01T09:00:02.000Z  ordinary  b3    500.000 ms    2 spans  web: POST /bookings\n"
+    expect output_of("find --service bank --error 'timed out'") == b3 + b1
+    window = "--since 2024-05-01T09:00:01Z --until 2024-05-01T09:00:04Z"
+    expect output_of("find {window} --longest -n 2") == b1 + b2
+    expect output_of("delays --name 'POST /bookings'") == """
+      3 traces, 2400.000 ms in all
+
+        delay ms      share     traces  call
+        1600.000      66.7%          3  bank: authorize
+         400.000      16.7%          1  seats: hold
+         400.000      16.7%          3  web: POST /bookings
+
+      """
+
+    attributes = "--attr status=504 --attr retry=true --attr fee=1.50"
+    expect output_of("delays {attributes} --span-min 1s") == """
+      1 trace, 1200.000 ms in all
+
+        delay ms      share     traces  call
+        1000.000      83.3%          1  bank: authorize
+         200.000      16.7%          1  web: POST /bookings
+
+      """
+
+    expect run_command("db find --attr customer=c7 --attr status=504") == no_match
+  })
+}
+
 test "find orders the whole store by microseconds, and ties go in list's order" with scenarios {
   with_roomy_store(() => {
     send(1, [booking_line("a", "r", "web book", (1999, 5))])
@@ -386,9 +456,10 @@ test "find judges traces that share an id apart" with scenarios {
 
 test "waiting and dropped traces never match" with scenarios {
   with_store(() => {
-    expect run_command("db find") == no_match
+    expect run_command("db find") == no_match and run_command("db delays") == no_match
     fill_store()
     expect found("--name book") == "kept"
+    expect output_of("delays --name book").starts_with("1 trace, 2.000 ms in all")
   })
 }
 
@@ -397,11 +468,12 @@ test "wrong conditions are a wrong command line" with scenarios {
     time = "2024-05-01T09:00:00Z"
     for options in ["--attr status", "--since {time} --until {time}", "--span-min 5", "-n 0"] {
       expect run_command("db find {options}").exit_code == 2
+      expect run_command("db delays {options}").exit_code == 2
     }
   })
 }
 
-test "beside a file that can't be read, find answers from the others" with scenarios {
+test "beside a file that can't be read, find and delays answer from the others" with scenarios {
   with_store(() => {
     keep_three_traces()
     file = "db/sealed/00000001.traces"
@@ -411,6 +483,11 @@ test "beside a file that can't be read, find answers from the others" with scena
     expect ids_in(result.stdout) == "c a" and CommandResult { ..result, stdout: "" } == damage
     expect run_command("db find -n 1").exit_code == 3
     expect run_command("db find --name search") == damage
+
+    summed = run_command("db delays")
+    expect summed.stdout.starts_with("2 traces, 4.000 ms in all")
+    expect CommandResult { ..summed, stdout: "" } == damage
+    expect run_command("db delays --name search") == damage
   })
 }
 
@@ -455,7 +532,7 @@ const first_format = embed "first_format/"
 test "a store in the first format is refused by every command, and left as it is" with scenarios {
   with_store(() => {
     for (name, contents) in first_format { write_file("db/{name}", contents) }
-    for command in ["check", "list", "find", "show a", "status", "decide", "ingest"] {
+    for command in ["check", "list", "find", "delays", "show a", "status", "decide", "ingest"] {
       expect run_command("db {command}")
         == refusal("that store has files in the first format, which is no longer read")
     }

@@ -23,6 +23,11 @@ pub Span is Bytes
 // A span on its way in. Once it has joined its trace, it no longer carries the trace's id.
 pub data Arrival { trace_id: Text, span: Span }
 
+// What a span did, which many spans may have in common.
+pub data Call { service: Text, name: Text }
+
+pub fn Span.call(self) -> Call { Call { service: @service, name: @name } }
+
 pub fn Span.end(self) -> Int { @start + @duration }
 
 pub fn Span.is_failed(self) -> Bool { @error is not none }

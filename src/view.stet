@@ -1,8 +1,9 @@
-// Draws a kept trace for a terminal.
+// Draws kept traces for a terminal.
 import printf
 import ./critical_path
+import ./delay_totals { DelayTotals }
 import ./lookup { Trace }
-import ./span { Span }
+import ./span { Call }
 import ./tree { Node }
 
 // A deeper span shows its depth as a number, or a long chain would print mostly spaces.
@@ -19,14 +20,14 @@ pub fn trace_text(trace: Trace) -> Text {
   for at, node in nodes {
     mark = if delays[at] is none { " " } else { "*" }
     start = milliseconds(node.span.start - request.start)
-    call = "{mark} {indent(node.depth)}{call_text(node.span)}{remarks(node)}"
+    call = "{mark} {indent(node.depth)}{call_text(node.span.call())}{remarks(node)}"
     text.add(row(start, milliseconds(node.span.duration), call))
   }
 
   text.add("\n" + row("delay ms", "share", "  critical path"))
   for at, node in nodes {
     delay = delays[at] else continue
-    call = "  {indent(node.depth)}{call_text(node.span)}"
+    call = "  {indent(node.depth)}{call_text(node.span.call())}"
     text.add(row(milliseconds(delay), share(delay, request.duration), call))
   }
 
@@ -47,9 +48,25 @@ fn summary_line(time: Moment, trace: Trace) -> Text {
     printable(trace.id),
     "{milliseconds(request.duration).pad_start(9)} ms",
     trace.tree.nodes.size.with_noun("span ", "spans").pad_start(9),
-    call_text(request),
+    call_text(request.call()),
   ]
   columns.join("  ")
+}
+
+pub fn delays_text(totals: DelayTotals) -> Text {
+  var text = "{totals.traces.with_noun("trace")}, {milliseconds(totals.micros)} ms in all\n\n"
+  text.add(counted_row("delay ms", "share", "traces", "call"))
+  for (call, delay) in totals.rows() {
+    percent = share(delay.micros, totals.micros)
+    count = delay.traces.with_commas()
+    text.add(counted_row(milliseconds(delay.micros), percent, count, call_text(call)))
+  }
+
+  text
+}
+
+fn counted_row(first: Str, second: Str, count: Str, rest: Str) -> Text {
+  "{first.pad_start(10)} {row(second, count, rest)}"
 }
 
 fn row(first: Str, second: Str, rest: Str) -> Text {
@@ -60,7 +77,7 @@ fn indent(depth: Size) -> Text {
   if depth <= max_indent { "  ".repeat(depth) } else { "  ".repeat(max_indent) + "({depth}) " }
 }
 
-fn call_text(span: Span) -> Text { printable("{span.service}: {span.name}") }
+fn call_text(call: Call) -> Text { printable("{call.service}: {call.name}") }
 
 fn remarks(node: Node) -> Text {
   var text = ""
@@ -70,12 +87,12 @@ fn remarks(node: Node) -> Text {
   printable(text)
 }
 
-fn milliseconds(micros: Int) -> Text {
+fn milliseconds(micros: i128) -> Text {
   sign = if micros < 0 { "-" } else { "" }
-  "{sign}{micros.abs() / 1000}.{(micros.abs() % 1000).zero_pad(3)}"
+  "{sign}{micros.abs() / 1000}.{Int(micros.abs() % 1000).zero_pad(3)}"
 }
 
-fn share(delay: Int, whole: Int) -> Text {
+fn share(delay: i128, whole: i128) -> Text {
   if whole == 0 { "-" } else { "{(100.0 * F64(delay) / F64(whole)).to_fixed(1)}%" }
 }
 

@@ -1,4 +1,5 @@
 import ./samples { timed }
+import ./span { Span }
 import ./traces { Decision }
 
 fn drawn(take spans: List<Span>) -> Text {
@@ -42,4 +43,29 @@ test "a span's text can't control the terminal" {
 test "a long chain of calls stops being indented" {
   text = drawn(List.filled_by(500, depth => timed("{depth}", "{depth - 1}", 0, 9)))
   expect text.contains("(499) web: 499") and text.lines().all(line => line.size < 100)
+}
+
+fn summed(span: Span, times: Int) -> List<Text> {
+  var totals = DelayTotals()
+  for _ in 0..times { totals.add(tree.assemble([span])) }
+  delays_text(totals).lines().map(line => "{line}")
+}
+
+test "delays are printed exactly, far beyond 64 bits" {
+  expect summed(timed("book", none, 0, 253_402_300_799_999_999), 100_001) == [
+    "100,001 traces, 25340483482300799899.999 ms in all",
+    "",
+    "  delay ms      share     traces  call",
+    "25340483482300799899.999     100.0%    100,001  web: book",
+  ]
+}
+
+test "requests that took no time have a total, and no rows" {
+  expect summed(timed("book", none, 5, 5), 1)
+    == ["1 trace, 0.000 ms in all", "", "  delay ms      share     traces  call"]
+}
+
+test "a call's name in the delays can't control the terminal" {
+  lines = summed(timed("a{Char(27)}[2J\nb", none, 0, 1), 1)
+  expect lines.size == 4 and not lines[3].has(27)
 }
