@@ -594,6 +594,31 @@ test "while its input stays open, ingest stores spans and decides traces" with s
   })
 }
 
+test "find and delays answer beside a running ingest" with scenarios {
+  with_store(() => {
+    process = start_command("db ingest")
+    process.type_text(span_line("t", "book", error: "declined"))
+    wait(11s)
+    expect found("") == "t" and run_command("db delays --name mail") == no_match
+    process.type_text(span_line("t", "mail", "book"))
+    wait(each(1s, 1m))
+    expect found("--name mail") == "t" and output_of("delays").ends_with("1  web: mail\n")
+
+    process.close_input()
+    expect process.wait_for_exit(1s) == 0
+  })
+}
+
+const before_root_wait = embed "before_root_wait/"
+
+test "find and delays read an older store, and leave even its overdue traces" with scenarios {
+  with_store(() => {
+    for (name, contents) in before_root_wait { write_file("db/{name}", contents) }
+    expect found("") == "kept" and output_of("delays").starts_with("1 trace, ")
+    for (name, contents) in before_root_wait { expect contents_of("db/{name}") == contents }
+  })
+}
+
 test "an idle ingest decides the traces that another command stored" with scenarios {
   with_store(() => {
     process = start_command("db ingest")
@@ -691,5 +716,14 @@ test "two commands at once act as if one ran after the other" with scenarios {
       first_input: more_spans("pay"),
       second_input: more_spans("seat"),
     )
+  })
+}
+
+test "find and delays see all of a commit that overlaps them, or none of it" with scenarios {
+  writer = each(Concurrent.append, Concurrent.seal)
+  reader = each("db find --name pay", "db delays")
+  with_store(() => {
+    fill_store()
+    check_concurrent(writer.arguments, reader, reads: reads, first_input: more_spans("pay"))
   })
 }

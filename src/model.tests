@@ -6,6 +6,8 @@ import random
 import system { FakeDisk }
 import xxh
 import ./baseline { Kind }
+import ./conditions { Attribute, Conditions }
+import ./delay_totals { DelayTotals }
 import ./engine { Batch, Engine, Settings }
 import ./lookup { Query }
 import ./samples { timed }
@@ -333,4 +335,123 @@ test "slow, rare and ordinary traces compete for space as they do in the model" 
 
   trial.send(edit rng, max(rules.quiet, rules.root_wait) + rules.period, delayed)
   trial.look_up(none)
+}
+
+fn either(edit rng: random.Rng) -> Text {
+  if rng.below(2) == 0 { "a" } else { "ab" }
+}
+
+// A span's parent has a lower number, so it may be missing, but there are no cycles.
+fn varied_arrival(edit rng: random.Rng) -> Arrival {
+  number = rng.below(5)
+  start = rng.below(6)
+  var span = timed("{number}", none, start, start + rng.below(8))
+  if number > 0 and rng.below(4) > 0 { span.parent_id = "{rng.below(number)}" }
+  span.service = either(edit rng)
+  span.name = either(edit rng)
+  if rng.below(3) == 0 { span.error = either(edit rng) }
+  for _ in 0..rng.below(4) { span.attributes.put(either(edit rng), either(edit rng)) }
+  Arrival { trace_id: "t{rng.below(4)}", span }
+}
+
+fn random_conditions(edit rng: random.Rng) -> Conditions {
+  var wanted = Conditions {}
+  for _ in 0..rng.below(4) {
+    match rng.below(8) {
+      0 => wanted.kind = if rng.below(2) == 0 { Kind.failed } else { Kind.ordinary }
+      1 => {
+        since = Moment.epoch() + rng.below(5) * 1us
+        wanted = Conditions { ..wanted, since, until: since + (1 + rng.below(4)) * 1us }
+      }
+      2 => wanted.request_min = rng.below(8) * 1us
+      3 => wanted.service = either(edit rng)
+      4 => wanted.name = either(edit rng)
+      5 => wanted.error = ["", "a", "b"][rng.below(3)]
+      6 => wanted.attributes.push(Attribute { key: either(edit rng), value: either(edit rng) })
+      else => wanted.span_min = rng.below(8) * 1us
+    }
+  }
+
+  wanted
+}
+
+// The longest root, or else the longest span whose parent is missing.
+fn Trace.first_shown(self) -> Span {
+  tops = @spans.filter(span => not @spans.any(other => other.id == span.parent_id))
+  tops.min_by(span => (span.parent_id is not none, -span.duration, span.start, copy span.id))
+    else panic("there are no cycles")
+}
+
+fn Trace.meets(self, wanted: Conditions) -> Bool {
+  var spans = @spans.filter(span => span.duration * 1us >= (wanted.span_min else 0s))
+  if wanted.service is some(service) { spans.retain(span => span.service == service) }
+  if wanted.name is some(name) { spans.retain(span => span.name == name) }
+  if wanted.error is some(text) {
+    spans.retain(span => span.error is some(error) and error.contains(text))
+  }
+
+  for attribute in wanted.attributes {
+    spans.retain(span => span.attributes.any((key, value) => Attribute { key, value } == attribute))
+  }
+
+  request = @first_shown()
+  start = Moment.epoch() + request.start * 1us
+  not spans.is_empty()
+    and (wanted.kind else @kind) == @kind
+    and (wanted.since else start) <= start < (wanted.until else (start + 1us))
+    and request.duration * 1us >= (wanted.request_min else 0s)
+}
+
+// Returns the call that the request was waiting for in each of its microseconds.
+fn Trace.waits(self) -> List<Text> {
+  request = @first_shown()
+  List.filled_by(request.duration, elapsed => {
+    moment = request.start + elapsed
+    running = @spans.filter(span => span.start <= moment < span.start + span.duration)
+    var waited = copy request
+    loop {
+      children = running.filter(span => span.parent_id == waited.id)
+      waited =
+        children.min_by(span => (-span.start - span.duration, span.start, copy span.id)) else break
+    }
+
+    "{waited.service} {waited.name}"
+  })
+}
+
+// Expects that a new reader finds just the model's matches, and gets the same sums from them.
+fn Trial.search(self, wanted: Conditions) {
+  var found = List<Text>(), totals = DelayTotals()
+  findings = lookup.search(store.open("db"), Query { conditions: wanted }, trace => {
+    found.push("{trace.id} at {trace.decision.at.seconds()}")
+    totals.add(trace.tree)
+  })
+
+  matches = @model.traces.filter(trace => trace.is_kept and trace.meets(wanted))
+  expect found.sorted() == matches.map(trace => "{trace.id} at {trace.decided else -1}").sorted()
+  expect findings == lookup.Findings { count: matches.size }
+
+  waits = matches.map(trace => trace.waits())
+  all = waits.flat_map(calls => copy calls)
+  rows = Set.of(all).map(call => {
+    (-i128(all.count(other => other == call)), copy call, waits.count(calls => calls.has(call)))
+  })
+
+  expect totals.traces == matches.size and totals.micros == all.size
+  expect rows.sorted() == totals.rows().map(((call, delay)) => {
+    (-delay.micros, "{call.service} {call.name}", Int(delay.traces))
+  })
+}
+
+test "conditions pick the model's matches, whose delays add up as the model's do" (
+  rules: Rules,
+  seed: u64,
+) {
+  var rng = random.new(seed), trial = Trial(rules)
+  for _ in 0..30 {
+    pause = random_pause(edit rng)
+    arrivals = List.filled_by(rng.below(5), _ => varied_arrival(edit rng))
+    trial.send(edit rng, pause, arrivals)
+    trial.search(random_conditions(edit rng))
+  }
 }
