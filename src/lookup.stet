@@ -25,10 +25,19 @@ fn Query.may_match(self, part: Part) -> Bool {
 // If there are `problems`, the search may have missed traces, or some of their late spans.
 pub data Findings { count: Int = 0, problems: List<Text> = [] }
 
+// With a long grace period, most of a store may be late spans. A search holds this many bytes of
+// them until it reaches the rest of their traces, and reads any others twice.
+const default_late_room = 32 << 20
+
 // Visits the matching traces, most recently kept first. It goes on past a sealed file that can't be
 // read, so that one damaged file doesn't hide all the others.
-pub fn search<E>(store: Store, query: Query, visit: fn(Trace) fails E) -> Findings {
-  var findings = Findings {}, joiner = Joiner {}
+pub fn search<E>(
+  store: Store,
+  query: Query,
+  visit: fn(Trace) fails E,
+  late_room: Size = default_late_room,
+) -> Findings {
+  var findings = Findings {}, joiner = Joiner { store, room: late_room }
   for number in reverse 0..=store.sealed_count() {
     parts = candidates(store, number, query) catch e {
       findings.problems.push("{e}")
@@ -37,7 +46,12 @@ pub fn search<E>(store: Store, query: Query, visit: fn(Trace) fails E) -> Findin
 
     for part in reverse parts {
       if not query.may_match(part) { continue }
-      trace = joiner.join(part) else continue
+      if part.is_late {
+        joiner.set_aside(part, number)
+        continue
+      }
+
+      trace = joiner.join(part, edit findings.problems)
       if not query.conditions.are_met_by(trace.decision.kind, trace.tree) { continue }
       visit(trace)
       findings.count += 1
@@ -65,16 +79,42 @@ pub fn find_damage(store: Store) -> List<Text> {
   problems
 }
 
-// Takes parts from newest to oldest, and so meets a trace's late parts before its first one.
-type Joiner { late_spans: Map<Int, List<Span>> = Map() }
+// A late part's packed spans, or the number of the file to read them from again.
+type LatePart = held(List<u8>) | left_in(Size)
 
-fn Joiner.join(edit self, part: Part) -> Trace? {
-  spans = unpack(part.packed)
-  if part.is_late {
-    @late_spans.get_or_insert(part.decision.serial, []).append(spans)
-    return none
+// Takes parts from newest to oldest, and so meets a trace's late parts before its first one.
+// `room` is how many more bytes of them it may hold.
+type Joiner { store: read Store, room: Size, late_parts: Map<Int, List<LatePart>> = Map() }
+
+fn Joiner.set_aside(edit self, part: Part, number: Size) {
+  edit late = @late_parts.get_or_insert(part.decision.serial, [])
+  if part.packed.size > @room { return late.push(:left_in(number)) }
+  @room -= part.packed.size
+  late.push(:held(part.packed))
+}
+
+fn Joiner.join(edit self, first: Part, edit problems: List<Text>) -> Trace {
+  var spans = unpack(first.packed)
+  for late in @late_parts.swap_remove(first.decision.serial) else [] {
+    match late {
+      :held(packed) => {
+        @room += packed.size
+        spans.append(unpack(packed))
+      }
+      :left_in(number) => spans.append(@read_again(number, first)) catch e {
+        problems.push_unique("{e}")
+      }
+    }
   }
 
-  late = @late_spans.swap_remove(part.decision.serial) else []
-  Trace { id: part.trace_id, decision: part.decision, tree: tree.assemble(spans + late) }
+  Trace { id: first.trace_id, decision: first.decision, tree: tree.assemble(spans) }
+}
+
+fn Joiner.read_again(self, number: Size, first: Part) -> List<Span> {
+  serial = first.decision.serial
+  if number == @store.sealed_count() { return unpack(@store.engine.unsealed[serial].packed) }
+  parts = @store.open_sealed(number).find(first.trace_id)
+  late = parts.first_where(part => part.decision.serial == serial)
+    else panic("a sealed file never changes")
+  unpack(late.packed)
 }

@@ -420,15 +420,16 @@ fn Trace.waits(self) -> List<Text> {
 }
 
 // Expects that a new reader finds just the model's matches, and gets the same sums from them.
-fn Trial.search(self, wanted: Conditions) {
+fn Trial.search(self, wanted: Conditions, late_room: Size) {
   var found = List<Text>(), totals = DelayTotals()
   findings = lookup.search(store.open("db"), Query { conditions: wanted }, trace => {
-    found.push("{trace.id} at {trace.decision.at.seconds()}")
+    found.push("{trace.id} at {trace.decision.at.seconds()}: {trace.tree.nodes.size}")
     totals.add(trace.tree)
-  })
+  }, late_room)
 
   matches = @model.traces.filter(trace => trace.is_kept and trace.meets(wanted))
-  expect found.sorted() == matches.map(trace => "{trace.id} at {trace.decided else -1}").sorted()
+  expect found.sorted()
+    == matches.map(trace => "{trace.id} at {trace.decided else -1}: {trace.spans.size}").sorted()
   expect findings == lookup.Findings { count: matches.size }
 
   waits = matches.map(trace => trace.waits())
@@ -452,6 +453,7 @@ test "conditions pick the model's matches, whose delays add up as the model's do
     pause = random_pause(edit rng)
     arrivals = List.filled_by(rng.below(5), _ => varied_arrival(edit rng))
     trial.send(edit rng, pause, arrivals)
-    trial.search(random_conditions(edit rng))
+    wanted = random_conditions(edit rng)
+    trial.search(wanted, late_room: [0, 50, 10_000][rng.below(3)])
   }
 }
