@@ -87,6 +87,47 @@ def test_outsized_traces():
         _, tree, _ = run("outsized", "show", trace_id).split("\n\n")
         assert tree.count("web: book") == count
     assert "x" * 20_000_000 in run("outsized", "show", "long")
+    assert run("outsized", "find", "--name=book").count("100,000 spans") == 3
+    assert run("outsized", "delays").endswith("     0.040     100.0%          4  web: book\n")
+
+
+def test_complaints_without_ids():
+    """The seats service reports ten minutes late, and says more than a search has room to hold."""
+    rng = random.Random(4)
+    run("complaints", "init", "--grace=1h")
+    requests, locked_out, late = {}, set(), [[] for _ in range(20)]
+    for minute in range(10):
+        lines = []
+        for number in range(1200):
+            trace_id = f"{minute}.{number}"
+            start, duration = requests[trace_id] = rng.randrange(5000), rng.randrange(200, 900)
+            status = 409 if rng.randrange(40) == 0 else 200
+            if status == 409:
+                locked_out.add(trace_id)
+            lines.append(span(trace_id, "web", "", start, duration))
+            late[minute + 10].append(span(trace_id, "seats", "web", start, 50, "seats",
+                                          attributes=dict(status=status, map="x" * 4000)))
+        run("complaints", "ingest", now(minute, 5), lines=lines)
+    for minute in range(10, 20):
+        run("complaints", "ingest", now(minute, 5), lines=late[minute])
+
+    def ids(*args):
+        return [line.split()[2] for line in run("complaints", *args).splitlines()]
+
+    listed = ids("list", "-n", "99999")
+    assert sorted(listed) == sorted(requests)
+    for conditions, wanted in [([], requests), (["--attr=status=409"], locked_out)]:
+        matches = [trace_id for trace_id in listed if trace_id in wanted]
+        latest = sorted(matches, key=lambda trace_id: -requests[trace_id][0])
+        longest = sorted(matches, key=lambda trace_id: -requests[trace_id][1])
+        assert ids("find", *conditions, "-n", "99999") == latest
+        assert ids("find", *conditions, "--longest") == longest[:20]
+
+        count, total = len(matches), sum(requests[trace_id][1] for trace_id in matches)
+        heading, _, _, *rows = run("complaints", "delays", *conditions).splitlines()
+        assert heading == f"{count:,} traces, {total / 1000:.3f} ms in all", heading
+        assert rows == [f"{delay / 1000:10.3f} {delay / total:10.1%} {count:10,}  {service}: book"
+                        for service, delay in [("web", total - 50 * count), ("seats", 50 * count)]]
 
 
 def test_hung_bookings_beside_a_runaway_worker():
@@ -138,5 +179,6 @@ def test_services_that_report_at_once():
 
 test_busy_site()
 test_outsized_traces()
+test_complaints_without_ids()
 test_hung_bookings_beside_a_runaway_worker()
 test_services_that_report_at_once()
