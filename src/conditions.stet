@@ -43,7 +43,26 @@ pub Attribute is FromText {
   }
 }
 
+spec fn is_wanted_request(wanted: Conditions, request: Span) -> Bool {
+  (if wanted.since is some(since) { since.micros() <= request.start })
+    and (if wanted.until is some(until) { request.start < until.micros() })
+    and (if wanted.request_min is some(least) { least.micros() <= request.duration })
+}
+
+spec fn is_wanted_span(wanted: Conditions, span: Span) -> Bool {
+  (if wanted.service is some(service) { span.service == service })
+    and (if wanted.name is some(name) { span.name == name })
+    and (if wanted.error is some(text) { span.error is some(error) and error.contains(text) })
+    and (if wanted.span_min is some(least) { least.micros() <= span.duration })
+    and every pair in wanted.attributes { span.attributes.get(pair.key) == pair.value }
+}
+
 pub fn Conditions.are_met_by(self, kind: Kind, tree: Tree) -> Bool {
+  claim result
+    == ((@kind else kind) == kind
+      and is_wanted_request(self, tree.nodes[0].span)
+      and any node in tree.nodes { is_wanted_span(self, node.span) })
+
   @allow_kind(kind)
     and @allow_request(tree.request())
     and tree.nodes.any(node => @allow_span(node.span))

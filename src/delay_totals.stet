@@ -12,10 +12,16 @@ pub type DelayTotals {
   pub readonly micros: i128 = 0,
   by_call: Map<Call, Delay> = Map(),
 }
+  claim @micros == @by_call.values().sum(delay => delay.micros)
+  claim every _, delay in @by_call {
+    delay.micros > 0 and 1 <= delay.traces <= delay.last_trace <= @traces
+  }
 
 pub fn DelayTotals.new() -> DelayTotals { DelayTotals {} }
 
 pub fn DelayTotals.add(edit self, tree: Tree) {
+  claim @traces == old @traces + 1 and @micros == old @micros + tree.nodes[0].span.duration
+
   @traces += 1
   @micros += tree.request().duration
   for at, own_time in critical_path.delays(tree) {
@@ -29,6 +35,10 @@ pub fn DelayTotals.add(edit self, tree: Tree) {
 
 // Returns each call that delayed a request, the largest delay first.
 pub fn DelayTotals.rows(self) -> List<(Call, Delay)> {
+  // The rows add up to the total. None is empty, or counts more traces than there were.
+  claim result.sum(row => row.1.micros) == @micros
+  claim every row in result { row.1.micros > 0 and 1 <= row.1.traces <= @traces }
+
   var rows = @by_call.map((call, delay) => (copy call, delay))
   rows.sort_by(((call, delay)) => (-delay.micros, call.service[..], call.name[..]))
   rows

@@ -130,6 +130,9 @@ fn list(opened: Store, filter: Filter) -> u8 {
 
 // A trace that was kept long ago may still come first, so the search has no limit of its own.
 fn find(opened: Store, wanted: Conditions, order: Order) -> u8 {
+  claim never uses files except [files.read]
+  claim before view.found_line(trace) { wanted.are_met_by(trace.decision.kind, trace.tree) }
+
   var best = Shortlist(order.limit)
   findings = lookup.search(opened, Query { conditions: wanted }, trace => {
     request = trace.tree.request()
@@ -145,6 +148,11 @@ fn find(opened: Store, wanted: Conditions, order: Order) -> u8 {
 }
 
 fn delays(opened: Store, wanted: Conditions) -> u8 {
+  claim never uses files except [files.read]
+  claim before DelayTotals.add(_, tree) {
+    any kind: Kind { wanted.are_met_by(kind, tree) }
+  }
+
   var totals = DelayTotals()
   findings = lookup.search(opened, Query { conditions: wanted }, trace => totals.add(trace.tree))
   if findings.count > 0 { io.write_stdout(view.delays_text(totals)) }

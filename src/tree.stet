@@ -8,7 +8,7 @@ pub data Node { span: Span, parent: Size?, depth: Size }
 
 // The nodes are in depth-first order, with each span's children by their start times. The first one
 // stands for the request: it's the longest span without a parent, or else the longest detached one.
-pub type Tree { pub readonly nodes: List<Node> } where nodes.size > 0
+pub type Tree { pub readonly nodes: List<Node> } where nodes.size > 0 and nodes[0].parent is none
 
 pub fn assemble(take spans: List<Span>) -> Tree {
   require spans.size > 0
