@@ -43,6 +43,11 @@ decisions. The last command prints the booking's tree, and how long each call he
       1000.000      80.0%        bank: authorize
         15.000       1.2%      seats: release
 
+To find that booking without its id, and to add up what delayed all the bookings:
+
+    tmp/traces tmp/demo find --service bank --error 'timed out'
+    tmp/traces tmp/demo delays --name 'POST /bookings'
+
 ## Commands
 
 Each is run as `traces STORE COMMAND`, and any number of them can use a store at once.
@@ -54,12 +59,28 @@ Each is run as `traces STORE COMMAND`, and any number of them can use a store at
 | `decide [--now TIME]` | Makes the decisions that are due, for when no `ingest` is running |
 | `show TRACE-ID` | Prints a trace's tree and critical path, or says why there's none |
 | `list [--kind failed\|slow\|rare\|ordinary] [-n 20]` | Lists the kept traces, newest first |
+| `find [CONDITIONS] [--longest] [-n 20]` | Lists the kept traces that match, each with its request's start. The latest comes first, or else the longest |
+| `delays [CONDITIONS]` | Adds up the critical paths of all the matches, with a row for each service and name that delayed any |
 | `status` | Prints the settings, the budget and the totals |
 | `check` | Reads every file, and reports any damage |
 
 `--now` stands in for the clock. The exit code is 1 if some input wasn't stored, or there's no trace
-to show or it's too large. It's 2 for a wrong command line, and 3 for any other failure, such as a
-damaged file or output that can't be written. But `list | head` ends quietly, with 141.
+to show or it's too large, or no trace matches. It's 2 for a wrong command line, and 3 for any other
+failure, such as a damaged file or output that can't be written. But `list | head` ends quietly,
+with 141.
+
+A kept trace matches if it meets all the conditions that are given. Its *request* is the first span
+that `show` prints. One and the same span has to meet all those that are about a span. Case matters.
+
+| Condition | What it asks |
+|-|-|
+| `--kind KIND` | The trace was kept as that kind |
+| `--since TIME`, `--until TIME` | The request started at or after the first, and before the second |
+| `--request-min DURATION` | The request took at least that long |
+| `--service TEXT`, `--name TEXT` | The span has exactly that service, or name |
+| `--error TEXT` | The span's error contains the text. `--error ''` takes any error |
+| `--attr KEY=VALUE` | The span has exactly that attribute. It's split at the first `=`, and may be repeated |
+| `--span-min DURATION` | The span took at least that long |
 
 A span is one line of JSON. Times are microseconds since 1970. `parent_id`, `error` and `attributes`
 may be left out, or be null. An attribute that's a number, `true` or `false` is stored as the string
@@ -112,6 +133,19 @@ These are proved of single steps, and not of a whole batch:
 The proofs about traces stop at the engine in memory, and are about calls that return. They take the
 engine to be one that this program made, so they rely on the files giving back what was written.
 
+These are proved of `find` and `delays`:
+
+- A trace is judged a match just if it meets the conditions above, and no other is listed or added
+  up. That each kept trace is read back once and whole to be judged, and that every match is then
+  used, is only tested.
+- `find` gathers its lines in a shortlist, which holds no more than its limit. That loses none until
+  it's full, and then only the one that comes last. It gives them back in order, with ties as they
+  came. That it's given `-n`, and each request's start or length, is only tested.
+- A critical path's delays add up exactly to its request's duration. The rows of `delays` are above
+  zero, and add up exactly to the sum of those durations. Which call each delay goes to, the `traces`
+  column and the order of the rows are only tested.
+- Once the store is open, neither does anything to a file but read it.
+
 ## What's checked on every read
 
 Each frame has a checksum. The head has a digest of its segment, and the segment has a stamp for
@@ -120,15 +154,16 @@ each sealed file, so a sound file in the wrong place is reported too. NOTES.md h
 ## What's only tested
 
 - Restarts, sealing and lookups, against a second-by-second model. It covers late spans after
-  sealing, two writers, and slow, rare and ordinary traces that compete for space.
+  sealing, two writers, and slow, rare and ordinary traces that compete for space. It also says
+  which traces match, and which call each microsecond of their requests went to.
 - That a trace that's too large is counted as failed or ordinary, has no part in other ratings, and
   leaves the disk.
 - That a store from before the root wait is read rightly, and that its waiting traces get the wait.
 - A kill, a power cut or a failing disk at each file operation, and commands that overlap.
 - That damage is noticed: changed bytes, files that are cut, too long or missing, and files from the
   wrong place, store or backup.
-- Trees, critical paths, the order among failed traces and among ordinary ones, reading the input,
-  and all that's printed.
+- Trees, which calls are on a critical path, the order among failed traces and among ordinary ones,
+  reading the input and the command line, and all that's printed.
 
 ## Size
 
@@ -141,5 +176,11 @@ One that's too large takes only its id and a few bytes: a trace of 2.4 million s
 segment of 117 MB to one of 153 bytes when its period ended.
 A lookup also opens every sealed file, and there's one for each period that kept something. Each
 adds about 5 bytes to every later segment.
+
+`find` and `delays` read every kept trace, whatever the conditions, since the files are indexed only
+by id. Over a day at the default budget (13 GB, and 16 million traces), each took 83 s and 117 MB,
+which is the memory that opening that store takes. They hold one sealed file at a time, and their own
+output. A lookup also holds up to 32 MiB of late spans until it reaches the rest of their traces. It
+only notes where any others are, and reads them again.
 
 src/engine.stet makes the decisions, and src/store.stet and src/sealed.stet describe the files.
