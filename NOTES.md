@@ -1,12 +1,17 @@
 # Notes
 
 ## Open questions about the spec
-- **Do the counts in `delays` have commas?** They do, as in `1,339 traces` and in the `traces` column,
-  since that's how `show` prints its count of spans. Times have none. Plain digits would suit a script.
+- **Should `prune` end a trace's grace period?** It does. The ticket says that a span with a pruned
+  trace's id starts a new trace, which only makes a difference within the grace period, so that's
+  taken as an exception to rule 2. Such late spans may then be kept, as a trace of their own. It can't
+  happen if `--before` is more than a grace period ago.
+- **Should there be a way to give up a lost sealed file?** There's none. `prune` leaves a file that it
+  can't read, so it and the lookups exit with 3 until a sound copy is put back, however old the file is.
 
 ## Rules that must always hold
 1. A trace is kept or dropped as a whole. I never get some of its spans without the rest.
-2. A span that arrives within the grace period follows its trace's decision, even after a restart.
+2. A span that arrives within the grace period follows its trace's decision, even after a restart,
+   unless that trace has been pruned.
 3. Within a budget period, no other trace takes space that a waiting failed trace could have used.
 4. The traces that are kept in a period fit its budget. Only late spans go over, and that's paid back.
 5. Once a command has succeeded, no crash or power cut loses its spans or changes its decisions.
@@ -20,6 +25,10 @@
     are stored.
 11. `delays` covers just the traces that `find` would give with no limit, and its rows add up exactly
     to its total.
+12. After a `prune`, a trace that was kept at or after the given time is shown exactly as before. No
+    `prune` touches a trace that's kept after it has run.
+13. Once `prune` has succeeded, no trace that it removed comes back, even after a crash or a `prune`
+    with an earlier time.
 
 ## Other rules
 - A trace has failed if any of its spans has an `error`. An empty or null `error` or `parent_id` is none.
@@ -42,7 +51,16 @@
 - A kept trace's late span is kept even if it doesn't fit, and its bytes are owed. The debt is paid
   from what failed traces leave, in that period or later ones, before any other trace gets space.
   It has no cap, so it can mean that only failed traces are kept for hours.
-- Kept traces are never removed.
+- Only `prune` removes kept traces. It takes each one whole, with its late spans, if it was kept before
+  the given time. If the clock was ever set back, those needn't be the last ones that `list` prints.
+- `prune` makes no decisions, and gives no bytes back to the budget. Dropped traces keep their grace.
+- A sealed file is deleted once it holds only pruned traces. Any other keeps all of its bytes. If a
+  crash leaves such a file behind, it's no longer part of the store, and the next `prune` deletes it.
+- Old traces in a sealed file that `prune` can't read are pruned too, but never counted. If the file is
+  put back, they stay pruned, and the next `prune` can delete it.
+- `prune` writes a new segment before it deletes anything, so it needs that much free space.
+- `prune` doesn't wait for lookups. If it deletes a file that one has yet to read, `show`, `find` and
+  `delays` start again. `list` prints as it goes, so it leaves out the pruned traces from there on.
 - A span arrives when its batch is committed. So one that's read in the last 250 ms of its grace
   period, or while another command holds the lock, may miss it.
 - A span's own start time has no part in quiet, grace or budget periods.
@@ -69,7 +87,7 @@
 - A `--now` that's earlier than the store's last commit is refused.
 - Only `ingest` and `decide` make decisions. A store's settings can't be changed.
 - A store that was made before there was a root wait gets the default, and so do its waiting traces.
-  Once this program has ended a period in it, the earlier one can't read it.
+- Once this program has written to a store, earlier ones can't read it, and report it as damaged.
 - On the critical path, a span waits for whichever of its running children ends last. A child that
   outlives its parent counts until the parent ends, even if it was never waited for.
 - A span whose parent is missing, or at which a cycle of parents was cut, is shown as detached.
@@ -78,6 +96,7 @@
   apart. Neither command changes the store, or holds all the matches unless `-n` asks for them.
 - `--request-min` and `--span-min` may be `0s`, and an `--attr` may have an empty key or value.
 - `find` compares microseconds, though it prints starts cut to the millisecond. Ties go in `list`'s order.
+- Counts in `delays` have commas, as in `1,339 traces` and in the `traces` column. Times have none.
 - `delays` has a row for each service and name whose delay is above zero. Ties go by service and then
   name, in byte order. If the matches took no time at all, it prints its headings and no rows.
 - Beside a sealed file that can't be read, `find` and `delays` judge a trace by the spans that `show`
