@@ -4,6 +4,7 @@ import bytes { Bytes }
 import xxh
 import ./baseline { Baseline, Kind, Rating }
 import ./budget { Budget }
+import ./cutoffs { Cutoff }
 import ./span { Arrival }
 import ./traces { Bundle, Decision, Part, part_cost }
 import ./tree
@@ -162,6 +163,13 @@ pub fn Engine.take_unsealed(edit self) -> List<Part> {
   claim identical(self, Engine { ..old self, unsealed: @unsealed })
 
   replace(edit @unsealed, Map()).values()
+}
+
+// Forgets the traces that were kept before this time. Returns what stands for them in sealed files.
+pub fn Engine.prune(edit self, before: Moment) -> Cutoff {
+  @unsealed.retain((_, part) => part.decision.at >= before)
+  @decided.retain((_, decided) => not (decided.kept is some(kept) and kept.decision.at < before))
+  Cutoff { before, next_serial: @next_serial }
 }
 
 pub fn Engine.is_in_grace(self, id: Str) -> Bool {

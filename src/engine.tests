@@ -236,3 +236,17 @@ test "setting the clock back neither shortens nor lengthens a wait" {
   engine.at(101)
   expect not engine.is_in_grace("k")
 }
+
+test "a pruned trace's id starts a new trace, and other decisions keep their grace" {
+  var engine = with_room_for(2)
+  engine.at(0, [failing("old"), fine("dropped")])
+  engine.at(10, [failing("new")])
+  engine.at(60, [fine("waiting")])
+  _ = engine.prune(Moment.from_seconds(60))
+  expect engine.kept() == "new:a"
+
+  engine.at(61, [fine("old"), fine("new", "b"), fine("dropped", "b")])
+  expect engine.kept() == "new:ab" and engine.waiting.keys() == ["waiting", "old"]
+  _ = engine.prune(Moment.from_seconds(9999))
+  expect engine.kept() == "" and engine.decided.keys() == ["dropped"] and engine.waiting.size == 2
+}
