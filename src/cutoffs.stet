@@ -1,4 +1,5 @@
 // Says which traces have been pruned. A sealed file never changes, so it may still hold some.
+import bytes { Bytes }
 import ./traces { Decision }
 
 // One prune. `next_serial` is that of the first trace to be kept after it. The time alone wouldn't
@@ -6,6 +7,8 @@ import ./traces { Decision }
 pub data Cutoff { before: Moment, next_serial: Int }
 
 pub type Cutoffs { all: List<Cutoff> }
+
+pub Cutoffs is Bytes
 
 pub fn Cutoffs.new() -> Cutoffs { Cutoffs { all: [] } }
 

@@ -45,7 +45,7 @@ pub fn search<E>(
     }
 
     for part in reverse parts {
-      if not query.may_match(part) { continue }
+      if not query.may_match(part) or store.cutoffs().cover(part.decision) { continue }
       if part.is_late {
         joiner.set_aside(part, number)
         continue

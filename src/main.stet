@@ -27,6 +27,7 @@ type Command =
   | list(Filter)             // list the kept traces, newest first
   | find(Conditions, Order)  // list the kept traces that match, the latest request first
   | delays(Conditions)       // add up the calls that delayed the kept traces that match
+  | prune(Prune)             // remove the traces that were kept before a time
   | status                   // print the settings, the budget and the totals
   | check                    // read every file, and report any damage
 
@@ -50,6 +51,10 @@ data Filter {
 data Order {
   longest: Bool,             // put the longest request first
   limit: lookup.Limit = 20,  // how many to list
+}
+
+data Prune {
+  before: Moment,  // a time as list prints it, such as 2024-05-01T00:00:00Z
 }
 
 Options is cli.Cli { folder as "STORE", command as "COMMAND" }
@@ -98,6 +103,7 @@ fn run(folder: Path, command: Command) -> u8 {
     :list(filter) => return list(store.open(folder), filter)
     :find(wanted, order) => return find(store.open(folder), wanted, order)
     :delays(wanted) => return delays(store.open(folder), wanted)
+    :prune(Prune { before }) => return prune(folder, before)
     :check => return check(store.open(folder))
     :status => io.write_stdout(report.status_text(store.open(folder)))
   }
@@ -163,6 +169,12 @@ fn delays(opened: Store, wanted: Conditions) -> u8 {
 fn report_search(findings: lookup.Findings) -> u8 {
   if findings.count > 0 or not findings.problems.is_empty() { return report_all(findings.problems) }
   io.report(exit_incomplete, "traces: no trace matches")
+}
+
+fn prune(folder: Path, before: Moment) -> u8 {
+  pruned = store.prune(folder, before)
+  io.write_stdout("pruned {pruned.count.with_noun("trace", "traces")}\n")
+  report_all(pruned.problems)
 }
 
 // Opening the store has already checked its head and its segment.

@@ -532,7 +532,18 @@ const first_format = embed "first_format/"
 test "a store in the first format is refused by every command, and left as it is" with scenarios {
   with_store(() => {
     for (name, contents) in first_format { write_file("db/{name}", contents) }
-    for command in ["check", "list", "find", "delays", "show a", "status", "decide", "ingest"] {
+    commands: List<Text> = [
+      "check",
+      "list",
+      "find",
+      "delays",
+      "show a",
+      "status",
+      "decide",
+      "ingest",
+      pruning(999),
+    ]
+    for command in commands {
       expect run_command("db {command}")
         == refusal("that store has files in the first format, which is no longer read")
     }
@@ -725,5 +736,91 @@ test "find and delays see all of a commit that overlaps them, or none of it" wit
   with_store(() => {
     fill_store()
     check_concurrent(writer.arguments, reader, reads: reads, first_input: more_spans("pay"))
+  })
+}
+
+fn pruning(seconds: Int) -> Text { "prune --before {Moment.from_seconds(seconds)}" }
+
+fn listed() -> Text { ids_in(output_of("list")) }
+
+test "prune removes what was kept before a time, and not what waits or is kept then"
+    with scenarios {
+  first = [
+    morning_line("b1", "r", "web POST /bookings", (1_000_000, 1_200_000)),
+    morning_line("b1", "a", "bank authorize", (1_125_000, 1_000_000), `,"error":"timed out"`),
+    morning_line("s1", "r", "web GET /flights", (2_000_000, 300_000)),
+  ]
+  second = morning_line("s2", "r", "web GET /flights", (59_000_000, 400_000))
+  third = morning_line("b1", "r", "web POST /bookings", (598_000_000, 700_000))
+
+  with_roomy_store(() => {
+    expect output_of("ingest --now 2024-05-01T09:00:10Z", first.join("")) == summary(3)
+    expect output_of("ingest --now 2024-05-01T09:01:00Z", second)
+      == summary(1, kept_failed: 1, kept_ordinary: 1)
+    expect output_of("ingest --now 2024-05-01T09:10:00Z", third) == summary(1, kept_ordinary: 1)
+    expect output_of("prune --before 2024-05-01T09:10:00Z") == "pruned 2 traces\n"
+    expect run_command("db show s1") == not_shown("s1 isn't in the store")
+    expect output_of("decide --now 2024-05-01T09:11:00Z") == summary(0, kept_ordinary: 1)
+    expect output_of("list") == """
+      2024-05-01T09:11:00.000Z  ordinary  b1    700.000 ms    1 span   web: POST /bookings
+      2024-05-01T09:10:00.000Z  ordinary  s2    400.000 ms    1 span   web: GET /flights
+
+      """
+  })
+}
+
+test "prune needs a time and a store" with scenarios {
+  with_store(() => {
+    for options in ["", "--before", "--before 7d", "--before 2024-05-01", "--before ''"] {
+      expect run_command("db prune {options}").exit_code == 2
+    }
+
+    expect output_of(pruning(0)) == "pruned 0 traces\n"
+    expect run_command("other {pruning(0)}")
+      == refusal("there's no store in that folder; make one with init")
+  })
+}
+
+fn status_but_files() -> List<Text> {
+  output_of("status").lines().filter(line => not line.starts_with("files")).map(line => copy line)
+}
+
+test "each trace is pruned once, sealed or not, and nothing else changes" with scenarios {
+  with_store(() => {
+    keep_three_traces()
+    send(131, [span_line("d", "book", error: "declined")])
+    (state, shown) = (status_but_files(), output_of("show b"))
+    expect output_of(pruning(120)) == "pruned 1 trace\n" and output_of("show b") == shown
+    expect found("") == "c b" and output_of("delays").starts_with("2 traces")
+    expect output_of(pruning(120)) == "pruned 0 traces\n"
+    expect output_of(pruning(9999)) == "pruned 2 traces\n"
+    expect output_of(pruning(0)) == "pruned 0 traces\n" and listed() == ""
+    expect status_but_files() == state and output_of("check") == "no damage found\n"
+  })
+}
+
+test "a time in the future spares what's kept later, even with a pruned id" with scenarios {
+  with_roomy_store(() => {
+    keep_three_traces()
+    expect output_of(pruning(9999)) == "pruned 3 traces\n"
+    expect output_of("ingest {now(130)}", span_line("a", "book")) == summary(1)
+    send(180, [])
+    expect output_of(pruning(180)) == "pruned 0 traces\n" and listed() == "a"
+    expect output_of("show a").starts_with("trace a: 1 span, kept as ordinary")
+  })
+}
+
+test "a running ingest forgets a pruned trace, and doesn't seal it" with scenarios {
+  with_roomy_store(() => {
+    process = start_command("db ingest")
+    process.type_text(span_line("t", "book", error: "declined"))
+    wait(each(11s, 71s))
+    expect output_of("prune --before 9999-01-01T00:00:00Z") == "pruned 1 trace\n"
+    process.type_text(span_line("t", "mail"))
+    wait(2m)
+    expect listed() == "t" and output_of("show t").starts_with("trace t: 1 span, kept as ordinary")
+
+    process.close_input()
+    expect process.wait_for_exit(1s) == 0
   })
 }

@@ -100,6 +100,10 @@ pub fn SealedFile.parts(self) -> List<Part> {
 // Reads every frame, and fails if one is damaged.
 pub fn SealedFile.verify(self) {
   _ = @parts()
+  @verify_index()
+}
+
+pub fn SealedFile.verify_index(self) {
   for range in @directory.pages { _ = @read_at<Page>(range.offset) }
 }
 

@@ -1,11 +1,13 @@
 // Keeps an engine in a folder:
 //
-//     head          has the current segment's number, length and digest, and counts the sealed files
+//     head          has the current segment's number, length and digest, counts the sealed files,
+//                   and says what has been pruned
 //     segments/N    a checkpoint of the engine, the sealed files' stamps, and each batch since
 //     sealed/N      what was kept in one period
 //
 // A segment lasts for one budget period. Then what was kept is sealed, what's still waiting moves
-// to the next segment's checkpoint, and the dropped spans go with the old file.
+// to the next segment's checkpoint, and the dropped spans go with the old file. A prune starts a
+// new segment too, but seals nothing.
 //
 // Saving the head is the only step that changes what the store holds. Anything that it doesn't
 // cover was left by a crash, and is written over. So a bad frame that it does cover is damage.
@@ -13,10 +15,14 @@
 // stamps, so files from different stores or backups are never read as one store.
 import bytes { Bytes }
 import io
+import ./cutoffs { Cutoffs }
 import ./engine { Batch, Engine, Settings, Tally }
 import ./frame { Damaged, Prefix }
 import ./sealed { Stamp }
 import ./span { Arrival }
+import ./traces { Part }
+
+part store_prune
 
 // A head in the first format has no digest, and is refused.
 data Head is Bytes {
@@ -25,6 +31,7 @@ data Head is Bytes {
   sealed_count: Size,
   has_stamps: Bool = false,
   digest: u64? = none,
+  cutoffs: Cutoffs = Cutoffs(),
 }
 
 data Stamps is Bytes { all: List<Stamp> }
@@ -262,7 +269,12 @@ fn Store.start_next_segment(edit self) -> Head {
     sealed_count += 1
   }
 
-  segment = @head.segment + 1
+  @write_checkpoint(Head { ..@head, sealed_count })
+}
+
+// Returns the head, moved on to a new segment that holds the engine and the stamps.
+fn Store.write_checkpoint(edit self, head: Head) -> Head {
+  segment = head.segment + 1
   @prefix = Prefix {}
   var checkpoint = @prefix.encode_next(@engine)
   has_stamps = not @stamps.is_empty()
@@ -271,7 +283,7 @@ fn Store.start_next_segment(edit self) -> Head {
   }
 
   io.save(segment_path(@folder, segment), checkpoint)
-  Head { segment, length: @prefix.length, sealed_count, has_stamps, digest: @prefix.digest }
+  Head { ..head, segment, length: @prefix.length, has_stamps, digest: @prefix.digest }
 }
 
 fn Store.remove_old_segments(self) {
@@ -283,6 +295,8 @@ fn Store.remove_old_segments(self) {
 pub fn Store.sealed_count(self) -> Size { @head.sealed_count }
 
 pub fn Store.segment_size(self) -> Size { @head.length }
+
+pub fn Store.cutoffs(self) -> read Cutoffs { @head.cutoffs }
 
 // The sealed files are numbered from 0, oldest first.
 pub fn Store.open_sealed(self, number: Size) -> sealed.SealedFile {

@@ -32,7 +32,8 @@ expect_text out 'kept     1 failed'
 
 to_full_disk() { "$@" > /dev/full; }
 
-for command in list find delays check status 'show t' decide ingest; do
+for command in list find delays check status 'show t' decide ingest \
+    'prune --before 2024-05-01T00:00:00Z'; do
   expect_exit 3 to_full_disk "$PROGRAM" db $command < /dev/null
   expect_text err 'the disk is full'
 done
