@@ -38,8 +38,8 @@ pub fn search<E>(
   late_room: Size = default_late_room,
 ) -> Findings {
   var findings = Findings {}, joiner = Joiner { store, room: late_room }
-  for number in reverse 0..=store.sealed_count() {
-    parts = candidates(store, number, query) catch e {
+  for position in reverse 0..=store.sealed_count() {
+    parts = candidates(store, position, query) catch e {
       findings.problems.push("{e}")
       continue
     }
@@ -47,7 +47,7 @@ pub fn search<E>(
     for part in reverse parts {
       if not query.may_match(part) or store.cutoffs().cover(part.decision) { continue }
       if part.is_late {
-        joiner.set_aside(part, number)
+        joiner.set_aside(part, position)
         continue
       }
 
@@ -62,33 +62,33 @@ pub fn search<E>(
   findings
 }
 
-// The number after the last sealed file's stands for the parts that aren't sealed yet.
-fn candidates(store: Store, number: Size, query: Query) -> List<Part> {
-  if number == store.sealed_count() { return store.engine.unsealed.values() }
-  file = store.open_sealed(number)
+// The position after the last sealed file's stands for the parts that aren't sealed yet.
+fn candidates(store: Store, position: Size, query: Query) -> List<Part> {
+  if position == store.sealed_count() { return store.engine.unsealed.values() }
+  file = store.open_sealed(position)
   if query.trace_id is some(id) { file.find(id) } else { file.parts() }
 }
 
 // Reads all of every sealed file, and says what's wrong with each bad one.
 pub fn find_damage(store: Store) -> List<Text> {
   var problems = List<Text>()
-  for number in 0..store.sealed_count() {
-    store.open_sealed(number).verify() catch e { problems.push("{e}") }
+  for position in 0..store.sealed_count() {
+    store.open_sealed(position).verify() catch e { problems.push("{e}") }
   }
 
   problems
 }
 
-// A late part's packed spans, or the number of the file to read them from again.
+// A late part's packed spans, or the position of the file to read them from again.
 type LatePart = held(List<u8>) | left_in(Size)
 
 // Takes parts from newest to oldest, and so meets a trace's late parts before its first one.
 // `room` is how many more bytes of them it may hold.
 type Joiner { store: read Store, room: Size, late_parts: Map<Int, List<LatePart>> = Map() }
 
-fn Joiner.set_aside(edit self, part: Part, number: Size) {
+fn Joiner.set_aside(edit self, part: Part, position: Size) {
   edit late = @late_parts.get_or_insert(part.decision.serial, [])
-  if part.packed.size > @room { return late.push(:left_in(number)) }
+  if part.packed.size > @room { return late.push(:left_in(position)) }
   @room -= part.packed.size
   late.push(:held(part.packed))
 }
@@ -101,7 +101,7 @@ fn Joiner.join(edit self, first: Part, edit problems: List<Text>) -> Trace {
         @room += packed.size
         spans.append(unpack(packed))
       }
-      :left_in(number) => spans.append(@read_again(number, first)) catch e {
+      :left_in(position) => spans.append(@read_again(position, first)) catch e {
         problems.push_unique("{e}")
       }
     }
@@ -110,10 +110,10 @@ fn Joiner.join(edit self, first: Part, edit problems: List<Text>) -> Trace {
   Trace { id: first.trace_id, decision: first.decision, tree: tree.assemble(spans) }
 }
 
-fn Joiner.read_again(self, number: Size, first: Part) -> List<Span> {
+fn Joiner.read_again(self, position: Size, first: Part) -> List<Span> {
   serial = first.decision.serial
-  if number == @store.sealed_count() { return unpack(@store.engine.unsealed[serial].packed) }
-  parts = @store.open_sealed(number).find(first.trace_id)
+  if position == @store.sealed_count() { return unpack(@store.engine.unsealed[serial].packed) }
+  parts = @store.open_sealed(position).find(first.trace_id)
   late = parts.first_where(part => part.decision.serial == serial)
     else panic("a sealed file never changes")
   unpack(late.packed)

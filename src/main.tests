@@ -1,7 +1,7 @@
 // These tests run the real main on a simulated machine. Each command is a restart.
 import server/scenarios {
-  CommandResult, check_all_or_nothing, check_concurrent, read_file_bytes, remove_file, run_command,
-  start_command, wait, write_file,
+  CommandResult, check_all_or_nothing, check_concurrent, power_loss, read_file_bytes, remove_file,
+  run_command, start_command, wait, write_file,
 }
 import ./span
 
@@ -822,5 +822,122 @@ test "a running ingest forgets a pruned trace, and doesn't seal it" with scenari
 
     process.close_input()
     expect process.wait_for_exit(1s) == 0
+  })
+}
+
+// Returns the numbers of the sealed files on the disk, and expects that status counts just those.
+fn sealed_files() -> List<Int> {
+  numbers =
+    [0, 1, 2, 3, 4, 5].filter(n => read_file_bytes("db/sealed/0000000{n}.traces") is not none)
+  expect output_of("status").contains("files    {numbers.size} sealed")
+  numbers
+}
+
+// The five files hold a; b; a late span of a; late spans of a and b; and c.
+fn seal_late_spans() {
+  send(1, [span_line("a", "book")])
+  send(60, [span_line("b", "book")])
+  send(120, [])
+  send(180, [span_line("a", "mail", "book")])
+  send(240, [span_line("a", "pay", "book"), span_line("b", "pay", "book"), span_line("c", "book")])
+  send(300, [])
+}
+
+test "a sealed file is deleted once it holds no span of a trace that stays" with scenarios {
+  with_roomy_store(() => {
+    seal_late_spans()
+    shown = output_of("show b")
+    expect output_of(pruning(61)) == "pruned 1 trace\n" and sealed_files() == [1, 3, 4]
+    expect output_of("show b") == shown and output_of("check") == "no damage found\n"
+    expect output_of(pruning(121)) == "pruned 1 trace\n" and sealed_files() == [4]
+    expect output_of(pruning(301)) == "pruned 1 trace\n" and sealed_files() == []
+
+    send(301, [span_line("d", "book")])
+    send(360, [])
+    expect sealed_files() == [5] and listed() == "d"
+  })
+}
+
+test "prune reports and leaves a file that it can't read, and prunes the rest" with scenarios {
+  with_roomy_store(() => {
+    seal_late_spans()
+    file = "db/sealed/00000000.traces"
+    sound = contents_of(file)
+    match each(0..3) {
+      0 => remove_file(file)
+      1 => write_file(file, "something else")
+      else => write_file(file, contents_of("db/sealed/00000001.traces"))
+    }
+
+    (damage, damaged) = (run_command("db check"), read_file_bytes(file))
+    expect run_command("db {pruning(121)}")
+      == CommandResult { ..damage, stdout: "pruned 1 trace\n" }
+    expect damage.exit_code == 3 and run_command("db check") == damage
+    expect read_file_bytes(file) == damaged
+
+    // Its trace has lost its late spans, so it mustn't come back with the file.
+    write_file(file, sound)
+    expect listed() == "c" and sealed_files() == [0, 4]
+    expect output_of(pruning(0)) == "pruned 0 traces\n" and sealed_files() == [4]
+  })
+}
+
+test "a file that's lost after a prune doesn't pass for a pruned one" with scenarios {
+  with_roomy_store(() => {
+    seal_late_spans()
+    _ = output_of(pruning(61))
+    file = "db/sealed/0000000{each(1, 3)}.traces"
+    remove_file(file)
+    for command in ["check", "list", "find", "delays", "show b"] {
+      result = run_command("db {command}")
+      expect result.exit_code == 3 and result.stderr.contains(file)
+    }
+  })
+}
+
+test "prune works on an older store, and leaves even its overdue traces waiting" with scenarios {
+  with_store(() => {
+    for (name, contents) in before_root_wait { write_file("db/{name}", contents) }
+    state = status_but_files()
+    expect output_of(pruning(1)) == "pruned 0 traces\n" and listed() == "kept"
+    expect output_of(pruning(9999)) == "pruned 1 trace\n" and listed() == ""
+    expect sealed_files() == [] and status_but_files() == state
+  })
+}
+
+test "whatever fails, prune removes all of its traces for good, or none" with scenarios {
+  with_roomy_store(() => {
+    seal_late_spans()
+    send(301, [span_line("a", "seat", "book"), span_line("b", "seat", "book")])
+    (state, shown) = (status_but_files(), output_of("show b"))
+    first = simulate(() => run_command("db {pruning(61)}"))
+    power_loss()
+    expect listed() == "c b"
+      or (first.exit_code != 0 and output_of("show a").contains("a: 4 spans"))
+    expect output_of("show b") == shown and status_but_files() == state
+
+    // After a success, an earlier time brings nothing back. Otherwise a second try finishes the
+    // job.
+    if first.exit_code == 0 { expect sealed_files() == [1, 3, 4] }
+    _ = output_of(pruning(if first.exit_code == 0 { 0 } else { 61 }))
+    power_loss()
+    expect listed() == "c b" and sealed_files() == [1, 3, 4] and output_of("show b") == shown
+  })
+}
+
+test "prune and another writer at once act as if one ran after the other" with scenarios {
+  ours = "db {pruning(each(61, 9999))}"
+  theirs = "db {each("ingest {now(80)}", "ingest {now(120)}", pruning(100))}"
+  (first, second) = each((ours, theirs), (theirs, ours))
+  with_store(() => {
+    fill_store()
+    input = more_spans("pay")
+    check_concurrent(
+      first,
+      second,
+      reads: reads + ["db status"],
+      first_input: input,
+      second_input: input,
+    )
   })
 }

@@ -18,13 +18,15 @@ import io
 import ./cutoffs { Cutoffs }
 import ./engine { Batch, Engine, Settings, Tally }
 import ./frame { Damaged, Prefix }
+import ./numbering { Numbering }
 import ./sealed { Stamp }
 import ./span { Arrival }
 import ./traces { Part }
 
 part store_prune
 
-// A head in the first format has no digest, and is refused.
+// A head in the first format has no digest, and is refused. `sealed_count` leaves out the files
+// that prunes have retired.
 data Head is Bytes {
   segment: Size,
   length: Size,
@@ -32,6 +34,7 @@ data Head is Bytes {
   has_stamps: Bool = false,
   digest: u64? = none,
   cutoffs: Cutoffs = Cutoffs(),
+  numbering: Numbering = Numbering(),
 }
 
 data Stamps is Bytes { all: List<Stamp> }
@@ -70,7 +73,11 @@ pub type Store {
 fn head_path(folder: Path) -> Path { "{folder}/head" }
 fn segment_name(number: Size) -> Text { "{number.zero_pad(8)}.spans" }
 fn segment_path(folder: Path, number: Size) -> Path { "{folder}/segments/{segment_name(number)}" }
-fn sealed_path(folder: Path, number: Size) -> Path { "{folder}/sealed/{number.zero_pad(8)}.traces" }
+fn sealed_name(number: Int) -> Text { "{number.zero_pad(8)}.traces" }
+
+fn Store.sealed_path(self, position: Size) -> Path {
+  "{@folder}/sealed/{sealed_name(@head.numbering.number_at(position))}"
+}
 
 // A store that has lost its head still counts. What an unfinished `create` leaves doesn't: that's
 // at most a first segment, with nothing after its checkpoint.
@@ -264,7 +271,7 @@ fn Store.start_next_segment(edit self) -> Head {
   if not parts.is_empty() {
     encoded = sealed.encode(parts)
     io.make_folders("{@folder}/sealed")  // A copy of the store may have left out the empty folder.
-    io.save(sealed_path(@folder, sealed_count), encoded.contents)
+    io.save(@sealed_path(sealed_count), encoded.contents)
     @stamps.push(encoded.stamp)
     sealed_count += 1
   }
@@ -298,7 +305,7 @@ pub fn Store.segment_size(self) -> Size { @head.length }
 
 pub fn Store.cutoffs(self) -> read Cutoffs { @head.cutoffs }
 
-// The sealed files are numbered from 0, oldest first.
-pub fn Store.open_sealed(self, number: Size) -> sealed.SealedFile {
-  sealed.open(sealed_path(@folder, number), @stamps[number])
+// The oldest sealed file that remains is at position 0.
+pub fn Store.open_sealed(self, position: Size) -> sealed.SealedFile {
+  sealed.open(@sealed_path(position), @stamps[position])
 }

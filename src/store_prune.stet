@@ -1,5 +1,6 @@
 // Removes the traces that were kept before a time. The engine forgets those that it holds, and the
-// head's cutoffs hide those in sealed files.
+// head's cutoffs hide those in sealed files. A file that holds no others is *spent*. The same head
+// retires its number, and only then is it deleted.
 part of store
 
 // If there are `problems`, the count leaves out the traces in those files.
@@ -14,6 +15,7 @@ pub fn prune(folder: Path, before: Moment) -> Pruned {
   var opened = open(folder), survey = Survey { before }
   survey.read_new_files(opened)
   opened.commit_prune(edit survey)
+  opened.delete_retired_files(edit survey.pruned.problems)
   survey.pruned
 }
 
@@ -25,27 +27,57 @@ fn Store.commit_prune(edit self, edit survey: Survey) {
 
   var head = copy @head
   head.cutoffs.add(@engine.prune(survey.before))
-  @head = @write_checkpoint(head)
+  for position in reverse survey.spent {
+    head.numbering.retire(position)
+    _ = @stamps.remove(position)
+  }
+
+  @head = @write_checkpoint(Head { ..head, sealed_count: @stamps.size })
   save_head(@folder, @head)
   @remove_old_segments()
 }
 
-// What a prune has found in the first `files_read` sealed files.
-type Survey { before: Moment, files_read: Size = 0, pruned: Pruned = Pruned {} }
+// Goes by the folder's names, since an earlier prune may have stopped before it deleted its files.
+fn Store.delete_retired_files(self, edit problems: List<Text>) {
+  for name in sealed_names(@folder) {
+    number = name.trim_suffix(".traces").to_int() else continue
+    if not @head.numbering.is_retired(number) { continue }
+    delete_sealed(@folder, number) catch e { problems.push("{e}") }
+  }
+
+  io.sync("{@folder}/sealed")
+}
+
+fn delete_sealed(folder: Path, number: Int) {
+  io.remove("{folder}/sealed/{sealed_name(number)}", durable: false)
+}
+
+// What a prune has found in the first `files_read` sealed files. `spent` has positions, in order.
+type Survey {
+  before: Moment,
+  files_read: Size = 0,
+  spent: List<Size> = [],
+  pruned: Pruned = Pruned {},
+}
 
 fn Survey.read_new_files(edit self, store: Store) {
-  for number in @files_read..store.sealed_count() {
-    @read_file(store, number) catch e { @pruned.problems.push("{e}") }
+  for position in @files_read..store.sealed_count() {
+    @read_file(store, position) catch e { @pruned.problems.push("{e}") }
   }
 
   @files_read = store.sealed_count()
 }
 
-fn Survey.read_file(edit self, store: Store, number: Size) {
-  file = store.open_sealed(number)
+fn Survey.read_file(edit self, store: Store, position: Size) {
+  file = store.open_sealed(position)
   parts = file.parts()
   file.verify_index()
   @count_traces(parts, store.head.cutoffs)
+  if is_spent(parts, store.head.cutoffs, @before) { @spent.push(position) }
+}
+
+fn is_spent(parts: [Part], earlier: Cutoffs, before: Moment) -> Bool {
+  parts.all(part => part.decision.at < before or earlier.cover(part.decision))
 }
 
 // A trace is counted at its first part, by the first prune that removes it.
