@@ -1,5 +1,6 @@
 // Reads kept traces back, each with all of its late parts.
 import ./conditions { Conditions }
+import ./cutoffs { Cutoffs }
 import ./span { Span }
 import ./store { Store }
 import ./traces { Decision, Part, unpack }
@@ -23,7 +24,9 @@ fn Query.may_match(self, part: Part) -> Bool {
 }
 
 // If there are `problems`, the search may have missed traces, or some of their late spans.
-pub data Findings { count: Int = 0, problems: List<Text> = [] }
+// If it `was_overtaken`, a prune deleted a file ahead of it, and from there on it left out the
+// pruned traces. Each trace that it did visit was whole.
+pub data Findings { count: Int = 0, problems: List<Text> = [], was_overtaken: Bool = false }
 
 // With a long grace period, most of a store may be late spans. A search holds this many bytes of
 // them until it reaches the rest of their traces, and reads any others twice.
@@ -37,29 +40,29 @@ pub fn search<E>(
   visit: fn(Trace) fails E,
   late_room: Size = default_late_room,
 ) -> Findings {
-  var findings = Findings {}, joiner = Joiner { store, room: late_room }
+  var reader = Reader { store, cutoffs: store.cutoffs(), room: late_room }
   for position in reverse 0..=store.sealed_count() {
     parts = candidates(store, position, query) catch e {
-      findings.problems.push("{e}")
+      reader.miss_file(position, "{e}")
       continue
     }
 
     for part in reverse parts {
-      if not query.may_match(part) or store.cutoffs().cover(part.decision) { continue }
+      if not query.may_match(part) or reader.cutoffs.cover(part.decision) { continue }
       if part.is_late {
-        joiner.set_aside(part, position)
+        reader.set_aside(part, position)
         continue
       }
 
-      trace = joiner.join(part, edit findings.problems)
+      trace = reader.join(part) else continue
       if not query.conditions.are_met_by(trace.decision.kind, trace.tree) { continue }
       visit(trace)
-      findings.count += 1
-      if query.limit == findings.count { return findings }
+      reader.findings.count += 1
+      if query.limit == reader.findings.count { return reader.findings }
     }
   }
 
-  findings
+  reader.findings
 }
 
 // The position after the last sealed file's stands for the parts that aren't sealed yet.
@@ -73,7 +76,9 @@ fn candidates(store: Store, position: Size, query: Query) -> List<Part> {
 pub fn find_damage(store: Store) -> List<Text> {
   var problems = List<Text>()
   for position in 0..store.sealed_count() {
-    store.open_sealed(position).verify() catch e { problems.push("{e}") }
+    store.open_sealed(position).verify() catch e {
+      if store.cutoffs_if_retired(position) is none { problems.push("{e}") }
+    }
   }
 
   problems
@@ -84,16 +89,34 @@ type LatePart = held(List<u8>) | left_in(Size)
 
 // Takes parts from newest to oldest, and so meets a trace's late parts before its first one.
 // `room` is how many more bytes of them it may hold.
-type Joiner { store: read Store, room: Size, late_parts: Map<Int, List<LatePart>> = Map() }
+type Reader {
+  store: read Store,
+  cutoffs: Cutoffs,
+  room: Size,
+  late_parts: Map<Int, List<LatePart>> = Map(),
+  findings: Findings = Findings {},
+}
 
-fn Joiner.set_aside(edit self, part: Part, position: Size) {
+// A file that a prune has deleted isn't a problem. But it may have held a trace's late spans, so
+// the rest of that trace has to be left out too.
+fn Reader.miss_file(edit self, position: Size, take problem: Text) {
+  if @store.cutoffs_if_retired(position) is some(latest) {
+    @cutoffs = latest
+    @findings.was_overtaken = true
+  } else {
+    @findings.problems.push_unique(problem)
+  }
+}
+
+fn Reader.set_aside(edit self, part: Part, position: Size) {
   edit late = @late_parts.get_or_insert(part.decision.serial, [])
   if part.packed.size > @room { return late.push(:left_in(position)) }
   @room -= part.packed.size
   late.push(:held(part.packed))
 }
 
-fn Joiner.join(edit self, first: Part, edit problems: List<Text>) -> Trace {
+// Returns none if the trace turns out to have been pruned.
+fn Reader.join(edit self, first: Part) -> Trace? {
   var spans = unpack(first.packed)
   for late in @late_parts.swap_remove(first.decision.serial) else [] {
     match late {
@@ -102,15 +125,16 @@ fn Joiner.join(edit self, first: Part, edit problems: List<Text>) -> Trace {
         spans.append(unpack(packed))
       }
       :left_in(position) => spans.append(@read_again(position, first)) catch e {
-        problems.push_unique("{e}")
+        @miss_file(position, "{e}")
       }
     }
   }
 
+  if @cutoffs.cover(first.decision) { return none }
   Trace { id: first.trace_id, decision: first.decision, tree: tree.assemble(spans) }
 }
 
-fn Joiner.read_again(self, position: Size, first: Part) -> List<Span> {
+fn Reader.read_again(self, position: Size, first: Part) -> List<Span> {
   serial = first.decision.serial
   if position == @store.sealed_count() { return unpack(@store.engine.unsealed[serial].packed) }
   parts = @store.open_sealed(position).find(first.trace_id)

@@ -99,10 +99,10 @@ fn run(folder: Path, command: Command) -> u8 {
       var opened = store.open(folder)
       io.write_stdout(report.tally_text(opened.commit([], when.now)))
     }
-    :show(trace_id) => return show(store.open(folder), trace_id)
+    :show(trace_id) => return answer(folder, opened => show(opened, trace_id))
     :list(filter) => return list(store.open(folder), filter)
-    :find(wanted, order) => return find(store.open(folder), wanted, order)
-    :delays(wanted) => return delays(store.open(folder), wanted)
+    :find(wanted, order) => return answer(folder, opened => find(opened, wanted, order))
+    :delays(wanted) => return answer(folder, opened => delays(opened, wanted))
     :prune(Prune { before }) => return prune(folder, before)
     :check => return check(store.open(folder))
     :status => io.write_stdout(report.status_text(store.open(folder)))
@@ -111,9 +111,20 @@ fn run(folder: Path, command: Command) -> u8 {
   0
 }
 
+// A lookup has printed nothing, and may have seen only some of the traces that a prune removed.
+type Overtaken {}
+
+// Starts the lookup again until it has answered from one state of the store.
+fn answer<E>(folder: Path, look_up: fn(Store) -> u8 fails Overtaken | E) -> u8 {
+  loop {
+    return look_up(store.open(folder)) catch Overtaken(_) { continue }
+  }
+}
+
 fn show(opened: Store, trace_id: Str) -> u8 {
   var texts = List<Text>()
   findings = lookup.search(opened, Query { trace_id }, trace => texts.push(view.trace_text(trace)))
+  if findings.was_overtaken { fail Overtaken {} }
   io.write_stdout(texts.join("\n"))
   if not findings.problems.is_empty() { return report_all(findings.problems) }
 
@@ -145,6 +156,7 @@ fn find(opened: Store, wanted: Conditions, order: Order) -> u8 {
     best.offer(if order.longest { request.duration } else { request.start }, view.found_line(trace))
   })
 
+  if findings.was_overtaken { fail Overtaken {} }
   lines = best.into_lines()
   io.with_stdout(add => {
     for line in lines { add("{line}\n") }
@@ -161,6 +173,7 @@ fn delays(opened: Store, wanted: Conditions) -> u8 {
 
   var totals = DelayTotals()
   findings = lookup.search(opened, Query { conditions: wanted }, trace => totals.add(trace.tree))
+  if findings.was_overtaken { fail Overtaken {} }
   if findings.count > 0 { io.write_stdout(view.delays_text(totals)) }
   report_search(findings)
 }

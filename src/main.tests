@@ -941,3 +941,12 @@ test "prune and another writer at once act as if one ran after the other" with s
     )
   })
 }
+
+test "a lookup that answers at its end sees all of a prune that overlaps it, or none"
+    with scenarios {
+  reader = "db {each("show a", "find", "delays", "check")}"
+  with_store(() => {
+    keep_three_traces()
+    check_concurrent(reader, "db {pruning(9999)}", reads: ["db list"])
+  })
+}

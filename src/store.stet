@@ -309,3 +309,10 @@ pub fn Store.cutoffs(self) -> read Cutoffs { @head.cutoffs }
 pub fn Store.open_sealed(self, position: Size) -> sealed.SealedFile {
   sealed.open(@sealed_path(position), @stamps[position])
 }
+
+// If a prune has retired this file since the store was opened, returns the cutoffs as they are now.
+// A head is replaced whole, and before any file is deleted, so this needs no lock.
+pub fn Store.cutoffs_if_retired(self, position: Size) -> Cutoffs? {
+  head = read_head(@folder)
+  if head.numbering.is_retired(@head.numbering.number_at(position)) { head.cutoffs } else { none }
+}
