@@ -56,6 +56,7 @@
 - `prune` makes no decisions, and gives no bytes back to the budget. Dropped traces keep their grace.
 - A sealed file is deleted once it holds only pruned traces. Any other keeps all of its bytes. If a
   crash leaves such a file behind, it's no longer part of the store, and the next `prune` deletes it.
+- `prune` needs to open every sealed file, but may miss damage in one that has nothing to prune.
 - Old traces in a sealed file that `prune` can't read are pruned too, but never counted. If the file is
   put back, they stay pruned, and the next `prune` can delete it.
 - `prune` writes a new segment before it deletes anything, so it needs that much free space.

@@ -950,3 +950,16 @@ test "a lookup that answers at its end sees all of a prune that overlaps it, or 
     check_concurrent(reader, "db {pruning(9999)}", reads: ["db list"])
   })
 }
+
+test "prune reads a file's traces only if some are old enough" with scenarios {
+  with_store(() => {
+    keep_three_traces()
+    file = "db/sealed/00000001.traces"
+    var contents = contents_of(file)
+    contents[0] ^= 1
+    write_file(file, contents)
+    expect output_of(pruning(120)) == "pruned 1 trace\n"
+    expect run_command("db {pruning(121)}")
+      == CommandResult { ..refusal("\"{file}\" is damaged at byte 0"), stdout: "pruned 0 traces\n" }
+  })
+}

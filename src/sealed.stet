@@ -12,7 +12,7 @@ import crc
 import io
 import xxh
 import ./frame { Damaged, Misplaced }
-import ./traces { Part }
+import ./traces { Decision, Part }
 
 const entries_per_page = 128
 const footer_size = 8
@@ -23,7 +23,13 @@ pub type Stamp = u32
 data Entry { hash: u64, offset: Size }
 data Page is Bytes { entries: List<Entry> }
 data PageRange { first: u64, last: u64, offset: Size }
-data Directory is Bytes { parts_end: Size, pages: List<PageRange>, stamp: Stamp? = none }
+
+data Directory is Bytes {
+  parts_end: Size,
+  pages: List<PageRange>,
+  stamp: Stamp? = none,
+  earliest: Decision? = none,
+}
 
 fn seed(stamp: Stamp, offset: Size) -> u32 { crc.crc32c(stamp, u64(offset).le_bytes()) }
 
@@ -40,7 +46,8 @@ pub fn encode(parts: [Part]) -> Encoded {
   }
 
   entries.sort_by(entry => entry.hash)
-  var directory = Directory { parts_end: out.size, pages: [], stamp }
+  earliest = parts.min_by(part => part.decision.at)?.decision
+  var directory = Directory { parts_end: out.size, pages: [], stamp, earliest }
   for page in entries.chunks(entries_per_page) {
     last = page[page.size - 1].hash
     directory.pages.push(PageRange { first: page[0].hash, last, offset: out.size })
@@ -70,6 +77,9 @@ pub fn open(path: Path, stamp: Stamp) -> SealedFile {
   if directory.stamp != stamp { fail Misplaced { file: file.name } }
   SealedFile { file, size, stamp, directory }
 }
+
+// Returns the earliest of the parts' decisions, unless the file is from before that was noted.
+pub fn SealedFile.earliest(self) -> Decision? { @directory.earliest }
 
 pub fn SealedFile.find(self, trace_id: Str) -> List<Part> {
   hash = xxh.xxh64(trace_id)

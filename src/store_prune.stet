@@ -69,11 +69,18 @@ fn Survey.read_new_files(edit self, store: Store) {
 }
 
 fn Survey.read_file(edit self, store: Store, position: Size) {
+  earlier = store.head.cutoffs
   file = store.open_sealed(position)
+
+  // Most files have nothing to count and something to keep, and their directory says so.
+  if file.earliest() is some(decision) and decision.at >= @before and not earlier.cover(decision) {
+    return
+  }
+
   parts = file.parts()
   file.verify_index()
-  @count_traces(parts, store.head.cutoffs)
-  if is_spent(parts, store.head.cutoffs, @before) { @spent.push(position) }
+  @count_traces(parts, earlier)
+  if is_spent(parts, earlier, @before) { @spent.push(position) }
 }
 
 fn is_spent(parts: [Part], earlier: Cutoffs, before: Moment) -> Bool {
