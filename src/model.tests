@@ -50,7 +50,8 @@ data Trace {
 // `path` lists who called whom.
 data Request { name: Text, duration: Int, path: List<Text> }
 
-// No run is long enough for old requests to fade from `history`.
+// No run is long enough for old requests to fade from `history`. For each sealed file, `sealed`
+// has the times at which the traces in it were kept.
 data Model {
   rules: Rules,
   now: Int = 0,
@@ -59,6 +60,7 @@ data Model {
   traces: List<Trace> = [],
   history: List<Request> = [],
   collected: Int = 0,
+  sealed: List<List<Int>> = [],
 }
 
 fn cost(trace: Trace) -> Int {
@@ -173,7 +175,18 @@ fn Model.receive(edit self, id: Str, span: Span) {
 }
 
 fn Model.seal(edit self) {
+  unsealed = @traces.filter(trace => trace.is_kept and not trace.is_sealed)
+  if not unsealed.is_empty() { @sealed.push(unsealed.filter_map(trace => trace.decided)) }
   for edit trace in @traces { trace.is_sealed = trace.is_kept }
+}
+
+// Returns how many traces are removed.
+fn Model.prune(edit self, before: Int) -> Int {
+  count = @traces.size
+  @traces.retain(trace => not (trace.is_kept and trace.decided is some(at) and at < before))
+  for edit times in @sealed { times.retain(at => at >= before) }
+  @sealed.retain(times => not times.is_empty())
+  count - @traces.size
 }
 
 fn Model.expect_same_state(self, real: Engine) {
@@ -304,6 +317,30 @@ test "lookups find what the model keeps, through sealing, restarts and a second 
   }
 
   expect lookup.find_damage(store.open("db")) == []
+}
+
+fn Trial.prune(edit self, before: Int) {
+  count = @model.prune(before)
+  expect store.prune("db", Moment.from_seconds(before)) == store.Pruned { count }
+
+  opened = store.open("db")
+  @model.expect_same_state(opened.engine)
+  expect opened.sealed_count() == @model.sealed.size
+  expect Fs.files.count((name, _) => name.ends_with(".traces")) == @model.sealed.size
+}
+
+test "prunes at any times leave the model's traces, and just the files that hold them" (
+  rules: Rules,
+  seed: u64,
+) {
+  var rng = random.new(seed), trial = Trial(rules)
+  for _ in 0..40 {
+    pause = random_pause(edit rng)
+    arrivals = List.filled_by(rng.below(4), _ => random_arrival(edit rng))
+    trial.send(edit rng, pause, arrivals)
+    if rng.below(4) == 0 { trial.prune(trial.model.now + 10 - rng.below(40)) }
+    trial.look_up(none)
+  }
 }
 
 // Returns a booking's spans. A few bookings are slow, make an unusual call, fail or lack a root.

@@ -1,3 +1,4 @@
+import random
 import system { FakeDisk, FakeLog }
 import ./lookup
 import ./samples { failing, fine, rootless }
@@ -251,4 +252,24 @@ test "a store goes on working after a copy that leaves out its empty folder" {
   io.remove("db/sealed")
   store.at(60)
   expect open("db").open_sealed(0).find("f").size == 1
+}
+
+fn kept_traces() -> List<lookup.Trace> {
+  (_, found) = read_everything() else panic("nothing is damaged")
+  found
+}
+
+test "however the clock jumps, a prune takes just the earlier traces, and for good" (seed: u64) {
+  var rng = random.new(seed), writer = new_store(budget: 10_000), pruned = 0
+  for round in 0..30 {
+    Clock.now.answer_next(Moment.from_seconds(10 * rng.below(20)))
+    _ = writer.commit([failing("{rng.below(5)}", "{round}")], none)
+    kept = kept_traces()
+    expect kept.size + pruned == (writer.engine.totals.get(:kept(:failed)) else 0)
+    if rng.below(4) > 0 { continue }
+
+    before = Moment.from_seconds(10 * rng.below(22))
+    pruned += prune("db", before).count
+    expect kept_traces() == kept.filter(trace => trace.decision.at >= before)
+  }
 }
