@@ -177,8 +177,26 @@ def test_services_that_report_at_once():
     assert len(listed) == count and all(f"{len(CALLS)} spans" in line for line in listed)
 
 
+def test_prune_beside_a_stalled_list():
+    """The list has filled its pipe, as under `less`, when the files ahead of it are deleted."""
+    run("pruned", "init")
+    for minute in range(10):
+        lines = [span(f"{minute}.{number}", "web", "") for number in range(10_000)]
+        run("pruned", "ingest", now(minute, 0), lines=lines)
+    listed = run("pruned", "list", "-n", "999999").splitlines(keepends=True)
+
+    command = [os.environ["PROGRAM"], "pruned", "list", "-n", "999999"]
+    with subprocess.Popen(command, stdout=subprocess.PIPE, text=True) as stalled:
+        first_line = stalled.stdout.readline()
+        assert run("pruned", "prune", "--before=2024-05-01T09:07:00Z") == "pruned 60,000 traces\n"
+        assert len(os.listdir("pruned/sealed")) == 3
+        assert [first_line, *stalled.stdout] == listed[:30_000] and stalled.wait() == 0
+    assert run("pruned", "list", "-n", "999999") == "".join(listed[:30_000])
+
+
 test_busy_site()
 test_outsized_traces()
 test_complaints_without_ids()
 test_hung_bookings_beside_a_runaway_worker()
 test_services_that_report_at_once()
+test_prune_beside_a_stalled_list()
