@@ -18,6 +18,13 @@ pub fn Cutoffs.cover(self, decision: Decision) -> Bool {
 
 // Leaves out those that the new one makes needless, so that nightly prunes don't pile up.
 pub fn Cutoffs.add(edit self, added: Cutoff) {
+  // No pruned trace comes back, and the only new ones were kept before both the time and the prune.
+  claim every decision: Decision {
+    @cover(decision)
+      == ((old self).cover(decision)
+        or (decision.at < added.before and decision.serial < added.next_serial))
+  }
+
   @all.retain(cutoff => cutoff.before > added.before or cutoff.next_serial > added.next_serial)
   @all.push(added)
 }

@@ -167,6 +167,12 @@ pub fn Engine.take_unsealed(edit self) -> List<Part> {
 
 // Forgets the traces that were kept before this time. Returns what stands for them in sealed files.
 pub fn Engine.prune(edit self, before: Moment) -> Cutoff {
+  claim result.before == before and result.next_serial == @next_serial
+  claim forgets_just_earlier_traces(old self, self, before)
+
+  // It decides nothing. Waiting traces, the clock, the budget and the totals stay as they were.
+  claim identical(self, Engine { ..old self, unsealed: @unsealed, decided: @decided })
+
   @unsealed.retain((_, part) => part.decision.at >= before)
   @decided.retain((_, decided) => not (decided.kept is some(kept) and kept.decision.at < before))
   Cutoff { before, next_serial: @next_serial }

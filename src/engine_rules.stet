@@ -1,4 +1,4 @@
-// The rules that `Engine.run` is proved to keep, and then the terms that they use. Most compare the
+// The rules that the engine is proved to keep, and then the terms that they use. Most compare the
 // engine before a batch with the engine after it. None of this runs, and it calls none of the
 // engine's code, so that one slip can't change both.
 part of engine
@@ -168,6 +168,27 @@ spec fn decides_nothing(earlier: Engine, later: Engine) -> Bool {
   later.budget.spent_on_failed == earlier.budget.spent_on_failed
     and later.period_end == earlier.moved(earlier.period_end, later.clock)
     and every id, _ in earlier.waiting { not later.decided.has(id) }
+}
+
+// A prune takes the parts and the decision of each trace that was kept before its time, and leaves
+// all others as they were.
+spec fn forgets_just_earlier_traces(earlier: Engine, later: Engine, before: Moment) -> Bool {
+  (every serial: Int {
+    if earlier.unsealed.get(serial) is some(part) and part.decision.at < before {
+      not later.unsealed.has(serial)
+    } else {
+      identical(later.unsealed.get(serial), earlier.unsealed.get(serial))
+    }
+  })
+    and every id: Text {
+      if earlier.decided.get(id) is some(was)
+          and was.decision() is some(kept)
+          and kept.at < before {
+        not later.decided.has(id)
+      } else {
+        identical(later.decided.get(id), earlier.decided.get(id))
+      }
+    }
 }
 
 // Each kept trace has a serial number of its own, and the part with that number is that trace's.

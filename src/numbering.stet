@@ -5,8 +5,12 @@ import bytes { Bytes }
 // A run of numbers whose files have left the store. It stops before `end`.
 data Gap { start: Size, end: Size }
 
-// The gaps are in order, and don't touch. There's usually just one, which starts at 0.
 pub type Numbering { gaps: List<Gap> }
+  claim every gap in @gaps { gap.start < gap.end }
+  // allow(slow-guard): there's usually just one gap, which starts at 0.
+  claim every later in 0..@gaps.size {
+    every earlier in 0..later { @gaps[earlier].end < @gaps[later].start }
+  }
 
 pub Numbering is Bytes
 
@@ -14,6 +18,9 @@ pub fn Numbering.new() -> Numbering { Numbering { gaps: [] } }
 
 // Returns the number of the file at this position among those that remain, oldest first.
 pub fn Numbering.number_at(self, position: Size) -> Size {
+  // No file that's in use, or is written later, has a number that may be deleted.
+  claim not @is_retired(result)
+
   var number = position
   for gap in @gaps {
     if gap.start <= number { number += gap.end - gap.start }
@@ -28,14 +35,14 @@ pub fn Numbering.is_retired(self, number: Int) -> Bool {
 
 // The later files keep their numbers, and each moves down by one position.
 pub fn Numbering.retire(edit self, position: Size) {
-  number = @number_at(position)
-  var joined = Gap { start: number, end: number + 1 }
-  for gap in @gaps {
-    if gap.end == number { joined.start = gap.start }
-    if gap.start == number + 1 { joined.end = gap.end }
+  claim every other: Int {
+    @is_retired(other) == ((old self).is_retired(other) or other == (old self).number_at(position))
   }
 
-  earlier = @gaps.filter(gap => gap.end < joined.start)
-  later = @gaps.filter(gap => gap.start > joined.end)
-  @gaps = earlier + [joined] + later
+  number = @number_at(position)
+  start = @gaps.first_where(gap => gap.end == number)?.start else number
+  end = @gaps.first_where(gap => gap.start == number + 1)?.end else (number + 1)
+  earlier = @gaps.filter(gap => gap.end < start)
+  later = @gaps.filter(gap => gap.start > end)
+  @gaps = earlier + [Gap { start, end }] + later
 }

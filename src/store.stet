@@ -238,10 +238,15 @@ pub fn Store.commit(edit self, take arrivals: List<Arrival>, at: Moment?) -> Tal
   tally
 }
 
+spec fn keeps_prunes(earlier: Head, later: Head) -> Bool {
+  later.cutoffs == earlier.cutoffs and later.numbering == earlier.numbering
+}
+
 // Returns the head that would commit the batch.
 fn Store.append(edit self, batch: Batch) -> Head {
   claim before io.Appender.sync(_) { io.Appender.add returned _ }
   claim if succeeds { io.Appender.sync returned _ }
+  claim if succeeds { keeps_prunes(old @head, result) }
 
   var segment = io.open_appender(segment_path(@folder, @head.segment))
   if segment.size < @head.length {
@@ -265,6 +270,8 @@ fn Store.start_next_segment(edit self) -> Head {
       and result.sealed_count == (old @head).sealed_count + new_files
       and result.segment > (old @head).segment
   }
+
+  claim if succeeds { keeps_prunes(old @head, result) }
 
   var sealed_count = @head.sealed_count
   parts = @engine.take_unsealed()

@@ -8,6 +8,12 @@ pub data Pruned { count: Int = 0, problems: List<Text> = [] }
 
 // The traces are gone for good when this returns. After a failure or a crash, all are or none is.
 pub fn prune(folder: Path, before: Moment) -> Pruned {
+  claim if succeeds { save_head returned _ }
+  claim before io.remove(_, _) { save_head returned _ }
+  claim before delete_sealed(_, number) {
+    last save_head(_, saved) returned _ and saved.numbering.is_retired(number)
+  }
+
   if not has_store(folder) { fail Refusal.no_store }
 
   // Prunes take turns by a lock of their own, so that writers needn't wait while files are read.
@@ -20,6 +26,13 @@ pub fn prune(folder: Path, before: Moment) -> Pruned {
 }
 
 fn Store.commit_prune(edit self, edit survey: Survey) {
+  claim before Store.catch_up(_) { io.lock(shared: false) returned _ }
+  claim before Engine.prune(_, _) { Store.catch_up returned _ }
+  claim before Store.write_checkpoint(_, _) { Engine.prune returned _ }
+  claim before save_head(_, saved) {
+    last Store.write_checkpoint returned written and written == saved
+  }
+
   _lock = io.lock("{@folder}/")
   @catch_up()
   survey.read_new_files(self)
@@ -84,6 +97,11 @@ fn Survey.read_file(edit self, store: Store, position: Size) {
 }
 
 fn is_spent(parts: [Part], earlier: Cutoffs, before: Moment) -> Bool {
+  // Even one late span of a trace that stays keeps its file.
+  claim result != any part in parts {
+    part.decision.at >= before and not earlier.cover(part.decision)
+  }
+
   parts.all(part => part.decision.at < before or earlier.cover(part.decision))
 }
 
