@@ -3,7 +3,7 @@
 A store that keeps the interesting request traces. Services send it spans in any order, and it
 appends them to a short-lived segment. Each trace is then kept or dropped whole, within a byte
 budget: failed traces as soon as they go quiet, and when the budget period ends, slow ones, rare ones
-and a sample of the rest. Kept traces are sealed in indexed files.
+and a sample of the rest. Kept traces are sealed in indexed files, and stay until they're pruned.
 
 A trace that has neither a root span nor an error may be a request that hangs, so it's given the
 root wait to go quiet, if that's longer than the quiet time.
@@ -48,6 +48,10 @@ To find that booking without its id, and to add up what delayed all the bookings
     tmp/traces tmp/demo find --service bank --error 'timed out'
     tmp/traces tmp/demo delays --name 'POST /bookings'
 
+To remove the traces that were kept before a time, as you might each night:
+
+    tmp/traces tmp/demo prune --before 2024-05-02T00:00:00Z
+
 ## Commands
 
 Each is run as `traces STORE COMMAND`, and any number of them can use a store at once.
@@ -61,6 +65,7 @@ Each is run as `traces STORE COMMAND`, and any number of them can use a store at
 | `list [--kind failed\|slow\|rare\|ordinary] [-n 20]` | Lists the kept traces, newest first |
 | `find [CONDITIONS] [--longest] [-n 20]` | Lists the kept traces that match, each with its request's start. The latest comes first, or else the longest |
 | `delays [CONDITIONS]` | Adds up the critical paths of all the matches, with a row for each service and name that delayed any |
+| `prune --before TIME` | Removes the traces that were kept before that time, as `list` prints it, and says how many. Deletes each sealed file that holds no others |
 | `status` | Prints the settings, the budget and the totals |
 | `check` | Reads every file, and reports any damage |
 
@@ -90,6 +95,13 @@ that spells it, and one that's null is left out.
 
 After a failure or a crash, send the same spans again within the grace period. Repeats are ignored,
 except that they wake a trace that's too large.
+
+The store no longer knows a pruned trace, so a span with its id starts a new one, even within the
+grace period. `prune` never touches a trace that's kept after it has run, whatever its time. It
+reports and leaves a sealed file that it needs and can't read, prunes the rest, and exits with 3.
+
+A store from before there was `prune` needs no conversion. But restart any `ingest` that's still
+running the earlier program, which can't read what this one writes.
 
 ## What's proved
 
@@ -146,6 +158,21 @@ These are proved of `find` and `delays`:
   column and the order of the rows are only tested.
 - Once the store is open, neither does anything to a file but read it.
 
+These are proved of the steps of `prune`:
+
+- The engine forgets the unsealed spans and the grace of just the traces that were kept before the
+  time. Nothing else in it changes, so waiting traces, the clock, the budget and the totals stay.
+- The record of what's pruned gains just the traces that were kept before both the time and the
+  prune, and loses none. The steps that log a batch or end a period carry it on unchanged.
+- A file's parts are judged to be needless just if all of them belong to pruned traces.
+- Taking a file out of the store retires its number and no other. No file that's in use, or is
+  written later, has a retired number.
+- `prune` neither succeeds nor removes a file until it has saved a head, and each sealed file that it
+  deletes has a number which that head retires.
+
+That these steps are given the right times, parts and files, and that lookups leave out just what's
+in the record, is only tested.
+
 ## What's checked on every read
 
 Each frame has a checksum. The head has a digest of its segment, and the segment has a stamp for
@@ -156,6 +183,9 @@ each sealed file, so a sound file in the wrong place is reported too. NOTES.md h
 - Restarts, sealing and lookups, against a second-by-second model. It covers late spans after
   sealing, two writers, and slow, rare and ordinary traces that compete for space. It also says
   which traces match, and which call each microsecond of their requests went to.
+- `prune` as a whole, and its count, against that model and with a clock that jumps both ways: that
+  later traces are shown as before, that no pruned one comes back, and which files remain. That a
+  lookup beside it reports no damage, and gives no trace in part.
 - That a trace that's too large is counted as failed or ordinary, has no part in other ratings, and
   leaves the disk.
 - That a store from before the root wait is read rightly, and that its waiting traces get the wait.
@@ -175,7 +205,7 @@ on disk for a dropped one. A trace with no root is carried from segment to segme
 One that's too large takes only its id and a few bytes: a trace of 2.4 million spans went from a
 segment of 117 MB to one of 153 bytes when its period ended.
 A lookup also opens every sealed file, and there's one for each period that kept something. Each
-adds about 5 bytes to every later segment.
+adds about 5 bytes to every later segment, until it's deleted.
 
 `find` and `delays` read every kept trace, whatever the conditions, since the files are indexed only
 by id. Over a day at the default budget (13 GB, and 16 million traces), each took 83 s and 117 MB,
@@ -183,4 +213,10 @@ which is the memory that opening that store takes. They hold one sealed file at 
 output. A lookup also holds up to 32 MiB of late spans until it reaches the rest of their traces. It
 only notes where any others are, and reads them again.
 
-src/engine.stet makes the decisions, and src/store.stet and src/sealed.stet describe the files.
+`prune` opens every sealed file, and reads those that have old traces, one at a time. Pruning a day
+(13 GB, and 17 million traces) took 17 s and 27 MB, and passing over a newer day took 0.06 s. Files
+from before there was `prune` don't note their times, so each `prune` reads them all, at 16 s for a
+day. Writers wait only while it takes in their latest commits and writes a segment.
+
+src/engine.stet makes the decisions, src/store.stet and src/sealed.stet describe the files, and
+src/store_prune.stet removes old traces.
