@@ -82,5 +82,8 @@ traces are pruned. That file isn't part of the store.
 
 In a scratch copy, `stet prove` still passed with four slips at once: `delays` ignored `--kind`, and
 `prune` saved an empty record of what's pruned, retired the files that should stay, and deleted a
-file other than the one whose number it was given. The program does none of these, but only tests
-stand in their way, and README.md is corrected to say so.
+file other than the one whose number it was given. The program does none of these, and README.md
+is corrected to say what's proved.
+
+The tests catch each of the three slips in `prune`. With the one in `delays`, `stet test --scripts`
+passes too, so `delays --kind` needs a test. Run by hand, it gives the right answers.
