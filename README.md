@@ -105,19 +105,19 @@ running the earlier program, which can't read what this one writes.
 
 ## What's proved
 
-These hold for each batch that goes through `Engine.run`, which is what a commit and a replay call.
-src/engine_rules.stet states them.
+Spans are stored in *batches*, each of which first makes the decisions that are due. These rules hold
+for every batch, and again when a restart replays it. src/engine_rules.stet states them.
 
 - **Whole traces.** A trace that isn't dropped or too large keeps every span that it had, and gains
   each new one once. Nothing is added to what's kept for any trace but a kept one.
 - **Runaways.** A waiting trace becomes too large just if it costs more than the whole budget when a
   period ends. From then on it holds no spans, and it stays too large until it's dropped. So after a
   period ends, no waiting trace holds more than the budget and that batch's spans.
-- **Grace.** A decision stands for just the grace period in the settings. Until then, late spans
-  follow it, and no trace's spans can change it. Time is counted from batch to batch: a step back
-  counts as nothing, and a step forward counts in full, even if it only puts the clock right.
+- **Grace.** A decision stands for just the grace period in the settings, unless its trace is pruned.
+  Until then, late spans follow it, and no span can change it. If the clock steps back between
+  batches, no time has passed. A step forward counts in full, even if it only puts the clock right.
 - **Failures first.** A failed trace is dropped only if it doesn't fit beside the failed traces that
-  were kept in its own period. That holds even when one batch ends many periods.
+  were kept in its own period, which is the one in which it goes quiet. It reserves nothing earlier.
 - **The budget.** The traces that are kept in a period, at the sizes that they had when they were
   decided, fit its budget. None is dropped if it would fit beside them and the debt that was owed
   before the batch.
@@ -133,23 +133,21 @@ These are proved of single steps, and not of a whole batch:
 - The rest are ranked slow, rare and then ordinary, the slow ones longest first and the rare ones
   rarest first. Each is kept just if it fits beside those ahead of it. What counts as slow or rare,
   how old traffic fades, and that each trace is given its own rating, are only tested.
-- A commit takes a writer's lock, and runs all the spans that it's given. It hands that same batch
-  to the step that logs it, or else all the kept parts to the step that seals them. Then it saves
-  the head that this step returned, and it neither succeeds nor removes an old segment before that.
-  Each of those steps syncs. Which bytes go to which file, and that the lock is held to the end,
-  are only tested.
-- A store opens only if its head's digest matches its segment, and it has a stamp for each sealed
-  file. A sealed file opens only if it has the stamp that's asked for.
-- A checkpoint or a batch loses nothing by being encoded as bytes.
+- A batch is stored in this order: take the writers' lock, take in all of its spans, write and sync
+  the files, and save the *head*, which is the file that says what the store holds. Only then does it
+  succeed or remove an old segment. Which bytes go to which file, and that the lock is held to the
+  end, are only tested.
+- A batch, or the engine's state, loses nothing by being encoded as bytes.
 
 The proofs about traces stop at the engine in memory, and are about calls that return. They take the
 engine to be one that this program made, so they rely on the files giving back what was written.
 
 These are proved of `find` and `delays`:
 
-- A trace is judged a match just if it meets the conditions above, and no other is listed or added
-  up. That each kept trace is read back once and whole to be judged, and that every match is then
-  used, is only tested.
+- A trace is judged a match just if it meets the conditions above. `find` lists no other trace, and
+  `delays` adds up none that fails a condition on its request or spans. That `delays` obeys `--kind`
+  is neither proved nor tested. That each kept trace is read back once and whole, and that no match is
+  left out, is only tested.
 - `find` gathers its lines in a shortlist, which holds no more than its limit. That loses none until
   it's full, and then only the one that comes last. It gives them back in order, with ties as they
   came. That it's given `-n`, and each request's start or length, is only tested.
@@ -158,25 +156,32 @@ These are proved of `find` and `delays`:
   column and the order of the rows are only tested.
 - Once the store is open, neither does anything to a file but read it.
 
-These are proved of the steps of `prune`:
+`prune` has two rules: a trace that was kept at or after the time is shown as before, and a pruned one
+never comes back. As a whole, both are only tested. These parts are proved:
 
-- The engine forgets the unsealed spans and the grace of just the traces that were kept before the
-  time. Nothing else in it changes, so waiting traces, the clock, the budget and the totals stay.
-- The record of what's pruned gains just the traces that were kept before both the time and the
-  prune, and loses none. The steps that log a batch or end a period carry it on unchanged.
-- A file's parts are judged to be needless just if all of them belong to pruned traces.
-- Taking a file out of the store retires its number and no other. No file that's in use, or is
-  written later, has a retired number.
-- `prune` neither succeeds nor removes a file until it has saved a head, and each sealed file that it
-  deletes has a number which that head retires.
+- In memory, it forgets the spans and the grace of just the traces that were kept before the time.
+  Waiting traces, the clock, the budget and the totals stay as they were.
+- Sealed files never change, so the head has a record of what's pruned. Adding a prune to that record
+  adds just the traces that were kept before both its time and its run, and takes none away. Writing
+  a batch's files leaves the record as it was.
+- The spans that are read from a file are judged needless just if they all belong to pruned traces.
+- Marking a sealed file's number for deletion marks no other. The step that numbers the store's
+  files never gives a marked number.
+- `prune` neither succeeds nor deletes a file until it has saved a head. It then asks to delete only
+  those sealed files whose numbers that head marks.
 
-That these steps are given the right times, parts and files, and that lookups leave out just what's
-in the record, is only tested.
+The rest is only tested: that `prune` gives these steps the right time and files, that it saves the
+updated record, that the files which it marks and deletes are just the needless ones, and that
+lookups leave out just what's in the record.
 
 ## What's checked on every read
 
-Each frame has a checksum. The head has a digest of its segment, and the segment has a stamp for
-each sealed file, so a sound file in the wrong place is reported too. NOTES.md has the two limits.
+Each piece of a file has a checksum. The head also has one of its segment, and the segment has one of
+each sealed file, so a sound file in the wrong place is reported too. It's proved that neither a
+store nor a sealed file opens without that comparison, and only tested that it catches damage.
+
+NOTES.md explains two limits: an older head that's put back may not be noticed, and a running `ingest`
+misses damage to the part of its segment that it has already read.
 
 ## What's only tested
 
