@@ -799,6 +799,17 @@ test "each trace is pruned once, sealed or not, and nothing else changes" with s
   })
 }
 
+test "a late span of a pruned trace isn't kept as a trace of its own" with scenarios {
+  with_roomy_store(() => {
+    send(0, [span_line("t", "a", error: "gave up"), span_line("t", "b", "a")])
+    send(10, [])
+    expect output_of(pruning(11)) == "pruned 1 trace\n"
+    send(20, [span_line("t", "c", "a", error: "timed out")])
+    send(30, [])
+    expect run_command("db show t") == not_shown("t isn't in the store")
+  })
+}
+
 test "a time in the future spares what's kept later, even with a pruned id" with scenarios {
   with_roomy_store(() => {
     keep_three_traces()
