@@ -1,17 +1,12 @@
 # Notes
 
 ## Open questions about the spec
-- **Should `prune` end a trace's grace period?** It does. The ticket says that a span with a pruned
-  trace's id starts a new trace, which only makes a difference within the grace period, so that's
-  taken as an exception to rule 2. Such late spans may then be kept, as a trace of their own. It can't
-  happen if `--before` is more than a grace period ago.
-- **Should there be a way to give up a lost sealed file?** There's none. `prune` leaves a file that it
-  can't read, so it and the lookups exit with 3 until a sound copy is put back, however old the file is.
+None.
 
 ## Rules that must always hold
 1. A trace is kept or dropped as a whole. I never get some of its spans without the rest.
-2. A span that arrives within the grace period follows its trace's decision, even after a restart,
-   unless that trace has been pruned.
+2. A span that arrives within the grace period follows its trace's decision. It never starts a new
+   trace, even after a `prune` or a restart.
 3. Within a budget period, no other trace takes space that a waiting failed trace could have used.
 4. The traces that are kept in a period fit its budget. Only late spans go over, and that's paid back.
 5. Once a command has succeeded, no crash or power cut loses its spans or changes its decisions.
@@ -53,7 +48,7 @@
   It has no cap, so it can mean that only failed traces are kept for hours.
 - Only `prune` removes kept traces. It takes each one whole, with its late spans, if it was kept before
   the given time. If the clock was ever set back, those needn't be the last ones that `list` prints.
-- `prune` makes no decisions, and gives no bytes back to the budget. Dropped traces keep their grace.
+- `prune` makes no decisions, and gives no bytes back to the budget.
 - A sealed file is deleted once it holds only pruned traces. Any other keeps all of its bytes. If a
   crash leaves such a file behind, it's no longer part of the store, and the next `prune` deletes it.
 - `prune` needs to open every sealed file, but may miss damage in one that has nothing to prune.

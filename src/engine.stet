@@ -64,6 +64,10 @@ pub type Engine {
   claim every method {
     if (old self).is_sound() { @is_sound() }
   }
+  // Whatever is done to it, a span within its trace's grace period never starts a new trace.
+  claim every pub method {
+    if (old self).is_sound() and is_real(@clock) { never_cuts_grace_short(old self, self) }
+  }
 
 pub Engine is Bytes {
   is_saved = true

@@ -84,6 +84,18 @@ spec fn upholds_decisions(earlier: Engine, later: Engine) -> Bool {
   }
 }
 
+// Until its grace period is over, a trace has just the rest of that ahead, and none waits with its
+// id.
+spec fn never_cuts_grace_short(earlier: Engine, later: Engine) -> Bool {
+  every id, was in earlier.decided {
+    if max(earlier.clock, later.clock) <= was.grace_end {
+      later.in_force(id, later.clock) is some(decided)
+        and decided.grace_end == earlier.moved(was.grace_end, later.clock)
+        and not later.waiting.has(id)
+    }
+  }
+}
+
 // A failed trace is dropped only if it wouldn't fit even with all of its period's other kinds of
 // trace left out. Any other is dropped only if it doesn't fit beside what's kept and what's owed.
 spec fn puts_failures_first(earlier: Engine, later: Engine) -> Bool {

@@ -34,7 +34,7 @@ fn Rules.settings(self) -> Settings {
 }
 
 // Among traces of one kind, a lower `rank` gets space first. `is_sealed` is true if all of a kept
-// trace's spans are in sealed files.
+// trace's spans are in sealed files. A pruned trace is neither kept nor dropped.
 data Trace {
   id: Text,
   spans: List<Span>,
@@ -43,6 +43,7 @@ data Trace {
   kind: Kind = :failed,
   rank: Int = 0,
   is_kept: Bool = false,
+  is_pruned: Bool = false,
   is_sealed: Bool = false,
   is_too_large: Bool = false,
 }
@@ -60,6 +61,7 @@ data Model {
   traces: List<Trace> = [],
   history: List<Request> = [],
   collected: Int = 0,
+  late_dropped: Int = 0,
   sealed: List<List<Int>> = [],
 }
 
@@ -160,6 +162,11 @@ fn Model.wait(edit self, seconds: Int) {
 fn Model.receive(edit self, id: Str, span: Span) {
   for edit trace in @traces {
     if trace.id != id or (trace.decided is some(at) and @now > at + @rules.grace) { continue }
+    if trace.decided is not none and not trace.is_kept {
+      @late_dropped += 1
+      return
+    }
+
     if not trace.is_too_large and trace.spans.any(other => other.id == span.id) { return }
     if trace.decided is none { @collected += 1 }
     trace.spans.push(span)
@@ -182,11 +189,16 @@ fn Model.seal(edit self) {
 
 // Returns how many traces are removed.
 fn Model.prune(edit self, before: Int) -> Int {
-  count = @traces.size
-  @traces.retain(trace => not (trace.is_kept and trace.decided is some(at) and at < before))
+  count = @traces.count(trace => trace.is_kept)
+  for edit trace in @traces {
+    if trace.is_kept and trace.decided is some(at) and at < before {
+      (trace.is_kept, trace.is_pruned) = (false, true)
+    }
+  }
+
   for edit times in @sealed { times.retain(at => at >= before) }
   @sealed.retain(times => not times.is_empty())
-  count - @traces.size
+  count - @traces.count(trace => trace.is_kept)
 }
 
 fn Model.expect_same_state(self, real: Engine) {
@@ -197,8 +209,10 @@ fn Model.expect_same_state(self, real: Engine) {
       .sorted()
   expect real.budget.owed == @owed
   expect (real.totals.get(:collected) else 0) == @collected
+  expect (real.totals.get(:late_dropped) else 0) == @late_dropped
 
-  dropped = @traces.filter(trace => trace.decided is not none and not trace.is_kept)
+  dropped =
+    @traces.filter(trace => trace.decided is not none and not trace.is_kept and not trace.is_pruned)
   for kind in Kind.all {
     expect (real.totals.get(:dropped(kind)) else 0) == dropped.count(trace => trace.kind == kind)
   }
