@@ -49,6 +49,7 @@ None.
 - Only `prune` removes kept traces. It takes each one whole, with its late spans, if it was kept before
   the given time. If the clock was ever set back, those needn't be the last ones that `list` prints.
 - `prune` makes no decisions, and gives no bytes back to the budget.
+- A pruned trace isn't counted as dropped, and `show` says that it `isn't in the store`.
 - A sealed file is deleted once it holds only pruned traces. Any other keeps all of its bytes. If a
   crash leaves such a file behind, it's no longer part of the store, and the next `prune` deletes it.
 - `prune` needs to open every sealed file, but may miss damage in one that has nothing to prune.

@@ -96,9 +96,11 @@ that spells it, and one that's null is left out.
 After a failure or a crash, send the same spans again within the grace period. Repeats are ignored,
 except that they wake a trace that's too large.
 
-The store no longer knows a pruned trace, so a span with its id starts a new one, even within the
-grace period. `prune` never touches a trace that's kept after it has run, whatever its time. It
-reports and leaves a sealed file that it needs and can't read, prunes the rest, and exits with 3.
+A pruned trace's id starts a new trace only once its grace period is over. Until then, each of its
+spans counts as `late and dropped`, even a repeat, and costs nothing.
+
+`prune` never touches a trace that's kept after it has run, whatever its time. It reports and leaves
+a sealed file that it needs and can't read, prunes the rest, and exits with 3.
 
 A store from before there was `prune` needs no conversion. But restart any `ingest` that's still
 running the earlier program, which can't read what this one writes.
@@ -113,9 +115,10 @@ for every batch, and again when a restart replays it. src/engine_rules.stet stat
 - **Runaways.** A waiting trace becomes too large just if it costs more than the whole budget when a
   period ends. From then on it holds no spans, and it stays too large until it's dropped. So after a
   period ends, no waiting trace holds more than the budget and that batch's spans.
-- **Grace.** A decision stands for just the grace period in the settings, unless its trace is pruned.
-  Until then, late spans follow it, and no span can change it. If the clock steps back between
-  batches, no time has passed. A step forward counts in full, even if it only puts the clock right.
+- **Grace.** A decision stands for just the grace period in the settings. Until then, late spans
+  follow it, and no span can change it or start a new trace, even after a prune. If the clock steps
+  back between batches, no time has passed. A step forward counts in full, even if it only puts the
+  clock right.
 - **Failures first.** A failed trace is dropped only if it doesn't fit beside the failed traces that
   were kept in its own period, which is the one in which it goes quiet. It reserves nothing earlier.
 - **The budget.** The traces that are kept in a period, at the sizes that they had when they were
@@ -159,8 +162,9 @@ These are proved of `find` and `delays`:
 `prune` has two rules: a trace that was kept at or after the time is shown as before, and a pruned one
 never comes back. As a whole, both are only tested. These parts are proved:
 
-- In memory, it forgets the spans and the grace of just the traces that were kept before the time.
-  Waiting traces, the clock, the budget and the totals stay as they were.
+- In memory, it forgets the spans of just the traces that were kept before the time, and none of
+  their late spans is stored after that. Every grace period, the waiting traces, the clock, the budget
+  and the totals stay as they were.
 - Sealed files never change, so the head has a record of what's pruned. Adding a prune to that record
   adds just the traces that were kept before both its time and its run, and takes none away. Writing
   a batch's files leaves the record as it was.

@@ -40,9 +40,9 @@ pub type Tally = Map<Outcome, Int>
 
 pub data Waiting { spans: Bundle, quiet_at: Moment }
 
-// A decision that late spans have to follow. `kept` is none if the trace was dropped, and it's
-// boxed because most are.
-pub data Decided { grace_end: Moment, kept: Box<Kept>? }
+// A decision that late spans have to follow. `kept` is none if the trace was dropped or has been
+// pruned, and it's boxed because most are dropped.
+pub data Decided { grace_end: Moment, kept: Box<Kept>?, is_pruned: Bool = false }
 pub data Kept { decision: Decision, span_ids: Set<Text> }
 
 // `unsealed` has the parts that aren't in a sealed file yet, by their serial numbers.
@@ -169,7 +169,8 @@ pub fn Engine.take_unsealed(edit self) -> List<Part> {
   replace(edit @unsealed, Map()).values()
 }
 
-// Forgets the traces that were kept before this time. Returns what stands for them in sealed files.
+// Removes the traces that were kept before this time, so that their late spans are dropped too.
+// Returns what stands for them in sealed files.
 pub fn Engine.prune(edit self, before: Moment) -> Cutoff {
   claim result.before == before and result.next_serial == @next_serial
   claim forgets_just_earlier_traces(old self, self, before)
@@ -178,7 +179,12 @@ pub fn Engine.prune(edit self, before: Moment) -> Cutoff {
   claim identical(self, Engine { ..old self, unsealed: @unsealed, decided: @decided })
 
   @unsealed.retain((_, part) => part.decision.at >= before)
-  @decided.retain((_, decided) => not (decided.kept is some(kept) and kept.decision.at < before))
+  for _, edit decided in @decided {
+    if decided.kept is some(kept) and kept.decision.at < before {
+      decided = Decided { ..decided, kept: none, is_pruned: true }
+    }
+  }
+
   Cutoff { before, next_serial: @next_serial }
 }
 

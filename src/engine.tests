@@ -237,7 +237,7 @@ test "setting the clock back neither shortens nor lengthens a wait" {
   expect not engine.is_in_grace("k")
 }
 
-test "a pruned trace's id starts a new trace, and other decisions keep their grace" {
+test "a pruned trace's id starts a new trace only after its grace, as any other's does" {
   var engine = with_room_for(2)
   engine.at(0, [failing("old"), fine("dropped")])
   engine.at(10, [failing("new")])
@@ -246,7 +246,10 @@ test "a pruned trace's id starts a new trace, and other decisions keep their gra
   expect engine.kept() == "new:a"
 
   engine.at(61, [fine("old"), fine("new", "b"), fine("dropped", "b")])
-  expect engine.kept() == "new:ab" and engine.waiting.keys() == ["waiting", "old"]
+  expect engine.kept() == "new:ab" and engine.waiting.keys() == ["waiting"]
+  engine.at(111, [fine("old")])
+  expect engine.waiting.keys() == ["waiting", "old"]
   _ = engine.prune(Moment.from_seconds(9999))
-  expect engine.kept() == "" and engine.decided.keys() == ["dropped"] and engine.waiting.size == 2
+  expect engine.kept() == "" and engine.waiting.size == 2
+  expect engine.decided.keys().sorted() == ["dropped", "new"]
 }

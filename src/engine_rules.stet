@@ -182,8 +182,8 @@ spec fn decides_nothing(earlier: Engine, later: Engine) -> Bool {
     and every id, _ in earlier.waiting { not later.decided.has(id) }
 }
 
-// A prune takes the parts and the decision of each trace that was kept before its time, and leaves
-// all others as they were.
+// A prune takes the parts of each trace that was kept before its time, which is then no longer kept
+// but has the same grace period. It leaves all others as they were.
 spec fn forgets_just_earlier_traces(earlier: Engine, later: Engine, before: Moment) -> Bool {
   (every serial: Int {
     if earlier.unsealed.get(serial) is some(part) and part.decision.at < before {
@@ -196,7 +196,10 @@ spec fn forgets_just_earlier_traces(earlier: Engine, later: Engine, before: Mome
       if earlier.decided.get(id) is some(was)
           and was.decision() is some(kept)
           and kept.at < before {
-        not later.decided.has(id)
+        later.decided.get(id) is some(decided)
+          and decided.is_pruned
+          and decided.kept is none
+          and decided.grace_end == was.grace_end
       } else {
         identical(later.decided.get(id), earlier.decided.get(id))
       }
@@ -238,6 +241,7 @@ spec fn Decided.decision(self) -> Decision? {
   if @kept is some(kept) { kept.decision } else { none }
 }
 
+// A pruned trace counts, since its late spans are dropped too.
 spec fn Engine.is_dropped(self, id: Text, now: Moment) -> Bool {
   @in_force(id, now) is some(decided) and decided.kept is none
 }

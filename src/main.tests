@@ -48,7 +48,7 @@ test "late spans follow both kinds of decision after a restart" with scenarios {
       clock    1970-01-01T00:06:01.000Z, in a period that ends at 1970-01-01T00:07:00.000Z
       budget   200 B, 0 B spent on failed traces, 137 B owed
       waiting  1 trace, 1 failed
-      files    2 sealed, and a segment of 321 B
+      files    2 sealed, and a segment of 327 B
       spans    3 collected, 1 late and kept, 1 late and dropped, 1 repeated
       kept     1 failed, 0 slow, 0 rare, 0 ordinary
       dropped  0 failed, 0 slow, 0 rare, 1 ordinary
@@ -810,23 +810,47 @@ test "a late span of a pruned trace isn't kept as a trace of its own" with scena
   })
 }
 
+test "to the last instant of its grace, a pruned trace's spans are dropped at no cost"
+    with scenarios {
+  with_roomy_store(() => {
+    root = span_line("t", "a", error: "gave up")
+    send(0, [root])
+    send(10, [])
+    if each(false, true) { send(60, []) }
+    expect output_of(pruning(11)) == "pruned 1 trace\n"
+    expect output_of(pruning(11)) == "pruned 0 traces\n"
+    send(310, [root, span_line("t", "c", "a"), span_line("t", "c", "a")])
+    expect status_but_files()[2..] == [
+      "budget   10.0 MB, 0 B spent on failed traces, 0 B owed",
+      "waiting  0 traces, 0 failed",
+      "spans    1 collected, 0 late and kept, 3 late and dropped, 0 repeated",
+      "kept     1 failed, 0 slow, 0 rare, 0 ordinary",
+      "dropped  0 failed, 0 slow, 0 rare, 0 ordinary",
+    ]
+    expect output_of("ingest --now 1970-01-01T00:05:10.000001Z", root) == summary(1)
+  })
+}
+
 test "a time in the future spares what's kept later, even with a pruned id" with scenarios {
   with_roomy_store(() => {
     keep_three_traces()
     expect output_of(pruning(9999)) == "pruned 3 traces\n"
-    expect output_of("ingest {now(130)}", span_line("a", "book")) == summary(1)
-    send(180, [])
-    expect output_of(pruning(180)) == "pruned 0 traces\n" and listed() == "a"
+    expect output_of("ingest {now(361)}", span_line("a", "book")) == summary(1)
+    send(420, [])
+    expect output_of(pruning(420)) == "pruned 0 traces\n" and listed() == "a"
     expect output_of("show a").starts_with("trace a: 1 span, kept as ordinary")
   })
 }
 
-test "a running ingest forgets a pruned trace, and doesn't seal it" with scenarios {
+test "a running ingest doesn't seal a pruned trace, or keep its late spans" with scenarios {
   with_roomy_store(() => {
     process = start_command("db ingest")
     process.type_text(span_line("t", "book", error: "declined"))
     wait(each(11s, 71s))
     expect output_of("prune --before 9999-01-01T00:00:00Z") == "pruned 1 trace\n"
+    process.type_text(span_line("t", "pay"))
+    wait(5m)
+    expect listed() == ""
     process.type_text(span_line("t", "mail"))
     wait(2m)
     expect listed() == "t" and output_of("show t").starts_with("trace t: 1 span, kept as ordinary")

@@ -57,7 +57,8 @@ pub fn unkept_text(store: Store, id: Str) -> Text? {
     return "is waiting for a decision, with {trace.spans.ids.size.with_noun("span", "spans")}"
   }
 
-  if (try state.decided.get(id)).kept is none { "was dropped" } else { none }
+  decided = try state.decided.get(id)
+  if decided.kept is none and not decided.is_pruned { "was dropped" } else { none }
 }
 
 fn size_text(size: Size) -> Text { printf.format_size(size, :decimal) }
