@@ -152,6 +152,16 @@ test "a wrong line is reported, and the others are stored" with scenarios {
   })
 }
 
+test "half an emoji in an error doesn't hide the failure" with scenarios {
+  with_roomy_store(() => {
+    send(0, [span_line("t", "book"), span_line("t", "pay", "book", error: `declined \ud83d`)])
+    send(60, [])
+    shown = output_of("show t")
+    expect shown.starts_with("trace t: 2 spans, kept as failed")
+    expect shown.contains("ERROR: declined \u{fffd}\n")
+  })
+}
+
 test "a wrong field is reported with the input's line" with scenarios {
   with_store(() => {
     input = span_line("t", "a") + span_line("t", "b").replace("error", "eror")
