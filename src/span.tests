@@ -93,3 +93,78 @@ test "a wrong line is refused" {
   )
   expect parse_arrival(line) fails json.Error { .. }
 }
+
+// A service may cut its text between any two UTF-16 units, so these can come in any order.
+table Piece  | sent: Str | alone: Str {
+  high       | `\ud83d`  | "\u{fffd}"
+  low        | `\uDE00`  | "\u{fffd}"
+  escape     | `\u00e9`  | "é"
+  mark       | `\ufffd`  | "\u{fffd}"
+  backslash  | `\\`      | `\`
+  quote      | `\"`      | `"`
+  look_alike | "ud83d"   | "ud83d"
+  emoji      | "😀"      | "😀"
+}
+
+// Returns the text to store, and whether it had half of a pair without the other.
+fn meaning_of(pieces: [Piece]) -> (Text, Bool) {
+  var text = "", has_half = false
+  for at, piece in pieces {
+    if piece is :low and pieces.get(at - 1) == :high { continue }
+    if piece is :high and pieces.get(at + 1) == :low {
+      text.add("😀")
+    } else {
+      text.add(piece.alone)
+      if piece is :high | :low { has_half = true }
+    }
+  }
+
+  (text, has_half)
+}
+
+const free_texts: List<Text> = ["web", "book", "declined", "BA117"]
+const ids_and_keys: List<Text> = ["t", "a", "p", "flight", "card"]
+
+// Returns a line that has every field, with this in place of one of its strings.
+fn with_string(place: Str, sent: [u8]) -> List<u8> {
+  attributes = `"attributes":{"flight":"BA117","card":null,"fee":1.50,"retry":true}`
+  line = with_fields(`"parent_id":"p","\u0065rror":"declined",` + attributes)
+  line.bytes.replace("\"{place}\"", concat([`"`, sent, `"`]))
+}
+
+type Pieces = List<Piece> where it.size > 0
+
+test "however text was cut, its span is stored, unless half a pair is in an id or a key" (
+  pieces: Pieces,
+) {
+  sent = pieces.map(piece => piece.sent).join("")
+  (meant, has_half) = meaning_of(pieces)
+  sound = meant.replace(`\`, `\\`).replace(`"`, `\"`)
+  for place in free_texts + ids_and_keys {
+    if has_half and ids_and_keys.has(place) {
+      expect parse_arrival(with_string(place, sent)) fails json.Error { .. }
+    } else {
+      expect parse_arrival(with_string(place, sent)) == parse_arrival(with_string(place, sound))
+    }
+  }
+}
+
+test "bytes that aren't UTF-8 are refused, even beside half a pair" {
+  half = each("", `\ud83d`)
+  slips: List<List<u8>> = [[0xff], [0xf0, 0x9f], [0xed, 0xa0, 0xbd]]
+  line = with_string(each(free_texts + ids_and_keys), concat([half, each(slips)]))
+  expect parse_arrival(line) fails json.Error { .. }
+}
+
+test "half a pair changes nothing about how the rest of its line is judged" {
+  rest = with_fields(`"parent_id":"p","attributes":{"k":"v","n":1}`)[1..]
+  for at in 0..rest.size {
+    for slip in ["", "x", ".0", ",", "-", `"`, `\`, `\ud83d`, "/**/", `"k":null,`, `"error":"",`] {
+      for line in ["{rest[..at]}{slip}{rest[at + 1..]}", "{rest[..at]}{slip}{rest[at..]}"] {
+        with_half: Arrival? = parse_arrival(`{"error":"\ud83d",` + line) catch _ { none }
+        without: Arrival? = parse_arrival(`{"error":"\ufffd",` + line) catch _ { none }
+        expect with_half == without
+      }
+    }
+  }
+}
