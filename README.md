@@ -89,7 +89,9 @@ that `show` prints. One and the same span has to meet all those that are about a
 
 A span is one line of JSON. Times are microseconds since 1970. `parent_id`, `error` and `attributes`
 may be left out, or be null. An attribute that's a number, `true` or `false` is stored as the string
-that spells it, and one that's null is left out.
+that spells it, and one that's null is left out. An escape for half of a surrogate pair, such as a
+lone `\ud83d`, is stored as U+FFFD, and costs what that does. But one in an id or a key gets its line
+refused, as do bytes that aren't UTF-8.
 
     {"trace_id":"t1","span_id":"f","parent_id":"d","service":"bank","name":"authorize","start_us":1714553998220000,"duration_us":1000000,"error":"timed out","attributes":{"card":"visa"}}
 

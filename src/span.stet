@@ -1,6 +1,6 @@
 // A span is one timed piece of work, as a service reports it.
 import bytes { Bytes }
-import json { Json }
+import json { Json, RawJson }
 
 pub type Name = Text where not it.is_empty(), "can't be empty"
 
@@ -34,17 +34,20 @@ pub fn Span.is_failed(self) -> Bool { @error is not none }
 
 pub fn Span.is_root(self) -> Bool { @parent_id is none }
 
-data Line is Json {
+// The parameters stand for the free text, which is all but the ids and the keys.
+data Line<Label, Message, Value> {
   trace_id: Name,
   span_id: Name,
   parent_id: Text? = none,
-  service: Name,
-  name: Name,
+  service: Label,
+  name: Label,
   start_us: Micros,
   duration_us: Micros,
-  error: Text? = none,
-  attributes: Map<Text, Scalar?>? = none,
+  error: Message? = none,
+  attributes: Map<Text, Value>? = none,
 }
+
+Line<Label: Json, Message: Json, Value: Json> is Json
 
 // An attribute's value, as it's sent.
 type Scalar = text(Text) | number(json.Number) | flag(Bool)
@@ -60,10 +63,20 @@ fn Scalar.into_text(take self) -> Text {
   }
 }
 
-// Reads a line of JSON. An unknown field is refused, since a misspelled "error" would otherwise
-// turn a failure into an ordinary trace.
+// An unknown field is refused, since a misspelled "error" would otherwise turn a failure into an
+// ordinary trace. Half a surrogate pair is U+FFFD in free text, but is refused in an id or a key,
+// where it would make different ones read alike.
+fn read_line(text: [u8]) -> Line<Name, Text, Scalar?> {
+  if not json.has_lone_surrogate(text) { return json.decode_strict(text) }
+
+  // The strict reader takes a half only in a RawJson. The other reader replaces it.
+  _ = json.decode_strict<Line<RawJson, RawJson, RawJson>>(text)
+  json.decode(text)
+}
+
+// Reads a line of JSON.
 pub fn parse_arrival(text: [u8]) -> Arrival {
-  line = json.decode_strict<Line>(text)
+  line = read_line(text)
   span = Span {
     id: line.span_id,
     parent_id: unless_empty(line.parent_id),
