@@ -1,5 +1,6 @@
 import random
 import system { FakeDisk, FakeLog }
+import tasks
 import ./lookup
 import ./samples { failing, fine, rootless }
 
@@ -272,4 +273,43 @@ test "however the clock jumps, a prune takes just the earlier traces, and for go
     pruned += prune("db", before).count
     expect kept_traces() == kept.filter(trace => trace.decision.at >= before)
   }
+}
+
+// A crowd of traces arrives at once, and then one span at each of many ticks. A step of 0 sends
+// those to one of the crowd's traces, and a step of -1 to each in turn. Otherwise they're new.
+table Traffic  | has_error: Bool | quiet: engine.Interval | step: Int | is_clock_unsteady: Bool {
+  ordinary     | false           | 10s                    | 1         | false
+  going_quiet  | true            | 10s                    | 1         | false
+  waiting_long | true            | 10h                    | 1         | false
+  woken        | true            | 10h                    | -1        | false
+  late         | true            | 10s                    | -1        | false
+  never_quiet  | true            | 10s                    | 0         | false
+  set_back     | true            | 10s                    | 1         | true
+}
+
+// Half of the crowd never fails.
+fn Traffic.span(self, trace: Int, tick: Int) -> Arrival {
+  if @has_error and trace % 2 == 0 {
+    failing("{trace}", "{tick}")
+  } else {
+    fine("{trace}", "{tick}")
+  }
+}
+
+test "opening a store takes a bounded amount of work for each span, however they arrived" {
+  set_time_limit(120s)
+  (traffic, crowd, ticks) = (each(Traffic.all), 10_000, 2000)
+  create("db", Settings { quiet: traffic.quiet, grace: 10h, period: 24h, budget: 1 << 30 })
+  var writer = open("db")
+  writer.at(0, List.filled_by(crowd, number => traffic.span(number + 1, 0)))
+  for tick in 1..=ticks {
+    jump = if traffic.is_clock_unsteady { 2 * (tick % 2) } else { 0 }
+    Clock.now.answer_next(Moment.from_seconds(tick + jump))
+    _ = writer.commit([traffic.span(crowd + tick * traffic.step, tick)], none)
+  }
+
+  // In a test, this limit counts calls and loop passes, so the machine's speed has no part in it.
+  // Each span takes under 2us of it, and a look at the whole crowd at each tick would add 12us.
+  limits = tasks.Limits { cpu: :total((crowd + ticks) * 5us) }
+  expect tasks.isolated(limits: limits, () => open("db").engine.totals) == writer.engine.totals
 }
