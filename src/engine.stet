@@ -40,12 +40,20 @@ pub type Tally = Map<Outcome, Int>
 
 pub data Waiting { spans: Bundle, quiet_at: Moment }
 
+// A time to look at a failed trace. If it has been woken since, its alarm is set again.
+data Alarm { at: Moment, id: Text }
+
+fn is_sooner(alarm: Alarm, other: Alarm) -> Bool {
+  (alarm.at, alarm.id[..]) < (other.at, other.id[..])
+}
+
 // A decision that late spans have to follow. `kept` is none if the trace was dropped or has been
 // pruned, and it's boxed because most are dropped.
 pub data Decided { grace_end: Moment, kept: Box<Kept>?, is_pruned: Bool = false }
 pub data Kept { decision: Decision, span_ids: Set<Text> }
 
 // `unsealed` has the parts that aren't in a sealed file yet, by their serial numbers.
+// `alarms` lets a batch find the failed traces that are due, without looking at all that wait.
 pub type Engine {
   pub readonly settings: Settings,
   pub readonly clock: Moment,
@@ -57,6 +65,7 @@ pub type Engine {
   pub readonly totals: Tally = Map(),
   next_serial: Int = 0,
   baseline: Baseline,
+  alarms: Heap<Alarm> = Heap(),
 }
   // A trace can't be decided a second time while the first decision is remembered.
   claim every id, _ in @waiting { not @decided.has(id) }
@@ -71,8 +80,8 @@ pub type Engine {
 
 pub Engine is Bytes {
   is_saved = true
-  version = 2
-  fn upgrade(take old: EngineV1) -> Engine { old.upgraded() }
+  version = 3
+  fn upgrade(take old: EngineV2) -> Engine { old.upgraded() }
 }
 
 // A checkpoint or a batch loses nothing by being written as bytes.
@@ -253,8 +262,15 @@ fn Engine.collect(edit self, arrival: Arrival) -> Outcome {
   @decided.swap_remove(arrival.trace_id)  // Any decision about this id has run out.
   edit waiting =
     @waiting.get_or_insert(arrival.trace_id, Waiting { spans: Bundle(), quiet_at: @clock })
+
+  // A trace that has failed already keeps its alarm, which will be early.
+  has_alarm = waiting.is_failed_and_quiet(@clock + @settings.quiet)
   if not waiting.spans.add(arrival.span) { return :duplicate }
   waiting.quiet_at = @clock + @settings.wait_for(waiting.spans)
+  if waiting.spans.has_error and not has_alarm {
+    @alarms.push(Alarm { at: waiting.quiet_at, id: arrival.trace_id }, is_sooner)
+  }
+
   :collected
 }
 
@@ -305,7 +321,7 @@ fn Engine.decide_due(edit self, edit tally: Tally) {
     every _, waiting in @waiting { waiting.quiet_at > old @period_end }
   }
 
-  claim @has_nothing_due()
+  claim if (old self).is_sound() { @has_nothing_due() }
   claim if (old self).has_nothing_due() { decides_nothing(old self, self) }
 
   proof if is_covered { starts_on_course(self) }
@@ -368,11 +384,26 @@ fn Engine.set_clock(edit self, now: Moment) {
   @period_end -= step
   for _, edit waiting in @waiting { waiting.quiet_at -= step }
   for _, edit decided in @decided { decided.grace_end -= step }
+  @alarms = alarms_for(@waiting)
+}
+
+fn alarms_for(all: Map<Text, Waiting>) -> Heap<Alarm> {
+  claim misses_no_failure(result.items(), all)
+
+  var alarms = Heap<Alarm>()
+  for id, waiting in all {
+    if waiting.spans.has_error { alarms.push(Alarm { at: waiting.quiet_at, id }, is_sooner) }
+  }
+
+  alarms
 }
 
 // Decides the failed traces that were quiet by then, in the order that they went quiet.
 fn Engine.decide_failed(edit self, until: Moment, edit tally: Tally) {
-  claim every _, waiting in @waiting { not (waiting.spans.has_error and waiting.quiet_at <= until) }
+  claim if (old self).is_sound() {
+    every _, waiting in @waiting { not (waiting.spans.has_error and waiting.quiet_at <= until) }
+  }
+
   claim every id, waiting in old @waiting { waiting.spans.has_error or @waiting.has(id) }
   claim @period_end == old @period_end
   claim keeps_decisions(old @decided, @decided, @clock)
@@ -380,11 +411,9 @@ fn Engine.decide_failed(edit self, until: Moment, edit tally: Tally) {
   claim every id, waiting in old @waiting { waiting.quiet_at <= until or @waiting.has(id) }
   claim charges_as_failed(old self, self)
 
-  due = @due_failed(until)
-  for at, (_, id) in due {
+  while @next_due_failed(until) is some(id) {
     invariant every other, waiting in @waiting { identical((old @waiting).get(other), waiting) }
     invariant if (old self).is_sound() { only_settles(old self, self) }
-    invariant every done in 0..at { not @waiting.has(due[done].1) }
     invariant every other, waiting in old @waiting {
       (waiting.spans.has_error and waiting.quiet_at <= until) or @waiting.has(other)
     }
@@ -398,28 +427,36 @@ fn Engine.decide_failed(edit self, until: Moment, edit tally: Tally) {
   }
 }
 
-fn Engine.due_failed(self, until: Moment) -> List<(Moment, Text)> {
-  claim every id, waiting in @waiting {
-    if waiting.is_failed_and_quiet(until) { result.any(due => due.1 == id) }
+// Returns the failed trace that went quiet first, if any had by then.
+fn Engine.next_due_failed(edit self, until: Moment) -> Text? {
+  claim identical(self, Engine { ..old self, alarms: @alarms })
+  claim if result is some(id) {
+    @waiting.get(id) is some(waiting) and waiting.spans.has_error and waiting.quiet_at <= until
   }
 
-  claim every due in result {
-    @waiting.get(due.1) is some(waiting) and waiting.spans.has_error and waiting.quiet_at <= until
+  claim if result is none and (old self).is_sound() {
+    every _, waiting in @waiting { not (waiting.spans.has_error and waiting.quiet_at <= until) }
   }
 
-  var found = List<(Moment, Text)>()
-  for id, waiting in @waiting {
-    if waiting.is_failed_and_quiet(until) { found.push((waiting.quiet_at, id)) }
+  while @alarms.peek() is some(alarm) and alarm.at <= until {
+    invariant if (old self).is_sound() { misses_no_failure(@alarms.items(), @waiting) }
+
+    id = alarm.id
+    if @waiting.get(id) is some(waiting) and waiting.spans.has_error {
+      if waiting.quiet_at <= alarm.at { return id }
+      @alarms.replace_first(Alarm { at: waiting.quiet_at, id }, is_sooner)
+    } else {
+      @alarms.pop(is_sooner)  // Its trace has been decided.
+    }
   }
 
-  found.sort()
-  found
+  none
 }
 
 // Decides the rest of the period's traces, the most interesting first.
 fn Engine.close_period(edit self, edit tally: Tally) {
   // No other trace gets space while one of the period's failed traces is still waiting.
-  proved require every _, waiting in @waiting {
+  proved require not @is_sound() or every _, waiting in @waiting {
     not (waiting.spans.has_error and waiting.quiet_at <= @period_end)
   }
 

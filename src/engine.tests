@@ -34,6 +34,15 @@ test "a failed trace is kept as soon as it goes quiet" {
   expect engine.kept() == "t:ba" and engine.waiting.is_empty()
 }
 
+test "failed traces are decided in the order that they went quiet, whichever failed first" {
+  var engine = with_room_for(4)
+  engine.at(0, [failing("a"), fine("c")])
+  engine.at(1, [failing("d"), failing("c", "b")])
+  engine.at(2, [fine("a", "b")])
+  engine.at(each(12, 60))
+  expect engine.kept() == "c:ab d:a a:ab"
+}
+
 test "a span that's sent again isn't stored again, and doesn't keep its trace awake" {
   var engine = with_room_for(2)
   engine.at(0, [failing("t")])

@@ -48,7 +48,7 @@ test "late spans follow both kinds of decision after a restart" with scenarios {
       clock    1970-01-01T00:06:01.000Z, in a period that ends at 1970-01-01T00:07:00.000Z
       budget   200 B, 0 B spent on failed traces, 137 B owed
       waiting  1 trace, 1 failed
-      files    2 sealed, and a segment of 327 B
+      files    2 sealed, and a segment of 330 B
       spans    3 collected, 1 late and kept, 1 late and dropped, 1 repeated
       kept     1 failed, 0 slow, 0 rare, 0 ordinary
       dropped  0 failed, 0 slow, 0 rare, 1 ordinary

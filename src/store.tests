@@ -89,6 +89,23 @@ test "an older store gets the default root wait, even for the traces that were w
   expect found == ["done:4", "bad:1", "kept:1"] and lookup.find_damage(open("db")) == []
 }
 
+// The program made this store before it had alarms. "kept" is sealed, and has a late span. "first"
+// and "second" are failed traces in the checkpoint, and later batches wake "second" and add
+// "third".
+const before_alarms = embed "before_alarms/"
+
+test "an older store's failed traces are decided on time, and its decisions stand" {
+  for (name, contents) in before_alarms { Fs.files["db/{name}"] = contents }
+  var store = open("db")
+  store.at(64, [fine("kept", "c")])
+  expect store.deadlines() == "fine:64 first:65 second:71 third:72"
+  store.at(65)
+  expect store.deadlines() == "fine:64 second:71 third:72"
+  store.at(72)
+  expect kept_traces().map(trace => "{trace.id}:{trace.tree.nodes.size}")
+    == ["third:1", "second:2", "first:1", "kept:3"]
+}
+
 const first_segment = "db/segments/00000000.spans"
 
 test "a torn end is written over" {
