@@ -81,6 +81,7 @@ None.
 - A wrong line, including one with an unknown field, is reported and skipped. The rest are stored.
 - If the clock goes back, all deadlines move back with it. If it jumps ahead, that time has passed.
   So putting right a clock that was set back, after a commit, may end every grace period at once.
+- The ninth commit in one segment that sets the clock back starts a new one, and seals nothing.
 - A `--now` that's earlier than the store's last commit is refused.
 - Only `ingest` and `decide` make decisions. A store's settings can't be changed.
 - A store that was made before there was a root wait gets the default, and so do its waiting traces.

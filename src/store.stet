@@ -7,7 +7,7 @@
 //
 // A segment lasts for one budget period. Then what was kept is sealed, what's still waiting moves
 // to the next segment's checkpoint, and the dropped spans go with the old file. A prune starts a
-// new segment too, but seals nothing.
+// new segment too, but seals nothing, and so does a clock that keeps being set back.
 //
 // Saving the head is the only step that changes what the store holds. Anything that it doesn't
 // cover was left by a crash, and is written over. So a bad frame that it does cover is damage.
@@ -25,8 +25,12 @@ import ./traces { Part }
 
 part store_prune
 
+// A batch that sets the clock back moves every deadline, and does so again at each replay. So a
+// segment holds only this many.
+const max_setbacks = 8
+
 // A head in the first format has no digest, and is refused. `sealed_count` leaves out the files
-// that prunes have retired.
+// that prunes have retired. `setbacks` counts the segment's batches that set the clock back.
 data Head is Bytes {
   segment: Size,
   length: Size,
@@ -35,6 +39,7 @@ data Head is Bytes {
   digest: u64? = none,
   cutoffs: Cutoffs = Cutoffs(),
   numbering: Numbering = Numbering(),
+  setbacks: Size = 0,
 }
 
 data Stamps is Bytes { all: List<Stamp> }
@@ -207,13 +212,14 @@ pub fn Store.commit(edit self, take arrivals: List<Arrival>, at: Moment?) -> Tal
   claim before save_head(_, saved) {
     (last Store.append returned appended and appended == saved)
       or (last Store.start_next_segment returned started and started == saved)
+      or (last Store.write_checkpoint returned written and written == saved)
   }
 
   claim before io.remove(_, _) { save_head returned _ }
   claim if succeeds { save_head returned _ }
 
   // The batch that a restart will replay is the one that was run, and has all of the spans.
-  claim before Store.append(_, logged) {
+  claim before Store.append(_, logged, _) {
     last Engine.run(_, ran) returned _ and identical(ran, logged)
   }
 
@@ -227,9 +233,17 @@ pub fn Store.commit(edit self, take arrivals: List<Arrival>, at: Moment?) -> Tal
 
   batch = Batch { at: at else Clock.now(), arrivals }
   ends_period = batch.at >= @engine.period_end
+  setbacks = @head.setbacks + if batch.at < @engine.clock { 1 } else { 0 }
   @is_unsaved = true
   tally = @engine.run(batch)
-  head = if ends_period { @start_next_segment() } else { @append(batch) }
+  head = if ends_period {
+    @start_next_segment()
+  } else if setbacks > max_setbacks {
+    @write_checkpoint(@head)
+  } else {
+    @append(batch, setbacks)
+  }
+
   save_head(@folder, head)
   @head = head
   @is_unsaved = false
@@ -243,7 +257,7 @@ spec fn keeps_prunes(earlier: Head, later: Head) -> Bool {
 }
 
 // Returns the head that would commit the batch.
-fn Store.append(edit self, batch: Batch) -> Head {
+fn Store.append(edit self, batch: Batch, setbacks: Size) -> Head {
   claim before io.Appender.sync(_) { io.Appender.add returned _ }
   claim if succeeds { io.Appender.sync returned _ }
   claim if succeeds { keeps_prunes(old @head, result) }
@@ -256,7 +270,7 @@ fn Store.append(edit self, batch: Batch) -> Head {
   segment.cut_to(@head.length)
   segment.add(@prefix.encode_next(batch))
   segment.sync()
-  Head { ..@head, length: @prefix.length, digest: @prefix.digest }
+  Head { ..@head, length: @prefix.length, digest: @prefix.digest, setbacks }
 }
 
 // Seals what's been kept, and writes a checkpoint. Returns the head that would commit both.
@@ -288,6 +302,9 @@ fn Store.start_next_segment(edit self) -> Head {
 
 // Returns the head, moved on to a new segment that holds the engine and the stamps.
 fn Store.write_checkpoint(edit self, head: Head) -> Head {
+  claim if succeeds { io.save(durable: true) returned _ }
+  claim if succeeds { keeps_prunes(head, result) }
+
   segment = head.segment + 1
   @prefix = Prefix {}
   var checkpoint = @prefix.encode_next(@engine)
@@ -297,7 +314,7 @@ fn Store.write_checkpoint(edit self, head: Head) -> Head {
   }
 
   io.save(segment_path(@folder, segment), checkpoint)
-  Head { ..head, segment, length: @prefix.length, has_stamps, digest: @prefix.digest }
+  Head { ..head, segment, length: @prefix.length, has_stamps, digest: @prefix.digest, setbacks: 0 }
 }
 
 fn Store.remove_old_segments(self) {

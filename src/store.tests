@@ -23,6 +23,20 @@ test "a store opens as it was left" {
   }
 }
 
+test "a clock that keeps being set back starts new segments, and nothing is lost or sealed" {
+  var writers: List<Store> = [new_store(budget: 10_000), open("db")]
+  var expected = copy writers[0].engine
+  for tick in 0..38 {
+    at = Moment.from_seconds(tick + 2 * (tick % 2))
+    batch = Batch { at, arrivals: [failing("{tick}")] }
+    Clock.now.answer_next(at)
+    expect writers[tick % 2].commit(batch.arrivals, none) == expected.run(batch)
+    expect bytes.encode(open("db").engine) == bytes.encode(expected)
+  }
+
+  expect io.list_names("db/segments") == ["00000002.spans"] and open("db").sealed_count() == 0
+}
+
 test "when a period ends, kept traces are sealed and dropped spans leave the disk" {
   var store = new_store()
   store.at(0, [failing("f"), fine("o", "humdrum")])
