@@ -50,4 +50,21 @@ def test_live_store():
     assert after < 2 * before, (before, after)
 
 
+def test_sealed_late_spans():
+    """There are four times as many bytes of them as a search has room to hold."""
+    ids = range(500_000)
+    late = ',"parent_id":"r","attributes":{"note":"' + "x" * 200 + '"}'
+    run("late", "init", "--budget=300MB")
+    run("late", "ingest", "--now=2024-05-01T09:00:00Z", lines=map(span, ids))
+    run("late", "ingest", "--now=2024-05-01T09:01:30Z", lines=(span(n, "m", late) for n in ids))
+    unsealed = {name: (run("late", name), seconds("late", name)) for name in ["find", "delays"]}
+
+    run("late", "decide", "--now=2024-05-01T09:10:00Z")
+    for name, (answer, before) in unsealed.items():
+        assert run("late", name) == answer
+        after = seconds("late", name)
+        assert after < 4 * before, (name, before, after)
+
+
 test_live_store()
+test_sealed_late_spans()
