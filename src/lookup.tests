@@ -1,5 +1,6 @@
 import io
 import system { FakeDisk }
+import tasks
 import ./engine { Settings }
 import ./samples { failing, fine, rootless }
 
@@ -61,4 +62,44 @@ test "a search that a prune overtakes reports no damage, and gives no trace in p
   expect found.join(" ") == if was_overtaken { "last:1 new:1" } else { "last:1 new:1 old:2" }
   expect findings == Findings { count: found.size, was_overtaken }
   expect io.list_names("db/sealed").size == 1 and find_damage(writer) == []
+}
+
+// In each round, some failed traces are kept, and their late spans are dealt out to some files.
+// Every round uses the same ids again. There are few files, since the fake disk slows with each.
+table Lateness | rounds: Int | traces: Size | files: Int {
+  one_file     | 1           | 30_000       | 1
+  dealt_out    | 1           | 30_000       | 2
+  reused_ids   | 3           | 10_000       | 2
+}
+
+fn create_with(shape: Lateness) {
+  store.create("db", Settings { quiet: 10s, grace: 5m, period: 1m, budget: 1 << 30 })
+  var writer = store.open("db")
+  for round in 0..shape.rounds {
+    start = Moment.epoch() + round * 10m
+    _ = writer.commit(List.filled_by(shape.traces, number => failing("{number}")), start)
+    _ = writer.commit([], start + 1m)
+    for file in 0..shape.files {
+      late =
+        List.filled_by(shape.traces / shape.files, at => fine("{at * shape.files + file}", "b"))
+      _ = writer.commit(late, start + (2 + file) * 1m)
+    }
+  }
+}
+
+test "a search takes a bounded amount of work for each trace, wherever its late spans are" {
+  set_time_limit(120s)
+  shape = each(Lateness.all)
+  create_with(shape)
+  (opened, count) = (store.open("db"), shape.rounds * shape.traces)
+
+  // In a test, this limit counts calls and loop passes, so the machine's speed has no part in it.
+  limits = tasks.Limits { cpu: :total(count * 20us) }
+  for room in [0, 10_000, default_late_room] {
+    findings = tasks.isolated(limits: limits, () => {
+      search(opened, Query {}, trace => { expect trace.tree.nodes.size == 2 }, room)
+    })
+
+    expect findings == Findings { count }
+  }
 }
