@@ -1,7 +1,7 @@
 // Reads kept traces back, each with all of its late parts.
 import ./conditions { Conditions }
 import ./cutoffs { Cutoffs }
-import ./span { Span }
+import ./sealed { Found }
 import ./store { Store }
 import ./traces { Decision, Part, unpack }
 import ./tree { Tree }
@@ -42,15 +42,15 @@ pub fn search<E>(
 ) -> Findings {
   var reader = Reader { store, cutoffs: store.cutoffs(), room: late_room }
   for position in reverse 0..=store.sealed_count() {
-    parts = candidates(store, position, query) catch e {
+    found = candidates(store, position, query) catch e {
       reader.miss_file(position, "{e}")
       continue
     }
 
-    for part in reverse parts {
+    for at, part in reverse found.parts {
       if not query.may_match(part) or reader.cutoffs.cover(part.decision) { continue }
       if part.is_late {
-        reader.set_aside(part, position)
+        reader.set_aside(part, position, found.offsets.get(at))
         continue
       }
 
@@ -65,11 +65,12 @@ pub fn search<E>(
   reader.findings
 }
 
-// The position after the last sealed file's stands for the parts that aren't sealed yet.
-fn candidates(store: Store, position: Size, query: Query) -> List<Part> {
-  if position == store.sealed_count() { return store.engine.unsealed.values() }
+// The position after the last sealed file's stands for the parts that aren't sealed yet, which
+// have no offsets.
+fn candidates(store: Store, position: Size, query: Query) -> Found {
+  if position == store.sealed_count() { return Found { parts: store.engine.unsealed.values() } }
   file = store.open_sealed(position)
-  if query.trace_id is some(id) { file.find(id) } else { file.parts() }
+  if query.trace_id is some(id) { file.find(id) } else { file.read_all() }
 }
 
 // Reads all of every sealed file, and says what's wrong with each bad one.
@@ -84,8 +85,8 @@ pub fn find_damage(store: Store) -> List<Text> {
   problems
 }
 
-// A late part's packed spans, or the position of the file to read them from again.
-type LatePart = held(List<u8>) | left_in(Size)
+// A late part's packed spans, or where to get them again.
+type LatePart = held(List<u8>) | in_file(position: Size, offset: Size) | in_engine
 
 // Takes parts from newest to oldest, and so meets a trace's late parts before its first one.
 // `room` is how many more bytes of them it may hold.
@@ -108,9 +109,12 @@ fn Reader.miss_file(edit self, position: Size, take problem: Text) {
   }
 }
 
-fn Reader.set_aside(edit self, part: Part, position: Size) {
+fn Reader.set_aside(edit self, part: Part, position: Size, offset: Size?) {
   edit late = @late_parts.get_or_insert(part.decision.serial, [])
-  if part.packed.size > @room { return late.push(:left_in(position)) }
+  if part.packed.size > @room {
+    return late.push(if offset is some(at) { :in_file(position, at) } else { :in_engine })
+  }
+
   @room -= part.packed.size
   late.push(:held(part.packed))
 }
@@ -124,21 +128,15 @@ fn Reader.join(edit self, first: Part) -> Trace? {
         @room += packed.size
         spans.append(unpack(packed))
       }
-      :left_in(position) => spans.append(@read_again(position, first)) catch e {
+      :in_file(position, offset) => spans.append(
+        unpack(@store.read_sealed_part(position, offset).packed)
+      ) catch e {
         @miss_file(position, "{e}")
       }
+      :in_engine => spans.append(unpack(@store.engine.unsealed[first.decision.serial].packed))
     }
   }
 
   if @cutoffs.cover(first.decision) { return none }
   Trace { id: first.trace_id, decision: first.decision, tree: tree.assemble(spans) }
-}
-
-fn Reader.read_again(self, position: Size, first: Part) -> List<Span> {
-  serial = first.decision.serial
-  if position == @store.sealed_count() { return unpack(@store.engine.unsealed[serial].packed) }
-  parts = @store.open_sealed(position).find(first.trace_id)
-  late = parts.first_where(part => part.decision.serial == serial)
-    else panic("a sealed file never changes")
-  unpack(late.packed)
 }

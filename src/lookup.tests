@@ -28,9 +28,13 @@ test "traces are whole, however few of their late spans a search has room for" {
   }
 }
 
-test "a file that's lost before its late spans are read again is reported once" {
+test "a file that's lost or replaced before its late spans are read again is reported once" {
   file: Path = "db/sealed/00000001.traces"
-  findings = search(scattered_store(), Query {}, _ => io.remove(file), late_room: 0)
+  is_lost = each(true, false)
+  findings = search(scattered_store(), Query {}, _ => {
+    if is_lost { io.remove(file) } else { io.save(file, io.read("db/sealed/00000000.traces")) }
+  }, late_room: 0)
+
   expect findings.count == 3
   expect findings.problems is [problem] and problem.contains("00000001.traces")
 }

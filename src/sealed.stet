@@ -81,15 +81,23 @@ pub fn open(path: Path, stamp: Stamp) -> SealedFile {
 // Returns the earliest of the parts' decisions, unless the file is from before that was noted.
 pub fn SealedFile.earliest(self) -> Decision? { @directory.earliest }
 
-pub fn SealedFile.find(self, trace_id: Str) -> List<Part> {
+// Some of a file's parts, and where each one starts.
+pub data Found { parts: List<Part> = [], offsets: List<Size> = [] }
+
+fn Found.add(edit self, take part: Part, offset: Size) {
+  @parts.push(part)
+  @offsets.push(offset)
+}
+
+pub fn SealedFile.find(self, trace_id: Str) -> Found {
   hash = xxh.xxh64(trace_id)
-  var found = List<Part>()
+  var found = Found {}
   for range in @directory.pages {
     if not (range.first <= hash <= range.last) { continue }
     for entry in @read_at<Page>(range.offset).entries {
       if entry.hash != hash { continue }
       part = @read_at<Part>(entry.offset)
-      if part.trace_id == trace_id { found.push(part) }
+      if part.trace_id == trace_id { found.add(part, entry.offset) }
     }
   }
 
@@ -97,19 +105,30 @@ pub fn SealedFile.find(self, trace_id: Str) -> List<Part> {
 }
 
 // Returns all the parts, in the order that they were given to `encode`.
-pub fn SealedFile.parts(self) -> List<Part> {
-  var parts = List<Part>(), at: Size = 0
+pub fn SealedFile.read_all(self) -> Found {
+  var found = Found {}, at: Size = 0
   while at < @directory.parts_end {
-    part_seed = seed(@stamp, at)
-    parts.push(frame.read<Part>(@file, edit at, @directory.parts_end, part_seed))
+    offset = at
+    found.add(frame.read<Part>(@file, edit at, @directory.parts_end, seed(@stamp, offset)), offset)
   }
 
-  parts
+  found
+}
+
+// Reads a part that was found earlier. This leaves out the directory, which grows with the file,
+// since the part's own checksum depends on the stamp.
+pub fn read_part(path: Path, stamp: Stamp, offset: Size) -> Part {
+  file = io.open(path)
+  var at = offset
+  frame.read<Part>(file, edit at, file.size(), seed(stamp, offset)) catch Damaged(damage) {
+    _ = open(path, stamp)  // If the whole file is wrong, that's the failure to report.
+    fail damage
+  }
 }
 
 // Reads every frame, and fails if one is damaged.
 pub fn SealedFile.verify(self) {
-  _ = @parts()
+  _ = @read_all()
   @verify_index()
 }
 

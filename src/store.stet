@@ -334,6 +334,10 @@ pub fn Store.open_sealed(self, position: Size) -> sealed.SealedFile {
   sealed.open(@sealed_path(position), @stamps[position])
 }
 
+pub fn Store.read_sealed_part(self, position: Size, offset: Size) -> Part {
+  sealed.read_part(@sealed_path(position), @stamps[position], offset)
+}
+
 // If a prune has retired this file since the store was opened, returns the cutoffs as they are now.
 // A head is replaced whole, and before any file is deleted, so this needs no lock.
 pub fn Store.cutoffs_if_retired(self, position: Size) -> Cutoffs? {

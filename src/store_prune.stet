@@ -90,7 +90,7 @@ fn Survey.read_file(edit self, store: Store, position: Size) {
     return
   }
 
-  parts = file.parts()
+  parts = file.read_all().parts
   file.verify_index()
   @count_traces(parts, earlier)
   if is_spent(parts, earlier, @before) { @spent.push(position) }

@@ -63,7 +63,7 @@ def test_sealed_late_spans():
     for name, (answer, before) in unsealed.items():
         assert run("late", name) == answer
         after = seconds("late", name)
-        assert after < 4 * before, (name, before, after)
+        assert after < 3 * before, (name, before, after)
 
 
 test_live_store()
