@@ -791,6 +791,15 @@ test "prune needs a time and a store" with scenarios {
   })
 }
 
+test "a second --service or --before doesn't take the place of the first" with scenarios {
+  with_store(() => {
+    keep_three_traces()
+    expect run_command("db find --service nope --service web").exit_code == 2
+    expect run_command("db {pruning(0)} --before 9999-01-01T00:00:00Z").exit_code == 2
+    expect listed() == "c b a"
+  })
+}
+
 fn status_but_files() -> List<Text> {
   output_of("status").lines().filter(line => not line.starts_with("files")).map(line => copy line)
 }
