@@ -74,6 +74,9 @@ to show or it's too large, or no trace matches. It's 2 for a wrong command line,
 failure, such as a damaged file or output that can't be written. But `list | head` ends quietly,
 with 141.
 
+It's wrong to give any option but `--attr` a value twice, even the same one. `-n` and `--limit` are one
+option.
+
 A kept trace matches if it meets all the conditions that are given. Its *request* is the first span
 that `show` prints. One and the same span has to meet all those that are about a span. Case matters.
 

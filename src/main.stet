@@ -81,7 +81,7 @@ const exit_incomplete: u8 = 1
 const exit_failed: u8 = 3
 
 fn main() -> u8 {
-  options = cli.read<Options>("traces") catch e { return cli.report(e) }
+  options = cli.read<Options>("traces", reject_repeats: true) catch e { return cli.report(e) }
   run(options.folder.path(), options.command) catch e { io.report(exit_failed, "traces: {e}") }
 }
 

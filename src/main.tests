@@ -800,6 +800,43 @@ test "a second --service or --before doesn't take the place of the first" with s
   })
 }
 
+fn given_twice(option: Str) -> CommandResult {
+  CommandResult { exit_code: 2, stderr: "traces: {option} was given twice (see --help)\n" }
+}
+
+test "each option that's given a value twice is named, and nothing is done" with scenarios {
+  time = "9999-01-01T00:00:00Z"
+  options: List<(Str, Str, Str)> = [
+    ("init", "--quiet --root-wait --grace --period", "1s"),
+    ("init", "--budget", "1MB"),
+    ("ingest decide", "--now", time),
+    ("prune", "--before", time),
+    ("list find", "--limit", "1"),
+    ("list find delays", "--kind", "failed"),
+    ("find delays", "--since --until", time),
+    ("find delays", "--request-min --span-min", "1s"),
+    ("find delays", "--service --name --error", "web"),
+  ]
+
+  with_store(() => {
+    keep_three_traces()
+    head = contents_of("db/head")
+    for (commands, names, value) in options {
+      for command in commands.words() {
+        for name in names.words() {
+          expect run_command("db {command} {name} {value} {name}={value}") == given_twice(name)
+        }
+      }
+    }
+
+    expect run_command("db list -n 1 --limit 2") == given_twice("--limit")
+    expect run_command("db find -n 1 -n 2") == given_twice("--limit")
+    expect contents_of("db/head") == head
+    expect found("--longest --longest") == "c b a"
+    expect run_command("db find --attr a=b --attr a=b") == no_match
+  })
+}
+
 fn status_but_files() -> List<Text> {
   output_of("status").lines().filter(line => not line.starts_with("files")).map(line => copy line)
 }
