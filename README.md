@@ -154,8 +154,8 @@ These are proved of `find` and `delays`:
 
 - A trace is judged a match just if it meets the conditions above. `find` lists no other trace, and
   `delays` adds up none that fails a condition on its request or spans. That `delays` obeys `--kind`
-  is neither proved nor tested. That each kept trace is read back once and whole, and that no match is
-  left out, is only tested.
+  is only tested, as is that each kept trace is read back once and whole, and that no match is left
+  out.
 - `find` gathers its lines in a shortlist, which holds no more than its limit. That loses none until
   it's full, and then only the one that comes last. It gives them back in order, with ties as they
   came. That it's given `-n`, and each request's start or length, is only tested.

@@ -887,6 +887,56 @@ test "to the last instant of its grace, a pruned trace's spans are dropped at no
   })
 }
 
+test "a pruned booking stays gone, and one with half an emoji is kept as failed" with scenarios {
+  book = "web POST /bookings"
+  root = morning_line("b1", "r", book, (-2_000_000, 1_200_000), `,"error":"gave up"`)
+  price = morning_line("b1", "b", "fares price", (-1_990_000, 140_000))
+  late = morning_line("b1", "c", "bank authorize", (-1_800_000, 900_000), `,"error":"timed out"`)
+  note = `,"attributes":{"note":"\ude00 thanks \ud83d\ude00"}`
+  second = [
+    morning_line("b2", "r", book, (8_000_000, 1_000_000), note),
+    morning_line("b2", "b", "bank authorize", (8_100_000, 750_000), `,"error":"declined \ud83d"`),
+    morning_line("s1", "r", "web GET /flights", (9_000_000, 300_000)),
+  ]
+
+  with_roomy_store(() => {
+    expect output_of("ingest --now 2024-05-01T09:00:00Z", root + price) == summary(2)
+    expect output_of("ingest --now 2024-05-01T09:00:10Z", second.join(""))
+      == summary(3, kept_failed: 1)
+    expect run_command("db prune --before 2024-05-01T09:00:00Z --before 2024-05-01T09:00:11Z")
+      == given_twice("--before")
+    expect output_of("prune --before 2024-05-01T09:00:11Z") == "pruned 1 trace\n"
+    expect output_of("ingest --now 2024-05-01T09:05:10Z", late + root) == """
+      spans    0 collected, 0 late and kept, 2 late and dropped, 0 repeated
+      kept     1 failed, 0 slow, 0 rare, 1 ordinary
+      dropped  0 failed, 0 slow, 0 rare, 0 ordinary
+
+      """
+
+    expect output_of("show b2") == """
+      trace b2: 2 spans, kept as failed at 2024-05-01T09:05:10.000Z
+
+        start ms    took ms    call (* is on the critical path)
+           0.000   1000.000  * web: POST /bookings  note=\u{fffd} thanks 😀
+         100.000    750.000  *   bank: authorize  ERROR: declined \u{fffd}
+
+        delay ms      share    critical path
+         250.000      25.0%    web: POST /bookings
+         750.000      75.0%      bank: authorize
+
+      """
+
+    expect output_of("delays --kind failed") == """
+      1 trace, 1000.000 ms in all
+
+        delay ms      share     traces  call
+         750.000      75.0%          1  bank: authorize
+         250.000      25.0%          1  web: POST /bookings
+
+      """
+  })
+}
+
 test "a time in the future spares what's kept later, even with a pruned id" with scenarios {
   with_roomy_store(() => {
     keep_three_traces()
