@@ -24,6 +24,8 @@ None.
     `prune` touches a trace that's kept after it has run.
 13. Once `prune` has succeeded, no trace that it removed comes back, even after a crash or a `prune`
     with an earlier time.
+14. The time to open a store, or to run `find` or `delays`, grows about in step with what it holds,
+    however the spans arrived.
 
 ## Other rules
 - A trace has failed if any of its spans has an `error`. An empty or null `error` or `parent_id` is none.
@@ -55,7 +57,6 @@ None.
 - `prune` needs to open every sealed file, but may miss damage in one that has nothing to prune.
 - Old traces in a sealed file that `prune` can't read are pruned too, but never counted. If the file is
   put back, they stay pruned, and the next `prune` can delete it.
-- `prune` writes a new segment before it deletes anything, so it needs that much free space.
 - `prune` doesn't wait for lookups. If it deletes a file that one has yet to read, `show`, `find` and
   `delays` start again. `list` prints as it goes, so it leaves out the pruned traces from there on.
 - A span arrives when its batch is committed. So one that's read in the last 250 ms of its grace
@@ -85,6 +86,7 @@ None.
 - A `--now` that's earlier than the store's last commit is refused.
 - Only `ingest` and `decide` make decisions. A store's settings can't be changed.
 - A store that was made before there was a root wait gets the default, and so do its waiting traces.
+- An earlier program's `prune` forgot its traces' grace periods, and they can't be brought back.
 - Once this program has written to a store, earlier ones can't read it, and report it as damaged.
 - On the critical path, a span waits for whichever of its running children ends last. A child that
   outlives its parent counts until the parent ends, even if it was never waited for.

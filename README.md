@@ -107,8 +107,17 @@ spans counts as `late and dropped`, even a repeat, and costs nothing.
 `prune` never touches a trace that's kept after it has run, whatever its time. It reports and leaves
 a sealed file that it needs and can't read, prunes the rest, and exits with 3.
 
-A store from before there was `prune` needs no conversion. But restart any `ingest` that's still
-running the earlier program, which can't read what this one writes.
+A store that an earlier program wrote needs no conversion. But restart any `ingest` that's still
+running that program, which can't read what this one writes.
+
+## Limits
+
+- A background call that outlives its request gets the blame for the delay, in `show` and `delays`,
+  even if the request never waited for it.
+- `prune` needs some free disk, since it writes a new segment before it deletes anything.
+- Writing to a copy that's made of hard links, as by `cp -al`, can damage the original.
+- A lost sealed file can't be given up. `prune` and the lookups exit with 3 until a sound copy is put
+  back, however old the file is.
 
 ## What's proved
 
@@ -167,8 +176,8 @@ These are proved of `find` and `delays`:
 `prune` has two rules: a trace that was kept at or after the time is shown as before, and a pruned one
 never comes back. As a whole, both are only tested. These parts are proved:
 
-- In memory, it forgets the spans of just the traces that were kept before the time, and none of
-  their late spans is stored after that. Every grace period, the waiting traces, the clock, the budget
+- In memory, it forgets the spans of just the traces that were kept before the time, and stores none
+  that come in the rest of their grace. Every grace period, the waiting traces, the clock, the budget
   and the totals stay as they were.
 - Sealed files never change, so the head has a record of what's pruned. Adding a prune to that record
   adds just the traces that were kept before both its time and its run, and takes none away. Writing
@@ -188,8 +197,10 @@ lookups leave out just what's in the record.
 Each piece of a file has a checksum. The head also has one of its segment, and the segment has one of
 each sealed file, so a sound file in the wrong place is reported too. It's proved that neither a
 store nor a sealed file opens without that comparison, and only tested that it catches damage.
+A late span that a lookup reads a second time has only its own checksum tested, which depends on its
+file's.
 
-NOTES.md explains two limits: an older head that's put back may not be noticed, and a running `ingest`
+NOTES.md explains two gaps: an older head that's put back may not be noticed, and a running `ingest`
 misses damage to the part of its segment that it has already read.
 
 ## What's only tested
@@ -202,7 +213,9 @@ misses damage to the part of its segment that it has already read.
   lookup beside it reports no damage, and gives no trace in part.
 - That a trace that's too large is counted as failed or ordinary, has no part in other ratings, and
   leaves the disk.
-- That a store from before the root wait is read rightly, and that its waiting traces get the wait.
+- That an earlier program's store is read rightly, and that its waiting traces get the root wait.
+- That the work of opening a store, and of `find` and `delays`, is in step with what it holds, for
+  several ways in which the spans may arrive.
 - A kill, a power cut or a failing disk at each file operation, and commands that overlap.
 - That damage is noticed: changed bytes, files that are cut, too long or missing, and files from the
   wrong place, store or backup.
@@ -214,8 +227,12 @@ misses damage to the part of its segment that it has already read.
 Waiting spans are held in memory, and each command begins by replaying the current segment, so both
 grow with one period's traffic. With 2.4 million spans (440 MB of JSON) in one period, `ingest` took
 3.6 s and 480 MB. Opening the store took 2.8 s before that period ended, and `show` took 0.03 s after.
+It matters little how the spans came: a million waiting traces, and two minutes of small batches from
+four `ingest`s, opened in 0.5 s.
+
 The ids of decided traces stay in memory and in each segment for the grace period, at about 50 bytes
-on disk for a dropped one. A trace with no root is carried from segment to segment for its root wait.
+on disk for one that's dropped or pruned.
+A trace with no root is carried from segment to segment for its root wait.
 One that's too large takes only its id and a few bytes: a trace of 2.4 million spans went from a
 segment of 117 MB to one of 153 bytes when its period ended.
 A lookup also opens every sealed file, and there's one for each period that kept something. Each
@@ -225,7 +242,8 @@ adds about 5 bytes to every later segment, until it's deleted.
 by id. Over a day at the default budget (13 GB, and 16 million traces), each took 83 s and 117 MB,
 which is the memory that opening that store takes. They hold one sealed file at a time, and their own
 output. A lookup also holds up to 32 MiB of late spans until it reaches the rest of their traces. It
-only notes where any others are, and reads them again.
+only notes where any others are, and reads them again. Over a million traces that each had a late
+span, `delays` took 4 s before those were sealed, and 5 s after.
 
 `prune` opens every sealed file, and reads those that have old traces, one at a time. Pruning a day
 (13 GB, and 17 million traces) took 17 s and 27 MB, and passing over a newer day took 0.06 s. Files
