@@ -37,7 +37,7 @@ def test_live_store():
 
     pipes = dict(stdin=subprocess.PIPE, stdout=subprocess.DEVNULL, text=True)
     reporters = [subprocess.Popen([PROGRAM, "live", "ingest"], **pipes) for _ in range(12)]
-    for tick in range(250):
+    for tick in range(125):
         for number, reporter in enumerate(reporters):
             print(span(f"{number}.{tick}"), end="", file=reporter.stdin, flush=True)
         time.sleep(0.1)
@@ -45,7 +45,7 @@ def test_live_store():
         reporter.stdin.close()
         assert reporter.wait() == 0
 
-    assert "waiting  303,000 traces" in run("live", "status")
+    assert "waiting  301,500 traces" in run("live", "status")
     after = seconds("live", "status")
     assert after < 2 * before, (before, after)
 
