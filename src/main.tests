@@ -13,10 +13,29 @@ fn with_store(scene: fn()) {
   })
 }
 
-fn span_line(trace_id: Str, span_id: Str, parent_id: Str = "", error: Str = "") -> Text {
-  ids = "\"trace_id\":\"{trace_id}\",\"span_id\":\"{span_id}\",\"parent_id\":\"{parent_id}\""
-  work = "\"service\":\"web\",\"name\":\"{span_id}\",\"start_us\":0,\"duration_us\":2000"
-  "\{{ids},{work},\"error\":\"{error}\"}\n"
+// 2024-05-01T09:00:00Z
+const nine = Moment.from_seconds(1_714_554_000)
+
+// `call` is a service and a name, and is otherwise "web" and the span's id. `attributes` is JSON.
+// Nothing is escaped, and a field that's none is left out.
+fn span_line(
+  trace_id: Str,
+  span_id: Str,
+  parent_id: Str? = none,
+  call: Str = "web",
+  start: Moment = Moment.epoch(),
+  took: Duration = 2ms,
+  error: Str? = none,
+  attributes: Str? = none,
+) -> Text {
+  (service, name) = call.cut(' ')
+  var fields = "\"trace_id\":\"{trace_id}\",\"span_id\":\"{span_id}\""
+  if parent_id is some(id) { fields.add(",\"parent_id\":\"{id}\"") }
+  fields.add(",\"service\":\"{service}\",\"name\":\"{name else span_id}\"")
+  fields.add(",\"start_us\":{start.micros()},\"duration_us\":{took.micros()}")
+  if error is some(message) { fields.add(",\"error\":\"{message}\"") }
+  if attributes is some(json) { fields.add(",\"attributes\":{json}") }
+  "\{{fields}}\n"
 }
 
 fn now(seconds: Int) -> Text { "--now {Moment.from_seconds(seconds)}" }
@@ -76,21 +95,6 @@ test "a request that hangs and then fails is kept, though the budget was full" w
   })
 }
 
-// A span of a booking that began at 09:00:44. All but its root, r, are the root's children.
-fn booking_line(
-  trace_id: Str,
-  span_id: Str,
-  call: Str,
-  timing: (Int, Int),
-  more: Str = "",
-) -> Text {
-  (service, some(name)) = call.cut(' ') else panic("a call is a service and a name")
-  parent = if span_id == "r" { "" } else { `,"parent_id":"r"` }
-  ids = "\"trace_id\":\"{trace_id}\",\"span_id\":\"{span_id}\"{parent}"
-  times = "\"start_us\":{1_714_554_044_000_000 + timing.0},\"duration_us\":{timing.1}"
-  "\{{ids},\"service\":\"{service}\",\"name\":\"{name}\",{times}{more}}\n"
-}
-
 fn summary(collected: Int, kept_failed: Int = 0, kept_ordinary: Int = 0, dropped: Int = 0) -> Text {
   """
     spans    {collected} collected, 0 late and kept, 0 late and dropped, 0 repeated
@@ -101,17 +105,17 @@ fn summary(collected: Int, kept_failed: Int = 0, kept_ordinary: Int = 0, dropped
 }
 
 test "a hung, a rootless and a runaway trace are each decided in their own time" with scenarios {
-  body = `,"attributes":{"body":"` + "x".repeat(500) + `"}`
-  worker = booking_line("worker", "a", "mailer send", (0, 5000), body)
+  body = `{"body":"` + "x".repeat(500) + `"}`
+  worker = span_line("worker", "a", "r", "mailer send", nine + 44s, 5ms, attributes: body)
   early = [
-    booking_line("hung", "a", "fares price", (0, 200_000), `,"attributes":null`),
-    booking_line("lone", "a", "cache get", (0, 3000)),
+    span_line("hung", "a", "r", "fares price", nine + 44s, 200ms, attributes: `null`),
+    span_line("lone", "a", "r", "cache get", nine + 44s, 3ms),
     worker,
-    booking_line("typo", "r", "web GET /", (0, 1000), `,"eror":"x"`),
+    span_line("typo", "r", none, "web GET /", nine + 44s, 1ms, error: "x").replace("error", "eror"),
   ]
   late = [
-    booking_line("hung", "b", "bank authorize", (200_000, 60_000_000), `,"error":"timed out"`),
-    booking_line("hung", "r", "web POST /bookings", (0, 60_200_000)),
+    span_line("hung", "b", "r", "bank authorize", nine + 44_200ms, 60s, error: "timed out"),
+    span_line("hung", "r", none, "web POST /bookings", nine + 44s, 60_200ms),
     worker,
   ]
 
@@ -152,6 +156,13 @@ test "a wrong line is reported, and the others are stored" with scenarios {
   })
 }
 
+test "an empty parent_id or error is none" with scenarios {
+  with_store(() => {
+    send(1, [span_line("t", "book", parent_id: "", error: "")])
+    expect output_of("decide {now(60)}") == summary(0, kept_ordinary: 1)
+  })
+}
+
 test "half an emoji in an error doesn't hide the failure" with scenarios {
   with_roomy_store(() => {
     send(0, [span_line("t", "book"), span_line("t", "pay", "book", error: `declined \ud83d`)])
@@ -164,14 +175,14 @@ test "half an emoji in an error doesn't hide the failure" with scenarios {
 
 test "a wrong field is reported with the input's line" with scenarios {
   with_store(() => {
-    input = span_line("t", "a") + span_line("t", "b").replace("error", "eror")
+    input = span_line("t", "a") + span_line("t", "b", error: "").replace("error", "eror")
     expect run_command("db ingest", input: input).stderr
       == "traces: line 2: eror isn't allowed here. Did you mean error?\n"
   })
 }
 
 test "whatever is wrong with a line, its message gives just that line's number" with scenarios {
-  sound = span_line("t", "a").trim().replace("}", `,"attributes":{"k":"v"}}`)
+  sound = span_line("t", "a", "", error: "", attributes: `{"k":"v"}`).trim()
   var lines = List<Text>()
   for at in 0..sound.size {
     for slip in ["", "x", " ", "\r", "\"", "\\", "é", `"a":1,`, `"k":null,`] {
@@ -340,35 +351,24 @@ fn with_roomy_store(scene: fn()) {
   })
 }
 
-// A span of a booking, timed in microseconds from 09:00:00.
-fn morning_line(
-  trace_id: Str,
-  span_id: Str,
-  call: Str,
-  timing: (Int, Int),
-  more: Str = "",
-) -> Text {
-  booking_line(trace_id, span_id, call, (timing.0 - 44_000_000, timing.1), more)
-}
-
 test "bookings are found without their ids, and their delays are added up" with scenarios {
-  customer = `,"attributes":{"customer":"c7"}`
-  timed_out = `,"error":"timed out","attributes":{"status":504,"retry":true,"fee":1.50,"card":null}`
+  customer = `{"customer":"c7"}`
+  reply = `{"status":504,"retry":true,"fee":1.50,"card":null}`
   early = [
-    morning_line("b1", "r", "web POST /bookings", (1_000_000, 1_200_000), customer),
-    morning_line("b1", "a", "bank authorize", (1_100_000, 1_000_000), timed_out),
-    morning_line("b2", "r", "web POST /bookings", (3_000_000, 700_000)),
-    morning_line("b2", "a", "seats hold", (3_000_000, 200_000), `,"error":"lock timed out"`),
-    morning_line("b2", "b", "seats hold", (3_200_000, 200_000)),
-    morning_line("b2", "c", "bank authorize", (3_400_000, 200_000), `,"attributes":{"status":200}`),
-    morning_line("b2", "d", "cache get", (3_410_000, 5000)),
-    morning_line("b3", "r", "web POST /bookings", (2_000_999, 500_000)),
-    morning_line("s1", "r", "web GET /flights", (4_000_000, 3_000_000)),
+    span_line("b1", "r", none, "web POST /bookings", nine + 1s, 1200ms, attributes: customer),
+    span_line("b1", "a", "r", "bank authorize", nine + 1100ms, 1s, "timed out", reply),
+    span_line("b2", "r", none, "web POST /bookings", nine + 3s, 700ms),
+    span_line("b2", "a", "r", "seats hold", nine + 3s, 200ms, error: "lock timed out"),
+    span_line("b2", "b", "r", "seats hold", nine + 3200ms, 200ms),
+    span_line("b2", "c", "r", "bank authorize", nine + 3400ms, 200ms, attributes: `{"status":200}`),
+    span_line("b2", "d", "r", "cache get", nine + 3410ms, 5ms),
+    span_line("b3", "r", none, "web POST /bookings", nine + 2_000_999us, 500ms),
+    span_line("s1", "r", none, "web GET /flights", nine + 4s, 3s),
   ]
-  read_timed_out = `,"error":"read timed out","attributes":{"status":"504"}`
+  late_reply = `{"status":"504"}`
   late = [
-    morning_line("b3", "a", "bank authorize", (2_050_000, 400_000), read_timed_out),
-    morning_line("w1", "r", "bank authorize", (58_000_000, 900_000), `,"error":"timed out"`),
+    span_line("b3", "a", "r", "bank authorize", nine + 2050ms, 400ms, "read timed out", late_reply),
+    span_line("w1", "r", none, "bank authorize", nine + 58s, 900ms, error: "timed out"),
   ]
 
   with_roomy_store(() => {
@@ -412,9 +412,9 @@ test "bookings are found without their ids, and their delays are added up" with 
 
 test "find orders the whole store by microseconds, and ties go in list's order" with scenarios {
   with_roomy_store(() => {
-    send(1, [booking_line("a", "r", "web book", (1999, 5))])
-    send(60, [booking_line("b", "r", "web book", (1998, 6))])
-    send(120, [booking_line("c", "r", "web book", (1998, 5), `,"error":"no"`)])
+    send(1, [span_line("a", "r", none, "web book", nine + 44s + 1999us, 5us)])
+    send(60, [span_line("b", "r", none, "web book", nine + 44s + 1998us, 6us)])
+    send(120, [span_line("c", "r", none, "web book", nine + 44s + 1998us, 5us, error: "no")])
     send(130, [])
     expect ids_in(output_of("list")) == "c b a"
     expect found("") == "a c b" and found("-n 2") == "a c"
@@ -436,14 +436,14 @@ test "find gives 20 traces unless it's asked for more" with scenarios {
 
 test "a late span can make a trace match, and a late root changes its request" with scenarios {
   with_roomy_store(() => {
-    send(1, [booking_line("t", "a", "bank pay", (1_000_000, 9000), `,"error":"no"`)])
+    send(1, [span_line("t", "a", "r", "bank pay", nine + 45s, 9ms, error: "no")])
     send(60, [])
     by_first_span = "--since 2024-05-01T09:00:45Z --request-min 9ms"
     expect found(by_first_span) == "t" and run_command("db find --service mail") == no_match
 
-    send(70, [booking_line("t", "b", "mail send", (2_000_000, 1000))])
+    send(70, [span_line("t", "b", "r", "mail send", nine + 46s, 1ms)])
     send(120, [])
-    send(130, [booking_line("t", "r", "web book", (0, 2000))])
+    send(130, [span_line("t", "r", none, "web book", nine + 44s, 2ms)])
     if each(false, true) { send(180, []) }
     expect run_command("db find {by_first_span}") == no_match
     for service in ["bank", "mail", "web"] {
@@ -756,12 +756,12 @@ fn listed() -> Text { ids_in(output_of("list")) }
 test "prune removes what was kept before a time, and not what waits or is kept then"
     with scenarios {
   first = [
-    morning_line("b1", "r", "web POST /bookings", (1_000_000, 1_200_000)),
-    morning_line("b1", "a", "bank authorize", (1_125_000, 1_000_000), `,"error":"timed out"`),
-    morning_line("s1", "r", "web GET /flights", (2_000_000, 300_000)),
+    span_line("b1", "r", none, "web POST /bookings", nine + 1s, 1200ms),
+    span_line("b1", "a", "r", "bank authorize", nine + 1125ms, 1s, error: "timed out"),
+    span_line("s1", "r", none, "web GET /flights", nine + 2s, 300ms),
   ]
-  second = morning_line("s2", "r", "web GET /flights", (59_000_000, 400_000))
-  third = morning_line("b1", "r", "web POST /bookings", (598_000_000, 700_000))
+  second = span_line("s2", "r", none, "web GET /flights", nine + 59s, 400ms)
+  third = span_line("b1", "r", none, "web POST /bookings", nine + 598s, 700ms)
 
   with_roomy_store(() => {
     expect output_of("ingest --now 2024-05-01T09:00:10Z", first.join("")) == summary(3)
@@ -889,14 +889,14 @@ test "to the last instant of its grace, a pruned trace's spans are dropped at no
 
 test "a pruned booking stays gone, and one with half an emoji is kept as failed" with scenarios {
   book = "web POST /bookings"
-  root = morning_line("b1", "r", book, (-2_000_000, 1_200_000), `,"error":"gave up"`)
-  price = morning_line("b1", "b", "fares price", (-1_990_000, 140_000))
-  late = morning_line("b1", "c", "bank authorize", (-1_800_000, 900_000), `,"error":"timed out"`)
-  note = `,"attributes":{"note":"\ude00 thanks \ud83d\ude00"}`
+  root = span_line("b1", "r", none, book, nine - 2s, 1200ms, error: "gave up")
+  price = span_line("b1", "b", "r", "fares price", nine - 1990ms, 140ms)
+  late = span_line("b1", "c", "r", "bank authorize", nine - 1800ms, 900ms, error: "timed out")
+  note = `{"note":"\ude00 thanks \ud83d\ude00"}`
   second = [
-    morning_line("b2", "r", book, (8_000_000, 1_000_000), note),
-    morning_line("b2", "b", "bank authorize", (8_100_000, 750_000), `,"error":"declined \ud83d"`),
-    morning_line("s1", "r", "web GET /flights", (9_000_000, 300_000)),
+    span_line("b2", "r", none, book, nine + 8s, 1s, attributes: note),
+    span_line("b2", "b", "r", "bank authorize", nine + 8100ms, 750ms, error: `declined \ud83d`),
+    span_line("s1", "r", none, "web GET /flights", nine + 9s, 300ms),
   ]
 
   with_roomy_store(() => {
