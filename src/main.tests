@@ -5,10 +5,16 @@ import server/scenarios {
 }
 import ./span
 
-// Makes a store, in the folder db, whose budget has room for one small trace.
-fn with_store(scene: fn()) {
-  scenarios.run(main, autostart: false, () => {
-    expect run_command("db init --budget 200") == CommandResult {}
+fn without_store(scene: fn()) { scenarios.run(main, autostart: false, scene) }
+
+// The first has room for one small trace in each period. The defaults have room for every trace.
+const tight = "--budget 200"
+const roomy = ""
+
+// Makes a store in the folder db, with these options for init.
+fn with_store(options: Str, scene: fn()) {
+  without_store(() => {
+    expect run_command("db init {options}") == CommandResult {}
     scene()
   })
 }
@@ -50,15 +56,10 @@ fn output_of(command: Str, input: Str = "") -> Text {
 fn send(seconds: Int, lines: [Text]) { _ = output_of("ingest {now(seconds)}", lines.join("")) }
 
 test "late spans follow both kinds of decision after a restart" with scenarios {
-  with_store(() => {
+  with_store(tight, () => {
     send(1, [span_line("dull", "book")])
     send(45, [span_line("bad", "book", error: "declined")])
-    expect output_of("decide {now(60)}") == """
-      spans    0 collected, 0 late and kept, 0 late and dropped, 0 repeated
-      kept     1 failed, 0 slow, 0 rare, 0 ordinary
-      dropped  0 failed, 0 slow, 0 rare, 1 ordinary
-
-      """
+    expect output_of("decide {now(60)}") == summary(0, kept_failed: 1, dropped_ordinary: 1)
 
     send(360, [span_line("dull", "mail"), span_line("bad", "mail"), span_line("bad", "book")])
     send(361, [span_line("new", "book", error: "declined")])
@@ -77,16 +78,14 @@ test "late spans follow both kinds of decision after a restart" with scenarios {
 }
 
 test "init sets the root wait" with scenarios {
-  scenarios.run(main, autostart: false, () => {
-    expect output_of("init --root-wait 1.5m") == ""
+  with_store("--root-wait 1.5m", () => {
     expect output_of("status").lines()[0]
       == "timing   quiet 10s, root wait 90s, grace 300s, period 60s"
   })
 }
 
 test "a request that hangs and then fails is kept, though the budget was full" with scenarios {
-  scenarios.run(main, autostart: false, () => {
-    expect output_of("init --budget 300") == ""
+  with_store("--budget 300", () => {
     send(45, [span_line("hung", "price", "book"), span_line("other", "book", error: "declined")])
     send(46, [span_line("another", "book", error: "declined")])
     send(105, [span_line("hung", "bank", "book", error: "timed out"), span_line("hung", "book")])
@@ -95,11 +94,20 @@ test "a request that hangs and then fails is kept, though the budget was full" w
   })
 }
 
-fn summary(collected: Int, kept_failed: Int = 0, kept_ordinary: Int = 0, dropped: Int = 0) -> Text {
+// What ingest and decide print.
+fn summary(
+  collected: Int,
+  late_kept: Int = 0,
+  late_dropped: Int = 0,
+  kept_failed: Int = 0,
+  kept_ordinary: Int = 0,
+  dropped_ordinary: Int = 0,
+) -> Text {
+  late = "{late_kept} late and kept, {late_dropped} late and dropped"
   """
-    spans    {collected} collected, 0 late and kept, 0 late and dropped, 0 repeated
+    spans    {collected} collected, {late}, 0 repeated
     kept     {kept_failed} failed, 0 slow, 0 rare, {kept_ordinary} ordinary
-    dropped  0 failed, 0 slow, 0 rare, {dropped} ordinary
+    dropped  0 failed, 0 slow, 0 rare, {dropped_ordinary} ordinary
 
     """
 }
@@ -119,8 +127,7 @@ test "a hung, a rootless and a runaway trace are each decided in their own time"
     worker,
   ]
 
-  scenarios.run(main, autostart: false, () => {
-    expect output_of("init --budget 500 --root-wait 90s") == ""
+  with_store("--budget 500 --root-wait 90s", () => {
     first = run_command("db ingest --now 2024-05-01T09:00:45Z", input: early.join(""))
     expect first.exit_code == 1 and first.stdout == summary(3)
     expect first.stderr.contains("line 4: eror")
@@ -143,12 +150,12 @@ test "a hung, a rootless and a runaway trace are each decided in their own time"
       """
 
     expect output_of("decide --now 2024-05-01T09:03:00Z") == summary(0, kept_ordinary: 1)
-    expect output_of("decide --now 2024-05-01T09:04:00Z") == summary(0, dropped: 1)
+    expect output_of("decide --now 2024-05-01T09:04:00Z") == summary(0, dropped_ordinary: 1)
   })
 }
 
 test "a wrong line is reported, and the others are stored" with scenarios {
-  with_store(() => {
+  with_store(tight, () => {
     input = span_line("t", "a") + "\n" + span_line("", "b") + span_line("t", "c").trim()
     result = run_command("db ingest", input: input)
     expect result.exit_code == 1 and result.stdout.starts_with("spans    2 collected")
@@ -157,14 +164,14 @@ test "a wrong line is reported, and the others are stored" with scenarios {
 }
 
 test "an empty parent_id or error is none" with scenarios {
-  with_store(() => {
+  with_store(tight, () => {
     send(1, [span_line("t", "book", parent_id: "", error: "")])
     expect output_of("decide {now(60)}") == summary(0, kept_ordinary: 1)
   })
 }
 
 test "half an emoji in an error doesn't hide the failure" with scenarios {
-  with_roomy_store(() => {
+  with_store(roomy, () => {
     send(0, [span_line("t", "book"), span_line("t", "pay", "book", error: `declined \ud83d`)])
     send(60, [])
     shown = output_of("show t")
@@ -174,7 +181,7 @@ test "half an emoji in an error doesn't hide the failure" with scenarios {
 }
 
 test "a wrong field is reported with the input's line" with scenarios {
-  with_store(() => {
+  with_store(tight, () => {
     input = span_line("t", "a") + span_line("t", "b", error: "").replace("error", "eror")
     expect run_command("db ingest", input: input).stderr
       == "traces: line 2: eror isn't allowed here. Did you mean error?\n"
@@ -196,7 +203,7 @@ test "whatever is wrong with a line, its message gives just that line's number" 
     _ = span.parse_arrival(line) catch _ { expected.push("line {at + 1}") }
   }
 
-  with_store(() => {
+  with_store(tight, () => {
     messages = run_command("db ingest", input: lines.join("\n")).stderr.lines()
     expect messages.size == expected.size
     for at, message in messages {
@@ -210,7 +217,7 @@ fn refusal(message: Str) -> CommandResult {
 }
 
 test "a command that can't be carried out says why" with scenarios {
-  with_store(() => {
+  with_store(tight, () => {
     expect run_command("db init") == refusal("there's a store in that folder already")
     expect run_command("other ingest")
       == refusal("there's no store in that folder; make one with init")
@@ -226,7 +233,7 @@ test "a command that can't be carried out says why" with scenarios {
 }
 
 test "a trace is shown with its late spans, whether or not they're sealed yet" with scenarios {
-  with_store(() => {
+  with_store(tight, () => {
     send(1, [span_line("t", "pay", "book", error: "declined")])
     send(20, [span_line("t", "seat", "book")])
     expect output_of("show t").starts_with("trace t: 2 spans, kept as failed")
@@ -247,7 +254,7 @@ test "a trace is shown with its late spans, whether or not they're sealed yet" w
 }
 
 test "an id that's used after its grace period is a second trace" with scenarios {
-  with_store(() => {
+  with_store(tight, () => {
     send(1, [span_line("t", "book", error: "declined")])
     send(20, [])
     send(321, [span_line("t", "mail")])
@@ -264,7 +271,7 @@ fn not_shown(message: Str) -> CommandResult {
 }
 
 test "show says why it has no trace to print" with scenarios {
-  with_store(() => {
+  with_store(tight, () => {
     expect run_command("db show t") == not_shown("t isn't in the store")
     send(1, ["a", "b", "c", "d"].map(id => span_line("t", id)))
     expect run_command("db show t") == not_shown("t is waiting for a decision, with 4 spans")
@@ -274,7 +281,7 @@ test "show says why it has no trace to print" with scenarios {
 }
 
 test "show says that a trace is too large, after any earlier one with its id" with scenarios {
-  with_store(() => {
+  with_store(tight, () => {
     send(1, [span_line("t", "book", error: "declined")])
     send(20, [])
     earlier = output_of("show t")
@@ -304,7 +311,7 @@ fn keep_three_traces() {
 }
 
 test "kept traces are listed newest first" with scenarios {
-  with_store(() => {
+  with_store(tight, () => {
     expect output_of("list") == ""
     keep_three_traces()
     lines = [
@@ -319,7 +326,7 @@ test "kept traces are listed newest first" with scenarios {
 }
 
 test "a damaged or missing sealed file is reported, and hides no other" with scenarios {
-  with_store(() => {
+  with_store(tight, () => {
     keep_three_traces()
     expect output_of("check") == "no damage found\n"
     file = "db/sealed/00000001.traces"
@@ -343,14 +350,6 @@ fn ids_in(listing: Str) -> Text {
 
 fn found(options: Str) -> Text { ids_in(output_of("find {options}")) }
 
-// Makes a store that has room for every trace.
-fn with_roomy_store(scene: fn()) {
-  scenarios.run(main, autostart: false, () => {
-    expect output_of("init") == ""
-    scene()
-  })
-}
-
 test "bookings are found without their ids, and their delays are added up" with scenarios {
   customer = `{"customer":"c7"}`
   reply = `{"status":504,"retry":true,"fee":1.50,"card":null}`
@@ -371,14 +370,10 @@ test "bookings are found without their ids, and their delays are added up" with 
     span_line("w1", "r", none, "bank authorize", nine + 58s, 900ms, error: "timed out"),
   ]
 
-  with_roomy_store(() => {
+  with_store(roomy, () => {
     expect output_of("ingest --now 2024-05-01T09:00:10Z", early.join("")) == summary(9)
-    expect output_of("ingest --now 2024-05-01T09:01:00Z", late.join("")) == """
-      spans    1 collected, 1 late and kept, 0 late and dropped, 0 repeated
-      kept     2 failed, 0 slow, 0 rare, 2 ordinary
-      dropped  0 failed, 0 slow, 0 rare, 0 ordinary
-
-      """
+    expect output_of("ingest --now 2024-05-01T09:01:00Z", late.join(""))
+      == summary(1, late_kept: 1, kept_failed: 2, kept_ordinary: 2)
 
     b1 = "2024-05-01T09:00:01.000Z  failed    b1   1200.000 ms    2 spans  web: POST /bookings\n"
     b2 = "2024-05-01T09:00:03.000Z  failed    b2    700.000 ms    5 spans  web: POST /bookings\n"
@@ -411,7 +406,7 @@ test "bookings are found without their ids, and their delays are added up" with 
 }
 
 test "find orders the whole store by microseconds, and ties go in list's order" with scenarios {
-  with_roomy_store(() => {
+  with_store(roomy, () => {
     send(1, [span_line("a", "r", none, "web book", nine + 44s + 1999us, 5us)])
     send(60, [span_line("b", "r", none, "web book", nine + 44s + 1998us, 6us)])
     send(120, [span_line("c", "r", none, "web book", nine + 44s + 1998us, 5us, error: "no")])
@@ -426,7 +421,7 @@ test "find orders the whole store by microseconds, and ties go in list's order" 
 }
 
 test "find gives 20 traces unless it's asked for more" with scenarios {
-  with_roomy_store(() => {
+  with_store(roomy, () => {
     send(1, List.filled_by(21, number => span_line("t{number}", "book")))
     send(60, [])
     expect found("") == ids_in(output_of("list -n 20"))
@@ -435,7 +430,7 @@ test "find gives 20 traces unless it's asked for more" with scenarios {
 }
 
 test "a late span can make a trace match, and a late root changes its request" with scenarios {
-  with_roomy_store(() => {
+  with_store(roomy, () => {
     send(1, [span_line("t", "a", "r", "bank pay", nine + 45s, 9ms, error: "no")])
     send(60, [])
     by_first_span = "--since 2024-05-01T09:00:45Z --request-min 9ms"
@@ -454,7 +449,7 @@ test "a late span can make a trace match, and a late root changes its request" w
 }
 
 test "find judges traces that share an id apart" with scenarios {
-  with_roomy_store(() => {
+  with_store(roomy, () => {
     send(1, [span_line("t", "book", error: "declined")])
     send(20, [])
     send(321, [span_line("t", "mail")])
@@ -465,7 +460,7 @@ test "find judges traces that share an id apart" with scenarios {
 }
 
 test "waiting and dropped traces never match" with scenarios {
-  with_store(() => {
+  with_store(tight, () => {
     expect run_command("db find") == no_match and run_command("db delays") == no_match
     fill_store()
     expect found("--name book") == "kept"
@@ -474,7 +469,7 @@ test "waiting and dropped traces never match" with scenarios {
 }
 
 test "wrong conditions are a wrong command line" with scenarios {
-  with_store(() => {
+  with_store(tight, () => {
     time = "2024-05-01T09:00:00Z"
     for options in ["--attr status", "--since {time} --until {time}", "--span-min 5", "-n 0"] {
       expect run_command("db find {options}").exit_code == 2
@@ -484,7 +479,7 @@ test "wrong conditions are a wrong command line" with scenarios {
 }
 
 test "beside a file that can't be read, find and delays answer from the others" with scenarios {
-  with_store(() => {
+  with_store(tight, () => {
     keep_three_traces()
     file = "db/sealed/00000001.traces"
     if each(false, true) { remove_file(file) } else { write_file(file, "something else") }
@@ -512,7 +507,7 @@ fn misplaced(file: Str) -> CommandResult {
 test "a sealed file that's copied over another is reported, and nothing is listed twice"
     with scenarios {
   (from, to) = each((0, 1), (1, 0))
-  with_store(() => {
+  with_store(tight, () => {
     keep_three_traces()
     file = "db/sealed/0000000{to}.traces"
     write_file(file, contents_of("db/sealed/0000000{from}.traces"))
@@ -526,7 +521,7 @@ test "a sealed file that's copied over another is reported, and nothing is liste
 }
 
 test "another store's sealed file is reported, even with the same number and trace" with scenarios {
-  with_store(() => {
+  with_store(tight, () => {
     keep_three_traces()
     expect run_command("other init").exit_code == 0
     _ = run_command("other ingest {now(1)}", input: span_line("a", "book", error: "timedout"))
@@ -540,7 +535,7 @@ test "another store's sealed file is reported, even with the same number and tra
 const first_format = embed "first_format/"
 
 test "a store in the first format is refused by every command, and left as it is" with scenarios {
-  with_store(() => {
+  with_store(tight, () => {
     for (name, contents) in first_format { write_file("db/{name}", contents) }
     commands: List<Text> = [
       "check",
@@ -564,7 +559,7 @@ test "a store in the first format is refused by every command, and left as it is
 }
 
 test "a sealed file in the first format doesn't pass for a stamped one" with scenarios {
-  with_store(() => {
+  with_store(tight, () => {
     keep_three_traces()
     for (name, contents) in first_format {
       if name == "sealed/00000000.traces" { write_file("db/{name}", contents) }
@@ -575,7 +570,7 @@ test "a sealed file in the first format doesn't pass for a stamped one" with sce
 }
 
 test "a sealed file in the first format that's copied over another fails check" with scenarios {
-  with_store(() => {
+  with_store(tight, () => {
     for (name, contents) in first_format { write_file("db/{name}", contents) }
     write_file("db/sealed/00000001.traces", contents_of("db/sealed/00000000.traces"))
     expect run_command("db check").exit_code == 3
@@ -583,7 +578,7 @@ test "a sealed file in the first format that's copied over another fails check" 
 }
 
 test "a damaged head or segment stops every command" with scenarios {
-  with_store(() => {
+  with_store(tight, () => {
     send(1, [span_line("t", "book")])
     file = each("db/head", "db/segments/00000000.spans")
     var contents = contents_of(file)
@@ -597,7 +592,7 @@ test "a damaged head or segment stops every command" with scenarios {
 }
 
 test "while its input stays open, ingest stores spans and decides traces" with scenarios {
-  with_store(() => {
+  with_store(tight, () => {
     process = start_command("db ingest")
     line = span_line("t", "book", error: "declined")
     process.type_bytes(line.bytes[..20])
@@ -616,7 +611,7 @@ test "while its input stays open, ingest stores spans and decides traces" with s
 }
 
 test "find and delays answer beside a running ingest" with scenarios {
-  with_store(() => {
+  with_store(tight, () => {
     process = start_command("db ingest")
     process.type_text(span_line("t", "book", error: "declined"))
     wait(11s)
@@ -633,7 +628,7 @@ test "find and delays answer beside a running ingest" with scenarios {
 const before_root_wait = embed "before_root_wait/"
 
 test "find and delays read an older store, and leave even its overdue traces" with scenarios {
-  with_store(() => {
+  with_store(tight, () => {
     for (name, contents) in before_root_wait { write_file("db/{name}", contents) }
     expect found("") == "kept" and output_of("delays").starts_with("1 trace, ")
     for (name, contents) in before_root_wait { expect contents_of("db/{name}") == contents }
@@ -641,7 +636,7 @@ test "find and delays read an older store, and leave even its overdue traces" wi
 }
 
 test "an idle ingest decides the traces that another command stored" with scenarios {
-  with_store(() => {
+  with_store(tight, () => {
     process = start_command("db ingest")
     wait(1s)
     _ = output_of("ingest", span_line("t", "book", error: "declined"))
@@ -654,7 +649,7 @@ test "an idle ingest decides the traces that another command stored" with scenar
 }
 
 test "a signal stops ingest once it has stored the lines that it has read" with scenarios {
-  with_store(() => {
+  with_store(tight, () => {
     process = start_command("db ingest")
     process.type_text(span_line("t", "book") + span_line("t", "pay")[..20])
     wait(100ms)
@@ -681,21 +676,21 @@ const reads: List<Text> = [
 ]
 
 test "whatever fails, a batch and its decisions are stored whole or not at all" with scenarios {
-  with_store(() => {
+  with_store(tight, () => {
     fill_store()
     check_all_or_nothing("db ingest {now(80)}", more_spans("pay"), reads: reads)
   })
 }
 
 test "whatever fails, a period is sealed whole or not at all" with scenarios {
-  with_store(() => {
+  with_store(tight, () => {
     fill_store()
     check_all_or_nothing("db ingest {now(120)}", more_spans("pay"), reads: reads)
   })
 }
 
 test "whatever fails as a trace's spans are let go, none of it is ever kept" with scenarios {
-  with_store(() => {
+  with_store(tight, () => {
     send(55, ["a", "b", "c", "d"].map(span_id => span_line("t", span_id)))
     _ = simulate(() => run_command("db decide {now(60)}"))
     send(61, [span_line("t", "e", error: "declined")])
@@ -706,7 +701,7 @@ test "whatever fails as a trace's spans are let go, none of it is ever kept" wit
 }
 
 test "whatever fails in init, there's a store afterward or one can be made" with scenarios {
-  scenarios.run(main, autostart: false, () => {
+  without_store(() => {
     first = simulate(() => run_command("db init --budget 200"))
     second = run_command("db init --budget 200")
     if first.exit_code == 0 {
@@ -728,7 +723,7 @@ table Concurrent | arguments: Str {
 test "two commands at once act as if one ran after the other" with scenarios {
   first = each(Concurrent.all)
   second = each(Concurrent.all)
-  with_store(() => {
+  with_store(tight, () => {
     fill_store()
     check_concurrent(
       first.arguments,
@@ -743,7 +738,7 @@ test "two commands at once act as if one ran after the other" with scenarios {
 test "find and delays see all of a commit that overlaps them, or none of it" with scenarios {
   writer = each(Concurrent.append, Concurrent.seal)
   reader = each("db find --name pay", "db delays")
-  with_store(() => {
+  with_store(tight, () => {
     fill_store()
     check_concurrent(writer.arguments, reader, reads: reads, first_input: more_spans("pay"))
   })
@@ -763,7 +758,7 @@ test "prune removes what was kept before a time, and not what waits or is kept t
   second = span_line("s2", "r", none, "web GET /flights", nine + 59s, 400ms)
   third = span_line("b1", "r", none, "web POST /bookings", nine + 598s, 700ms)
 
-  with_roomy_store(() => {
+  with_store(roomy, () => {
     expect output_of("ingest --now 2024-05-01T09:00:10Z", first.join("")) == summary(3)
     expect output_of("ingest --now 2024-05-01T09:01:00Z", second)
       == summary(1, kept_failed: 1, kept_ordinary: 1)
@@ -780,7 +775,7 @@ test "prune removes what was kept before a time, and not what waits or is kept t
 }
 
 test "prune needs a time and a store" with scenarios {
-  with_store(() => {
+  with_store(tight, () => {
     for options in ["", "--before", "--before 7d", "--before 2024-05-01", "--before ''"] {
       expect run_command("db prune {options}").exit_code == 2
     }
@@ -792,7 +787,7 @@ test "prune needs a time and a store" with scenarios {
 }
 
 test "a second --service or --before doesn't take the place of the first" with scenarios {
-  with_store(() => {
+  with_store(tight, () => {
     keep_three_traces()
     expect run_command("db find --service nope --service web").exit_code == 2
     expect run_command("db {pruning(0)} --before 9999-01-01T00:00:00Z").exit_code == 2
@@ -818,7 +813,7 @@ test "each option that's given a value twice is named, and nothing is done" with
     ("find delays", "--service --name --error", "web"),
   ]
 
-  with_store(() => {
+  with_store(tight, () => {
     keep_three_traces()
     head = contents_of("db/head")
     for (commands, names, value) in options {
@@ -842,7 +837,7 @@ fn status_but_files() -> List<Text> {
 }
 
 test "each trace is pruned once, sealed or not, and nothing else changes" with scenarios {
-  with_store(() => {
+  with_store(tight, () => {
     keep_three_traces()
     send(131, [span_line("d", "book", error: "declined")])
     (state, shown) = (status_but_files(), output_of("show b"))
@@ -856,7 +851,7 @@ test "each trace is pruned once, sealed or not, and nothing else changes" with s
 }
 
 test "a late span of a pruned trace isn't kept as a trace of its own" with scenarios {
-  with_roomy_store(() => {
+  with_store(roomy, () => {
     send(0, [span_line("t", "a", error: "gave up"), span_line("t", "b", "a")])
     send(10, [])
     expect output_of(pruning(11)) == "pruned 1 trace\n"
@@ -868,7 +863,7 @@ test "a late span of a pruned trace isn't kept as a trace of its own" with scena
 
 test "to the last instant of its grace, a pruned trace's spans are dropped at no cost"
     with scenarios {
-  with_roomy_store(() => {
+  with_store(roomy, () => {
     root = span_line("t", "a", error: "gave up")
     send(0, [root])
     send(10, [])
@@ -876,13 +871,10 @@ test "to the last instant of its grace, a pruned trace's spans are dropped at no
     expect output_of(pruning(11)) == "pruned 1 trace\n"
     expect output_of(pruning(11)) == "pruned 0 traces\n"
     send(310, [root, span_line("t", "c", "a"), span_line("t", "c", "a")])
-    expect status_but_files()[2..] == [
-      "budget   10.0 MB, 0 B spent on failed traces, 0 B owed",
-      "waiting  0 traces, 0 failed",
-      "spans    1 collected, 0 late and kept, 3 late and dropped, 0 repeated",
-      "kept     1 failed, 0 slow, 0 rare, 0 ordinary",
-      "dropped  0 failed, 0 slow, 0 rare, 0 ordinary",
-    ]
+    state = status_but_files()
+    expect state[2] == "budget   10.0 MB, 0 B spent on failed traces, 0 B owed"
+    expect state[3] == "waiting  0 traces, 0 failed"
+    expect state[4..].join("\n") == summary(1, late_dropped: 3, kept_failed: 1).trim()
     expect output_of("ingest --now 1970-01-01T00:05:10.000001Z", root) == summary(1)
   })
 }
@@ -899,19 +891,15 @@ test "a pruned booking stays gone, and one with half an emoji is kept as failed"
     span_line("s1", "r", none, "web GET /flights", nine + 9s, 300ms),
   ]
 
-  with_roomy_store(() => {
+  with_store(roomy, () => {
     expect output_of("ingest --now 2024-05-01T09:00:00Z", root + price) == summary(2)
     expect output_of("ingest --now 2024-05-01T09:00:10Z", second.join(""))
       == summary(3, kept_failed: 1)
     expect run_command("db prune --before 2024-05-01T09:00:00Z --before 2024-05-01T09:00:11Z")
       == given_twice("--before")
     expect output_of("prune --before 2024-05-01T09:00:11Z") == "pruned 1 trace\n"
-    expect output_of("ingest --now 2024-05-01T09:05:10Z", late + root) == """
-      spans    0 collected, 0 late and kept, 2 late and dropped, 0 repeated
-      kept     1 failed, 0 slow, 0 rare, 1 ordinary
-      dropped  0 failed, 0 slow, 0 rare, 0 ordinary
-
-      """
+    expect output_of("ingest --now 2024-05-01T09:05:10Z", late + root)
+      == summary(0, late_dropped: 2, kept_failed: 1, kept_ordinary: 1)
 
     expect output_of("show b2") == """
       trace b2: 2 spans, kept as failed at 2024-05-01T09:05:10.000Z
@@ -938,7 +926,7 @@ test "a pruned booking stays gone, and one with half an emoji is kept as failed"
 }
 
 test "a time in the future spares what's kept later, even with a pruned id" with scenarios {
-  with_roomy_store(() => {
+  with_store(roomy, () => {
     keep_three_traces()
     expect output_of(pruning(9999)) == "pruned 3 traces\n"
     expect output_of("ingest {now(361)}", span_line("a", "book")) == summary(1)
@@ -949,7 +937,7 @@ test "a time in the future spares what's kept later, even with a pruned id" with
 }
 
 test "a running ingest doesn't seal a pruned trace, or keep its late spans" with scenarios {
-  with_roomy_store(() => {
+  with_store(roomy, () => {
     process = start_command("db ingest")
     process.type_text(span_line("t", "book", error: "declined"))
     wait(each(11s, 71s))
@@ -985,7 +973,7 @@ fn seal_late_spans() {
 }
 
 test "a sealed file is deleted once it holds no span of a trace that stays" with scenarios {
-  with_roomy_store(() => {
+  with_store(roomy, () => {
     seal_late_spans()
     shown = output_of("show b")
     expect output_of(pruning(61)) == "pruned 1 trace\n" and sealed_files() == [1, 3, 4]
@@ -1000,7 +988,7 @@ test "a sealed file is deleted once it holds no span of a trace that stays" with
 }
 
 test "prune reports and leaves a file that it can't read, and prunes the rest" with scenarios {
-  with_roomy_store(() => {
+  with_store(roomy, () => {
     seal_late_spans()
     file = "db/sealed/00000000.traces"
     sound = contents_of(file)
@@ -1024,7 +1012,7 @@ test "prune reports and leaves a file that it can't read, and prunes the rest" w
 }
 
 test "a file that's lost after a prune doesn't pass for a pruned one" with scenarios {
-  with_roomy_store(() => {
+  with_store(roomy, () => {
     seal_late_spans()
     _ = output_of(pruning(61))
     file = "db/sealed/0000000{each(1, 3)}.traces"
@@ -1037,7 +1025,7 @@ test "a file that's lost after a prune doesn't pass for a pruned one" with scena
 }
 
 test "prune works on an older store, and leaves even its overdue traces waiting" with scenarios {
-  with_store(() => {
+  with_store(tight, () => {
     for (name, contents) in before_root_wait { write_file("db/{name}", contents) }
     state = status_but_files()
     expect output_of(pruning(1)) == "pruned 0 traces\n" and listed() == "kept"
@@ -1047,7 +1035,7 @@ test "prune works on an older store, and leaves even its overdue traces waiting"
 }
 
 test "whatever fails, prune removes all of its traces for good, or none" with scenarios {
-  with_roomy_store(() => {
+  with_store(roomy, () => {
     seal_late_spans()
     send(301, [span_line("a", "seat", "book"), span_line("b", "seat", "book")])
     (state, shown) = (status_but_files(), output_of("show b"))
@@ -1070,7 +1058,7 @@ test "prune and another writer at once act as if one ran after the other" with s
   ours = "db {pruning(each(61, 9999))}"
   theirs = "db {each("ingest {now(80)}", "ingest {now(120)}", pruning(100))}"
   (first, second) = each((ours, theirs), (theirs, ours))
-  with_store(() => {
+  with_store(tight, () => {
     fill_store()
     input = more_spans("pay")
     check_concurrent(
@@ -1086,14 +1074,14 @@ test "prune and another writer at once act as if one ran after the other" with s
 test "a lookup that answers at its end sees all of a prune that overlaps it, or none"
     with scenarios {
   reader = "db {each("show a", "find", "delays", "check")}"
-  with_store(() => {
+  with_store(tight, () => {
     keep_three_traces()
     check_concurrent(reader, "db {pruning(9999)}", reads: ["db list"])
   })
 }
 
 test "prune reads a file's traces only if some are old enough" with scenarios {
-  with_store(() => {
+  with_store(tight, () => {
     keep_three_traces()
     file = "db/sealed/00000001.traces"
     var contents = contents_of(file)
