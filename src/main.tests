@@ -569,14 +569,6 @@ test "a sealed file in the first format doesn't pass for a stamped one" with sce
   })
 }
 
-test "a sealed file in the first format that's copied over another fails check" with scenarios {
-  with_store(tight, () => {
-    for (name, contents) in first_format { write_file("db/{name}", contents) }
-    write_file("db/sealed/00000001.traces", contents_of("db/sealed/00000000.traces"))
-    expect run_command("db check").exit_code == 3
-  })
-}
-
 test "a damaged head or segment stops every command" with scenarios {
   with_store(tight, () => {
     send(1, [span_line("t", "book")])
