@@ -5,14 +5,14 @@ import server/scenarios {
 }
 import ./span
 
-fn without_store(scene: fn()) { scenarios.run(main, autostart: false, scene) }
+pub fn without_store(scene: fn()) { scenarios.run(main, autostart: false, scene) }
 
 // The first has room for one small trace in each period. The defaults have room for every trace.
-const tight = "--budget 200"
-const roomy = ""
+pub const tight = "--budget 200"
+pub const roomy = ""
 
 // Makes a store in the folder db, with these options for init.
-fn with_store(options: Str, scene: fn()) {
+pub fn with_store(options: Str, scene: fn()) {
   without_store(() => {
     expect run_command("db init {options}") == CommandResult {}
     scene()
@@ -20,11 +20,11 @@ fn with_store(options: Str, scene: fn()) {
 }
 
 // 2024-05-01T09:00:00Z
-const nine = Moment.from_seconds(1_714_554_000)
+pub const nine = Moment.from_seconds(1_714_554_000)
 
 // `call` is a service and a name, and is otherwise "web" and the span's id. `attributes` is JSON.
 // Nothing is escaped, and a field that's none is left out.
-fn span_line(
+pub fn span_line(
   trace_id: Str,
   span_id: Str,
   parent_id: Str? = none,
@@ -44,16 +44,103 @@ fn span_line(
   "\{{fields}}\n"
 }
 
-fn now(seconds: Int) -> Text { "--now {Moment.from_seconds(seconds)}" }
+pub fn now(seconds: Int) -> Text { "--now {Moment.from_seconds(seconds)}" }
+
+pub fn pruning(seconds: Int) -> Text { "prune --before {Moment.from_seconds(seconds)}" }
 
 // Runs a command that has to succeed, and returns what it prints.
-fn output_of(command: Str, input: Str = "") -> Text {
+pub fn output_of(command: Str, input: Str = "") -> Text {
   result = run_command("db {command}", input: input)
   expect result.stderr == "" and result.exit_code == 0
   result.stdout
 }
 
-fn send(seconds: Int, lines: [Text]) { _ = output_of("ingest {now(seconds)}", lines.join("")) }
+pub fn send(seconds: Int, lines: [Text]) { _ = output_of("ingest {now(seconds)}", lines.join("")) }
+
+pub fn ids_in(listing: Str) -> Text {
+  listing.lines().map(line => line.words().get(2) else "").join(" ")
+}
+
+pub fn listed() -> Text { ids_in(output_of("list")) }
+
+pub fn found(options: Str) -> Text { ids_in(output_of("find {options}")) }
+
+pub fn status_but_files() -> List<Text> {
+  output_of("status").lines().filter(line => not line.starts_with("files")).map(line => copy line)
+}
+
+pub fn contents_of(file: Str) -> List<u8> {
+  read_file_bytes(file) else panic("the store has this file")
+}
+
+// Returns the numbers of the sealed files on the disk, and expects that status counts just those.
+pub fn sealed_files() -> List<Int> {
+  numbers =
+    [0, 1, 2, 3, 4, 5].filter(n => read_file_bytes("db/sealed/0000000{n}.traces") is not none)
+  expect output_of("status").contains("files    {numbers.size} sealed")
+  numbers
+}
+
+// What ingest and decide print.
+pub fn summary(
+  collected: Int,
+  late_kept: Int = 0,
+  late_dropped: Int = 0,
+  kept_failed: Int = 0,
+  kept_ordinary: Int = 0,
+  dropped_ordinary: Int = 0,
+) -> Text {
+  late = "{late_kept} late and kept, {late_dropped} late and dropped"
+  """
+    spans    {collected} collected, {late}, 0 repeated
+    kept     {kept_failed} failed, 0 slow, 0 rare, {kept_ordinary} ordinary
+    dropped  0 failed, 0 slow, 0 rare, {dropped_ordinary} ordinary
+
+    """
+}
+
+pub fn not_shown(message: Str) -> CommandResult {
+  CommandResult { exit_code: 1, stderr: "traces: {message}\n" }
+}
+
+pub const no_match = not_shown("no trace matches")
+
+pub fn given_twice(option: Str) -> CommandResult {
+  CommandResult { exit_code: 2, stderr: "traces: {option} was given twice (see --help)\n" }
+}
+
+pub fn refusal(message: Str) -> CommandResult {
+  CommandResult { exit_code: 3, stderr: "traces: {message}\n" }
+}
+
+pub fn misplaced(file: Str) -> CommandResult {
+  refusal("\"{file}\" isn't the file that this store wrote there")
+}
+
+// Leaves a in the first sealed file, b in the second, and c and a late span of a unsealed.
+pub fn keep_three_traces() {
+  send(1, [span_line("a", "book", error: "declined")])
+  send(60, [span_line("b", "search")])
+  send(120, [span_line("c", "book", error: "declined")])
+  send(130, [span_line("a", "mail", "book")])
+}
+
+// Leaves a sealed trace, a dropped one, and a failed one that goes quiet at second 75.
+pub fn fill_store() {
+  send(1, [span_line("kept", "book", error: "declined"), span_line("dropped", "book")])
+  send(60, [])
+  send(65, [span_line("waiting", "book", error: "declined")])
+}
+
+// The five files hold a; b; a late span of a; late spans of a and b; and c.
+pub fn seal_late_spans() {
+  send(1, [span_line("a", "book")])
+  send(60, [span_line("b", "book")])
+  send(120, [])
+  send(180, [span_line("a", "mail", "book")])
+  send(240, [span_line("a", "pay", "book"), span_line("b", "pay", "book"), span_line("c", "book")])
+  send(300, [])
+}
 
 test "late spans follow both kinds of decision after a restart" with scenarios {
   with_store(tight, () => {
@@ -92,24 +179,6 @@ test "a request that hangs and then fails is kept, though the budget was full" w
     send(115, [])
     expect output_of("show hung").starts_with("trace hung: 3 spans, kept as failed")
   })
-}
-
-// What ingest and decide print.
-fn summary(
-  collected: Int,
-  late_kept: Int = 0,
-  late_dropped: Int = 0,
-  kept_failed: Int = 0,
-  kept_ordinary: Int = 0,
-  dropped_ordinary: Int = 0,
-) -> Text {
-  late = "{late_kept} late and kept, {late_dropped} late and dropped"
-  """
-    spans    {collected} collected, {late}, 0 repeated
-    kept     {kept_failed} failed, 0 slow, 0 rare, {kept_ordinary} ordinary
-    dropped  0 failed, 0 slow, 0 rare, {dropped_ordinary} ordinary
-
-    """
 }
 
 test "a hung, a rootless and a runaway trace are each decided in their own time" with scenarios {
@@ -212,10 +281,6 @@ test "whatever is wrong with a line, its message gives just that line's number" 
   })
 }
 
-fn refusal(message: Str) -> CommandResult {
-  CommandResult { exit_code: 3, stderr: "traces: {message}\n" }
-}
-
 test "a command that can't be carried out says why" with scenarios {
   with_store(tight, () => {
     expect run_command("db init") == refusal("there's a store in that folder already")
@@ -266,10 +331,6 @@ test "an id that's used after its grace period is a second trace" with scenarios
   })
 }
 
-fn not_shown(message: Str) -> CommandResult {
-  CommandResult { exit_code: 1, stderr: "traces: {message}\n" }
-}
-
 test "show says why it has no trace to print" with scenarios {
   with_store(tight, () => {
     expect run_command("db show t") == not_shown("t isn't in the store")
@@ -300,14 +361,6 @@ test "show says that a trace is too large, after any earlier one with its id" wi
     send(420, [])
     expect run_command("db show u") == not_shown("u was dropped") and output_of("show t") == earlier
   })
-}
-
-// Leaves a in the first sealed file, b in the second, and c and a late span of a unsealed.
-fn keep_three_traces() {
-  send(1, [span_line("a", "book", error: "declined")])
-  send(60, [span_line("b", "search")])
-  send(120, [span_line("c", "book", error: "declined")])
-  send(130, [span_line("a", "mail", "book")])
 }
 
 test "kept traces are listed newest first" with scenarios {
@@ -341,14 +394,6 @@ test "a damaged or missing sealed file is reported, and hides no other" with sce
     expect run_command("db list").stdout.lines().size == 2
   })
 }
-
-const no_match = not_shown("no trace matches")
-
-fn ids_in(listing: Str) -> Text {
-  listing.lines().map(line => line.words().get(2) else "").join(" ")
-}
-
-fn found(options: Str) -> Text { ids_in(output_of("find {options}")) }
 
 test "bookings are found without their ids, and their delays are added up" with scenarios {
   customer = `{"customer":"c7"}`
@@ -496,14 +541,6 @@ test "beside a file that can't be read, find and delays answer from the others" 
   })
 }
 
-fn contents_of(file: Str) -> List<u8> {
-  read_file_bytes(file) else panic("the store has this file")
-}
-
-fn misplaced(file: Str) -> CommandResult {
-  refusal("\"{file}\" isn't the file that this store wrote there")
-}
-
 test "a sealed file that's copied over another is reported, and nothing is listed twice"
     with scenarios {
   (from, to) = each((0, 1), (1, 0))
@@ -515,8 +552,7 @@ test "a sealed file that's copied over another is reported, and nothing is liste
       expect CommandResult { ..run_command("db {command}"), stdout: "" } == misplaced(file)
     }
 
-    listed = run_command("db list").stdout
-    expect listed.lines().map(line => line.words().get(2) else "") == ["c", ["a", "b"][from]]
+    expect ids_in(run_command("db list").stdout) == ["c a", "c b"][from]
   })
 }
 
@@ -651,13 +687,6 @@ test "a signal stops ingest once it has stored the lines that it has read" with 
   })
 }
 
-// Leaves a sealed trace, a dropped one, and a failed one that goes quiet at second 75.
-fn fill_store() {
-  send(1, [span_line("kept", "book", error: "declined"), span_line("dropped", "book")])
-  send(60, [])
-  send(65, [span_line("waiting", "book", error: "declined")])
-}
-
 fn more_spans(span_id: Str) -> Text {
   ["kept", "dropped", "waiting", "new"].map(trace_id => span_line(trace_id, span_id)).join("")
 }
@@ -736,10 +765,6 @@ test "find and delays see all of a commit that overlaps them, or none of it" wit
   })
 }
 
-fn pruning(seconds: Int) -> Text { "prune --before {Moment.from_seconds(seconds)}" }
-
-fn listed() -> Text { ids_in(output_of("list")) }
-
 test "prune removes what was kept before a time, and not what waits or is kept then"
     with scenarios {
   first = [
@@ -787,10 +812,6 @@ test "a second --service or --before doesn't take the place of the first" with s
   })
 }
 
-fn given_twice(option: Str) -> CommandResult {
-  CommandResult { exit_code: 2, stderr: "traces: {option} was given twice (see --help)\n" }
-}
-
 test "each option that's given a value twice is named, and nothing is done" with scenarios {
   time = "9999-01-01T00:00:00Z"
   options: List<(Str, Str, Str)> = [
@@ -822,10 +843,6 @@ test "each option that's given a value twice is named, and nothing is done" with
     expect found("--longest --longest") == "c b a"
     expect run_command("db find --attr a=b --attr a=b") == no_match
   })
-}
-
-fn status_but_files() -> List<Text> {
-  output_of("status").lines().filter(line => not line.starts_with("files")).map(line => copy line)
 }
 
 test "each trace is pruned once, sealed or not, and nothing else changes" with scenarios {
@@ -944,24 +961,6 @@ test "a running ingest doesn't seal a pruned trace, or keep its late spans" with
     process.close_input()
     expect process.wait_for_exit(1s) == 0
   })
-}
-
-// Returns the numbers of the sealed files on the disk, and expects that status counts just those.
-fn sealed_files() -> List<Int> {
-  numbers =
-    [0, 1, 2, 3, 4, 5].filter(n => read_file_bytes("db/sealed/0000000{n}.traces") is not none)
-  expect output_of("status").contains("files    {numbers.size} sealed")
-  numbers
-}
-
-// The five files hold a; b; a late span of a; late spans of a and b; and c.
-fn seal_late_spans() {
-  send(1, [span_line("a", "book")])
-  send(60, [span_line("b", "book")])
-  send(120, [])
-  send(180, [span_line("a", "mail", "book")])
-  send(240, [span_line("a", "pay", "book"), span_line("b", "pay", "book"), span_line("c", "book")])
-  send(300, [])
 }
 
 test "a sealed file is deleted once it holds no span of a trace that stays" with scenarios {
