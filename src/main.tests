@@ -1,9 +1,9 @@
 // These tests run the real main on a simulated machine. Each command is a restart.
+// This file has the helpers that the tests in commands/ share, and then tests of the command line.
 import server/scenarios {
   CommandResult, check_all_or_nothing, check_concurrent, power_loss, read_file_bytes, remove_file,
   run_command, start_command, wait, write_file,
 }
-import ./span
 
 pub fn without_store(scene: fn()) { scenarios.run(main, autostart: false, scene) }
 
@@ -142,142 +142,10 @@ pub fn seal_late_spans() {
   send(300, [])
 }
 
-test "late spans follow both kinds of decision after a restart" with scenarios {
-  with_store(tight, () => {
-    send(1, [span_line("dull", "book")])
-    send(45, [span_line("bad", "book", error: "declined")])
-    expect output_of("decide {now(60)}") == summary(0, kept_failed: 1, dropped_ordinary: 1)
-
-    send(360, [span_line("dull", "mail"), span_line("bad", "mail"), span_line("bad", "book")])
-    send(361, [span_line("new", "book", error: "declined")])
-    expect output_of("status") == """
-      timing   quiet 10s, root wait 120s, grace 300s, period 60s
-      clock    1970-01-01T00:06:01.000Z, in a period that ends at 1970-01-01T00:07:00.000Z
-      budget   200 B, 0 B spent on failed traces, 137 B owed
-      waiting  1 trace, 1 failed
-      files    2 sealed, and a segment of 330 B
-      spans    3 collected, 1 late and kept, 1 late and dropped, 1 repeated
-      kept     1 failed, 0 slow, 0 rare, 0 ordinary
-      dropped  0 failed, 0 slow, 0 rare, 1 ordinary
-
-      """
-  })
-}
-
 test "init sets the root wait" with scenarios {
   with_store("--root-wait 1.5m", () => {
     expect output_of("status").lines()[0]
       == "timing   quiet 10s, root wait 90s, grace 300s, period 60s"
-  })
-}
-
-test "a request that hangs and then fails is kept, though the budget was full" with scenarios {
-  with_store("--budget 300", () => {
-    send(45, [span_line("hung", "price", "book"), span_line("other", "book", error: "declined")])
-    send(46, [span_line("another", "book", error: "declined")])
-    send(105, [span_line("hung", "bank", "book", error: "timed out"), span_line("hung", "book")])
-    send(115, [])
-    expect output_of("show hung").starts_with("trace hung: 3 spans, kept as failed")
-  })
-}
-
-test "a hung, a rootless and a runaway trace are each decided in their own time" with scenarios {
-  body = `{"body":"` + "x".repeat(500) + `"}`
-  worker = span_line("worker", "a", "r", "mailer send", nine + 44s, 5ms, attributes: body)
-  early = [
-    span_line("hung", "a", "r", "fares price", nine + 44s, 200ms, attributes: `null`),
-    span_line("lone", "a", "r", "cache get", nine + 44s, 3ms),
-    worker,
-    span_line("typo", "r", none, "web GET /", nine + 44s, 1ms, error: "x").replace("error", "eror"),
-  ]
-  late = [
-    span_line("hung", "b", "r", "bank authorize", nine + 44_200ms, 60s, error: "timed out"),
-    span_line("hung", "r", none, "web POST /bookings", nine + 44s, 60_200ms),
-    worker,
-  ]
-
-  with_store("--budget 500 --root-wait 90s", () => {
-    first = run_command("db ingest --now 2024-05-01T09:00:45Z", input: early.join(""))
-    expect first.exit_code == 1 and first.stdout == summary(3)
-    expect first.stderr.contains("line 4: eror")
-    expect output_of("ingest --now 2024-05-01T09:01:45Z", late.join("")) == summary(3)
-    expect run_command("db show worker") == not_shown("worker is too large to keep")
-    expect output_of("decide --now 2024-05-01T09:02:00Z") == summary(0, kept_failed: 1)
-    expect output_of("show hung") == """
-      trace hung: 3 spans, kept as failed at 2024-05-01T09:02:00.000Z
-
-        start ms    took ms    call (* is on the critical path)
-           0.000  60200.000  * web: POST /bookings
-           0.000    200.000  *   fares: price
-         200.000  60000.000  *   bank: authorize  ERROR: timed out
-
-        delay ms      share    critical path
-           0.000       0.0%    web: POST /bookings
-         200.000       0.3%      fares: price
-       60000.000      99.7%      bank: authorize
-
-      """
-
-    expect output_of("decide --now 2024-05-01T09:03:00Z") == summary(0, kept_ordinary: 1)
-    expect output_of("decide --now 2024-05-01T09:04:00Z") == summary(0, dropped_ordinary: 1)
-  })
-}
-
-test "a wrong line is reported, and the others are stored" with scenarios {
-  with_store(tight, () => {
-    input = span_line("t", "a") + "\n" + span_line("", "b") + span_line("t", "c").trim()
-    result = run_command("db ingest", input: input)
-    expect result.exit_code == 1 and result.stdout.starts_with("spans    2 collected")
-    expect result.stderr == "traces: line 3: \"trace_id\": can't be empty\n"
-  })
-}
-
-test "an empty parent_id or error is none" with scenarios {
-  with_store(tight, () => {
-    send(1, [span_line("t", "book", parent_id: "", error: "")])
-    expect output_of("decide {now(60)}") == summary(0, kept_ordinary: 1)
-  })
-}
-
-test "half an emoji in an error doesn't hide the failure" with scenarios {
-  with_store(roomy, () => {
-    send(0, [span_line("t", "book"), span_line("t", "pay", "book", error: `declined \ud83d`)])
-    send(60, [])
-    shown = output_of("show t")
-    expect shown.starts_with("trace t: 2 spans, kept as failed")
-    expect shown.contains("ERROR: declined \u{fffd}\n")
-  })
-}
-
-test "a wrong field is reported with the input's line" with scenarios {
-  with_store(tight, () => {
-    input = span_line("t", "a") + span_line("t", "b", error: "").replace("error", "eror")
-    expect run_command("db ingest", input: input).stderr
-      == "traces: line 2: eror isn't allowed here. Did you mean error?\n"
-  })
-}
-
-test "whatever is wrong with a line, its message gives just that line's number" with scenarios {
-  sound = span_line("t", "a", "", error: "", attributes: `{"k":"v"}`).trim()
-  var lines = List<Text>()
-  for at in 0..sound.size {
-    for slip in ["", "x", " ", "\r", "\"", "\\", "é", `"a":1,`, `"k":null,`] {
-      lines.push("{sound[..at]}{slip}{sound[at + 1..]}")
-      lines.push("{sound[..at]}{slip}{sound[at..]}")
-    }
-  }
-
-  var expected = List<Text>()
-  for at, line in lines {
-    _ = span.parse_arrival(line) catch _ { expected.push("line {at + 1}") }
-  }
-
-  with_store(tight, () => {
-    messages = run_command("db ingest", input: lines.join("\n")).stderr.lines()
-    expect messages.size == expected.size
-    for at, message in messages {
-      expect message.starts_with("traces: {expected[at]}: ") and message.count("line ") == 1
-    }
   })
 }
 
@@ -294,87 +162,6 @@ test "a command that can't be carried out says why" with scenarios {
     for option in durations[..] + ["--budget lots", "--budget 9000PB"] {
       expect run_command("other init {option}").exit_code == 2
     }
-  })
-}
-
-test "a trace is shown with its late spans, whether or not they're sealed yet" with scenarios {
-  with_store(tight, () => {
-    send(1, [span_line("t", "pay", "book", error: "declined")])
-    send(20, [span_line("t", "seat", "book")])
-    expect output_of("show t").starts_with("trace t: 2 spans, kept as failed")
-    send(60, [])
-    send(70, [span_line("t", "book")])
-    send(120, [])
-    send(130, [span_line("t", "bank", "pay"), span_line("t", "seat", "book")])
-    expect output_of("show t").lines()[..7] == [
-      "trace t: 4 spans, kept as failed at 1970-01-01T00:00:20.000Z",
-      "",
-      "  start ms    took ms    call (* is on the critical path)",
-      "     0.000      2.000  * web: book",
-      "     0.000      2.000  *   web: pay  ERROR: declined",
-      "     0.000      2.000  *     web: bank",
-      "     0.000      2.000      web: seat",
-    ]
-  })
-}
-
-test "an id that's used after its grace period is a second trace" with scenarios {
-  with_store(tight, () => {
-    send(1, [span_line("t", "book", error: "declined")])
-    send(20, [])
-    send(321, [span_line("t", "mail")])
-    send(360, [span_line("t", "smtp")])
-    expect output_of("show t").lines().filter(line => line.starts_with("trace")) == [
-      "trace t: 2 spans, kept as ordinary at 1970-01-01T00:06:00.000Z",
-      "trace t: 1 span, kept as failed at 1970-01-01T00:00:20.000Z",
-    ]
-  })
-}
-
-test "show says why it has no trace to print" with scenarios {
-  with_store(tight, () => {
-    expect run_command("db show t") == not_shown("t isn't in the store")
-    send(1, ["a", "b", "c", "d"].map(id => span_line("t", id)))
-    expect run_command("db show t") == not_shown("t is waiting for a decision, with 4 spans")
-    send(60, [])
-    expect run_command("db show t") == not_shown("t was dropped")
-  })
-}
-
-test "show says that a trace is too large, after any earlier one with its id" with scenarios {
-  with_store(tight, () => {
-    send(1, [span_line("t", "book", error: "declined")])
-    send(20, [])
-    earlier = output_of("show t")
-    for id in ["t", "u"] {
-      send(355, ["a", "b", "c", "d"].map(span_id => span_line(id, span_id)))
-    }
-
-    expect output_of("show t") == earlier
-
-    send(360, [span_line("u", "e", error: "declined")])
-    expect output_of("status").contains("waiting  2 traces, 1 failed")
-    expect run_command("db show u") == not_shown("u is too large to keep")
-    expect run_command("db show t")
-      == CommandResult { ..not_shown("t is too large to keep"), stdout: earlier }
-
-    send(420, [])
-    expect run_command("db show u") == not_shown("u was dropped") and output_of("show t") == earlier
-  })
-}
-
-test "kept traces are listed newest first" with scenarios {
-  with_store(tight, () => {
-    expect output_of("list") == ""
-    keep_three_traces()
-    lines = [
-      "1970-01-01T00:02:10.000Z  failed    c      2.000 ms    1 span   web: book",
-      "1970-01-01T00:02:00.000Z  ordinary  b      2.000 ms    1 span   web: search",
-      "1970-01-01T00:01:00.000Z  failed    a      2.000 ms    2 spans  web: book",
-    ]
-    expect output_of("list").lines() == lines
-    expect output_of("list -n 2").lines() == lines[..2]
-    expect output_of("list --kind failed").lines() == [lines[0], lines[2]]
   })
 }
 
@@ -619,25 +406,6 @@ test "a damaged head or segment stops every command" with scenarios {
   })
 }
 
-test "while its input stays open, ingest stores spans and decides traces" with scenarios {
-  with_store(tight, () => {
-    process = start_command("db ingest")
-    line = span_line("t", "book", error: "declined")
-    process.type_bytes(line.bytes[..20])
-    wait(1s)
-    process.type_bytes(line.bytes[20..])
-    wait(9s)
-    expect run_command("db show t") == not_shown("t is waiting for a decision, with 1 span")
-    wait(2s)
-    expect output_of("show t").starts_with("trace t: 1 span, kept as failed")
-    wait(1m)
-    expect output_of("status").contains("1 sealed")
-
-    process.close_input()
-    expect process.wait_for_exit(1s) == 0 and process.stdout().contains("kept     1 failed")
-  })
-}
-
 test "find and delays answer beside a running ingest" with scenarios {
   with_store(tight, () => {
     process = start_command("db ingest")
@@ -660,30 +428,6 @@ test "find and delays read an older store, and leave even its overdue traces" wi
     for (name, contents) in before_root_wait { write_file("db/{name}", contents) }
     expect found("") == "kept" and output_of("delays").starts_with("1 trace, ")
     for (name, contents) in before_root_wait { expect contents_of("db/{name}") == contents }
-  })
-}
-
-test "an idle ingest decides the traces that another command stored" with scenarios {
-  with_store(tight, () => {
-    process = start_command("db ingest")
-    wait(1s)
-    _ = output_of("ingest", span_line("t", "book", error: "declined"))
-    wait(11s)
-    expect output_of("show t").starts_with("trace t: 1 span, kept as failed")
-
-    process.close_input()
-    expect process.wait_for_exit(1s) == 0
-  })
-}
-
-test "a signal stops ingest once it has stored the lines that it has read" with scenarios {
-  with_store(tight, () => {
-    process = start_command("db ingest")
-    process.type_text(span_line("t", "book") + span_line("t", "pay")[..20])
-    wait(100ms)
-    process.signal(each(:term, :int, :hup))
-    expect process.wait_for_exit(1s) == 1 and process.stderr() == "traces: stopped after line 1\n"
-    expect run_command("db show t") == not_shown("t is waiting for a decision, with 1 span")
   })
 }
 
