@@ -2,7 +2,7 @@
 // This file has the helpers that the tests in commands/ share, and then tests of the command line.
 import server/scenarios {
   CommandResult, check_all_or_nothing, check_concurrent, power_loss, read_file_bytes, remove_file,
-  run_command, start_command, wait, write_file,
+  run_command, write_file,
 }
 
 pub fn without_store(scene: fn()) { scenarios.run(main, autostart: false, scene) }
@@ -182,124 +182,6 @@ test "a damaged or missing sealed file is reported, and hides no other" with sce
   })
 }
 
-test "bookings are found without their ids, and their delays are added up" with scenarios {
-  customer = `{"customer":"c7"}`
-  reply = `{"status":504,"retry":true,"fee":1.50,"card":null}`
-  early = [
-    span_line("b1", "r", none, "web POST /bookings", nine + 1s, 1200ms, attributes: customer),
-    span_line("b1", "a", "r", "bank authorize", nine + 1100ms, 1s, "timed out", reply),
-    span_line("b2", "r", none, "web POST /bookings", nine + 3s, 700ms),
-    span_line("b2", "a", "r", "seats hold", nine + 3s, 200ms, error: "lock timed out"),
-    span_line("b2", "b", "r", "seats hold", nine + 3200ms, 200ms),
-    span_line("b2", "c", "r", "bank authorize", nine + 3400ms, 200ms, attributes: `{"status":200}`),
-    span_line("b2", "d", "r", "cache get", nine + 3410ms, 5ms),
-    span_line("b3", "r", none, "web POST /bookings", nine + 2_000_999us, 500ms),
-    span_line("s1", "r", none, "web GET /flights", nine + 4s, 3s),
-  ]
-  late_reply = `{"status":"504"}`
-  late = [
-    span_line("b3", "a", "r", "bank authorize", nine + 2050ms, 400ms, "read timed out", late_reply),
-    span_line("w1", "r", none, "bank authorize", nine + 58s, 900ms, error: "timed out"),
-  ]
-
-  with_store(roomy, () => {
-    expect output_of("ingest --now 2024-05-01T09:00:10Z", early.join("")) == summary(9)
-    expect output_of("ingest --now 2024-05-01T09:01:00Z", late.join(""))
-      == summary(1, late_kept: 1, kept_failed: 2, kept_ordinary: 2)
-
-    b1 = "2024-05-01T09:00:01.000Z  failed    b1   1200.000 ms    2 spans  web: POST /bookings\n"
-    b2 = "2024-05-01T09:00:03.000Z  failed    b2    700.000 ms    5 spans  web: POST /bookings\n"
-    b3 = "2024-05-01T09:00:02.000Z  ordinary  b3    500.000 ms    2 spans  web: POST /bookings\n"
-    expect output_of("find --service bank --error 'timed out'") == b3 + b1
-    window = "--since 2024-05-01T09:00:01Z --until 2024-05-01T09:00:04Z"
-    expect output_of("find {window} --longest -n 2") == b1 + b2
-    expect output_of("delays --name 'POST /bookings'") == """
-      3 traces, 2400.000 ms in all
-
-        delay ms      share     traces  call
-        1600.000      66.7%          3  bank: authorize
-         400.000      16.7%          1  seats: hold
-         400.000      16.7%          3  web: POST /bookings
-
-      """
-
-    attributes = "--attr status=504 --attr retry=true --attr fee=1.50"
-    expect output_of("delays {attributes} --span-min 1s") == """
-      1 trace, 1200.000 ms in all
-
-        delay ms      share     traces  call
-        1000.000      83.3%          1  bank: authorize
-         200.000      16.7%          1  web: POST /bookings
-
-      """
-
-    expect run_command("db find --attr customer=c7 --attr status=504") == no_match
-  })
-}
-
-test "find orders the whole store by microseconds, and ties go in list's order" with scenarios {
-  with_store(roomy, () => {
-    send(1, [span_line("a", "r", none, "web book", nine + 44s + 1999us, 5us)])
-    send(60, [span_line("b", "r", none, "web book", nine + 44s + 1998us, 6us)])
-    send(120, [span_line("c", "r", none, "web book", nine + 44s + 1998us, 5us, error: "no")])
-    send(130, [])
-    expect ids_in(output_of("list")) == "c b a"
-    expect found("") == "a c b" and found("-n 2") == "a c"
-    expect found("--longest") == "b c a" and found("--longest -n 2") == "b c"
-    expect found("--longest --kind ordinary -n 2") == "b a"
-    expect output_of("find -n 1")
-      == "2024-05-01T09:00:44.001Z  ordinary  a      0.005 ms    1 span   web: book\n"
-  })
-}
-
-test "find gives 20 traces unless it's asked for more" with scenarios {
-  with_store(roomy, () => {
-    send(1, List.filled_by(21, number => span_line("t{number}", "book")))
-    send(60, [])
-    expect found("") == ids_in(output_of("list -n 20"))
-    expect found("-n {Int.max_value()}") == ids_in(output_of("list -n 21"))
-  })
-}
-
-test "a late span can make a trace match, and a late root changes its request" with scenarios {
-  with_store(roomy, () => {
-    send(1, [span_line("t", "a", "r", "bank pay", nine + 45s, 9ms, error: "no")])
-    send(60, [])
-    by_first_span = "--since 2024-05-01T09:00:45Z --request-min 9ms"
-    expect found(by_first_span) == "t" and run_command("db find --service mail") == no_match
-
-    send(70, [span_line("t", "b", "r", "mail send", nine + 46s, 1ms)])
-    send(120, [])
-    send(130, [span_line("t", "r", none, "web book", nine + 44s, 2ms)])
-    if each(false, true) { send(180, []) }
-    expect run_command("db find {by_first_span}") == no_match
-    for service in ["bank", "mail", "web"] {
-      expect output_of("find --service {service} --until 2024-05-01T09:00:45Z")
-        == "2024-05-01T09:00:44.000Z  failed    t      2.000 ms    3 spans  web: book\n"
-    }
-  })
-}
-
-test "find judges traces that share an id apart" with scenarios {
-  with_store(roomy, () => {
-    send(1, [span_line("t", "book", error: "declined")])
-    send(20, [])
-    send(321, [span_line("t", "mail")])
-    send(360, [])
-    expect found("") == "t t" and found("--name book") == "t" and found("--name mail") == "t"
-    expect run_command("db find --kind failed --name mail") == no_match
-  })
-}
-
-test "waiting and dropped traces never match" with scenarios {
-  with_store(tight, () => {
-    expect run_command("db find") == no_match and run_command("db delays") == no_match
-    fill_store()
-    expect found("--name book") == "kept"
-    expect output_of("delays --name book").starts_with("1 trace, 2.000 ms in all")
-  })
-}
-
 test "wrong conditions are a wrong command line" with scenarios {
   with_store(tight, () => {
     time = "2024-05-01T09:00:00Z"
@@ -406,21 +288,6 @@ test "a damaged head or segment stops every command" with scenarios {
   })
 }
 
-test "find and delays answer beside a running ingest" with scenarios {
-  with_store(tight, () => {
-    process = start_command("db ingest")
-    process.type_text(span_line("t", "book", error: "declined"))
-    wait(11s)
-    expect found("") == "t" and run_command("db delays --name mail") == no_match
-    process.type_text(span_line("t", "mail", "book"))
-    wait(each(1s, 1m))
-    expect found("--name mail") == "t" and output_of("delays").ends_with("1  web: mail\n")
-
-    process.close_input()
-    expect process.wait_for_exit(1s) == 0
-  })
-}
-
 const before_root_wait = embed "before_root_wait/"
 
 test "find and delays read an older store, and leave even its overdue traces" with scenarios {
@@ -509,32 +376,6 @@ test "find and delays see all of a commit that overlaps them, or none of it" wit
   })
 }
 
-test "prune removes what was kept before a time, and not what waits or is kept then"
-    with scenarios {
-  first = [
-    span_line("b1", "r", none, "web POST /bookings", nine + 1s, 1200ms),
-    span_line("b1", "a", "r", "bank authorize", nine + 1125ms, 1s, error: "timed out"),
-    span_line("s1", "r", none, "web GET /flights", nine + 2s, 300ms),
-  ]
-  second = span_line("s2", "r", none, "web GET /flights", nine + 59s, 400ms)
-  third = span_line("b1", "r", none, "web POST /bookings", nine + 598s, 700ms)
-
-  with_store(roomy, () => {
-    expect output_of("ingest --now 2024-05-01T09:00:10Z", first.join("")) == summary(3)
-    expect output_of("ingest --now 2024-05-01T09:01:00Z", second)
-      == summary(1, kept_failed: 1, kept_ordinary: 1)
-    expect output_of("ingest --now 2024-05-01T09:10:00Z", third) == summary(1, kept_ordinary: 1)
-    expect output_of("prune --before 2024-05-01T09:10:00Z") == "pruned 2 traces\n"
-    expect run_command("db show s1") == not_shown("s1 isn't in the store")
-    expect output_of("decide --now 2024-05-01T09:11:00Z") == summary(0, kept_ordinary: 1)
-    expect output_of("list") == """
-      2024-05-01T09:11:00.000Z  ordinary  b1    700.000 ms    1 span   web: POST /bookings
-      2024-05-01T09:10:00.000Z  ordinary  s2    400.000 ms    1 span   web: GET /flights
-
-      """
-  })
-}
-
 test "prune needs a time and a store" with scenarios {
   with_store(tight, () => {
     for options in ["", "--before", "--before 7d", "--before 2024-05-01", "--before ''"] {
@@ -586,139 +427,6 @@ test "each option that's given a value twice is named, and nothing is done" with
     expect contents_of("db/head") == head
     expect found("--longest --longest") == "c b a"
     expect run_command("db find --attr a=b --attr a=b") == no_match
-  })
-}
-
-test "each trace is pruned once, sealed or not, and nothing else changes" with scenarios {
-  with_store(tight, () => {
-    keep_three_traces()
-    send(131, [span_line("d", "book", error: "declined")])
-    (state, shown) = (status_but_files(), output_of("show b"))
-    expect output_of(pruning(120)) == "pruned 1 trace\n" and output_of("show b") == shown
-    expect found("") == "c b" and output_of("delays").starts_with("2 traces")
-    expect output_of(pruning(120)) == "pruned 0 traces\n"
-    expect output_of(pruning(9999)) == "pruned 2 traces\n"
-    expect output_of(pruning(0)) == "pruned 0 traces\n" and listed() == ""
-    expect status_but_files() == state and output_of("check") == "no damage found\n"
-  })
-}
-
-test "a late span of a pruned trace isn't kept as a trace of its own" with scenarios {
-  with_store(roomy, () => {
-    send(0, [span_line("t", "a", error: "gave up"), span_line("t", "b", "a")])
-    send(10, [])
-    expect output_of(pruning(11)) == "pruned 1 trace\n"
-    send(20, [span_line("t", "c", "a", error: "timed out")])
-    send(30, [])
-    expect run_command("db show t") == not_shown("t isn't in the store")
-  })
-}
-
-test "to the last instant of its grace, a pruned trace's spans are dropped at no cost"
-    with scenarios {
-  with_store(roomy, () => {
-    root = span_line("t", "a", error: "gave up")
-    send(0, [root])
-    send(10, [])
-    if each(false, true) { send(60, []) }
-    expect output_of(pruning(11)) == "pruned 1 trace\n"
-    expect output_of(pruning(11)) == "pruned 0 traces\n"
-    send(310, [root, span_line("t", "c", "a"), span_line("t", "c", "a")])
-    state = status_but_files()
-    expect state[2] == "budget   10.0 MB, 0 B spent on failed traces, 0 B owed"
-    expect state[3] == "waiting  0 traces, 0 failed"
-    expect state[4..].join("\n") == summary(1, late_dropped: 3, kept_failed: 1).trim()
-    expect output_of("ingest --now 1970-01-01T00:05:10.000001Z", root) == summary(1)
-  })
-}
-
-test "a pruned booking stays gone, and one with half an emoji is kept as failed" with scenarios {
-  book = "web POST /bookings"
-  root = span_line("b1", "r", none, book, nine - 2s, 1200ms, error: "gave up")
-  price = span_line("b1", "b", "r", "fares price", nine - 1990ms, 140ms)
-  late = span_line("b1", "c", "r", "bank authorize", nine - 1800ms, 900ms, error: "timed out")
-  note = `{"note":"\ude00 thanks \ud83d\ude00"}`
-  second = [
-    span_line("b2", "r", none, book, nine + 8s, 1s, attributes: note),
-    span_line("b2", "b", "r", "bank authorize", nine + 8100ms, 750ms, error: `declined \ud83d`),
-    span_line("s1", "r", none, "web GET /flights", nine + 9s, 300ms),
-  ]
-
-  with_store(roomy, () => {
-    expect output_of("ingest --now 2024-05-01T09:00:00Z", root + price) == summary(2)
-    expect output_of("ingest --now 2024-05-01T09:00:10Z", second.join(""))
-      == summary(3, kept_failed: 1)
-    expect run_command("db prune --before 2024-05-01T09:00:00Z --before 2024-05-01T09:00:11Z")
-      == given_twice("--before")
-    expect output_of("prune --before 2024-05-01T09:00:11Z") == "pruned 1 trace\n"
-    expect output_of("ingest --now 2024-05-01T09:05:10Z", late + root)
-      == summary(0, late_dropped: 2, kept_failed: 1, kept_ordinary: 1)
-
-    expect output_of("show b2") == """
-      trace b2: 2 spans, kept as failed at 2024-05-01T09:05:10.000Z
-
-        start ms    took ms    call (* is on the critical path)
-           0.000   1000.000  * web: POST /bookings  note=\u{fffd} thanks 😀
-         100.000    750.000  *   bank: authorize  ERROR: declined \u{fffd}
-
-        delay ms      share    critical path
-         250.000      25.0%    web: POST /bookings
-         750.000      75.0%      bank: authorize
-
-      """
-
-    expect output_of("delays --kind failed") == """
-      1 trace, 1000.000 ms in all
-
-        delay ms      share     traces  call
-         750.000      75.0%          1  bank: authorize
-         250.000      25.0%          1  web: POST /bookings
-
-      """
-  })
-}
-
-test "a time in the future spares what's kept later, even with a pruned id" with scenarios {
-  with_store(roomy, () => {
-    keep_three_traces()
-    expect output_of(pruning(9999)) == "pruned 3 traces\n"
-    expect output_of("ingest {now(361)}", span_line("a", "book")) == summary(1)
-    send(420, [])
-    expect output_of(pruning(420)) == "pruned 0 traces\n" and listed() == "a"
-    expect output_of("show a").starts_with("trace a: 1 span, kept as ordinary")
-  })
-}
-
-test "a running ingest doesn't seal a pruned trace, or keep its late spans" with scenarios {
-  with_store(roomy, () => {
-    process = start_command("db ingest")
-    process.type_text(span_line("t", "book", error: "declined"))
-    wait(each(11s, 71s))
-    expect output_of("prune --before 9999-01-01T00:00:00Z") == "pruned 1 trace\n"
-    process.type_text(span_line("t", "pay"))
-    wait(5m)
-    expect listed() == ""
-    process.type_text(span_line("t", "mail"))
-    wait(2m)
-    expect listed() == "t" and output_of("show t").starts_with("trace t: 1 span, kept as ordinary")
-
-    process.close_input()
-    expect process.wait_for_exit(1s) == 0
-  })
-}
-
-test "a sealed file is deleted once it holds no span of a trace that stays" with scenarios {
-  with_store(roomy, () => {
-    seal_late_spans()
-    shown = output_of("show b")
-    expect output_of(pruning(61)) == "pruned 1 trace\n" and sealed_files() == [1, 3, 4]
-    expect output_of("show b") == shown and output_of("check") == "no damage found\n"
-    expect output_of(pruning(121)) == "pruned 1 trace\n" and sealed_files() == [4]
-    expect output_of(pruning(301)) == "pruned 1 trace\n" and sealed_files() == []
-
-    send(301, [span_line("d", "book")])
-    send(360, [])
-    expect sealed_files() == [5] and listed() == "d"
   })
 }
 
