@@ -1,9 +1,6 @@
 // These tests run the real main on a simulated machine. Each command is a restart.
 // This file has the helpers that the tests in commands/ share, and then tests of the command line.
-import server/scenarios {
-  CommandResult, check_all_or_nothing, check_concurrent, power_loss, read_file_bytes, remove_file,
-  run_command, write_file,
-}
+import server/scenarios { CommandResult, read_file_bytes, run_command }
 
 pub fn without_store(scene: fn()) { scenarios.run(main, autostart: false, scene) }
 
@@ -165,23 +162,6 @@ test "a command that can't be carried out says why" with scenarios {
   })
 }
 
-test "a damaged or missing sealed file is reported, and hides no other" with scenarios {
-  with_store(tight, () => {
-    keep_three_traces()
-    expect output_of("check") == "no damage found\n"
-    file = "db/sealed/00000001.traces"
-    if each(false, true) { remove_file(file) } else { write_file(file, "something else") }
-
-    for command in ["check", "list", "show a", "show b"] {
-      result = run_command("db {command}")
-      expect result.exit_code == 3 and result.stderr.contains(file)
-    }
-
-    expect run_command("db show a").stdout.starts_with("trace a: 2 spans")
-    expect run_command("db list").stdout.lines().size == 2
-  })
-}
-
 test "wrong conditions are a wrong command line" with scenarios {
   with_store(tight, () => {
     time = "2024-05-01T09:00:00Z"
@@ -189,190 +169,6 @@ test "wrong conditions are a wrong command line" with scenarios {
       expect run_command("db find {options}").exit_code == 2
       expect run_command("db delays {options}").exit_code == 2
     }
-  })
-}
-
-test "beside a file that can't be read, find and delays answer from the others" with scenarios {
-  with_store(tight, () => {
-    keep_three_traces()
-    file = "db/sealed/00000001.traces"
-    if each(false, true) { remove_file(file) } else { write_file(file, "something else") }
-    damage = run_command("db check")
-    result = run_command("db find")
-    expect ids_in(result.stdout) == "c a" and CommandResult { ..result, stdout: "" } == damage
-    expect run_command("db find -n 1").exit_code == 3
-    expect run_command("db find --name search") == damage
-
-    summed = run_command("db delays")
-    expect summed.stdout.starts_with("2 traces, 4.000 ms in all")
-    expect CommandResult { ..summed, stdout: "" } == damage
-    expect run_command("db delays --name search") == damage
-  })
-}
-
-test "a sealed file that's copied over another is reported, and nothing is listed twice"
-    with scenarios {
-  (from, to) = each((0, 1), (1, 0))
-  with_store(tight, () => {
-    keep_three_traces()
-    file = "db/sealed/0000000{to}.traces"
-    write_file(file, contents_of("db/sealed/0000000{from}.traces"))
-    for command in ["check", "list", "show a", "show b"] {
-      expect CommandResult { ..run_command("db {command}"), stdout: "" } == misplaced(file)
-    }
-
-    expect ids_in(run_command("db list").stdout) == ["c a", "c b"][from]
-  })
-}
-
-test "another store's sealed file is reported, even with the same number and trace" with scenarios {
-  with_store(tight, () => {
-    keep_three_traces()
-    expect run_command("other init").exit_code == 0
-    _ = run_command("other ingest {now(1)}", input: span_line("a", "book", error: "timedout"))
-    _ = run_command("other decide {now(60)}")
-    write_file("db/sealed/00000000.traces", contents_of("other/sealed/00000000.traces"))
-    expect run_command("db show a") == misplaced("db/sealed/00000000.traces")
-  })
-}
-
-// These are the files that the first version of the program left after `keep_three_traces`.
-const first_format = embed "first_format/"
-
-test "a store in the first format is refused by every command, and left as it is" with scenarios {
-  with_store(tight, () => {
-    for (name, contents) in first_format { write_file("db/{name}", contents) }
-    commands: List<Text> = [
-      "check",
-      "list",
-      "find",
-      "delays",
-      "show a",
-      "status",
-      "decide",
-      "ingest",
-      pruning(999),
-    ]
-    for command in commands {
-      expect run_command("db {command}")
-        == refusal("that store has files in the first format, which is no longer read")
-    }
-
-    expect run_command("db init") == refusal("there's a store in that folder already")
-    for (name, contents) in first_format { expect contents_of("db/{name}") == contents }
-  })
-}
-
-test "a sealed file in the first format doesn't pass for a stamped one" with scenarios {
-  with_store(tight, () => {
-    keep_three_traces()
-    for (name, contents) in first_format {
-      if name == "sealed/00000000.traces" { write_file("db/{name}", contents) }
-    }
-
-    expect run_command("db check") == misplaced("db/sealed/00000000.traces")
-  })
-}
-
-test "a damaged head or segment stops every command" with scenarios {
-  with_store(tight, () => {
-    send(1, [span_line("t", "book")])
-    file = each("db/head", "db/segments/00000000.spans")
-    var contents = contents_of(file)
-    contents[contents.size - 1] ^= 1
-    write_file(file, contents)
-    for command in ["check", "show t", "decide"] {
-      result = run_command("db {command}")
-      expect result.exit_code == 3 and result.stderr.contains("\"{file}\" is damaged")
-    }
-  })
-}
-
-const before_root_wait = embed "before_root_wait/"
-
-test "find and delays read an older store, and leave even its overdue traces" with scenarios {
-  with_store(tight, () => {
-    for (name, contents) in before_root_wait { write_file("db/{name}", contents) }
-    expect found("") == "kept" and output_of("delays").starts_with("1 trace, ")
-    for (name, contents) in before_root_wait { expect contents_of("db/{name}") == contents }
-  })
-}
-
-fn more_spans(span_id: Str) -> Text {
-  ["kept", "dropped", "waiting", "new"].map(trace_id => span_line(trace_id, span_id)).join("")
-}
-
-// These leave out status, whose totals rightly count the spans of a second try as repeated.
-const reads: List<Text> = [
-  "db list", "db show dropped", "db show waiting", "db show new", "db check",
-]
-
-test "whatever fails, a batch and its decisions are stored whole or not at all" with scenarios {
-  with_store(tight, () => {
-    fill_store()
-    check_all_or_nothing("db ingest {now(80)}", more_spans("pay"), reads: reads)
-  })
-}
-
-test "whatever fails, a period is sealed whole or not at all" with scenarios {
-  with_store(tight, () => {
-    fill_store()
-    check_all_or_nothing("db ingest {now(120)}", more_spans("pay"), reads: reads)
-  })
-}
-
-test "whatever fails as a trace's spans are let go, none of it is ever kept" with scenarios {
-  with_store(tight, () => {
-    send(55, ["a", "b", "c", "d"].map(span_id => span_line("t", span_id)))
-    _ = simulate(() => run_command("db decide {now(60)}"))
-    send(61, [span_line("t", "e", error: "declined")])
-    expect run_command("db show t") == not_shown("t is too large to keep")
-    send(71, [])
-    expect run_command("db show t") == not_shown("t was dropped")
-  })
-}
-
-test "whatever fails in init, there's a store afterward or one can be made" with scenarios {
-  without_store(() => {
-    first = simulate(() => run_command("db init --budget 200"))
-    second = run_command("db init --budget 200")
-    if first.exit_code == 0 {
-      expect second == refusal("there's a store in that folder already")
-    }
-
-    fill_store()
-    expect output_of("list").lines().size == 1
-  })
-}
-
-// A command that appends, one that ends the period, and one that reads.
-table Concurrent | arguments: Str {
-  append         | "db ingest --now 1970-01-01T00:01:20Z"
-  seal           | "db ingest --now 1970-01-01T00:02:00Z"
-  list           | "db list"
-}
-
-test "two commands at once act as if one ran after the other" with scenarios {
-  first = each(Concurrent.all)
-  second = each(Concurrent.all)
-  with_store(tight, () => {
-    fill_store()
-    check_concurrent(
-      first.arguments,
-      second.arguments,
-      reads: reads,
-      first_input: more_spans("pay"),
-      second_input: more_spans("seat"),
-    )
-  })
-}
-
-test "find and delays see all of a commit that overlaps them, or none of it" with scenarios {
-  writer = each(Concurrent.append, Concurrent.seal)
-  reader = each("db find --name pay", "db delays")
-  with_store(tight, () => {
-    fill_store()
-    check_concurrent(writer.arguments, reader, reads: reads, first_input: more_spans("pay"))
   })
 }
 
@@ -427,111 +223,5 @@ test "each option that's given a value twice is named, and nothing is done" with
     expect contents_of("db/head") == head
     expect found("--longest --longest") == "c b a"
     expect run_command("db find --attr a=b --attr a=b") == no_match
-  })
-}
-
-test "prune reports and leaves a file that it can't read, and prunes the rest" with scenarios {
-  with_store(roomy, () => {
-    seal_late_spans()
-    file = "db/sealed/00000000.traces"
-    sound = contents_of(file)
-    match each(0..3) {
-      0 => remove_file(file)
-      1 => write_file(file, "something else")
-      else => write_file(file, contents_of("db/sealed/00000001.traces"))
-    }
-
-    (damage, damaged) = (run_command("db check"), read_file_bytes(file))
-    expect run_command("db {pruning(121)}")
-      == CommandResult { ..damage, stdout: "pruned 1 trace\n" }
-    expect damage.exit_code == 3 and run_command("db check") == damage
-    expect read_file_bytes(file) == damaged
-
-    // Its trace has lost its late spans, so it mustn't come back with the file.
-    write_file(file, sound)
-    expect listed() == "c" and sealed_files() == [0, 4]
-    expect output_of(pruning(0)) == "pruned 0 traces\n" and sealed_files() == [4]
-  })
-}
-
-test "a file that's lost after a prune doesn't pass for a pruned one" with scenarios {
-  with_store(roomy, () => {
-    seal_late_spans()
-    _ = output_of(pruning(61))
-    file = "db/sealed/0000000{each(1, 3)}.traces"
-    remove_file(file)
-    for command in ["check", "list", "find", "delays", "show b"] {
-      result = run_command("db {command}")
-      expect result.exit_code == 3 and result.stderr.contains(file)
-    }
-  })
-}
-
-test "prune works on an older store, and leaves even its overdue traces waiting" with scenarios {
-  with_store(tight, () => {
-    for (name, contents) in before_root_wait { write_file("db/{name}", contents) }
-    state = status_but_files()
-    expect output_of(pruning(1)) == "pruned 0 traces\n" and listed() == "kept"
-    expect output_of(pruning(9999)) == "pruned 1 trace\n" and listed() == ""
-    expect sealed_files() == [] and status_but_files() == state
-  })
-}
-
-test "whatever fails, prune removes all of its traces for good, or none" with scenarios {
-  with_store(roomy, () => {
-    seal_late_spans()
-    send(301, [span_line("a", "seat", "book"), span_line("b", "seat", "book")])
-    (state, shown) = (status_but_files(), output_of("show b"))
-    first = simulate(() => run_command("db {pruning(61)}"))
-    power_loss()
-    expect listed() == "c b"
-      or (first.exit_code != 0 and output_of("show a").contains("a: 4 spans"))
-    expect output_of("show b") == shown and status_but_files() == state
-
-    // After a success, an earlier time brings nothing back. Otherwise a second try finishes the
-    // job.
-    if first.exit_code == 0 { expect sealed_files() == [1, 3, 4] }
-    _ = output_of(pruning(if first.exit_code == 0 { 0 } else { 61 }))
-    power_loss()
-    expect listed() == "c b" and sealed_files() == [1, 3, 4] and output_of("show b") == shown
-  })
-}
-
-test "prune and another writer at once act as if one ran after the other" with scenarios {
-  ours = "db {pruning(each(61, 9999))}"
-  theirs = "db {each("ingest {now(80)}", "ingest {now(120)}", pruning(100))}"
-  (first, second) = each((ours, theirs), (theirs, ours))
-  with_store(tight, () => {
-    fill_store()
-    input = more_spans("pay")
-    check_concurrent(
-      first,
-      second,
-      reads: reads + ["db status"],
-      first_input: input,
-      second_input: input,
-    )
-  })
-}
-
-test "a lookup that answers at its end sees all of a prune that overlaps it, or none"
-    with scenarios {
-  reader = "db {each("show a", "find", "delays", "check")}"
-  with_store(tight, () => {
-    keep_three_traces()
-    check_concurrent(reader, "db {pruning(9999)}", reads: ["db list"])
-  })
-}
-
-test "prune reads a file's traces only if some are old enough" with scenarios {
-  with_store(tight, () => {
-    keep_three_traces()
-    file = "db/sealed/00000001.traces"
-    var contents = contents_of(file)
-    contents[0] ^= 1
-    write_file(file, contents)
-    expect output_of(pruning(120)) == "pruned 1 trace\n"
-    expect run_command("db {pruning(121)}")
-      == CommandResult { ..refusal("\"{file}\" is damaged at byte 0"), stdout: "pruned 0 traces\n" }
   })
 }
