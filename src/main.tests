@@ -83,14 +83,17 @@ pub fn summary(
   collected: Int,
   late_kept: Int = 0,
   late_dropped: Int = 0,
+  repeated: Int = 0,
   kept_failed: Int = 0,
+  kept_slow: Int = 0,
+  kept_rare: Int = 0,
   kept_ordinary: Int = 0,
   dropped_ordinary: Int = 0,
 ) -> Text {
   late = "{late_kept} late and kept, {late_dropped} late and dropped"
   """
-    spans    {collected} collected, {late}, 0 repeated
-    kept     {kept_failed} failed, 0 slow, 0 rare, {kept_ordinary} ordinary
+    spans    {collected} collected, {late}, {repeated} repeated
+    kept     {kept_failed} failed, {kept_slow} slow, {kept_rare} rare, {kept_ordinary} ordinary
     dropped  0 failed, 0 slow, 0 rare, {dropped_ordinary} ordinary
 
     """
