@@ -400,10 +400,7 @@ fn alarms_for(all: Map<Text, Waiting>) -> Heap<Alarm> {
 
 // Decides the failed traces that were quiet by then, in the order that they went quiet.
 fn Engine.decide_failed(edit self, until: Moment, edit tally: Tally) {
-  claim if (old self).is_sound() {
-    every _, waiting in @waiting { not (waiting.spans.has_error and waiting.quiet_at <= until) }
-  }
-
+  claim if (old self).is_sound() { @has_no_failure_due(until) }
   claim every id, waiting in old @waiting { waiting.spans.has_error or @waiting.has(id) }
   claim @period_end == old @period_end
   claim keeps_decisions(old @decided, @decided, @clock)
@@ -415,7 +412,7 @@ fn Engine.decide_failed(edit self, until: Moment, edit tally: Tally) {
     invariant every other, waiting in @waiting { identical((old @waiting).get(other), waiting) }
     invariant if (old self).is_sound() { only_settles(old self, self) }
     invariant every other, waiting in old @waiting {
-      (waiting.spans.has_error and waiting.quiet_at <= until) or @waiting.has(other)
+      waiting.is_due_as_failed(until) or @waiting.has(other)
     }
 
     invariant charges_as_failed(old self, self)
@@ -431,12 +428,10 @@ fn Engine.decide_failed(edit self, until: Moment, edit tally: Tally) {
 fn Engine.next_due_failed(edit self, until: Moment) -> Text? {
   claim identical(self, Engine { ..old self, alarms: @alarms })
   claim if result is some(id) {
-    @waiting.get(id) is some(waiting) and waiting.spans.has_error and waiting.quiet_at <= until
+    @waiting.get(id) is some(trace) and trace.is_due_as_failed(until)
   }
 
-  claim if result is none and (old self).is_sound() {
-    every _, waiting in @waiting { not (waiting.spans.has_error and waiting.quiet_at <= until) }
-  }
+  claim if result is none and (old self).is_sound() { @has_no_failure_due(until) }
 
   while @alarms.peek() is some(alarm) and alarm.at <= until {
     invariant if (old self).is_sound() { misses_no_failure(@alarms.items(), @waiting) }
@@ -456,9 +451,7 @@ fn Engine.next_due_failed(edit self, until: Moment) -> Text? {
 // Decides the rest of the period's traces, the most interesting first.
 fn Engine.close_period(edit self, edit tally: Tally) {
   // No other trace gets space while one of the period's failed traces is still waiting.
-  proved require not @is_sound() or every _, waiting in @waiting {
-    not (waiting.spans.has_error and waiting.quiet_at <= @period_end)
-  }
+  proved require not @is_sound() or @has_no_failure_due(@period_end)
 
   claim keeps_decisions(old @decided, @decided, @clock)
   claim if (old self).is_sound() { only_settles(old self, self) }

@@ -266,7 +266,7 @@ proof fn failed_keep_course(start: Engine, earlier: Engine, later: Engine, until
     and charges_as_failed(earlier, later)
     and later.period_end == earlier.period_end
   require every id, waiting in earlier.waiting {
-    later.waiting.has(id) or (waiting.spans.has_error and waiting.quiet_at <= until)
+    later.waiting.has(id) or waiting.is_due_as_failed(until)
   }
 
   claim is_on_course(start, later)
@@ -310,10 +310,7 @@ proof fn closing_keeps_course(start: Engine, earlier: Engine, closed: Engine, la
   require is_on_course(start, earlier)
     and earlier.period_end <= earlier.clock
     and is_real(start.clock)
-  require every _, waiting in earlier.waiting {
-    not (waiting.spans.has_error and waiting.quiet_at <= earlier.period_end)
-  }
-
+  require earlier.has_no_failure_due(earlier.period_end)
   require only_settles(earlier, closed) and spends_the_rest(earlier, closed)
   require every id, waiting in earlier.waiting {
     closed.waiting.has(id) == (waiting.quiet_at > earlier.period_end)

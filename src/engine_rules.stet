@@ -156,9 +156,7 @@ spec fn waits_for_roots(earlier: Engine, later: Engine, batch: Batch) -> Bool {
 
 // The open period hasn't ended, and no failed trace is both quiet and waiting.
 spec fn Engine.has_nothing_due(self) -> Bool {
-  @clock < @period_end and every _, waiting in @waiting {
-    not (waiting.spans.has_error and waiting.quiet_at <= @clock)
-  }
+  @clock < @period_end and @has_no_failure_due(@clock)
 }
 
 // A failed trace is decided just if it's quiet, and any other just if its period has ended. The
@@ -233,6 +231,15 @@ spec fn Engine.is_sound(self) -> Bool {
 
 // Leaves out the first and last instants that a Moment can hold, each some 18,000 years away.
 spec fn is_real(time: Moment) -> Bool { time - 1us < time < time + 1us }
+
+// A failed trace is due as soon as it's quiet.
+spec fn Waiting.is_due_as_failed(self, time: Moment) -> Bool {
+  @spans.has_error and @quiet_at <= time
+}
+
+spec fn Engine.has_no_failure_due(self, time: Moment) -> Bool {
+  every _, waiting in @waiting { not waiting.is_due_as_failed(time) }
+}
 
 // Returns the decision that a span with this trace id has to follow at this time.
 spec fn Engine.in_force(self, id: Text, now: Moment) -> Decided? {
