@@ -156,15 +156,16 @@ pub fn Engine.run(edit self, batch: Batch) -> Tally {
 }
 
 // Returns whether an empty batch at this time would do more than move the clock forward.
+//
+// It looks at every waiting trace, since an alarm may be early, and setting one again outside a
+// batch would leave this engine unlike its replay. Only an idle ingest asks, so no replay pays.
 pub fn Engine.is_due(self, now: Moment) -> Bool {
   claim result == (now < @clock or not Engine { ..self, clock: now }.has_nothing_due())
 
   now < @clock
     or now >= @period_end
-    or @waiting.any((_, waiting) => waiting.is_failed_and_quiet(now))
+    or @waiting.any((_, waiting) => waiting.spans.has_error and waiting.quiet_at <= now)
 }
-
-fn Waiting.is_failed_and_quiet(self, now: Moment) -> Bool { @spans.has_error and @quiet_at <= now }
 
 pub fn add_tally(edit total: Tally, more: Tally) {
   for outcome, count in more { total.get_or_insert(outcome, 0) += count }
@@ -263,11 +264,12 @@ fn Engine.collect(edit self, arrival: Arrival) -> Outcome {
   edit waiting =
     @waiting.get_or_insert(arrival.trace_id, Waiting { spans: Bundle(), quiet_at: @clock })
 
-  // A trace that has failed already keeps its alarm, which will be early.
-  has_alarm = waiting.is_failed_and_quiet(@clock + @settings.quiet)
+  had_failed = waiting.spans.has_error
   if not waiting.spans.add(arrival.span) { return :duplicate }
   waiting.quiet_at = @clock + @settings.wait_for(waiting.spans)
-  if waiting.spans.has_error and not has_alarm {
+
+  // A trace gets its alarm with its first error. Later spans can only make that alarm early.
+  if waiting.spans.has_error and not had_failed {
     @alarms.push(Alarm { at: waiting.quiet_at, id: arrival.trace_id }, is_sooner)
   }
 

@@ -206,10 +206,13 @@ spec fn forgets_just_earlier_traces(earlier: Engine, later: Engine, before: Mome
 
 // Each kept trace has a serial number of its own, and the part with that number is that trace's.
 // The budget's limit is the one in the settings, and a trace that's too large costs more than that.
-// Each failed trace has an alarm.
+// Each failed trace has an alarm, and no more than the quiet time left to wait.
 spec fn Engine.is_sound(self) -> Bool {
   @budget.limit == @settings.budget
     and misses_no_failure(@alarms.items(), @waiting)
+    and (every _, waiting in @waiting {
+      if waiting.spans.has_error { waiting.quiet_at <= @clock + @settings.quiet }
+    })
     and (every id, waiting in @waiting {
       waiting.spans.size_let_go is none or trace_cost(id, waiting.spans) > @settings.budget
     })
