@@ -29,8 +29,11 @@ part store_prune
 // segment holds only this many.
 const max_setbacks = 8
 
-// A head in the first format has no digest, and is refused. `sealed_count` leaves out the files
-// that prunes have retired. `setbacks` counts the segment's batches that set the clock back.
+// `sealed_count` leaves out the files that prunes have retired.
+// `has_stamps` says whether the frame after the checkpoint is the stamps, and not a batch. A frame
+// doesn't give its own type, and that one is left out if there are no stamps.
+// `digest` is missing from a head in the first format, which is refused.
+// `setbacks` counts the segment's batches that set the clock back.
 data Head is Bytes {
   segment: Size,
   length: Size,
@@ -65,7 +68,7 @@ pub Refusal is Shown {
 
 // `prefix` is the part of the segment that the engine has run.
 // `stamps` has each sealed file's, oldest first.
-// `is_unsaved` is true while the engine may be ahead of the files, as it is after a failed commit.
+// `is_unsaved` is true while any of these may be ahead of the files, as after a failed commit.
 pub type Store {
   folder: Path,
   head: Head,
@@ -165,6 +168,9 @@ fn load(folder: Path, head: Head, segment: io.File) -> Store {
   var restored = prefix.read_next<Engine>(segment, head.length)
   stamps = if head.has_stamps { prefix.read_next<Stamps>(segment, head.length).all } else { [] }
   replay(edit restored, edit prefix, segment, head)
+
+  // The digest has matched, so this isn't damage. A file has no stamp only if it was sealed in the
+  // first format, and a later program then carried the store on.
   if stamps.size != head.sealed_count { fail Refusal.first_format }
   Store { folder, head, prefix, stamps, engine: restored }
 }
@@ -210,16 +216,24 @@ pub fn Store.commit(edit self, take arrivals: List<Arrival>, at: Moment?) -> Tal
 
   // The head that's saved is the one from the step that wrote the segment.
   claim before save_head(_, saved) {
-    (last Store.append returned appended and appended == saved)
-      or (last Store.start_next_segment returned started and started == saved)
-      or (last Store.write_checkpoint returned written and written == saved)
+    (last Store.append(appended, _) returned _ and appended.head == saved)
+      or (last Store.start_segment(started) returned _ and started.head == saved)
+  }
+
+  // What's been sealed is left out of a new segment, so that a restart doesn't hold it twice.
+  claim before save_head(_, _) {
+    Store.seal never failed _ and after Store.seal returned _ { Store.start_segment returned _ }
+  }
+
+  claim before save_head(_, saved) {
+    last Store.catch_up(current) returned _ and keeps_prunes(current.head, saved)
   }
 
   claim before io.remove(_, _) { save_head returned _ }
   claim if succeeds { save_head returned _ }
 
   // The batch that a restart will replay is the one that was run, and has all of the spans.
-  claim before Store.append(_, logged, _) {
+  claim before Store.append(_, logged) {
     last Engine.run(_, ran) returned _ and identical(ran, logged)
   }
 
@@ -233,22 +247,12 @@ pub fn Store.commit(edit self, take arrivals: List<Arrival>, at: Moment?) -> Tal
 
   batch = Batch { at: at else Clock.now(), arrivals }
   ends_period = batch.at >= @engine.period_end
-  setbacks = @head.setbacks + if batch.at < @engine.clock { 1 } else { 0 }
   @is_unsaved = true
+  if batch.at < @engine.clock { @head.setbacks += 1 }
   tally = @engine.run(batch)
-  head = if ends_period {
-    @start_next_segment()
-  } else if setbacks > max_setbacks {
-    @write_checkpoint(@head)
-  } else {
-    @append(batch, setbacks)
-  }
-
-  save_head(@folder, head)
-  @head = head
-  @is_unsaved = false
-
-  @remove_old_segments()
+  if ends_period { @seal() }
+  if ends_period or @head.setbacks > max_setbacks { @start_segment() } else { @append(batch) }
+  @finish_commit()
   tally
 }
 
@@ -256,11 +260,12 @@ spec fn keeps_prunes(earlier: Head, later: Head) -> Bool {
   later.cutoffs == earlier.cutoffs and later.numbering == earlier.numbering
 }
 
-// Returns the head that would commit the batch.
-fn Store.append(edit self, batch: Batch, setbacks: Size) -> Head {
+// Like `seal` and `start_segment`, this writes a file and updates the head in memory. None of that
+// is part of the store until `finish_commit`.
+fn Store.append(edit self, batch: Batch) {
   claim before io.Appender.sync(_) { io.Appender.add returned _ }
   claim if succeeds { io.Appender.sync returned _ }
-  claim if succeeds { keeps_prunes(old @head, result) }
+  claim if succeeds { keeps_prunes(old @head, @head) }
 
   var segment = io.open_appender(segment_path(@folder, @head.segment))
   if segment.size < @head.length {
@@ -270,54 +275,61 @@ fn Store.append(edit self, batch: Batch, setbacks: Size) -> Head {
   segment.cut_to(@head.length)
   segment.add(@prefix.encode_next(batch))
   segment.sync()
-  Head { ..@head, length: @prefix.length, digest: @prefix.digest, setbacks }
+  @head = Head { ..@head, length: @prefix.length, digest: @prefix.digest }
 }
 
-// Seals what's been kept, and writes a checkpoint. Returns the head that would commit both.
-fn Store.start_next_segment(edit self) -> Head {
+// Moves what's been kept, if anything, from the engine to a new sealed file.
+fn Store.seal(edit self) {
   spec new_files = if (old @engine).unsealed.is_empty() { 0 } else { 1 }
   claim before sealed.encode(all) { all == (old @engine).unsealed.values() }
   claim before io.save(_, _, durable) { durable }
   claim if succeeds {
-    io.save.calls.size == new_files + 1
+    io.save.calls.size == new_files
       and io.save never failed _
-      and result.sealed_count == (old @head).sealed_count + new_files
-      and result.segment > (old @head).segment
+      and @head == Head { ..old @head, sealed_count: @head.sealed_count }
+      and @head.sealed_count == (old @head).sealed_count + new_files
   }
 
-  claim if succeeds { keeps_prunes(old @head, result) }
-
-  var sealed_count = @head.sealed_count
   parts = @engine.take_unsealed()
-  if not parts.is_empty() {
-    encoded = sealed.encode(parts)
-    io.make_folders("{@folder}/sealed")  // A copy of the store may have left out the empty folder.
-    io.save(@sealed_path(sealed_count), encoded.contents)
-    @stamps.push(encoded.stamp)
-    sealed_count += 1
-  }
+  if parts.is_empty() { return }
 
-  @write_checkpoint(Head { ..@head, sealed_count })
+  encoded = sealed.encode(parts)
+  io.make_folders("{@folder}/sealed")  // A copy of the store may have left out the empty folder.
+  io.save(@sealed_path(@head.sealed_count), encoded.contents)
+  @stamps.push(encoded.stamp)
+  @head.sealed_count += 1
 }
 
-// Returns the head, moved on to a new segment that holds the engine and the stamps.
-fn Store.write_checkpoint(edit self, head: Head) -> Head {
-  claim if succeeds { io.save(durable: true) returned _ }
-  claim if succeeds { keeps_prunes(head, result) }
+// Writes the next segment, which begins with a checkpoint of the engine and the stamps.
+fn Store.start_segment(edit self) {
+  claim before io.save(_, _, durable) { durable }
+  claim if succeeds {
+    io.save.calls.size == 1 and io.save(durable: true) returned _
+  }
 
-  segment = head.segment + 1
+  claim if succeeds { keeps_prunes(old @head, @head) }
+  claim if succeeds {
+    @head.segment > (old @head).segment and @head.sealed_count == (old @head).sealed_count
+  }
+
+  @head.segment += 1
+  @head.setbacks = 0
+  @head.has_stamps = not @stamps.is_empty()
   @prefix = Prefix {}
   var checkpoint = @prefix.encode_next(@engine)
-  has_stamps = not @stamps.is_empty()
-  if has_stamps {
+  if @head.has_stamps {
     checkpoint.append(@prefix.encode_next(Stamps { all: @stamps }))
   }
 
-  io.save(segment_path(@folder, segment), checkpoint)
-  Head { ..head, segment, length: @prefix.length, has_stamps, digest: @prefix.digest, setbacks: 0 }
+  io.save(segment_path(@folder, @head.segment), checkpoint)
+  @head = Head { ..@head, length: @prefix.length, digest: @prefix.digest }
 }
 
-fn Store.remove_old_segments(self) {
+// Makes all that was written part of the store, and then removes any segment that it has left.
+fn Store.finish_commit(edit self) {
+  save_head(@folder, @head)
+  @is_unsaved = false
+
   for name in segment_names(@folder) {
     if name != segment_name(@head.segment) { io.remove("{@folder}/segments/{name}") }
   }

@@ -28,9 +28,9 @@ pub fn prune(folder: Path, before: Moment) -> Pruned {
 fn Store.commit_prune(edit self, edit survey: Survey) {
   claim before Store.catch_up(_) { io.lock(shared: false) returned _ }
   claim before Engine.prune(_, _) { Store.catch_up returned _ }
-  claim before Store.write_checkpoint(_, _) { Engine.prune returned _ }
+  claim before Store.start_segment(_) { Engine.prune returned _ }
   claim before save_head(_, saved) {
-    last Store.write_checkpoint returned written and written == saved
+    last Store.start_segment(started) returned _ and started.head == saved
   }
 
   _lock = io.lock("{@folder}/")
@@ -38,16 +38,16 @@ fn Store.commit_prune(edit self, edit survey: Survey) {
   survey.read_new_files(self)
   survey.count_traces(@engine.unsealed.values(), @head.cutoffs)
 
-  var head = copy @head
-  head.cutoffs.add(@engine.prune(survey.before))
+  @is_unsaved = true
+  @head.cutoffs.add(@engine.prune(survey.before))
   for position in reverse survey.spent {
-    head.numbering.retire(position)
+    @head.numbering.retire(position)
     _ = @stamps.remove(position)
   }
 
-  @head = @write_checkpoint(Head { ..head, sealed_count: @stamps.size })
-  save_head(@folder, @head)
-  @remove_old_segments()
+  @head.sealed_count = @stamps.size
+  @start_segment()
+  @finish_commit()
 }
 
 // Goes by the folder's names, since an earlier prune may have stopped before it deleted its files.
