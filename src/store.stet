@@ -21,7 +21,7 @@ import ./frame { Damaged, Prefix }
 import ./numbering { Numbering }
 import ./sealed { Stamp }
 import ./span { Arrival }
-import ./traces { Part }
+import ./traces { Decision, Part }
 
 part store_prune
 

@@ -65,6 +65,14 @@ fn delete_sealed(folder: Path, number: Int) {
   io.remove("{folder}/sealed/{sealed_name(number)}", durable: false)
 }
 
+// What a prune means for a kept trace.
+type Effect = stays | goes_now | already_gone
+
+// `earlier` has the prunes that ran before this one.
+fn effect_on(kept: Decision, earlier: Cutoffs, before: Moment) -> Effect {
+  if earlier.cover(kept) { :already_gone } else if kept.at < before { :goes_now } else { :stays }
+}
+
 // What a prune has found in the first `files_read` sealed files. `spent` has positions, in order.
 type Survey {
   before: Moment,
@@ -86,9 +94,7 @@ fn Survey.read_file(edit self, store: Store, position: Size) {
   file = store.open_sealed(position)
 
   // Most files have nothing to count and something to keep, and their directory says so.
-  if file.earliest() is some(decision) and decision.at >= @before and not earlier.cover(decision) {
-    return
-  }
+  if file.earliest() is some(kept) and effect_on(kept, earlier, @before) is :stays { return }
 
   parts = file.read_all().parts
   file.verify_index()
@@ -102,13 +108,13 @@ fn is_spent(parts: [Part], earlier: Cutoffs, before: Moment) -> Bool {
     part.decision.at >= before and not earlier.cover(part.decision)
   }
 
-  parts.all(part => part.decision.at < before or earlier.cover(part.decision))
+  parts.all(part => effect_on(part.decision, earlier, before) is not :stays)
 }
 
 // A trace is counted at its first part, by the first prune that removes it.
 fn Survey.count_traces(edit self, parts: [Part], earlier: Cutoffs) {
   before = @before
   @pruned.count += parts.count(part => {
-    not part.is_late and part.decision.at < before and not earlier.cover(part.decision)
+    not part.is_late and effect_on(part.decision, earlier, before) is :goes_now
   })
 }
