@@ -1,7 +1,7 @@
 // Reads kept traces back, each with all of its late parts.
 import ./conditions { Conditions }
 import ./cutoffs { Cutoffs }
-import ./sealed { Found }
+import ./sealed { SealedPart }
 import ./store { Store }
 import ./traces { Decision, Part, unpack }
 import ./tree { Tree }
@@ -40,35 +40,28 @@ pub fn search<E>(
   visit: fn(Trace) fails E,
   late_room: Size = default_late_room,
 ) -> Findings {
-  var reader = Reader { store, cutoffs: store.cutoffs(), room: late_room }
-  for position in reverse 0..=store.sealed_count() {
-    found = candidates(store, position, query) catch e {
+  var reader = Reader { store, query, cutoffs: store.cutoffs(), room: late_room }
+  for part in reverse store.engine.unsealed.values() {
+    reader.take_in(part, :in_engine, visit)
+    if reader.has_enough() { return reader.findings }
+  }
+
+  for position in reverse 0..store.sealed_count() {
+    contents = candidates(store, position, query) catch e {
       reader.miss_file(position, "{e}")
       continue
     }
 
-    for at, part in reverse found.parts {
-      if not query.may_match(part) or reader.cutoffs.cover(part.decision) { continue }
-      if part.is_late {
-        reader.set_aside(part, position, found.offsets.get(at))
-        continue
-      }
-
-      trace = reader.join(part) else continue
-      if not query.conditions.are_met_by(trace.decision.kind, trace.tree) { continue }
-      visit(trace)
-      reader.findings.count += 1
-      if query.limit == reader.findings.count { return reader.findings }
+    for found in reverse contents {
+      reader.take_in(found.part, :in_file(position, found.offset), visit)
+      if reader.has_enough() { return reader.findings }
     }
   }
 
   reader.findings
 }
 
-// The position after the last sealed file's stands for the parts that aren't sealed yet, which
-// have no offsets.
-fn candidates(store: Store, position: Size, query: Query) -> Found {
-  if position == store.sealed_count() { return Found { parts: store.engine.unsealed.values() } }
+fn candidates(store: Store, position: Size, query: Query) -> List<SealedPart> {
   file = store.open_sealed(position)
   if query.trace_id is some(id) { file.find(id) } else { file.read_all() }
 }
@@ -85,18 +78,35 @@ pub fn find_damage(store: Store) -> List<Text> {
   problems
 }
 
+// Where a part is.
+type Place = in_engine | in_file(position: Size, offset: Size)
+
 // A late part's packed spans, or where to get them again.
-type LatePart = held(List<u8>) | in_file(position: Size, offset: Size) | in_engine
+type LatePart = held(List<u8>) | left(Place)
 
 // Takes parts from newest to oldest, and so meets a trace's late parts before its first one.
 // `room` is how many more bytes of them it may hold.
 type Reader {
   store: read Store,
+  query: read Query,
   cutoffs: Cutoffs,
   room: Size,
   late_parts: Map<Int, List<LatePart>> = Map(),
   findings: Findings = Findings {},
 }
+
+// If the part completes a trace that matches, visits that trace.
+fn Reader.take_in<E>(edit self, part: Part, place: Place, visit: fn(Trace) fails E) {
+  if not @query.may_match(part) or @cutoffs.cover(part.decision) { return }
+  if part.is_late { return @set_aside(part, place) }
+
+  trace = @join(part) else return
+  if not @query.conditions.are_met_by(trace.decision.kind, trace.tree) { return }
+  visit(trace)
+  @findings.count += 1
+}
+
+fn Reader.has_enough(self) -> Bool { @query.limit == @findings.count }
 
 // A file that a prune has deleted isn't a problem. But it may have held a trace's late spans, so
 // the rest of that trace has to be left out too.
@@ -109,11 +119,9 @@ fn Reader.miss_file(edit self, position: Size, take problem: Text) {
   }
 }
 
-fn Reader.set_aside(edit self, part: Part, position: Size, offset: Size?) {
+fn Reader.set_aside(edit self, part: Part, place: Place) {
   edit late = @late_parts.get_or_insert(part.decision.serial, [])
-  if part.packed.size > @room {
-    return late.push(if offset is some(at) { :in_file(position, at) } else { :in_engine })
-  }
+  if part.packed.size > @room { return late.push(:left(place)) }
 
   @room -= part.packed.size
   late.push(:held(part.packed))
@@ -128,12 +136,16 @@ fn Reader.join(edit self, first: Part) -> Trace? {
         @room += packed.size
         spans.append(unpack(packed))
       }
-      :in_file(position, offset) => spans.append(
-        unpack(@store.read_sealed_part(position, offset).packed)
-      ) catch e {
-        @miss_file(position, "{e}")
+      :left(:in_engine) =>
+        spans.append(unpack(@store.engine.unsealed[first.decision.serial].packed))
+      :left(:in_file(position, offset)) => {
+        part = @store.read_sealed_part(position, offset) catch e {
+          @miss_file(position, "{e}")
+          continue
+        }
+
+        spans.append(unpack(part.packed))
       }
-      :in_engine => spans.append(unpack(@store.engine.unsealed[first.decision.serial].packed))
     }
   }
 

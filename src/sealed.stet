@@ -81,23 +81,18 @@ pub fn open(path: Path, stamp: Stamp) -> SealedFile {
 // Returns the earliest of the parts' decisions, unless the file is from before that was noted.
 pub fn SealedFile.earliest(self) -> Decision? { @directory.earliest }
 
-// Some of a file's parts, and where each one starts.
-pub data Found { parts: List<Part> = [], offsets: List<Size> = [] }
+// A part, and where it starts in its file.
+pub data SealedPart { part: Part, offset: Size }
 
-fn Found.add(edit self, take part: Part, offset: Size) {
-  @parts.push(part)
-  @offsets.push(offset)
-}
-
-pub fn SealedFile.find(self, trace_id: Str) -> Found {
+pub fn SealedFile.find(self, trace_id: Str) -> List<SealedPart> {
   hash = xxh.xxh64(trace_id)
-  var found = Found {}
+  var found = List<SealedPart>()
   for range in @directory.pages {
     if not (range.first <= hash <= range.last) { continue }
     for entry in @read_at<Page>(range.offset).entries {
       if entry.hash != hash { continue }
       part = @read_at<Part>(entry.offset)
-      if part.trace_id == trace_id { found.add(part, entry.offset) }
+      if part.trace_id == trace_id { found.push(SealedPart { part, offset: entry.offset }) }
     }
   }
 
@@ -105,11 +100,12 @@ pub fn SealedFile.find(self, trace_id: Str) -> Found {
 }
 
 // Returns all the parts, in the order that they were given to `encode`.
-pub fn SealedFile.read_all(self) -> Found {
-  var found = Found {}, at: Size = 0
+pub fn SealedFile.read_all(self) -> List<SealedPart> {
+  var found = List<SealedPart>(), at: Size = 0
   while at < @directory.parts_end {
     offset = at
-    found.add(frame.read<Part>(@file, edit at, @directory.parts_end, seed(@stamp, offset)), offset)
+    part = frame.read<Part>(@file, edit at, @directory.parts_end, seed(@stamp, offset))
+    found.push(SealedPart { part, offset })
   }
 
   found

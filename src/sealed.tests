@@ -19,19 +19,20 @@ fn seal(parts: [Part]) -> SealedFile {
   open("sealed", encoded.stamp)
 }
 
+fn parts_of(all: [SealedPart]) -> List<Part> { all.map(found => found.part) }
+
 test "each part is found by its trace's id" {
   parts = sample_parts(each(1, 128, 129, 400))
   file = seal(parts)
-  expect file.read_all().parts == parts
-  for part in parts { expect file.find(part.trace_id).parts == [part] }
-  expect file.find("absent").parts == []
+  expect parts_of(file.read_all()) == parts
+  for part in parts { expect parts_of(file.find(part.trace_id)) == [part] }
+  expect parts_of(file.find("absent")) == []
 }
 
 test "each part can be read again from where it was found, but only with its file's stamp" {
   file = seal(sample_parts(200))
-  found = each(file.read_all(), file.find("t150"))
-  for at, offset in found.offsets {
-    expect read_part("sealed", file.stamp, offset) == found.parts[at]
+  for SealedPart { part, offset } in each(file.read_all(), file.find("t150")) {
+    expect read_part("sealed", file.stamp, offset) == part
     expect read_part("sealed", file.stamp ^ 1, offset) fails Misplaced { .. }
     expect read_part("sealed", file.stamp, offset + 1) fails Damaged { .. }
   }
@@ -39,7 +40,7 @@ test "each part can be read again from where it was found, but only with its fil
 
 test "parts with the same id are all found, even across pages" {
   parts = sample_parts(200).map(part => Part { ..part, trace_id: "same" })
-  expect seal(parts + sample_parts(50)).find("same").parts == parts
+  expect parts_of(seal(parts + sample_parts(50)).find("same")) == parts
 }
 
 test "a file takes at most 100 bytes more than its parts were charged" {
@@ -60,7 +61,7 @@ test "damage to any byte is noticed, and never changes what a lookup finds" {
     Fs.files["cut{at}"] = copy whole[..at]
     expect verify_file("./flipped{at}", stamp) fails Damaged { .. }
     expect verify_file("./cut{at}", stamp) fails Damaged { .. }
-    found = open("./flipped{at}", stamp).find("t1").parts catch Damaged(_) { continue }
+    found = parts_of(open("./flipped{at}", stamp).find("t1")) catch Damaged(_) { continue }
     expect found == [parts[1]]
   }
 }
@@ -73,7 +74,7 @@ test "a file that's partly written over by a sound one of the same layout is not
   for at in 1..=ours.size {
     Fs.files["mixed{at}"] = theirs[..at] + ours[at..]
     expect verify_file("./mixed{at}", stamp) fails _
-    found = open("./mixed{at}", stamp).find("t1").parts catch _ { continue }
+    found = parts_of(open("./mixed{at}", stamp).find("t1")) catch _ { continue }
     expect found == [parts[1]]
   }
 }

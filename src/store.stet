@@ -19,7 +19,7 @@ import ./cutoffs { Cutoffs }
 import ./engine { Batch, Engine, Settings, Tally }
 import ./frame { Damaged, Prefix }
 import ./numbering { Numbering }
-import ./sealed { Stamp }
+import ./sealed { SealedPart, Stamp }
 import ./span { Arrival }
 import ./traces { Decision, Part }
 

@@ -43,7 +43,7 @@ test "when a period ends, kept traces are sealed and dropped spans leave the dis
   expect Fs.files.any((_, contents) => contents.contains("humdrum"))
   store.at(60)
   expect not Fs.files.any((_, contents) => contents.contains("humdrum"))
-  expect store.open_sealed(0).find("f").parts.size == 1
+  expect store.open_sealed(0).find("f").size == 1
 
   store.at(120)
   expect io.list_names("db/segments") == ["00000002.spans"] and store.sealed_count() == 1
@@ -72,7 +72,7 @@ test "a commit that failed leaves nothing behind for the next one" {
   expect store.at(each(20, 60), [fine("lost")]) fails io.Error { reason: :full, .. }
   Fs.free_bytes = 1 << 20
   store.at(61)
-  expect store.engine.waiting.is_empty() and store.open_sealed(0).find("f").parts.size == 1
+  expect store.engine.waiting.is_empty() and store.open_sealed(0).find("f").size == 1
 }
 
 // The program made this store before it had a root wait. One trace is sealed. The checkpoint has
@@ -283,7 +283,7 @@ test "a store goes on working after a copy that leaves out its empty folder" {
   store.at(0, [failing("f")])
   io.remove("db/sealed")
   store.at(60)
-  expect open("db").open_sealed(0).find("f").parts.size == 1
+  expect open("db").open_sealed(0).find("f").size == 1
 }
 
 fn kept_traces() -> List<lookup.Trace> {

@@ -36,7 +36,7 @@ fn Store.commit_prune(edit self, edit survey: Survey) {
   _lock = io.lock("{@folder}/")
   @catch_up()
   survey.read_new_files(self)
-  survey.count_traces(@engine.unsealed.values(), @head.cutoffs)
+  for _, part in @engine.unsealed { survey.count_trace(part, @head.cutoffs) }
 
   @is_unsaved = true
   @head.cutoffs.add(@engine.prune(survey.before))
@@ -96,25 +96,23 @@ fn Survey.read_file(edit self, store: Store, position: Size) {
   // Most files have nothing to count and something to keep, and their directory says so.
   if file.earliest() is some(kept) and effect_on(kept, earlier, @before) is :stays { return }
 
-  parts = file.read_all().parts
+  contents = file.read_all()
   file.verify_index()
-  @count_traces(parts, earlier)
-  if is_spent(parts, earlier, @before) { @spent.push(position) }
+  for found in contents { @count_trace(found.part, earlier) }
+  if is_spent(contents, earlier, @before) { @spent.push(position) }
 }
 
-fn is_spent(parts: [Part], earlier: Cutoffs, before: Moment) -> Bool {
+fn is_spent(contents: [SealedPart], earlier: Cutoffs, before: Moment) -> Bool {
   // Even one late span of a trace that stays keeps its file.
-  claim result != any part in parts {
-    part.decision.at >= before and not earlier.cover(part.decision)
+  claim result != any found in contents {
+    found.part.decision.at >= before and not earlier.cover(found.part.decision)
   }
 
-  parts.all(part => effect_on(part.decision, earlier, before) is not :stays)
+  contents.all(found => effect_on(found.part.decision, earlier, before) is not :stays)
 }
 
 // A trace is counted at its first part, by the first prune that removes it.
-fn Survey.count_traces(edit self, parts: [Part], earlier: Cutoffs) {
-  before = @before
-  @pruned.count += parts.count(part => {
-    not part.is_late and effect_on(part.decision, earlier, before) is :goes_now
-  })
+fn Survey.count_trace(edit self, part: Part, earlier: Cutoffs) {
+  if part.is_late { return }
+  if effect_on(part.decision, earlier, @before) is :goes_now { @pruned.count += 1 }
 }
