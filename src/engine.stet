@@ -114,7 +114,7 @@ pub fn Engine.run(edit self, batch: Batch) -> Tally {
   claim if is_covered { changes_only_kept_parts(old self, self) }
 
   // No waiting trace grows without end, and only one that could never be kept loses spans.
-  claim if is_covered { lets_go_of_just_runaways(old self, self) }
+  claim if is_covered { marks_just_the_too_large(old self, self) }
   claim if is_covered { bounds_what_waits(old self, self, batch) }
 
   // A decision lasts for the grace period in the settings.
@@ -140,17 +140,17 @@ pub fn Engine.run(edit self, batch: Batch) -> Tally {
   var tally: Tally = Map()
   @set_clock(batch.at)
   spec timed = self
-  @let_go_of_runaways()
-  spec trimmed = self
+  @mark_too_large()
+  spec marked = self
   @decide_due(edit tally)
   spec settled = self
   @accept_all(batch.arrivals, edit tally)
   add_tally(edit @totals, tally)
   proof if is_covered {
-    run_keeps_traces(old self, timed, trimmed, settled, self, batch)
+    run_keeps_traces(old self, timed, marked, settled, self, batch)
   }
 
-  proof if is_covered and is_forward { run_spends_fairly(old self, timed, trimmed, settled, self) }
+  proof if is_covered and is_forward { run_spends_fairly(old self, timed, marked, settled, self) }
 
   tally
 }
@@ -231,7 +231,8 @@ fn Engine.accept(edit self, arrival: Arrival) -> Outcome {
   // Otherwise it waits with the rest of its trace.
   claim if not (old self).is_in_grace(arrival.trace_id) {
     @waiting.get(arrival.trace_id) is some(waiting)
-      and (waiting.spans.ids.has(arrival.span.id) or (old self).has_let_go(arrival.trace_id))
+      and (waiting.spans.ids.has(arrival.span.id)
+        or (old self).is_marked_too_large(arrival.trace_id))
   }
 
   // The trace's earlier spans are left alone, and so is every other trace.
@@ -276,10 +277,10 @@ fn Engine.collect(edit self, arrival: Arrival) -> Outcome {
   :collected
 }
 
-// If the period is over, lets go of the spans of each trace that waits beyond it and costs more
-// than the whole budget. Such a trace keeps that cost, so it never fits.
-fn Engine.let_go_of_runaways(edit self) {
-  claim if (old self).is_sound() { only_lets_go(old self, self) }
+// If the period is over, marks each trace that waits beyond it and costs more than the whole
+// budget. Such a trace loses its spans but keeps their cost, so it never fits.
+fn Engine.mark_too_large(edit self) {
+  claim if (old self).is_sound() { only_marks_too_large(old self, self) }
 
   if @clock < @period_end { return }
 
@@ -289,12 +290,12 @@ fn Engine.let_go_of_runaways(edit self) {
         and if _rest.has(other) {
           identical(trace, was)
         } else {
-          is_trimmed(old self, other, was, trace)
+          is_marked_if_too_large(old self, other, was, trace)
         }
     }
 
     if waiting.quiet_at > @period_end and part_cost(id, waiting.spans.size()) > @settings.budget {
-      waiting.spans.let_go()
+      waiting.spans.mark_too_large()
     }
   }
 }

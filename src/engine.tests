@@ -146,7 +146,7 @@ test "rare traces get space rarest first" {
   expect engine.kept_as(:rare) == ids[0] and engine.totals.get(:dropped(:rare)) == 2
 }
 
-fn runaway(id: Str) -> List<Arrival> { List.filled_by(20, number => fine(id, "{number}")) }
+fn too_large(id: Str) -> List<Arrival> { List.filled_by(20, number => fine(id, "{number}")) }
 
 test "a trace is too large only if it costs more than the whole budget when a period ends" {
   exact = part_cost("t", bytes.encode(fine("t").span).size)
@@ -163,7 +163,7 @@ test "a trace is too large only if it costs more than the whole budget when a pe
 
 test "a trace that's too large is woken even by a repeat, and its tail is never kept" {
   var engine = with_room_for(2)
-  engine.at(55, runaway("t"))
+  engine.at(55, too_large("t"))
   for seconds in 60..=175 by 5 { engine.at(seconds, [fine("t", "0")]) }
   engine.at(239)
   expect engine.waiting.has("t") and engine.totals.get(:collected) == 44
@@ -176,7 +176,7 @@ test "a trace that's too large is woken even by a repeat, and its tail is never 
 test "a trace that's too large is dropped as failed, whenever its error came" {
   is_early = each(false, true)
   var engine = with_room_for(2)
-  engine.at(55, runaway("t") + [if is_early { failing("t") } else { fine("t") }])
+  engine.at(55, too_large("t") + [if is_early { failing("t") } else { fine("t") }])
   engine.at(60, [if is_early { fine("t") } else { failing("t") }])
   engine.at(69)
   expect engine.waiting.has("t")
@@ -186,7 +186,7 @@ test "a trace that's too large is dropped as failed, whenever its error came" {
 
 test "a trace that's too large has no part in what's slow or rare" {
   var engine = with_room_for(2), without = with_room_for(2)
-  engine.at(55, crowd(200) + runaway("t") + [fine("t", micros: 900)])
+  engine.at(55, crowd(200) + too_large("t") + [fine("t", micros: 900)])
   without.at(55, crowd(200))
   engine.at(1000)
   without.at(1000)
@@ -196,7 +196,7 @@ test "a trace that's too large has no part in what's slow or rare" {
 
 test "a trace that's over the budget, but is decided as its period ends, is rated as usual" {
   var engine = with_room_for(2)
-  engine.at(50, crowd(200) + runaway("t") + [fine("t", micros: 900)])
+  engine.at(50, crowd(200) + too_large("t") + [fine("t", micros: 900)])
   engine.at(60)
   expect engine.totals.get(:dropped(:slow)) == 1
 }

@@ -15,13 +15,13 @@ proof fn same_news(
   arrivals: [Arrival],
   count: Int,
 ) {
-  require b.has_let_go(id) or every span_id: Text {
+  require b.is_marked_too_large(id) or every span_id: Text {
     a.has_span(id, span_id, a_time) == b.has_span(id, span_id, b.clock)
   }
 
   decreases count
-  claim a.news(id, a_time, arrivals, count, b.has_let_go(id))
-    == b.news(id, b.clock, arrivals, count, b.has_let_go(id))
+  claim a.news(id, a_time, arrivals, count, b.is_marked_too_large(id))
+    == b.news(id, b.clock, arrivals, count, b.is_marked_too_large(id))
 
   if count > 0 { same_news(a, a_time, b, id, arrivals, count - 1) }
 }
@@ -30,24 +30,24 @@ proof fn same_news(
 spec fn leads_to(
   earlier: Engine,
   timed: Engine,
-  trimmed: Engine,
+  marked: Engine,
   settled: Engine,
   now: Moment,
 ) -> Bool {
   earlier.is_sound()
     and is_real(now)
     and only_sets_clock(earlier, timed, now)
-    and only_lets_go(timed, trimmed)
-    and only_settles(trimmed, settled)
+    and only_marks_too_large(timed, marked)
+    and only_settles(marked, settled)
 }
 
 // Those steps take nothing from a trace that isn't dropped or too large.
 spec fn is_carried(earlier: Engine, settled: Engine, batch: Batch, id: Text) -> Bool {
   then = max(earlier.clock, batch.at)
   if not settled.is_dropped(id, batch.at) {
-    settled.news(id, batch.at, batch.arrivals, batch.arrivals.size, settled.has_let_go(id))
+    settled.news(id, batch.at, batch.arrivals, batch.arrivals.size, settled.is_marked_too_large(id))
         == batch_news(earlier, settled, batch, id)
-      and if not settled.has_let_go(id) {
+      and if not settled.is_marked_too_large(id) {
         settled.held_spans(id, batch.at) == earlier.held_spans(id, then) and every span_id: Text {
           settled.has_span(id, span_id, batch.at) == earlier.has_span(id, span_id, then)
         }
@@ -58,12 +58,12 @@ spec fn is_carried(earlier: Engine, settled: Engine, batch: Batch, id: Text) -> 
 proof fn trace_is_carried(
   earlier: Engine,
   timed: Engine,
-  trimmed: Engine,
+  marked: Engine,
   settled: Engine,
   batch: Batch,
   id: Text,
 ) {
-  require leads_to(earlier, timed, trimmed, settled, batch.at)
+  require leads_to(earlier, timed, marked, settled, batch.at)
   claim is_carried(earlier, settled, batch, id)
 
   if not settled.is_dropped(id, batch.at) {
@@ -81,20 +81,20 @@ proof fn trace_is_carried(
 proof fn run_keeps_traces(
   earlier: Engine,
   timed: Engine,
-  trimmed: Engine,
+  marked: Engine,
   settled: Engine,
   later: Engine,
   batch: Batch,
 ) {
-  require leads_to(earlier, timed, trimmed, settled, batch.at)
+  require leads_to(earlier, timed, marked, settled, batch.at)
   require has_taken_in(settled, later, batch.arrivals, batch.arrivals.size)
-  require if trimmed.period_end <= batch.at {
-    every _, waiting in settled.waiting { waiting.quiet_at > trimmed.period_end }
+  require if marked.period_end <= batch.at {
+    every _, waiting in settled.waiting { waiting.quiet_at > marked.period_end }
   }
 
   claim keeps_traces_whole(earlier, later, batch)
   claim changes_only_kept_parts(earlier, later)
-  claim lets_go_of_just_runaways(earlier, later)
+  claim marks_just_the_too_large(earlier, later)
   claim bounds_what_waits(earlier, later, batch)
   claim upholds_decisions(earlier, later)
   claim gives_full_grace(earlier, later)
@@ -105,7 +105,7 @@ proof fn run_keeps_traces(
   }
 
   prove every id: Text { is_carried(earlier, settled, batch, id) } by {
-    trace_is_carried(earlier, timed, trimmed, settled, batch, id)
+    trace_is_carried(earlier, timed, marked, settled, batch, id)
   }
 }
 
@@ -359,66 +359,65 @@ proof fn ends_on_time(start: Engine, later: Engine) {
   claim decides_on_time(start, later)
 }
 
-// Moving the clock forward, letting go of spans and taking in others have no part in what's
+// Moving the clock forward, marking traces too large and taking in spans have no part in what's
 // decided.
 proof fn run_spends_fairly(
   earlier: Engine,
   timed: Engine,
-  trimmed: Engine,
+  marked: Engine,
   settled: Engine,
   later: Engine,
 ) {
   require identical(timed, Engine { ..earlier, clock: later.clock })
-    and only_lets_go(timed, trimmed)
-  require only_settles(trimmed, settled) and only_adds_spans(settled, later)
-  require fits_the_budget(trimmed, settled)
-    and puts_failures_first(trimmed, settled)
-    and decides_on_time(trimmed, settled)
+    and only_marks_too_large(timed, marked)
+  require only_settles(marked, settled) and only_adds_spans(settled, later)
+  require fits_the_budget(marked, settled)
+    and puts_failures_first(marked, settled)
+    and decides_on_time(marked, settled)
   claim fits_the_budget(earlier, later)
   claim puts_failures_first(earlier, later)
   claim decides_on_time(earlier, later)
 
-  prove every time: Moment { earlier.period_of(time) == trimmed.period_of(time) }
+  prove every time: Moment { earlier.period_of(time) == marked.period_of(time) }
   prove every id, _ in earlier.waiting {
     later.keeps(id) == settled.keeps(id) and later.decided.has(id) == settled.decided.has(id)
   }
 
   prove every period: Int {
-    kept_in(earlier, later, period, true) == kept_in(trimmed, settled, period, true)
+    kept_in(earlier, later, period, true) == kept_in(marked, settled, period, true)
   } by {
-    trimming_keeps_shares(earlier, later, trimmed, settled, period, true)
+    marking_keeps_shares(earlier, later, marked, settled, period, true)
   }
 
   prove every period: Int {
-    kept_in(earlier, later, period, false) == kept_in(trimmed, settled, period, false)
+    kept_in(earlier, later, period, false) == kept_in(marked, settled, period, false)
   } by {
-    trimming_keeps_shares(earlier, later, trimmed, settled, period, false)
+    marking_keeps_shares(earlier, later, marked, settled, period, false)
   }
 }
 
-proof fn trimming_keeps_shares(
+proof fn marking_keeps_shares(
   earlier: Engine,
   later: Engine,
-  trimmed: Engine,
+  marked: Engine,
   settled: Engine,
   period: Int,
   is_failed: Bool,
 ) {
-  require trimmed.waiting.keys() == earlier.waiting.keys()
+  require marked.waiting.keys() == earlier.waiting.keys()
   require every id, was in earlier.waiting {
-    trimmed.waiting.get(id) is some(waiting)
+    marked.waiting.get(id) is some(waiting)
       and trace_cost(id, waiting.spans) == trace_cost(id, was.spans)
-      and trimmed.period_of(waiting.quiet_at) == earlier.period_of(was.quiet_at)
+      and marked.period_of(waiting.quiet_at) == earlier.period_of(was.quiet_at)
       and waiting.spans.has_error == was.spans.has_error
       and later.keeps(id) == settled.keeps(id)
   }
 
-  claim kept_in(earlier, later, period, is_failed) == kept_in(trimmed, settled, period, is_failed)
+  claim kept_in(earlier, later, period, is_failed) == kept_in(marked, settled, period, is_failed)
 
   before =
     earlier.waiting.entry_list().map(entry => share(earlier, later, period, is_failed, entry))
-  after =
-    trimmed.waiting.entry_list().map(entry => share(trimmed, settled, period, is_failed, entry))
+  after = marked.waiting.entry_list().map(entry => share(marked, settled, period, is_failed, entry))
 
   prove before == after
 }

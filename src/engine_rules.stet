@@ -9,14 +9,14 @@ part of engine
 spec fn keeps_traces_whole(earlier: Engine, later: Engine, batch: Batch) -> Bool {
   then = max(earlier.clock, batch.at)
   (every id: Text {
-    if not later.is_dropped(id, batch.at) and not later.has_let_go(id) {
+    if not later.is_dropped(id, batch.at) and not later.is_marked_too_large(id) {
       later.held_spans(id, batch.at)
         == earlier.held_spans(id, then) + batch_news(earlier, later, batch, id).packed
     }
   })
     and every id: Text {
       every span_id: Text {
-        if not later.is_dropped(id, batch.at) and not later.has_let_go(id) {
+        if not later.is_dropped(id, batch.at) and not later.is_marked_too_large(id) {
           later.has_span(id, span_id, batch.at)
             == (earlier.has_span(id, span_id, then)
               or brings(batch.arrivals, batch.arrivals.size, id, span_id))
@@ -43,12 +43,14 @@ spec fn changes_only_kept_parts(earlier: Engine, later: Engine) -> Bool {
     }
 }
 
-// A trace's spans are let go just if it could never be kept, and none of it is kept after that.
-spec fn lets_go_of_just_runaways(earlier: Engine, later: Engine) -> Bool {
-  (every id, _ in later.waiting { later.has_let_go(id) == earlier.is_runaway(id, later.clock) })
+// A trace is marked too large just if it could never be kept, and none of it is kept after that.
+spec fn marks_just_the_too_large(earlier: Engine, later: Engine) -> Bool {
+  (every id, _ in later.waiting {
+    later.is_marked_too_large(id) == earlier.is_too_large_by(id, later.clock)
+  })
     and every id, _ in earlier.waiting {
-      if earlier.is_runaway(id, later.clock) {
-        later.has_let_go(id) or later.is_dropped(id, later.clock)
+      if earlier.is_too_large_by(id, later.clock) {
+        later.is_marked_too_large(id) or later.is_dropped(id, later.clock)
       }
     }
 }
@@ -214,7 +216,7 @@ spec fn Engine.is_sound(self) -> Bool {
       if waiting.spans.has_error { waiting.quiet_at <= @clock + @settings.quiet }
     })
     and (every id, waiting in @waiting {
-      waiting.spans.size_let_go is none or trace_cost(id, waiting.spans) > @settings.budget
+      waiting.spans.too_large_size is none or trace_cost(id, waiting.spans) > @settings.budget
     })
     and (every serial, _ in @unsealed { serial < @next_serial })
     and (every id, decided in @decided {
@@ -262,14 +264,15 @@ spec fn Engine.keeps(self, id: Text) -> Bool {
   @decided.get(id) is some(decided) and decided.kept is not none
 }
 
-spec fn Engine.has_let_go(self, id: Text) -> Bool {
-  @waiting.get(id) is some(waiting) and waiting.spans.size_let_go is not none
+spec fn Engine.is_marked_too_large(self, id: Text) -> Bool {
+  @waiting.get(id) is some(waiting) and waiting.spans.too_large_size is not none
 }
 
 // The trace is too large already, or costs more than the whole budget as a period ends.
-spec fn Engine.is_runaway(self, id: Text, now: Moment) -> Bool {
+spec fn Engine.is_too_large_by(self, id: Text, now: Moment) -> Bool {
   waiting = @waiting.get(id) else return false
-  @has_let_go(id) or (@ends_period_by(now) and cost(id, waiting.spans.packed) > @settings.budget)
+  @is_marked_too_large(id)
+    or (@ends_period_by(now) and cost(id, waiting.spans.packed) > @settings.budget)
 }
 
 spec fn Engine.unsealed_bytes(self, serial: Int) -> [u8] {
@@ -334,7 +337,7 @@ spec fn Engine.news(
 
 spec fn batch_news(earlier: Engine, later: Engine, batch: Batch, id: Text) -> News {
   then = max(earlier.clock, batch.at)
-  earlier.news(id, then, batch.arrivals, batch.arrivals.size, later.has_let_go(id))
+  earlier.news(id, then, batch.arrivals, batch.arrivals.size, later.is_marked_too_large(id))
 }
 
 // A new span starts its trace's wait again, and an error makes it a failed trace. The wait is the
@@ -376,7 +379,7 @@ spec fn Engine.waiting_at(self, id: Text, now: Moment) -> Waiting? {
 spec fn cost(id: Text, packed: [u8]) -> Int { 96 + id.size + packed.size }
 
 spec fn trace_cost(id: Text, spans: Bundle) -> Int {
-  cost(id, spans.packed) + (spans.size_let_go else 0)
+  cost(id, spans.packed) + (spans.too_large_size else 0)
 }
 
 // Numbers the period that a time is in. The current one is 0, and each includes its last instant.

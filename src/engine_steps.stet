@@ -29,7 +29,9 @@ spec fn only_adds_spans(earlier: Engine, later: Engine) -> Bool {
     and later.budget.owed - earlier.budget.owed == later.unsealed_cost() - earlier.unsealed_cost()
     and later.is_sound()
     and has_same_decisions(earlier, later)
-    and (every id: Text { later.has_let_go(id) == earlier.has_let_go(id) })
+    and (every id: Text {
+      later.is_marked_too_large(id) == earlier.is_marked_too_large(id)
+    })
     and changes_only_kept_parts(earlier, later)
 }
 
@@ -39,14 +41,14 @@ spec fn has_taken_in(earlier: Engine, later: Engine, arrivals: [Arrival], count:
   now = earlier.clock
   only_adds_spans(earlier, later)
     and (every id: Text {
-      if not earlier.is_dropped(id, now) and not earlier.has_let_go(id) {
+      if not earlier.is_dropped(id, now) and not earlier.is_marked_too_large(id) {
         later.held_spans(id, now)
           == earlier.held_spans(id, now) + earlier.news(id, now, arrivals, count, false).packed
       }
     })
     and (every id: Text {
       every span_id: Text {
-        if not earlier.is_dropped(id, now) and not earlier.has_let_go(id) {
+        if not earlier.is_dropped(id, now) and not earlier.is_marked_too_large(id) {
           later.has_span(id, span_id, now)
             == (earlier.has_span(id, span_id, now) or brings(arrivals, count, id, span_id))
         }
@@ -57,7 +59,7 @@ spec fn has_taken_in(earlier: Engine, later: Engine, arrivals: [Arrival], count:
         has_heard(
           earlier.waiting.get(id),
           later.waiting.get(id),
-          earlier.news(id, now, arrivals, count, earlier.has_let_go(id)),
+          earlier.news(id, now, arrivals, count, earlier.is_marked_too_large(id)),
           now,
           earlier.settings,
         )
@@ -139,25 +141,25 @@ spec fn only_sets_clock(earlier: Engine, later: Engine, now: Moment) -> Bool {
     }
 }
 
-// A runaway that waits beyond the period has lost its spans, and any other trace is as it was.
-spec fn is_trimmed(earlier: Engine, id: Text, was: Waiting, waiting: Waiting) -> Bool {
+// A trace that's too large and waits beyond the period has lost its spans. Any other is as it was.
+spec fn is_marked_if_too_large(earlier: Engine, id: Text, was: Waiting, waiting: Waiting) -> Bool {
   is_over = earlier.period_end <= earlier.clock and earlier.period_end < was.quiet_at
   if not is_over or trace_cost(id, was.spans) <= earlier.settings.budget {
     return identical(waiting, was)
   }
 
-  waiting.spans.size_let_go == was.spans.packed.size + (was.spans.size_let_go else 0)
+  waiting.spans.too_large_size == was.spans.packed.size + (was.spans.too_large_size else 0)
     and waiting.quiet_at == was.quiet_at
     and waiting.spans.has_error == was.spans.has_error
     and waiting.spans.has_root == was.spans.has_root
 }
 
-spec fn only_lets_go(earlier: Engine, later: Engine) -> Bool {
+spec fn only_marks_too_large(earlier: Engine, later: Engine) -> Bool {
   identical(later, Engine { ..earlier, waiting: later.waiting })
     and later.is_sound()
     and later.waiting.keys() == earlier.waiting.keys()
     and every id, was in earlier.waiting {
-      later.waiting.get(id) is some(waiting) and is_trimmed(earlier, id, was, waiting)
+      later.waiting.get(id) is some(waiting) and is_marked_if_too_large(earlier, id, was, waiting)
     }
 }
 

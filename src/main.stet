@@ -128,7 +128,7 @@ fn show(opened: Store, trace_id: Str) -> u8 {
   io.write_stdout(texts.join("\n"))
   if not findings.problems.is_empty() { return report_all(findings.problems) }
 
-  // An earlier trace with the same id doesn't hide that this one's spans are being let go.
+  // An earlier trace with the same id doesn't hide that this one is too large.
   if findings.count > 0 and not opened.engine.is_too_large(trace_id) { return 0 }
 
   reason = report.unkept_text(opened, trace_id) else "isn't in the store"

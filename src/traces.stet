@@ -5,34 +5,35 @@ import ./baseline { Kind }
 import ./span { Span }
 
 // The spans that a trace has collected so far. Once it's too large to keep, it holds none of them,
-// and `size_let_go` is the size that they had reached.
+// and `too_large_size` is the size that they had reached.
 pub type Bundle {
   pub readonly ids: Set<Text> = Set(),
   pub readonly packed: List<u8> = [],
   pub readonly has_error: Bool = false,
   pub readonly has_root: Bool = false,
-  pub readonly size_let_go: Size? = none,
+  pub readonly too_large_size: Size? = none,
 }
-  claim @size_let_go is none or (@ids.is_empty() and @packed.is_empty())
+  claim @too_large_size is none or (@ids.is_empty() and @packed.is_empty())
 
-pub Bundle is Bytes
+// The files keep the name that this field had at first.
+pub Bundle is Bytes { too_large_size as "size_let_go" }
 
 pub fn Bundle.new() -> Bundle { Bundle {} }
 
-pub fn Bundle.is_too_large(self) -> Bool { @size_let_go is not none }
+pub fn Bundle.is_too_large(self) -> Bool { @too_large_size is not none }
 
-pub fn Bundle.size(self) -> Size { @size_let_go else @packed.size }
+pub fn Bundle.size(self) -> Size { @too_large_size else @packed.size }
 
-pub fn Bundle.let_go(edit self) {
-  self = Bundle { ..self, ids: Set(), packed: [], size_let_go: @size() }
+pub fn Bundle.mark_too_large(edit self) {
+  self = Bundle { ..self, ids: Set(), packed: [], too_large_size: @size() }
 }
 
 // Returns false, and changes nothing, if there's already a span with this id. One that's too large
 // has no ids, so it takes every span as new.
 pub fn Bundle.add(edit self, span: Span) -> Bool {
   claim result == not (old @ids).has(span.id)
-  claim @size_let_go == old @size_let_go
-  spec is_stored = not (old @ids).has(span.id) and (old @size_let_go) is none
+  claim @too_large_size == old @too_large_size
+  spec is_stored = not (old @ids).has(span.id) and (old @too_large_size) is none
   claim every id: Text {
     @ids.has(id) == ((old @ids).has(id) or (is_stored and id == span.id))
   }

@@ -130,7 +130,7 @@ def test_complaints_without_ids():
                         for service, delay in [("web", total - 50 * count), ("seats", 50 * count)]]
 
 
-def test_hung_bookings_beside_a_runaway_worker():
+def test_hung_bookings_beside_a_too_large_trace():
     """For half an hour, the budget is full, and a worker sends 100 spans a second with one id."""
     rng = random.Random(3)
     run("hung", "init", "--budget=100kB")
@@ -197,6 +197,6 @@ def test_prune_beside_a_stalled_list():
 test_busy_site()
 test_outsized_traces()
 test_complaints_without_ids()
-test_hung_bookings_beside_a_runaway_worker()
+test_hung_bookings_beside_a_too_large_trace()
 test_services_that_report_at_once()
 test_prune_beside_a_stalled_list()

@@ -36,7 +36,7 @@ test "a request that hangs and then fails is kept, though the budget was full" w
   })
 }
 
-test "a hung, a rootless and a runaway trace are each decided in their own time" with scenarios {
+test "a hung, a rootless and a too large trace are each decided in their own time" with scenarios {
   body = `{"body":"` + "x".repeat(500) + `"}`
   worker = span_line("worker", "a", "r", "mailer send", nine + 44s, 5ms, attributes: body)
   early = [

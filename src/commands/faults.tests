@@ -42,7 +42,7 @@ test "whatever fails, a period is sealed whole or not at all" with scenarios {
   })
 }
 
-test "whatever fails as a trace's spans are let go, none of it is ever kept" with scenarios {
+test "whatever fails as a trace is marked too large, none of it is ever kept" with scenarios {
   with_store(tight, () => {
     send(55, ["a", "b", "c", "d"].map(span_id => span_line("t", span_id)))
     _ = simulate(() => run_command("db decide {now(60)}"))
