@@ -47,10 +47,30 @@ fn is_sooner(alarm: Alarm, other: Alarm) -> Bool {
   (alarm.at, alarm.id[..]) < (other.at, other.id[..])
 }
 
-// A decision that late spans have to follow. `kept` is none if the trace was dropped or has been
-// pruned, and it's boxed because most are dropped.
-pub data Decided { grace_end: Moment, kept: Box<Kept>?, is_pruned: Bool = false }
+// A decision that late spans have to follow.
+pub data Decided { grace_end: Moment, fate: Fate }
+
+// Only a kept trace takes late spans. It's boxed because most traces are dropped.
+pub type Fate = kept(Box<Kept>) | dropped | pruned
 pub data Kept { decision: Decision, span_ids: Set<Text> }
+
+// This is how a checkpoint has always held a decision.
+pub data SavedDecided { grace_end: Moment, kept: Box<Kept>?, is_pruned: Bool = false }
+
+pub Decided is StandIn {
+  is_lossless = true
+
+  fn stand_in(self) -> SavedDecided {
+    kept = if @fate is :kept(trace) { trace } else { none }
+    SavedDecided { grace_end: @grace_end, kept, is_pruned: @fate is :pruned }
+  }
+
+  fn from_stand_in(take saved: SavedDecided) -> Decided? {
+    SavedDecided { grace_end, kept, is_pruned } = take saved
+    if take kept is some(trace) { return Decided { grace_end, fate: :kept(trace) } }
+    Decided { grace_end, fate: if is_pruned { :pruned } else { :dropped } }
+  }
+}
 
 // `unsealed` has the parts that aren't in a sealed file yet, by their serial numbers.
 // `alarms` lets a batch find the failed traces that are due, without looking at all that wait.
@@ -190,9 +210,7 @@ pub fn Engine.prune(edit self, before: Moment) -> Cutoff {
 
   @unsealed.retain((_, part) => part.decision.at >= before)
   for _, edit decided in @decided {
-    if decided.kept is some(kept) and kept.decision.at < before {
-      decided = Decided { ..decided, kept: none, is_pruned: true }
-    }
+    if decided.fate is :kept(kept) and kept.decision.at < before { decided.fate = :pruned }
   }
 
   Cutoff { before, next_serial: @next_serial }
@@ -220,7 +238,7 @@ fn Engine.accept(edit self, arrival: Arrival) -> Outcome {
   // Within the grace period, a span is stored if its trace was kept, and only then.
   claim if (old @decided).get(arrival.trace_id) is some(decided) and @clock <= decided.grace_end {
     identical(@waiting, old @waiting)
-      and if decided.kept is some(kept) and not kept.span_ids.has(arrival.span.id) {
+      and if decided.fate is :kept(kept) and not kept.span_ids.has(arrival.span.id) {
         @unsealed_bytes(kept.decision.serial)
           == (old self).unsealed_bytes(kept.decision.serial) + bytes.encode(arrival.span)
       } else {
@@ -244,7 +262,7 @@ fn Engine.accept(edit self, arrival: Arrival) -> Outcome {
 fn Engine.follow_decision(edit self, arrival: Arrival) -> Outcome {
   id = arrival.trace_id
   edit decided = @decided.get(id) else panic("a trace in its grace period has been decided")
-  edit kept = decided.kept else return :late_dropped
+  :kept(kept) = edit decided.fate else return :late_dropped
   if not kept.span_ids.add(arrival.span.id) { return :duplicate }
 
   decision = kept.decision
@@ -560,7 +578,7 @@ fn Engine.settle(edit self, id: Str, kind: Kind, is_kept: Bool) -> Outcome {
   claim @budget == old @budget and @period_end == old @period_end
   claim keeps_decisions(old @decided, @decided, @clock)
   claim if (old self).is_sound() { only_settles(old self, self) }
-  claim @decided.get(id) is some(decided) and (decided.kept is not none) == is_kept
+  claim @decided.get(id) is some(decided) and (decided.fate is :kept(_)) == is_kept
   claim if is_kept {
     (old @waiting).get(id) is some(waiting)
       and @unsealed_bytes(old @next_serial) == waiting.spans.packed
@@ -571,13 +589,14 @@ fn Engine.settle(edit self, id: Str, kind: Kind, is_kept: Bool) -> Outcome {
   waiting = @waiting.swap_remove(id) else panic("only a waiting trace is decided")
   grace_end = @clock + @settings.grace
   if not is_kept {
-    @decided[id] = Decided { grace_end, kept: none }
+    @decided[id] = Decided { grace_end, fate: :dropped }
     return :dropped(kind)
   }
 
   decision = Decision { serial: @next_serial, kind, at: @clock }
   @next_serial += 1
-  @decided[id] = Decided { grace_end, kept: Box.of(Kept { decision, span_ids: waiting.spans.ids }) }
+  kept = Kept { decision, span_ids: waiting.spans.ids }
+  @decided[id] = Decided { grace_end, fate: :kept(Box.of(kept)) }
   @unsealed[decision.serial] = Part {
     trace_id: id,
     decision,

@@ -44,7 +44,7 @@ spec fn leads_to(
 // Those steps take nothing from a trace that isn't dropped or too large.
 spec fn is_carried(earlier: Engine, settled: Engine, batch: Batch, id: Text) -> Bool {
   then = max(earlier.clock, batch.at)
-  if not settled.is_dropped(id, batch.at) {
+  if not settled.drops_late_spans(id, batch.at) {
     settled.news(id, batch.at, batch.arrivals, batch.arrivals.size, settled.is_marked_too_large(id))
         == batch_news(earlier, settled, batch, id)
       and if not settled.is_marked_too_large(id) {
@@ -66,7 +66,7 @@ proof fn trace_is_carried(
   require leads_to(earlier, timed, marked, settled, batch.at)
   claim is_carried(earlier, settled, batch, id)
 
-  if not settled.is_dropped(id, batch.at) {
+  if not settled.drops_late_spans(id, batch.at) {
     same_news(
       earlier,
       max(earlier.clock, batch.at),
@@ -101,7 +101,7 @@ proof fn run_keeps_traces(
   claim waits_for_quiet(earlier, later, batch)
 
   prove every id: Text {
-    later.is_dropped(id, batch.at) == settled.is_dropped(id, batch.at)
+    later.drops_late_spans(id, batch.at) == settled.drops_late_spans(id, batch.at)
   }
 
   prove every id: Text { is_carried(earlier, settled, batch, id) } by {

@@ -9,14 +9,14 @@ part of engine
 spec fn keeps_traces_whole(earlier: Engine, later: Engine, batch: Batch) -> Bool {
   then = max(earlier.clock, batch.at)
   (every id: Text {
-    if not later.is_dropped(id, batch.at) and not later.is_marked_too_large(id) {
+    if not later.drops_late_spans(id, batch.at) and not later.is_marked_too_large(id) {
       later.held_spans(id, batch.at)
         == earlier.held_spans(id, then) + batch_news(earlier, later, batch, id).packed
     }
   })
     and every id: Text {
       every span_id: Text {
-        if not later.is_dropped(id, batch.at) and not later.is_marked_too_large(id) {
+        if not later.drops_late_spans(id, batch.at) and not later.is_marked_too_large(id) {
           later.has_span(id, span_id, batch.at)
             == (earlier.has_span(id, span_id, then)
               or brings(batch.arrivals, batch.arrivals.size, id, span_id))
@@ -50,7 +50,7 @@ spec fn marks_just_the_too_large(earlier: Engine, later: Engine) -> Bool {
   })
     and every id, _ in earlier.waiting {
       if earlier.is_too_large_by(id, later.clock) {
-        later.is_marked_too_large(id) or later.is_dropped(id, later.clock)
+        later.is_marked_too_large(id) or later.drops_late_spans(id, later.clock)
       }
     }
 }
@@ -197,8 +197,7 @@ spec fn forgets_just_earlier_traces(earlier: Engine, later: Engine, before: Mome
           and was.decision() is some(kept)
           and kept.at < before {
         later.decided.get(id) is some(decided)
-          and decided.is_pruned
-          and decided.kept is none
+          and decided.fate is :pruned
           and decided.grace_end == was.grace_end
       } else {
         identical(later.decided.get(id), earlier.decided.get(id))
@@ -252,16 +251,15 @@ spec fn Engine.in_force(self, id: Text, now: Moment) -> Decided? {
 }
 
 spec fn Decided.decision(self) -> Decision? {
-  if @kept is some(kept) { kept.decision } else { none }
+  if @fate is :kept(kept) { kept.decision } else { none }
 }
 
-// A pruned trace counts, since its late spans are dropped too.
-spec fn Engine.is_dropped(self, id: Text, now: Moment) -> Bool {
-  @in_force(id, now) is some(decided) and decided.kept is none
+spec fn Engine.drops_late_spans(self, id: Text, now: Moment) -> Bool {
+  @in_force(id, now) is some(decided) and decided.fate is :dropped | :pruned
 }
 
 spec fn Engine.keeps(self, id: Text) -> Bool {
-  @decided.get(id) is some(decided) and decided.kept is not none
+  @decided.get(id) is some(decided) and decided.fate is :kept(_)
 }
 
 spec fn Engine.is_marked_too_large(self, id: Text) -> Bool {
@@ -282,7 +280,7 @@ spec fn Engine.unsealed_bytes(self, serial: Int) -> [u8] {
 // Returns a trace's spans that aren't sealed yet, whether it's kept or waiting.
 spec fn Engine.held_spans(self, id: Text, now: Moment) -> [u8] {
   if @in_force(id, now) is some(decided) {
-    if decided.kept is some(kept) { @unsealed_bytes(kept.decision.serial) } else { [] }
+    if decided.fate is :kept(kept) { @unsealed_bytes(kept.decision.serial) } else { [] }
   } else {
     if @waiting.get(id) is some(waiting) { waiting.spans.packed } else { [] }
   }
@@ -290,7 +288,7 @@ spec fn Engine.held_spans(self, id: Text, now: Moment) -> [u8] {
 
 spec fn Engine.has_span(self, id: Text, span_id: Text, now: Moment) -> Bool {
   if @in_force(id, now) is some(decided) {
-    decided.kept is some(kept) and kept.span_ids.has(span_id)
+    decided.fate is :kept(kept) and kept.span_ids.has(span_id)
   } else {
     @waiting.get(id) is some(waiting) and waiting.spans.ids.has(span_id)
   }

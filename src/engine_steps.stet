@@ -41,14 +41,14 @@ spec fn has_taken_in(earlier: Engine, later: Engine, arrivals: [Arrival], count:
   now = earlier.clock
   only_adds_spans(earlier, later)
     and (every id: Text {
-      if not earlier.is_dropped(id, now) and not earlier.is_marked_too_large(id) {
+      if not earlier.drops_late_spans(id, now) and not earlier.is_marked_too_large(id) {
         later.held_spans(id, now)
           == earlier.held_spans(id, now) + earlier.news(id, now, arrivals, count, false).packed
       }
     })
     and (every id: Text {
       every span_id: Text {
-        if not earlier.is_dropped(id, now) and not earlier.is_marked_too_large(id) {
+        if not earlier.drops_late_spans(id, now) and not earlier.is_marked_too_large(id) {
           later.has_span(id, span_id, now)
             == (earlier.has_span(id, span_id, now) or brings(arrivals, count, id, span_id))
         }
@@ -82,7 +82,7 @@ spec fn keeps_decisions(
 spec fn Engine.has_settled(self, id: Text, waiting: Waiting, first_serial: Int) -> Bool {
   decided = @decided.get(id) else return false
   decided.grace_end == @clock + @settings.grace
-    and if decided.kept is some(kept) {
+    and if decided.fate is :kept(kept) {
       decision = kept.decision
       first_serial <= decision.serial < @next_serial
         and decision.at == @clock

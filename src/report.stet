@@ -58,7 +58,7 @@ pub fn unkept_text(store: Store, id: Str) -> Text? {
   }
 
   decided = try state.decided.get(id)
-  if decided.kept is none and not decided.is_pruned { "was dropped" } else { none }
+  if decided.fate is :dropped { "was dropped" } else { none }
 }
 
 fn size_text(size: Size) -> Text { printf.format_size(size, :decimal) }

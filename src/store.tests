@@ -120,6 +120,17 @@ test "an older store's failed traces are decided on time, and its decisions stan
     == ["third:1", "second:2", "first:1", "kept:3"]
 }
 
+// The program made this store before it had the type Fate. Each id says what became of its trace.
+const before_fates = embed "before_fates/"
+
+test "an older store's traces keep their fates, and are written back as the same bytes" {
+  for (name, contents) in before_fates { Fs.files["db/{name}"] = contents }
+  state = open("db").engine
+  expect state.decided["kept"].fate is :kept(_) and state.is_too_large("large")
+  expect state.decided["dropped"].fate is :dropped and state.decided["pruned"].fate is :pruned
+  expect io.read("db/segments/00000002.spans").starts_with(frame.encode(state))
+}
+
 const first_segment = "db/segments/00000000.spans"
 
 test "a torn end is written over" {
