@@ -139,7 +139,8 @@ pub fn Engine.run(edit self, batch: Batch) -> Tally {
 
   // A decision lasts for the grace period in the settings.
   claim if is_covered { gives_full_grace(old self, self) }
-  claim if is_covered { upholds_decisions(old self, self) }
+  claim if is_covered { never_cuts_grace_short(old self, self) }
+  claim if is_covered { never_changes_a_decision(old self, self) }
 
   // Failed traces get space first, and what's kept fits each period's budget.
   spec is_forward = batch.at >= old @clock
@@ -321,7 +322,7 @@ fn Engine.mark_too_large(edit self) {
 // A trace draws on the period in which it went quiet, even if nothing was running at the time.
 fn Engine.decide_due(edit self, edit tally: Tally) {
   spec is_covered = (old self).is_sound() and is_real(old @clock)
-  claim keeps_decisions(old @decided, @decided, @clock)
+  claim leaves_decided_traces_alone(old @decided, @decided, @clock)
   claim if (old self).is_sound() { only_settles(old self, self) }
 
   // Until the period ends, only failed traces are decided.
@@ -348,7 +349,7 @@ fn Engine.decide_due(edit self, edit tally: Tally) {
   proof if is_covered { starts_on_course(self) }
   now = @clock
   while @period_end <= now {
-    invariant @clock == now and keeps_decisions(old @decided, @decided, now)
+    invariant @clock == now and leaves_decided_traces_alone(old @decided, @decided, now)
     invariant if (old self).is_sound() { only_settles(old self, self) }
     invariant if now < old @period_end {
       @period_end == old @period_end and identical(@waiting, old @waiting)
@@ -371,7 +372,7 @@ fn Engine.end_period(edit self, edit tally: Tally, start: ProofOnly<Engine>) {
   proved require @period_end <= @clock
   spec is_covered = is_on_course(start, old self) and is_real(old @clock)
   claim if is_covered { is_on_course(start, self) }
-  claim keeps_decisions(old @decided, @decided, @clock)
+  claim leaves_decided_traces_alone(old @decided, @decided, @clock)
   claim if (old self).is_sound() { only_settles(old self, self) }
 
   @decide_failed(@period_end, edit tally)
@@ -386,7 +387,7 @@ fn Engine.end_period(edit self, edit tally: Tally, start: ProofOnly<Engine>) {
 }
 
 fn Engine.forget_old_decisions(edit self) {
-  claim keeps_decisions(old @decided, @decided, @clock)
+  claim leaves_decided_traces_alone(old @decided, @decided, @clock)
   claim if (old self).is_sound() { only_settles(old self, self) }
 
   now = @clock
@@ -424,7 +425,7 @@ fn Engine.decide_failed(edit self, until: Moment, edit tally: Tally) {
   claim if (old self).is_sound() { @has_no_failure_due(until) }
   claim every id, waiting in old @waiting { waiting.spans.has_error or @waiting.has(id) }
   claim @period_end == old @period_end
-  claim keeps_decisions(old @decided, @decided, @clock)
+  claim leaves_decided_traces_alone(old @decided, @decided, @clock)
   claim if (old self).is_sound() { only_settles(old self, self) }
   claim every id, waiting in old @waiting { waiting.quiet_at <= until or @waiting.has(id) }
   claim charges_as_failed(old self, self)
@@ -474,7 +475,7 @@ fn Engine.close_period(edit self, edit tally: Tally) {
   // No other trace gets space while one of the period's failed traces is still waiting.
   proved require not @is_sound() or @has_no_failure_due(@period_end)
 
-  claim keeps_decisions(old @decided, @decided, @clock)
+  claim leaves_decided_traces_alone(old @decided, @decided, @clock)
   claim if (old self).is_sound() { only_settles(old self, self) }
   claim every id, waiting in old @waiting { @waiting.has(id) == (waiting.quiet_at > @period_end) }
   claim spends_the_rest(old self, self)
@@ -511,7 +512,7 @@ fn rank(ids: [Text], ratings: [Rating]) -> List<(Text, Rating)> {
 
 fn Engine.share_out(edit self, ranked: [(Text, Rating)], edit tally: Tally) {
   proved require is_ranked(ranked)
-  claim keeps_decisions(old @decided, @decided, @clock)
+  claim leaves_decided_traces_alone(old @decided, @decided, @clock)
   claim if (old self).is_sound() { only_settles(old self, self) }
 
   // A trace is kept just if it fits beside those that were kept ahead of it.
@@ -576,7 +577,7 @@ fn Engine.settle(edit self, id: Str, kind: Kind, is_kept: Bool) -> Outcome {
   }
 
   claim @budget == old @budget and @period_end == old @period_end
-  claim keeps_decisions(old @decided, @decided, @clock)
+  claim leaves_decided_traces_alone(old @decided, @decided, @clock)
   claim if (old self).is_sound() { only_settles(old self, self) }
   claim @decided.get(id) is some(decided) and (decided.fate is :kept(_)) == is_kept
   claim if is_kept {

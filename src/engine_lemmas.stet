@@ -96,7 +96,8 @@ proof fn run_keeps_traces(
   claim changes_only_kept_parts(earlier, later)
   claim marks_just_the_too_large(earlier, later)
   claim bounds_what_waits(earlier, later, batch)
-  claim upholds_decisions(earlier, later)
+  claim never_cuts_grace_short(earlier, later)
+  claim never_changes_a_decision(earlier, later)
   claim gives_full_grace(earlier, later)
   claim waits_for_quiet(earlier, later, batch)
 

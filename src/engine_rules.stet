@@ -75,25 +75,22 @@ spec fn gives_full_grace(earlier: Engine, later: Engine) -> Bool {
   }
 }
 
-// A decision stands until its grace period ends, and that end moves only if the clock is set back.
-spec fn upholds_decisions(earlier: Engine, later: Engine) -> Bool {
-  every id, was in earlier.decided {
-    if max(earlier.clock, later.clock) <= was.grace_end {
-      later.in_force(id, later.clock) is some(decided)
-        and decided.decision() == was.decision()
-        and decided.grace_end == earlier.moved(was.grace_end, later.clock)
-    }
-  }
-}
-
-// Until its grace period is over, a trace has just the rest of that ahead, and none waits with its
-// id.
+// A grace period's end moves only if the clock is set back. Until then, no trace waits with its id.
 spec fn never_cuts_grace_short(earlier: Engine, later: Engine) -> Bool {
   every id, was in earlier.decided {
     if max(earlier.clock, later.clock) <= was.grace_end {
       later.in_force(id, later.clock) is some(decided)
         and decided.grace_end == earlier.moved(was.grace_end, later.clock)
         and not later.waiting.has(id)
+    }
+  }
+}
+
+// Within its grace period, a kept trace stays kept by the same decision, and no other becomes kept.
+spec fn never_changes_a_decision(earlier: Engine, later: Engine) -> Bool {
+  every id: Text {
+    if earlier.in_force(id, max(earlier.clock, later.clock)) is some(was) {
+      later.decided.get(id) is some(decided) and decided.decision() == was.decision()
     }
   }
 }

@@ -1,8 +1,8 @@
 // What each of the engine's helpers is claimed to do.
 part of engine
 
-// The same decisions are in force.
-spec fn has_same_decisions(earlier: Engine, later: Engine) -> Bool {
+// The same decisions are in force, though a kept trace may have gained spans.
+spec fn makes_and_changes_no_decision(earlier: Engine, later: Engine) -> Bool {
   every id: Text {
     if earlier.in_force(id, earlier.clock) is some(was) {
       later.decided.get(id) is some(decided)
@@ -28,7 +28,7 @@ spec fn only_adds_spans(earlier: Engine, later: Engine) -> Bool {
     and later.budget.spent_on_failed == earlier.budget.spent_on_failed
     and later.budget.owed - earlier.budget.owed == later.unsealed_cost() - earlier.unsealed_cost()
     and later.is_sound()
-    and has_same_decisions(earlier, later)
+    and makes_and_changes_no_decision(earlier, later)
     and (every id: Text {
       later.is_marked_too_large(id) == earlier.is_marked_too_large(id)
     })
@@ -67,8 +67,8 @@ spec fn has_taken_in(earlier: Engine, later: Engine, arrivals: [Arrival], count:
     }
 }
 
-// No decision is changed or forgotten before its grace period ends.
-spec fn keeps_decisions(
+// A trace in its grace period is just as it was, down to its spans. Others may have been decided.
+spec fn leaves_decided_traces_alone(
   earlier: Map<Text, Decided>,
   later: Map<Text, Decided>,
   now: Moment,
@@ -105,7 +105,7 @@ spec fn only_settles(earlier: Engine, later: Engine) -> Bool {
     and (every id, waiting in earlier.waiting {
       later.waiting.has(id) or later.has_settled(id, waiting, earlier.next_serial)
     })
-    and keeps_decisions(earlier.decided, later.decided, earlier.clock)
+    and leaves_decided_traces_alone(earlier.decided, later.decided, earlier.clock)
     and (every id, decided in later.decided {
       earlier.waiting.has(id) or identical(earlier.decided.get(id), decided)
     })
