@@ -230,6 +230,21 @@ spec fn Engine.is_sound(self) -> Bool {
     })
 }
 
+// The alarms are in order, and each failed trace has one for when it goes quiet, or sooner.
+spec fn misses_no_failure(alarms: [Alarm], all: Map<Text, Waiting>) -> Bool {
+  opaque
+
+  is_heap(alarms, rings_before) and every id, waiting in all {
+    if waiting.spans.has_error {
+      any alarm in alarms { alarm.id == id and alarm.at <= waiting.quiet_at }
+    }
+  }
+}
+
+spec fn rings_before(alarm: Alarm, other: Alarm) -> Bool {
+  alarm.at < other.at or (alarm.at == other.at and alarm.id < other.id)
+}
+
 // Leaves out the first and last instants that a Moment can hold, each some 18,000 years away.
 spec fn is_real(time: Moment) -> Bool { time - 1us < time < time + 1us }
 

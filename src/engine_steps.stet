@@ -163,17 +163,6 @@ spec fn only_marks_too_large(earlier: Engine, later: Engine) -> Bool {
     }
 }
 
-// The alarms are in order, and each failed trace has one for when it goes quiet, or sooner.
-spec fn misses_no_failure(alarms: [Alarm], all: Map<Text, Waiting>) -> Bool {
-  opaque
-
-  is_heap(alarms, is_sooner) and every id, waiting in all {
-    if waiting.spans.has_error {
-      any alarm in alarms { alarm.id == id and alarm.at <= waiting.quiet_at }
-    }
-  }
-}
-
 spec fn Engine.waiting_cost(self, id: Text) -> Int {
   if @waiting.get(id) is some(waiting) { trace_cost(id, waiting.spans) } else { 0 }
 }
