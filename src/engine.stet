@@ -58,8 +58,6 @@ pub data Kept { decision: Decision, span_ids: Set<Text> }
 pub data SavedDecided { grace_end: Moment, kept: Box<Kept>?, is_pruned: Bool = false }
 
 pub Decided is StandIn {
-  is_lossless = true
-
   fn stand_in(self) -> SavedDecided {
     kept = if @fate is :kept(trace) { trace } else { none }
     SavedDecided { grace_end: @grace_end, kept, is_pruned: @fate is :pruned }
@@ -109,6 +107,11 @@ pub proof fn reads_back(engine: Engine, batch: Batch) {
   claim if bytes.encode(engine) returns saved { bytes.spells(saved, engine) }
   claim if bytes.encode(batch) returns saved { bytes.spells(saved, batch) }
   claim bytes.is_lossless<Engine>() and bytes.is_lossless<Batch>()
+}
+
+// Those claims stop at a stand-in, so this one covers the rest of the way.
+pub proof fn decided_reads_back(decided: Decided) {
+  claim identical(Decided.from_stand_in(decided.stand_in()), decided)
 }
 
 // The clock stays at the epoch until the first batch sets it.
