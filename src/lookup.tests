@@ -6,10 +6,16 @@ import ./samples { failing, fine, rootless }
 
 with Fs, Disk, FileInfo, FileControl = FakeDisk.new()
 
+fn new_store(budget: Size = 1000) -> Store {
+  store.create("db", Settings { quiet: 10s, grace: 5m, period: 1m, budget })
+  store.open("db")
+}
+
+pub fn id_and_span_count(trace: Trace) -> Text { "{trace.id}:{trace.tree.nodes.size}" }
+
 // Each of three traces has a span in each of two sealed files, and one that isn't sealed.
 fn scattered_store() -> Store {
-  store.create("db", Settings { quiet: 10s, grace: 5m, period: 1m, budget: 1000 })
-  var writer = store.open("db")
+  var writer = new_store()
   for seconds in [0, 60, 61, 120, 121] {
     ids: List<Text> = if seconds is 60 | 120 { [] } else { ["a", "b", "c"] }
     _ = writer.commit(ids.map(id => failing(id, "{seconds}")), Moment.from_seconds(seconds))
@@ -22,8 +28,7 @@ test "traces are whole, however few of their late spans a search has room for" {
   opened = scattered_store()
   for room in 0..200 {
     var found = List<Text>()
-    findings =
-      search(opened, Query {}, trace => found.push("{trace.id}:{trace.tree.nodes.size}"), room)
+    findings = search(opened, Query {}, trace => found.push(id_and_span_count(trace)), room)
     expect found == ["c:3", "b:3", "a:3"] and findings.problems == []
   }
 }
@@ -41,8 +46,7 @@ test "a file that's lost or replaced before its late spans are read again is rep
 
 test "a search that a prune overtakes reports no damage, and gives no trace in part" {
   // Both traces begin in the first file. The second has only a late span of the older trace.
-  store.create("db", Settings { quiet: 10s, grace: 5m, period: 1m, budget: 1000 })
-  var writer = store.open("db")
+  var writer = new_store()
   for (seconds, id) in [
     (0, "old"),
     (20, "new"),
@@ -58,7 +62,7 @@ test "a search that a prune overtakes reports no damage, and gives no trace in p
   (pruned_at, room) = (each("last", "new", "old"), each(0, 1000))
   var found = List<Text>()
   findings = search(writer, Query {}, trace => {
-    found.push("{trace.id}:{trace.tree.nodes.size}")
+    found.push(id_and_span_count(trace))
     if trace.id == pruned_at { expect store.prune("db", Moment.from_seconds(21)).count == 1 }
   }, room)
 
@@ -77,8 +81,7 @@ table Lateness | rounds: Int | traces: Size | files: Int {
 }
 
 fn create_with(shape: Lateness) {
-  store.create("db", Settings { quiet: 10s, grace: 5m, period: 1m, budget: 1 << 30 })
-  var writer = store.open("db")
+  var writer = new_store(budget: 1 << 30)
   for round in 0..shape.rounds {
     start = Moment.epoch() + round * 10m
     _ = writer.commit(List.filled_by(shape.traces, number => failing("{number}")), start)

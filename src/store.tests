@@ -1,7 +1,7 @@
 import random
 import system { FakeDisk, FakeLog }
 import tasks
-import ./lookup
+import ./lookup { id_and_span_count }
 import ./samples { failing, fine, rootless }
 
 with Fs, Disk, FileInfo, FileControl = FakeDisk.new()
@@ -13,6 +13,20 @@ fn new_store(budget: Size = 150) -> Store {
 
 fn Store.at(edit self, seconds: Int, take arrivals: List<Arrival> = []) {
   _ = @commit(arrivals, Moment.from_seconds(seconds))
+}
+
+// Returns all that the store holds, or none if it reports a problem.
+fn read_everything() -> (List<u8>, List<lookup.Trace>)? {
+  store = open("db") catch _ { return none }
+  var found = List<lookup.Trace>()
+  findings = lookup.search(store, lookup.Query {}, trace => found.push(trace))
+  expect findings.problems.sorted() == lookup.find_damage(store)
+  if findings.problems.is_empty() { (bytes.encode(store.engine), found) } else { none }
+}
+
+fn kept_traces() -> List<lookup.Trace> {
+  (_, found) = read_everything() else panic("nothing is damaged")
+  found
 }
 
 test "a store opens as it was left" {
@@ -75,6 +89,11 @@ test "a commit that failed leaves nothing behind for the next one" {
   expect store.engine.waiting.is_empty() and store.open_sealed(0).find("f").size == 1
 }
 
+fn open_older(files: [(Str, [u8])]) -> Store {
+  for (name, contents) in files { Fs.files["db/{name}"] = contents }
+  open("db")
+}
+
 // The program made this store before it had a root wait. One trace is sealed. The checkpoint has
 // three from second 55: "done" has its root, "bad" has an error, and "hung" has neither. Nor has
 // "logged", which is in a batch from second 62.
@@ -85,8 +104,7 @@ fn Store.deadlines(self) -> Text {
 }
 
 test "an older store gets the default root wait, even for the traces that were waiting" {
-  for (name, contents) in before_root_wait { Fs.files["db/{name}"] = contents }
-  var store = open("db")
+  var store = open_older(before_root_wait)
   expect store.engine.settings.root_wait == 2m
   expect store.deadlines() == "bad:65 done:65 hung:175 logged:182"
 
@@ -94,13 +112,7 @@ test "an older store gets the default root wait, even for the traces that were w
   expect open("db").deadlines() == "bad:65 done:73 hung:175 logged:182"
   store.at(120)
   expect open("db").deadlines() == "hung:175 logged:182"
-
-  var found = List<Text>()
-  _ = lookup.search(open("db"), lookup.Query {}, trace => {
-    found.push("{trace.id}:{trace.tree.nodes.size}")
-  })
-
-  expect found == ["done:4", "bad:1", "kept:1"] and lookup.find_damage(open("db")) == []
+  expect kept_traces().map(id_and_span_count) == ["done:4", "bad:1", "kept:1"]
 }
 
 // The program made this store before it had alarms. "kept" is sealed, and has a late span. "first"
@@ -109,23 +121,20 @@ test "an older store gets the default root wait, even for the traces that were w
 const before_alarms = embed "before_alarms/"
 
 test "an older store's failed traces are decided on time, and its decisions stand" {
-  for (name, contents) in before_alarms { Fs.files["db/{name}"] = contents }
-  var store = open("db")
+  var store = open_older(before_alarms)
   store.at(64, [fine("kept", "c")])
   expect store.deadlines() == "fine:64 first:65 second:71 third:72"
   store.at(65)
   expect store.deadlines() == "fine:64 second:71 third:72"
   store.at(72)
-  expect kept_traces().map(trace => "{trace.id}:{trace.tree.nodes.size}")
-    == ["third:1", "second:2", "first:1", "kept:3"]
+  expect kept_traces().map(id_and_span_count) == ["third:1", "second:2", "first:1", "kept:3"]
 }
 
 // The program made this store before it had the type Fate. Each id says what became of its trace.
 const before_fates = embed "before_fates/"
 
 test "an older store's traces keep their fates, and are written back as the same bytes" {
-  for (name, contents) in before_fates { Fs.files["db/{name}"] = contents }
-  state = open("db").engine
+  state = open_older(before_fates).engine
   expect state.decided["kept"].fate is :kept(_) and state.is_too_large("large")
   expect state.decided["dropped"].fate is :dropped and state.decided["pruned"].fate is :pruned
   expect io.read("db/segments/00000002.spans").starts_with(frame.encode(state))
@@ -135,7 +144,7 @@ const first_segment = "db/segments/00000000.spans"
 
 test "a torn end is written over" {
   var store = new_store()
-  Fs.files[first_segment] = io.read("db/segments/00000000.spans") + List.filled(500, u8(7))
+  Fs.files[first_segment] = io.read(first_segment) + List.filled(500, u8(7))
   expect open("db").engine.waiting.is_empty()
   store.at(1, [fine("t")])
   expect open("db").engine.waiting.keys() == ["t"]
@@ -143,7 +152,7 @@ test "a torn end is written over" {
 
 test "a segment that has lost its last batch is damaged" {
   var store = new_store()
-  before = io.read("db/segments/00000000.spans")
+  before = io.read(first_segment)
   store.at(1, [fine("t")])
   Fs.files[first_segment] = before
   expect open("db") fails frame.Damaged { .. }
@@ -162,7 +171,7 @@ test "a sound segment of the right length doesn't pass for the store's own" {
   var store = new_store()
   fresh = copy Fs.files
   store.at(1, [fine("t")])
-  abandoned = io.read("db/segments/00000000.spans")
+  abandoned = io.read(first_segment)
 
   restore(fresh)
   var follower = open("db")
@@ -184,15 +193,6 @@ type Backup = Map<Text, List<u8>>
 
 fn restore(backup: Backup) {
   for name, contents in backup { Fs.files[name] = contents }
-}
-
-// Returns all that the store holds, or none if it reports a problem.
-fn read_everything() -> (List<u8>, List<lookup.Trace>)? {
-  store = open("db") catch _ { return none }
-  var found = List<lookup.Trace>()
-  findings = lookup.search(store, lookup.Query {}, trace => found.push(trace))
-  expect findings.problems.sorted() == lookup.find_damage(store)
-  if findings.problems.is_empty() { (bytes.encode(store.engine), found) } else { none }
 }
 
 test "any file from any backup, in any place, is reported or changes nothing" {
@@ -295,11 +295,6 @@ test "a store goes on working after a copy that leaves out its empty folder" {
   io.remove("db/sealed")
   store.at(60)
   expect open("db").open_sealed(0).find("f").size == 1
-}
-
-fn kept_traces() -> List<lookup.Trace> {
-  (_, found) = read_everything() else panic("nothing is damaged")
-  found
 }
 
 test "however the clock jumps, a prune takes just the earlier traces, and for good" (seed: u64) {
