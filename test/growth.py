@@ -1,21 +1,13 @@
 #!/usr/bin/env python3
 """Checks that $PROGRAM takes about as long over the same traces, however their spans arrived."""
-import os
 import resource
-import subprocess
 import time
 
-PROGRAM = os.environ["PROGRAM"]
+from helpers import now, run, running_ingests, span
 
 
-def run(*args, lines=()):
-    return subprocess.run([PROGRAM, *args], input="".join(lines), text=True,
-                          stdout=subprocess.PIPE, check=True).stdout
-
-
-def span(trace_id, span_id="r", more=""):
-    return (f'{{"trace_id":"{trace_id}","span_id":"{span_id}","service":"web","name":"book",'
-            f'"start_us":0,"duration_us":9{more}}}\n')
+def roots(count):
+    return (span(str(number), "r", "") for number in range(count))
 
 
 def seconds(*args):
@@ -32,18 +24,14 @@ def seconds(*args):
 def test_live_store():
     """Each running ingest commits four small batches a second."""
     run("live", "init", "--period=1000000h", "--budget=1GB")
-    run("live", "ingest", lines=map(span, range(300_000)))
+    run("live", "ingest", lines=roots(300_000))
     before = seconds("live", "status")
 
-    pipes = dict(stdin=subprocess.PIPE, stdout=subprocess.DEVNULL, text=True)
-    reporters = [subprocess.Popen([PROGRAM, "live", "ingest"], **pipes) for _ in range(12)]
-    for tick in range(125):
-        for number, reporter in enumerate(reporters):
-            print(span(f"{number}.{tick}"), end="", file=reporter.stdin, flush=True)
-        time.sleep(0.1)
-    for reporter in reporters:
-        reporter.stdin.close()
-        assert reporter.wait() == 0
+    with running_ingests("live", 12) as pipes:
+        for tick in range(125):
+            for number, pipe in enumerate(pipes):
+                print(span(f"{number}.{tick}", "r", ""), file=pipe)
+            time.sleep(0.1)
 
     assert "waiting  301,500 traces" in run("live", "status")
     after = seconds("live", "status")
@@ -52,14 +40,14 @@ def test_live_store():
 
 def test_sealed_late_spans():
     """There are four times as many bytes of them as a search has room to hold."""
-    ids = range(500_000)
-    late = ',"parent_id":"r","attributes":{"note":"' + "x" * 200 + '"}'
+    count = 500_000
+    late = (span(str(number), "m", "r", attributes={"note": "x" * 200}) for number in range(count))
     run("late", "init", "--budget=300MB")
-    run("late", "ingest", "--now=2024-05-01T09:00:00Z", lines=map(span, ids))
-    run("late", "ingest", "--now=2024-05-01T09:01:30Z", lines=(span(n, "m", late) for n in ids))
+    run("late", "ingest", now(0, 0), lines=roots(count))
+    run("late", "ingest", now(1, 30), lines=late)
     unsealed = {name: (run("late", name), seconds("late", name)) for name in ["find", "delays"]}
 
-    run("late", "decide", "--now=2024-05-01T09:10:00Z")
+    run("late", "decide", now(10, 0))
     for name, (answer, before) in unsealed.items():
         assert run("late", name) == answer
         after = seconds("late", name)

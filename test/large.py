@@ -5,6 +5,8 @@ import os
 import random
 import subprocess
 
+from helpers import PROGRAM, now, run, running_ingests, span
+
 BUDGET = 2_000_000
 MINUTES = 3
 BOOKINGS_PER_MINUTE = 10_000
@@ -19,21 +21,6 @@ CALLS = [
 
 # These can't report until the bank answers.
 HELD_UP = ["web", "booking", "payments", "bank"]
-
-
-def run(*args, lines=()):
-    command = [os.environ["PROGRAM"], *args]
-    text = "\n".join(lines)
-    return subprocess.run(command, input=text, text=True, stdout=subprocess.PIPE, check=True).stdout
-
-
-def now(minute, second):
-    return f"--now=2024-05-01T09:{minute:02}:{second:02}Z"
-
-
-def span(trace_id, span_id, parent_id, start=0, duration=10, service="web", **more):
-    return json.dumps(dict(trace_id=trace_id, span_id=span_id, parent_id=parent_id, service=service,
-                           name="book", start_us=start, duration_us=duration, **more))
 
 
 def booking(trace_id, kind, rng):
@@ -160,17 +147,12 @@ def test_hung_bookings_beside_a_too_large_trace():
 
 def test_services_that_report_at_once():
     run("shared", "init", "--quiet=20ms", "--period=100ms", "--grace=1h", "--budget=1GB")
-    command = [os.environ["PROGRAM"], "shared", "ingest"]
-    pipes = dict(stdin=subprocess.PIPE, stdout=subprocess.DEVNULL, text=True)
-    reporters = [subprocess.Popen(command, **pipes) for _ in CALLS]
     rng = random.Random(2)
     count = 8_000
-    for number in range(count):
-        for reporter, line in zip(reporters, booking(str(number), "failed", rng)):
-            print(line, file=reporter.stdin, flush=True)
-    for reporter in reporters:
-        reporter.stdin.close()
-        assert reporter.wait() == 0
+    with running_ingests("shared", len(CALLS)) as pipes:
+        for number in range(count):
+            for pipe, line in zip(pipes, booking(str(number), "failed", rng)):
+                print(line, file=pipe)
 
     run("shared", "decide", "--now=9999-01-01T00:00:00Z")
     listed = run("shared", "list", f"--limit={2 * count}").splitlines()
@@ -185,7 +167,7 @@ def test_prune_beside_a_stalled_list():
         run("pruned", "ingest", now(minute, 0), lines=lines)
     listed = run("pruned", "list", "-n", "999999").splitlines(keepends=True)
 
-    command = [os.environ["PROGRAM"], "pruned", "list", "-n", "999999"]
+    command = [PROGRAM, "pruned", "list", "-n", "999999"]
     with subprocess.Popen(command, stdout=subprocess.PIPE, text=True) as stalled:
         first_line = stalled.stdout.readline()
         assert run("pruned", "prune", "--before=2024-05-01T09:07:00Z") == "pruned 60,000 traces\n"
