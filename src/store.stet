@@ -220,11 +220,16 @@ pub fn Store.commit(edit self, take arrivals: List<Arrival>, at: Moment?) -> Tal
       or (last Store.start_segment(started) returned _ and started.head == saved)
   }
 
-  // What's been sealed is left out of a new segment, so that a restart doesn't hold it twice.
-  claim before save_head(_, _) {
-    Store.seal never failed _ and after Store.seal returned _ { Store.start_segment returned _ }
+  // That head counts a new sealed file. Its segment is new too, or a replay would seal it all
+  // again.
+  claim before save_head(_, _) { Store.seal never failed _ }
+  claim before save_head(_, saved) {
+    after Store.seal(done) returned _ {
+      Store.start_segment returned _ and saved.sealed_count == done.head.sealed_count
+    }
   }
 
+  // No batch changes what has been pruned.
   claim before save_head(_, saved) {
     last Store.catch_up(current) returned _ and keeps_prunes(current.head, saved)
   }
