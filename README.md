@@ -1,17 +1,17 @@
 # traces
 
-A store that keeps the interesting request traces. Services send it spans in any order, and it
-appends them to a short-lived segment. Each trace is then kept or dropped whole, within a byte
-budget: failed traces as soon as they go quiet, and when the budget period ends, slow ones, rare ones
-and a sample of the rest. Kept traces are sealed in indexed files, and stay until they're pruned.
+`traces` is a command that keeps the records of the requests that failed, were slow or did something
+unusual, within a budget of bytes. It then shows you which calls held each request up.
 
-A trace that has neither a root span nor an error may be a request that hangs, so it's given the
-root wait to go quiet, if that's longer than the quiet time.
-
-Any trace that's still waiting when a period ends, and costs more than the whole budget, is *too
-large* to keep. Its spans are let go, and it's dropped once it's due.
+One request, such as a booking on an airline's site, passes through many services. Each service
+reports its work as a *span*, which says what it did, when, for how long, and which span called it.
+All the spans of one request make a *trace*, and the span that has no parent is the *root*. Spans may
+arrive in any order. The store gathers them in a folder, and keeps or drops each trace whole.
 
 ## Try it
+
+Run these commands from the top of the project. They build the program, make a store, and send it a
+failed booking and two searches. `--now` stands in for the clock, so that you needn't wait.
 
     stet build -o tmp/traces
     tmp/traces tmp/demo init --budget 800
@@ -21,8 +21,9 @@ large* to keep. Its spans are let go, and it's dropped once it's due.
     tmp/traces tmp/demo list
     tmp/traces tmp/demo show booking-7
 
-That budget has room for the failed booking and one of two searches, and the late spans follow those
-decisions. The last command prints the booking's tree, and how long each call held it up:
+That budget has room for the booking and one of the searches, and the spans that come later follow
+those decisions. The last command prints the booking's tree of calls. Below that is its *critical
+path*, which is the chain of calls that it waited for, with the time that each one added.
 
     trace booking-7: 7 spans, kept as failed at 2024-05-01T09:01:00.000Z
 
@@ -43,18 +44,68 @@ decisions. The last command prints the booking's tree, and how long each call he
       1000.000      80.0%        bank: authorize
         15.000       1.2%      seats: release
 
-To find that booking without its id, and to add up what delayed all the bookings:
+You can also find that booking without its id, and add up what delayed all the bookings:
 
     tmp/traces tmp/demo find --service bank --error 'timed out'
     tmp/traces tmp/demo delays --name 'POST /bookings'
 
-To remove the traces that were kept before a time, as you might each night:
+Kept traces stay until you prune them, as you might each night:
 
     tmp/traces tmp/demo prune --before 2024-05-02T00:00:00Z
 
+In real use, leave out `--now`, and pipe your services' spans to an `ingest` that keeps running.
+
+## Sending spans
+
+A span is one line of JSON, and its times are microseconds. The start counts from 1970.
+
+    {"trace_id":"t1","span_id":"f","parent_id":"d","service":"bank","name":"authorize","start_us":1714553998220000,"duration_us":1000000,"error":"timed out","attributes":{"card":"visa"}}
+
+`parent_id`, `error` and `attributes` may be left out or be null, and an empty `parent_id` or `error`
+counts as none. An attribute that's a number, `true` or `false` is stored as the string that spells
+it in the input. One that's null is left out, and a list or an object gets its span refused.
+
+An escape for half of a surrogate pair, such as a lone `\ud83d`, is stored as U+FFFD. But one in an
+id or a key gets its line refused, as do bytes that aren't UTF-8.
+
+After a failure or a crash, send the same spans again within the grace period, which is described
+below. Repeats are ignored, unless their trace is too large.
+
+## Which traces are kept
+
+The store can't know when a trace is complete, so it waits until the trace is *quiet*, which means
+that no new span has come for the quiet time. A trace that has neither a root nor an error may be a
+request that hangs, so it's given the *root wait* instead, if that's longer.
+
+Each trace is of the first of these kinds that fits it:
+
+1. It has **failed** if any of its spans has an error.
+2. It's **slow** if at most 1 in 20 recent requests with the same root service and name took even
+   about two thirds as long. That takes at least 20 such requests. It's also slow if it stands out in
+   that way from earlier periods alone, so a sudden slowdown can make all of a period's requests slow.
+3. It's **rare** if at most 1 in 100 recent traces took its path. A path is who called whom, however
+   often.
+4. Otherwise it's **ordinary**. A trace that has no root, or is too large, is never slow or rare.
+
+The recent traces are roughly the last 10,000 to 20,000 that didn't fail, and those of this period.
+
+Each *period* has a *budget* of bytes, and what it doesn't use isn't saved up. A trace costs its
+stored spans, its id and 96 bytes, and draws on the period in which it goes quiet. A failed trace is
+decided as soon as it's quiet. The others are decided when the period ends, and share what the
+failures left, in the order above. A trace that doesn't fit is dropped. What was kept is then written
+to a *sealed file*, which has an index and never changes.
+
+A decision stands for the *grace period*. A span that comes in that time is *late*, and is kept just
+if its trace was, even when the budget is full. Its bytes become a *debt*, which is paid from what
+failed traces leave, in that period or later ones, before any other trace gets space.
+
+A trace that's still waiting when a period ends, and costs more than the whole budget, is *too large*
+to keep. It loses its spans then, and is dropped once it's due.
+
 ## Commands
 
-Each is run as `traces STORE COMMAND`, and any number of them can use a store at once.
+Each command is run as `traces STORE COMMAND`, and any number of them can use a store at once.
+`--now` gives a time to use in place of the clock's.
 
 | Command | What it does |
 |-|-|
@@ -69,10 +120,9 @@ Each is run as `traces STORE COMMAND`, and any number of them can use a store at
 | `status` | Prints the settings, the budget and the totals |
 | `check` | Reads every file, and reports any damage |
 
-`--now` stands in for the clock. The exit code is 1 if some input wasn't stored, or there's no trace
-to show or it's too large, or no trace matches. It's 2 for a wrong command line, and 3 for any other
-failure, such as a damaged file or output that can't be written. But `list | head` ends quietly,
-with 141.
+The exit code is 1 if some input wasn't stored, or there's no trace to show or it's too large, or no
+trace matches. It's 2 for a wrong command line, and 3 for any other failure, such as a damaged file
+or output that can't be written. But `list | head` ends quietly, with 141.
 
 It's wrong to give any option but `--attr` a value twice, even the same one. `-n` and `--limit` are one
 option.
@@ -90,30 +140,38 @@ that `show` prints. One and the same span has to meet all those that are about a
 | `--attr KEY=VALUE` | The span has exactly that attribute. It's split at the first `=`, and may be repeated |
 | `--span-min DURATION` | The span took at least that long |
 
-A span is one line of JSON. Times are microseconds since 1970. `parent_id`, `error` and `attributes`
-may be left out, or be null. An attribute that's a number, `true` or `false` is stored as the string
-that spells it, and one that's null is left out. An escape for half of a surrogate pair, such as a
-lone `\ud83d`, is stored as U+FFFD, and costs what that does. But one in an id or a key gets its line
-refused, as do bytes that aren't UTF-8.
-
-    {"trace_id":"t1","span_id":"f","parent_id":"d","service":"bank","name":"authorize","start_us":1714553998220000,"duration_us":1000000,"error":"timed out","attributes":{"card":"visa"}}
-
-After a failure or a crash, send the same spans again within the grace period. Repeats are ignored,
-except that they wake a trace that's too large.
-
 A pruned trace's id starts a new trace only once its grace period is over. Until then, each of its
 spans counts as `late and dropped`, even a repeat, and costs nothing.
 
 `prune` never touches a trace that's kept after it has run, whatever its time. It reports and leaves
 a sealed file that it needs and can't read, prunes the rest, and exits with 3.
 
-A store that an earlier program wrote needs no conversion. But restart any `ingest` that's still
-running that program, which can't read what this one writes.
+## The files
+
+Spans are stored in *batches*, each of which first makes the decisions that are due. A batch is
+appended to the current *segment*, a file that's replaced when the period ends. The *head* is the
+file that says what the store holds.
+
+Each piece of a file has a checksum, which is checked on every read. The head also has one of its
+segment, and the segment has one of each sealed file, so a sound file in the wrong place is reported
+too. NOTES.md explains two gaps: an older head that's put back may not be noticed, and a running
+`ingest` misses damage to the part of its segment that it has already read.
+
+A store that an earlier program wrote needs no conversion, though one with files in the very first
+format is refused. Restart any `ingest` that's still running an earlier program, which may not be
+able to read what this one writes.
 
 ## Limits
 
 - A background call that outlives its request gets the blame for the delay, in `show` and `delays`,
   even if the request never waited for it.
+- The debt has no cap, so a flood of late spans can mean that only failed traces are kept for hours.
+- A `--now` far in the future is accepted. What's kept then has that date, so it outlasts nightly
+  prunes.
+- Restarting `ingest` on a busy pipe loses the line that was half read.
+- `show` prints an older kept trace without saying that a newer one with its id is waiting or was
+  dropped.
+- The store's sealed/ folder can't be a link to another place. Lookups and `prune` then exit with 3.
 - `prune` needs some free disk, since it writes a new segment before it deletes anything.
 - Writing to a copy that's made of hard links, as by `cp -al`, can damage the original.
 - A lost sealed file can't be given up. `prune` and the lookups exit with 3 until a sound copy is put
@@ -121,12 +179,16 @@ running that program, which can't read what this one writes.
 
 ## What's proved
 
-Spans are stored in *batches*, each of which first makes the decisions that are due. These rules hold
-for every batch, and again when a restart replays it. src/engine_rules.stet states them.
+`stet prove` proves what this section says, for every input. The proofs about traces cover the
+*engine*, which is the part that makes decisions in memory, and they're about calls that return. They
+take the engine to be one that this program made, so they rely on the files giving back what was
+written.
+
+These rules hold for every batch, and again when a restart replays it:
 
 - **Whole traces.** A trace that isn't dropped or too large keeps every span that it had, and gains
   each new one once. Nothing is added to what's kept for any trace but a kept one.
-- **Runaways.** A waiting trace becomes too large just if it costs more than the whole budget when a
+- **Too large.** A waiting trace becomes too large just if it costs more than the whole budget when a
   period ends. From then on it holds no spans, and it stays too large until it's dropped. So after a
   period ends, no waiting trace holds more than the budget and that batch's spans.
 - **Grace.** A decision stands for just the grace period in the settings. Until then, late spans
@@ -148,81 +210,69 @@ These are proved of single steps, and not of a whole batch:
 - A late span's bytes are added to the debt. When a period ends, what its failed traces left pays
   the debt before any other trace gets space.
 - The rest are ranked slow, rare and then ordinary, the slow ones longest first and the rare ones
-  rarest first. Each is kept just if it fits beside those ahead of it. What counts as slow or rare,
-  how old traffic fades, and that each trace is given its own rating, are only tested.
-- A batch is stored in this order: take the writers' lock, take in all of its spans, write and sync
-  the files, and save the *head*, which is the file that says what the store holds. Only then does it
-  succeed or remove an old segment. Which bytes go to which file, and that the lock is held to the
-  end, are only tested.
+  rarest first. Each is kept just if it fits beside those that were kept ahead of it.
+- To store a batch, a command takes the writers' lock, takes in all of the spans, writes and syncs
+  the files, and saves the head, in that order. Only then does it succeed or remove an old segment.
 - A batch, or the engine's state, loses nothing by being encoded as bytes.
+- Neither a store nor a sealed file opens unless it has the checksum that was recorded for it.
 
-The proofs about traces stop at the engine in memory, and are about calls that return. They take the
-engine to be one that this program made, so they rely on the files giving back what was written.
-
-These are proved of `find` and `delays`:
+These parts of `find` and `delays` are proved:
 
 - A trace is judged a match just if it meets the conditions above. `find` lists no other trace, and
-  `delays` adds up none that fails a condition on its request or spans. That `delays` obeys `--kind`
-  is only tested, as is that each kept trace is read back once and whole, and that no match is left
-  out.
+  `delays` adds up none that fails a condition on its request or spans.
 - `find` gathers its lines in a shortlist, which holds no more than its limit. That loses none until
   it's full, and then only the one that comes last. It gives them back in order, with ties as they
-  came. That it's given `-n`, and each request's start or length, is only tested.
+  came.
 - A critical path's delays add up exactly to its request's duration. The rows of `delays` are above
-  zero, and add up exactly to the sum of those durations. Which call each delay goes to, the `traces`
-  column and the order of the rows are only tested.
-- Once the store is open, neither does anything to a file but read it.
+  zero, and add up exactly to the sum of those durations.
+- Once the store is open, neither command does anything to a file but read it.
 
-`prune` has two rules: a trace that was kept at or after the time is shown as before, and a pruned one
-never comes back. As a whole, both are only tested. These parts are proved:
+These parts of `prune` are proved:
 
-- In memory, it forgets the spans of just the traces that were kept before the time, and stores none
+- The engine forgets the spans of just the traces that were kept before the time, and stores none
   that come in the rest of their grace. Every grace period, the waiting traces, the clock, the budget
   and the totals stay as they were.
 - Sealed files never change, so the head has a record of what's pruned. Adding a prune to that record
-  adds just the traces that were kept before both its time and its run, and takes none away. Writing
-  a batch's files leaves the record as it was.
+  adds just the traces that were kept before both its time and its run, and takes none away. Storing
+  a batch leaves the record as it was.
 - The spans that are read from a file are judged needless just if they all belong to pruned traces.
 - Marking a sealed file's number for deletion marks no other. The step that numbers the store's
   files never gives a marked number.
 - `prune` neither succeeds nor deletes a file until it has saved a head. It then asks to delete only
   those sealed files whose numbers that head marks.
 
-The rest is only tested: that `prune` gives these steps the right time and files, that it saves the
-updated record, that the files which it marks and deletes are just the needless ones, and that
-lookups leave out just what's in the record.
-
-## What's checked on every read
-
-Each piece of a file has a checksum. The head also has one of its segment, and the segment has one of
-each sealed file, so a sound file in the wrong place is reported too. It's proved that neither a
-store nor a sealed file opens without that comparison, and only tested that it catches damage.
-A late span that a lookup reads a second time has only its own checksum tested, which depends on its
-file's.
-
-NOTES.md explains two gaps: an older head that's put back may not be noticed, and a running `ingest`
-misses damage to the part of its segment that it has already read.
-
 ## What's only tested
 
-- Restarts, sealing and lookups, against a second-by-second model. It covers late spans after
-  sealing, two writers, and slow, rare and ordinary traces that compete for space. It also says
-  which traces match, and which call each microsecond of their requests went to.
-- `prune` as a whole, and its count, against that model and with a clock that jumps both ways: that
-  later traces are shown as before, that no pruned one comes back, and which files remain. That a
-  lookup beside it reports no damage, and gives no trace in part.
-- That a trace that's too large is counted as failed or ordinary, has no part in other ratings, and
-  leaves the disk.
-- That an earlier program's store is read rightly, and that its waiting traces get the root wait.
-- That the work of opening a store, and of `find` and `delays`, is in step with what it holds, for
-  several ways in which the spans may arrive.
-- A kill, a power cut or a failing disk at each file operation, and commands that overlap.
-- That damage is noticed: changed bytes, files that are cut, too long or missing, and files from the
-  wrong place, store or backup.
-- Trees, which calls are on a critical path, the order among failed traces and among ordinary ones,
-  reading the input and the command line, and all that's printed.
+`stet test --scripts` tests the following, and none of it is proved. Many of the tests compare the
+store with a plain model that lives through every second, and has no files.
 
-## Size
+- **Kinds.** Tests check what counts as slow or rare, how old traffic fades, that each trace is given
+  its own rating, and the order among failed traces and among ordinary ones. They check that a trace
+  that's too large counts as failed or ordinary, has no part in other ratings, and leaves the disk.
+- **Storing.** Tests check which bytes go to which file, and that the lock is held to the end. They
+  cover restarts, late spans after sealing, commands that overlap, and a kill, a power cut or a
+  failing disk at each file operation.
+- **Lookups.** Tests check that each kept trace is read back once and whole, that no match is left
+  out, and that `delays` obeys `--kind`. They check that `find` gives its shortlist the `-n`, and
+  each request's start or length.
+- **Delays.** Tests check the trees, which calls are on a critical path, and which call each delay
+  goes to. They also check the `traces` column of `delays`, and the order of its rows.
+- **Pruning.** Its two main rules are only tested as a whole: a trace that was kept at or after the
+  time is shown as before, and a pruned one never comes back. Tests check its count, that it gives
+  the proved steps the right time and files, that it saves the updated record, that it deletes just
+  the needless files, and that lookups leave out just what's in the record. They cover a clock that
+  jumps both ways, and check that a lookup beside a prune reports no damage and gives no trace in
+  part.
+- **Damage.** Tests check that the checksums catch changed bytes, files that are cut, too long or
+  missing, and files from the wrong place, store or backup. That includes a file that's replaced
+  before a lookup reads a late span from it again, when only that span's checksum is compared.
+- **Older stores.** Tests check that they're read rightly, and that their waiting traces get the root
+  wait.
+- **Speed.** Tests check that the work of opening a store, and of `find` and `delays`, is in step
+  with what it holds, for several ways in which the spans may arrive.
+- **Input and output.** Tests check how spans and the command line are read, and all that's printed.
+
+## Size and speed
 
 Waiting spans are held in memory, and each command begins by replaying the current segment, so both
 grow with one period's traffic. With 2.4 million spans (440 MB of JSON) in one period, `ingest` took
@@ -231,12 +281,12 @@ It matters little how the spans came: a million waiting traces, and two minutes 
 four `ingest`s, opened in 0.5 s.
 
 The ids of decided traces stay in memory and in each segment for the grace period, at about 50 bytes
-on disk for one that's dropped or pruned.
-A trace with no root is carried from segment to segment for its root wait.
-One that's too large takes only its id and a few bytes: a trace of 2.4 million spans went from a
-segment of 117 MB to one of 153 bytes when its period ended.
-A lookup also opens every sealed file, and there's one for each period that kept something. Each
-adds about 5 bytes to every later segment, until it's deleted.
+on disk for one that's dropped or pruned. A trace with no root is carried from segment to segment for
+its root wait. One that's too large takes only its id and a few bytes: a trace of 2.4 million spans
+went from a segment of 117 MB to one of 153 bytes when its period ended.
+
+A lookup opens every sealed file, and there's one for each period that kept something. Each adds
+about 5 bytes to every later segment, until it's deleted.
 
 `find` and `delays` read every kept trace, whatever the conditions, since the files are indexed only
 by id. Over a day at the default budget (13 GB, and 16 million traces), each took 83 s and 117 MB,
@@ -250,5 +300,13 @@ span, `delays` took 4 s before those were sealed, and 5 s after.
 from before there was `prune` don't note their times, so each `prune` reads them all, at 16 s for a
 day. Writers wait only while it takes in their latest commits and writes a segment.
 
-src/engine.stet makes the decisions, src/store.stet and src/sealed.stet describe the files, and
-src/store_prune.stet removes old traces.
+## Where things are
+
+src/engine.stet makes the decisions, and src/engine_rules.stet states the rules that it's proved to
+keep. src/store.stet and src/sealed.stet describe the files, src/lookup.stet reads traces back, and
+src/store_prune.stet removes old ones.
+
+Each module's tests are beside it. The tests of whole commands are in src/commands/, by topic, and
+their helpers are in src/main.tests. The model is in src/model.tests, and the scripts in test/ run
+the built program. NOTES.md has the rules that must always hold, and the finer ones that this page
+leaves out.
